@@ -1,0 +1,34 @@
+// The floor is a grid of squares. A square is as wide as one place setting, and holds one chair.
+
+pub const square_cm = 60
+
+// x counts eastward and y southward, from the hall's north-west corner.
+pub data Square { x: Int, y: Int }
+
+pub table Direction | dx: Int | dy: Int {
+  north             | 0       | -1
+  east              | 1       | 0
+  south             | 0       | 1
+  west              | -1      | 0
+}
+
+pub fn Square.step(self, direction: Direction, count: Int = 1) -> Square {
+  Square { x: @x + direction.dx * count, y: @y + direction.dy * count }
+}
+
+// A rectangle of squares, which includes all four of these edges.
+pub data Area { left: Int, top: Int, right: Int, bottom: Int }
+
+pub fn Area.has(self, square: Square) -> Bool {
+  @left <= square.x <= @right and @top <= square.y <= @bottom
+}
+
+// The square of this area that's nearest to the given one.
+pub fn Area.nearest(self, square: Square) -> Square {
+  Square { x: max(@left, min(square.x, @right)), y: max(@top, min(square.y, @bottom)) }
+}
+
+// Rounds down to a tenth of a metre.
+pub fn metres(cm: Int) -> Text { "{cm / 100}.{cm / 10 % 10} m" }
+
+expect metres(3 * square_cm) == "1.8 m" and metres(299) == "2.9 m"
