@@ -12,12 +12,31 @@ pub table Direction | dx: Int | dy: Int {
   west              | -1      | 0
 }
 
+// A quarter turn clockwise.
+pub table Direction.turned(self) -> Direction {
+  :north => :east
+  :east  => :south
+  :south => :west
+  :west  => :north
+}
+
+pub fn Direction.opposite(self) -> Direction { @turned().turned() }
+
+// A quarter turn clockwise.
+pub fn Square.turned(self, pivot: Square) -> Square {
+  Square { x: pivot.x - (@y - pivot.y), y: pivot.y + (@x - pivot.x) }
+}
+
 pub fn Square.step(self, direction: Direction, count: Int = 1) -> Square {
   Square { x: @x + direction.dx * count, y: @y + direction.dy * count }
 }
 
 // A rectangle of squares, which includes all four of these edges.
 pub data Area { left: Int, top: Int, right: Int, bottom: Int }
+
+pub fn Area.between(a: Square, b: Square) -> Area {
+  Area { left: min(a.x, b.x), top: min(a.y, b.y), right: max(a.x, b.x), bottom: max(a.y, b.y) }
+}
 
 pub fn Area.has(self, square: Square) -> Bool {
   @left <= square.x <= @right and @top <= square.y <= @bottom

@@ -1,0 +1,98 @@
+// One piece of furniture, and the places around it where a chair could stand. A table, as the
+// guests see it, is one round piece, or any number of long ones that have been pushed together.
+import ./grid { Area, Direction, Square }
+
+pub type PieceId = distinct Int
+
+pub type RoundChairs = Int where 4 <= it <= 12
+pub type Length = Int where 1 <= it <= 1000
+
+// A round piece is three squares across. A long one is one square wide.
+pub type Shape = round(chairs: RoundChairs) | long(length: Length)
+
+// `at` is a round piece's center, or the square from which a long one runs toward `heading`.
+pub data Piece { shape: Shape, at: Square, heading: Direction = :east, name: Text = "" }
+
+// Where a chair stands, and which way its guest looks.
+pub data Place { square: Square, facing: Direction }
+
+// Which of the twelve squares around a round piece have a chair, going clockwise.
+table ring(chairs: RoundChairs) -> Str {
+  4    => ".o..o..o..o."
+  5    => ".o.o..o.o..o"
+  6    => "o.o.o.o.o.o."
+  7    => "o.oo.o.o.o.o"
+  8    => "o.oo.oo.oo.o"
+  9    => "oooo.oo.oo.o"
+  10   => "oooo.ooooo.o"
+  11   => "ooooooo.oooo"
+  else => "oooooooooooo"
+}
+
+pub fn Piece.top(self) -> Area {
+  match @shape {
+    :round(_) => Area { left: @at.x - 1, top: @at.y - 1, right: @at.x + 1, bottom: @at.y + 1 }
+    :long(length) => Area.between(@at, @at.step(@heading, length - 1))
+  }
+}
+
+// A place's position in this list is its *slot*, which is what a guest is seated in. Moving or
+// turning a piece keeps every slot, and resizing it adds or drops only the last ones.
+pub fn Piece.places(self) -> List<Place> {
+  match @shape {
+    :round(chairs) => @round_places(chairs)
+    :long(length) => @long_places(length)
+  }
+}
+
+fn Piece.round_places(self, chairs: RoundChairs) -> List<Place> {
+  var places = List<Place>(), along = @heading
+  for side in ring(chairs).bytes.chunks(3) {
+    facing = along.turned()
+    for offset, mark in side {
+      square = @at.step(facing, -2).step(along, offset - 1)
+      if mark == 'o' { places.push(Place { square, facing }) }
+    }
+
+    along = facing
+  }
+
+  places
+}
+
+fn Piece.long_places(self, length: Length) -> List<Place> {
+  var places: List<Place> = [
+    facing_square(@at, @heading),
+    facing_square(@at.step(@heading, length - 1), @heading.opposite()),
+  ]
+  for offset in 0..length {
+    square = @at.step(@heading, offset)
+    places.push(facing_square(square, @heading.turned()))
+    places.push(facing_square(square, @heading.turned().opposite()))
+  }
+
+  places
+}
+
+fn facing_square(square: Square, facing: Direction) -> Place {
+  Place { square: square.step(facing, -1), facing }
+}
+
+pub fn Piece.moved(self, direction: Direction, count: Int) -> Piece {
+  Piece { ..self, at: @at.step(direction, count) }
+}
+
+// A quarter turn clockwise.
+pub fn Piece.turned(self, pivot: Square) -> Piece {
+  Piece { ..self, at: @at.turned(pivot), heading: @heading.turned() }
+}
+
+// Adds to a round piece's chairs or a long one's length. It's none if there's no such size.
+pub fn Piece.resized(self, change: Int) -> Piece? {
+  shape: Shape = match @shape {
+    :round(chairs) => :round(try RoundChairs.of(chairs + change))
+    :long(length) => :long(try Length.of(length + change))
+  }
+
+  Piece { ..self, shape }
+}
