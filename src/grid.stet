@@ -42,6 +42,14 @@ pub fn Area.has(self, square: Square) -> Bool {
   @left <= square.x <= @right and @top <= square.y <= @bottom
 }
 
+pub fn Area.encloses(self, other: Area) -> Bool {
+  @left <= other.left and other.right <= @right and @top <= other.top and other.bottom <= @bottom
+}
+
+pub fn Area.overlaps(self, other: Area) -> Bool {
+  @left <= other.right and other.left <= @right and @top <= other.bottom and other.top <= @bottom
+}
+
 // The square of this area that's nearest to the given one.
 pub fn Area.nearest(self, square: Square) -> Square {
   Square { x: max(@left, min(square.x, @right)), y: max(@top, min(square.y, @bottom)) }

@@ -1,13 +1,116 @@
-// The hall, and the tables and chairs that stand in it.
-import ./grid { Area }
+// The hall, and the tables and chairs that stand in it. The chairs are worked out from the pieces,
+// and a hall never changes, so they can't fall out of step.
+import ./grid { Area, Square }
+import ./piece { Piece, PieceId, Place }
 
 // A wall's length in squares. The longest is 600 m.
 pub type Side = Int where 1 <= it <= 1000
 
-pub type Hall { pub readonly width: Side, pub readonly depth: Side }
+// The pieces are in the order that they were brought in.
+pub type Pieces = Map<PieceId, Piece>
 
-pub fn Hall.empty(width: Side, depth: Side) -> Hall { Hall { width, depth } }
+pub data ChairId { piece: PieceId, slot: Size }
 
-pub fn Hall.floor(self) -> Area {
-  Area { left: 0, top: 0, right: @width - 1, bottom: @depth - 1 }
+pub type Hall {
+  pub readonly width: Side,
+  pub readonly depth: Side,
+  pub readonly pieces: Pieces,
+  pub readonly chairs: Map<ChairId, Place>,
+}
+  // No chair stands in a wall, in a table or on another chair.
+  claim every _, chair in @chairs {
+    0 <= chair.square.x < @width and 0 <= chair.square.y < @depth
+  }
+  claim every _, chair in @chairs {
+    every _, piece in @pieces { not piece.top().has(chair.square) }
+  }
+  claim are_apart(@chairs)
+
+spec fn are_apart(chairs: Map<ChairId, Place>) -> Bool {
+  every a, first in chairs {
+    every b, second in chairs { a == b or first.square != second.square }
+  }
+}
+
+pub table Misfit | message: Str {
+  outside        | "A table would stick out of the hall."
+  overlap        | "One table would be on top of another."
+}
+
+pub fn Hall.empty(width: Side, depth: Side) -> Hall {
+  Hall { width, depth, pieces: Map(), chairs: Map() }
+}
+
+pub fn Hall.new(width: Side, depth: Side, take pieces: Pieces) -> Hall {
+  floor = floor_of(width, depth)
+  tops = pieces.map((_, piece) => piece.top())
+  for index, top in tops {
+    if not floor.encloses(top) { fail Misfit.outside }
+    if tops[..index].any(earlier => earlier.overlaps(top)) { fail Misfit.overlap }
+  }
+
+  Hall { width, depth, chairs: set_chairs(floor, pieces), pieces }
+}
+
+fn floor_of(width: Side, depth: Side) -> Area {
+  Area { left: 0, top: 0, right: width - 1, bottom: depth - 1 }
+}
+
+// Puts a chair in every place that has room for one. That leaves none where two pieces meet. If two
+// places are on one square, as in the inside corner of an L, the older piece gets the chair.
+fn set_chairs(floor: Area, pieces: Pieces) -> Map<ChairId, Place> {
+  claim every _, chair in result { floor.has(chair.square) }
+  claim every _, chair in result {
+    every _, piece in pieces { not piece.top().has(chair.square) }
+  }
+
+  claim are_apart(result)
+
+  tops = pieces.map((_, piece) => piece.top())
+  var chairs = Map<ChairId, Place>(), taken = Set<Square>()
+  for id, piece in pieces {
+    invariant every _, chair in chairs { taken.has(chair.square) }
+
+    for slot, place in piece.places() {
+      invariant every _, chair in chairs { taken.has(chair.square) }
+
+      has_room = floor.has(place.square) and not tops.any(top => top.has(place.square))
+      if has_room and taken.add(place.square) { chairs[ChairId { piece: id, slot }] = place }
+    }
+  }
+
+  chairs
+}
+
+pub fn Hall.floor(self) -> Area { floor_of(@width, @depth) }
+
+// The hall with these pieces added, or put in place of those that have the same ids.
+pub fn Hall.with_pieces(self, changed: Pieces) -> Hall {
+  var pieces = @pieces
+  for id, piece in changed { pieces[id] = piece }
+  Hall(@width, @depth, pieces)
+}
+
+pub fn Hall.without_pieces(self, ids: [PieceId]) -> Hall {
+  Hall(@width, @depth, @pieces.filter((id, _) => not ids.has(id))) catch _ {
+    panic("the pieces that are left still fit")
+  }
+}
+
+pub fn Hall.unused_id(self) -> PieceId { PieceId(Int(@pieces.keys().max() else PieceId(0)) + 1) }
+
+pub fn Hall.piece_at(self, square: Square) -> PieceId? {
+  for id, piece in @pieces {
+    if piece.top().has(square) { return id }
+  }
+
+  none
+}
+
+pub fn Hall.chair_at(self, square: Square) -> ChairId? {
+  for id, chair in @chairs {
+    if chair.square == square { return id }
+  }
+
+  none
 }

@@ -1,0 +1,41 @@
+// Furniture for the tests.
+import ./grid { Direction, Square }
+import ./hall { ChairId, Hall, Pieces }
+import ./piece { Length, Piece, PieceId, RoundChairs }
+
+pub fn round(x: Int, y: Int, chairs: RoundChairs = 8) -> Piece {
+  Piece { shape: :round(chairs), at: Square { x, y } }
+}
+
+pub fn long(x: Int, y: Int, length: Length = 3, heading: Direction = :east) -> Piece {
+  Piece { shape: :long(length), at: Square { x, y }, heading }
+}
+
+// The pieces get the ids 1, 2, 3 and so on.
+pub fn hall_of(pieces: [Piece]) -> Hall {
+  var numbered: Pieces = Map()
+  for index, piece in pieces { numbered[PieceId(index + 1)] = piece }
+  Hall(25, 15, numbered)
+}
+
+pub fn chair_at(hall: Hall, x: Int, y: Int) -> ChairId {
+  hall.chair_at(Square { x, y }) else panic("there's no chair at {x}, {y}")
+}
+
+// A piece for a test to generate. It's somewhere in one corner, so that pieces often meet.
+pub data Sketch { is_round: Bool, size: Few, x: Few, y: Few, heading: Direction }
+pub type Few = Int where 0 <= it <= 7
+
+pub fn Sketch.piece(self) -> Piece {
+  if @is_round { round(@x + 1, @y + 1, @size + 4) } else { long(@x, @y, @size % 4 + 1, @heading) }
+}
+
+// A hall with as many of the pieces as fit.
+pub fn sketched_hall(sketches: [Sketch]) -> Hall {
+  var hall = Hall.empty(10, 10)
+  for sketch in sketches {
+    hall = hall.with_pieces(Map.of_pairs([(hall.unused_id(), sketch.piece())])) catch _ { continue }
+  }
+
+  hall
+}
