@@ -50,6 +50,12 @@ pub fn Area.overlaps(self, other: Area) -> Bool {
   @left <= other.right and other.left <= @right and @top <= other.bottom and other.top <= @bottom
 }
 
+// Whether the two share some length of an edge. A corner isn't enough.
+pub fn Area.touches(self, other: Area) -> Bool {
+  Area { ..self, left: @left - 1, right: @right + 1 }.overlaps(other)
+    or Area { ..self, top: @top - 1, bottom: @bottom + 1 }.overlaps(other)
+}
+
 // The square of this area that's nearest to the given one.
 pub fn Area.nearest(self, square: Square) -> Square {
   Square { x: max(@left, min(square.x, @right)), y: max(@top, min(square.y, @bottom)) }

@@ -1,7 +1,8 @@
-// The hall, and the tables and chairs that stand in it. The chairs are worked out from the pieces,
+// The hall, and the tables and chairs that stand in it. Those are worked out from the pieces,
 // and a hall never changes, so they can't fall out of step.
 import ./grid { Area, Square }
 import ./piece { Piece, PieceId, Place }
+import ./tables { Tables }
 
 // A wall's length in squares. The longest is 600 m.
 pub type Side = Int where 1 <= it <= 1000
@@ -16,6 +17,7 @@ pub type Hall {
   pub readonly depth: Side,
   pub readonly pieces: Pieces,
   pub readonly chairs: Map<ChairId, Place>,
+  pub readonly tables: Tables,
 }
   // No chair stands in a wall, in a table or on another chair.
   claim every _, chair in @chairs {
@@ -38,7 +40,7 @@ pub table Misfit | message: Str {
 }
 
 pub fn Hall.empty(width: Side, depth: Side) -> Hall {
-  Hall { width, depth, pieces: Map(), chairs: Map() }
+  Hall { width, depth, pieces: Map(), chairs: Map(), tables: Tables(Map()) }
 }
 
 pub fn Hall.new(width: Side, depth: Side, take pieces: Pieces) -> Hall {
@@ -49,7 +51,7 @@ pub fn Hall.new(width: Side, depth: Side, take pieces: Pieces) -> Hall {
     if tops[..index].any(earlier => earlier.overlaps(top)) { fail Misfit.overlap }
   }
 
-  Hall { width, depth, chairs: set_chairs(floor, pieces), pieces }
+  Hall { width, depth, chairs: set_chairs(floor, pieces), tables: Tables(pieces), pieces }
 }
 
 fn floor_of(width: Side, depth: Side) -> Area {
