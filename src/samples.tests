@@ -1,5 +1,7 @@
-// Furniture for the tests.
+// Furniture and guests for the tests.
 import ./grid { Direction, Square }
+import ./guest { Details, Guest, GuestId }
+import ./plan { Plan }
 import ./hall { ChairId, Hall, Pieces }
 import ./piece { Length, Piece, PieceId, RoundChairs }
 
@@ -38,4 +40,36 @@ pub fn sketched_hall(sketches: [Sketch]) -> Hall {
   }
 
   hall
+}
+
+pub const ann = GuestId(1)
+pub const bob = GuestId(2)
+pub const cat = GuestId(3)
+pub const dan = GuestId(4)
+
+pub fn add_guest(
+  edit party: Plan,
+  first_name: Str,
+  last_name: Str,
+  household: Str = "",
+  meal: Str = "",
+) {
+  party.put_guest(
+    party.unused_guest_id(),
+    Guest(Details { first_name, last_name, household, meal }),
+  )
+}
+
+// Four guests, who are all unseated.
+pub fn plan_in(take hall: Hall) -> Plan {
+  var party = Plan(hall)
+  add_guest(edit party, "Ann", "Lee", "Lee", "Fish")
+  add_guest(edit party, "Bob", "Lee", "Lee", "Beef")
+  add_guest(edit party, "Cat", "Moss", "Moss", "fish")
+  add_guest(edit party, "Dan", "Abara")
+  party
+}
+
+pub fn seat_at(edit party: Plan, id: GuestId, x: Int, y: Int) {
+  party.seat(id, chair_at(party.hall, x, y))
 }

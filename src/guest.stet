@@ -1,0 +1,78 @@
+// One person on the guest list.
+import text_search
+import unicode
+import ./words { tidy }
+
+pub type GuestId = distinct Int
+
+// A guest as they're typed or saved. A blank meal means that they haven't chosen.
+pub data Details {
+  first_name: Text = "",
+  last_name: Text = "",
+  household: Text = "",
+  meal: Text = "",
+}
+
+// The keys are for comparing names, households and meals, where case doesn't matter.
+pub type Guest {
+  pub readonly details: Details,
+  pub readonly name_key: Text,
+  pub readonly household_key: Text,
+  pub readonly meal_key: Text,
+  pub readonly alphabetical_key: (Text, Text),
+}
+
+pub type NameProblem = blank | taken(Text)
+
+pub fn NameProblem.message(self) -> Text {
+  match self {
+    :blank => "A guest needs a name."
+    :taken(name) => "{name} is already on the list. To tell two apart, add an initial."
+  }
+}
+
+pub fn Guest.new(typed: Details) -> Guest {
+  details = Details {
+    first_name: tidy(typed.first_name),
+    last_name: tidy(typed.last_name),
+    household: tidy(typed.household),
+    meal: tidy(typed.meal),
+  }
+
+  if details.name().is_empty() { fail NameProblem.blank }
+
+  filed_under = if details.last_name.is_empty() { details.first_name } else { details.last_name }
+  Guest {
+    name_key: key_of_name(details.name()),
+    household_key: unicode.name_key(details.household),
+    meal_key: unicode.name_key(details.meal),
+    alphabetical_key: (letters(filed_under), letters(details.first_name)),
+    details,
+  }
+}
+
+pub fn key_of_name(name: Str) -> Text { unicode.name_key(tidy(name)) }
+
+// Alphabetical order ignores case, accents, spaces and punctuation.
+fn letters(name: Str) -> Text {
+  unicode
+    .split_where(
+      text_search.fold(name),
+      char => char == ' ' or unicode.is_punctuation_or_symbol(char),
+    )
+    .join("")
+}
+
+fn Details.name(self) -> Text { "{@first_name} {@last_name}".trim() }
+
+pub fn Guest.name(self) -> Text { @details.name() }
+
+pub fn Guest.shares_household(self, other: Guest) -> Bool {
+  not @household_key.is_empty() and @household_key == other.household_key
+}
+
+test "a name is tidied, and can't be blank" {
+  expect Guest(Details { first_name: " Ann  Marie", last_name: "Lee " }).name() == "Ann Marie Lee"
+  expect Guest(Details { first_name: "Nana" }).name() == "Nana"
+  expect Guest(Details { first_name: " ", household: "Lee" }) fails NameProblem.blank
+}
