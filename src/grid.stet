@@ -31,6 +31,11 @@ pub fn Square.step(self, direction: Direction, count: Int = 1) -> Square {
   Square { x: @x + direction.dx * count, y: @y + direction.dy * count }
 }
 
+pub fn Square.distance_squared(self, other: Square) -> Int {
+  (dx, dy) = (@x - other.x, @y - other.y)
+  dx * dx + dy * dy
+}
+
 // A rectangle of squares, which includes all four of these edges.
 pub data Area { left: Int, top: Int, right: Int, bottom: Int }
 

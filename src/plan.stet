@@ -1,12 +1,23 @@
 // The whole plan: the hall, the guests and who sits where.
 import ./guest { Guest, GuestId, NameProblem }
 import ./hall { ChairId, Hall }
+import ./piece { Place }
+import ./tables { Table }
+
+// Two guests who are best kept apart.
+pub data Feud { first: GuestId, second: GuestId } where first < second
+
+// How far apart their chairs should be. A metre is enough to catch neighbors, and no hall is a
+// kilometre across.
+pub type ApartCm = Int where 100 <= it <= 100_000
 
 // A guest has at most one entry in `seats`, and is on the unseated list if they have none.
 pub type Plan {
   pub readonly hall: Hall,
   pub readonly guests: Map<GuestId, Guest> = Map(),
   pub readonly seats: Map<GuestId, ChairId> = Map(),
+  pub readonly feuds: List<Feud> = [],
+  pub readonly apart_cm: ApartCm = 300,
 }
   // Whoever is seated is on the guest list, and in a chair that's standing in the hall.
   claim every id, chair in @seats { @guests.has(id) and @hall.chairs.has(chair) }
@@ -14,6 +25,7 @@ pub type Plan {
   claim every a, first in @seats {
     every b, second in @seats { a == b or first != second }
   }
+  claim every feud in @feuds { @guests.has(feud.first) and @guests.has(feud.second) }
 
 pub fn Plan.new(take hall: Hall) -> Plan { Plan { hall } }
 
@@ -38,6 +50,12 @@ pub fn Plan.occupant(self, chair: ChairId) -> GuestId? {
   }
 
   none
+}
+
+pub fn Plan.place_of(self, id: GuestId) -> Place? { @hall.chairs[try @seats.get(id)] }
+
+pub fn Plan.table_of(self, id: GuestId) -> read Table? {
+  @hall.tables.with_piece((try @seats.get(id)).piece)
 }
 
 // Every change to the furniture comes through here.
@@ -123,5 +141,25 @@ pub fn Plan.remove_guest(edit self, id: GuestId) {
   }
 
   @unseat(id)
+  @feuds.retain(feud => feud.first != id and feud.second != id)
   @guests.retain((other, _) => other != id)
 }
+
+pub fn Plan.set_feud(edit self, a: GuestId, b: GuestId, is_feuding: Bool) {
+  require a != b, @guests.has(a), @guests.has(b)
+
+  feud = if a < b { Feud { first: a, second: b } } else { Feud { first: b, second: a } }
+  if is_feuding { @feuds.push_unique(feud) } else { @feuds.retain(other => other != feud) }
+}
+
+pub fn Plan.foes_of(self, id: GuestId) -> List<GuestId> {
+  @feuds.filter_map(feud => if feud.first == id {
+    feud.second
+  } else if feud.second == id {
+    feud.first
+  } else {
+    none
+  })
+}
+
+pub fn Plan.set_apart_cm(edit self, apart_cm: ApartCm) { @apart_cm = apart_cm }

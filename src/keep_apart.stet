@@ -1,0 +1,75 @@
+// Finds people who are best kept apart and are sitting too near each other. That's judged only by
+// where their chairs stand, and never by which tables they're at.
+import ./grid { Square, square_cm }
+import ./guest { GuestId }
+import ./piece { Place }
+import ./plan { Feud, Plan }
+
+pub fn is_too_near(a: Square, b: Square, apart_cm: Int) -> Bool {
+  // By Pythagoras, from the middle of one chair to the middle of the other.
+  claim result == ((60 * (a.x - b.x)).pow(2) + (60 * (a.y - b.y)).pow(2) < apart_cm * apart_cm)
+
+  a.distance_squared(b) * square_cm * square_cm < apart_cm * apart_cm
+}
+
+// The feuds that need a warning.
+pub fn warnings(party: Plan) -> List<Feud> {
+  claim every feud in result { party.feuds.has(feud) }
+  claim every feud in party.feuds { result.has(feud) == are_within(party, feud, party.apart_cm) }
+
+  // Whatever distance the couple chose, two who feud never sit on neighboring squares unnoticed.
+  claim every feud in party.feuds {
+    if are_within(party, feud, 90) { result.has(feud) }
+  }
+
+  party.feuds.filter(feud => {
+    party.place_of(feud.first) is some(first)
+      and party.place_of(feud.second) is some(second)
+      and is_too_near(first.square, second.square, party.apart_cm)
+  })
+}
+
+spec fn are_within(party: Plan, feud: Feud, cm: Int) -> Bool {
+  first_chair = party.seats.get(feud.first) else return false
+  second_chair = party.seats.get(feud.second) else return false
+  (a, b) = (party.hall.chairs[first_chair], party.hall.chairs[second_chair])
+  (dx, dy) = (a.square.x - b.square.x, a.square.y - b.square.y)
+  3600 * (dx * dx + dy * dy) < cm * cm
+}
+
+// Whether a guest who has these foes would be too near one of them, on that square.
+pub fn is_risky(party: Plan, foes: [GuestId], square: Square) -> Bool {
+  foes.any(
+    foe => party.place_of(foe) is some(place) and is_too_near(square, place.square, party.apart_cm)
+  )
+}
+
+// Says how two seated guests are placed, as in "Ann Lee and Cat Moss: back to back, 0.6 m".
+pub fn describe(party: Plan, feud: Feud) -> Text {
+  (some(first), some(second)) = (party.place_of(feud.first), party.place_of(feud.second)) else {
+    panic("a warning is about two seated guests")
+  }
+
+  squares_squared = first.square.distance_squared(second.square)
+  shares_table = party.table_of(feud.first)?.number == party.table_of(feud.second)?.number
+  stance = match (bearing(first, second.square), bearing(second, first.square)) {
+    (:behind, :behind) => "back to back"
+    (:ahead, :ahead) if shares_table => "face to face"
+    _ if shares_table and squares_squared <= 4 => "side by side"
+    _ if shares_table => "at the same table"
+    else => "at neighboring tables"
+  }
+
+  names = "{party.guests[feud.first].name()} and {party.guests[feud.second].name()}"
+  "{names}: {stance}, {grid.metres((squares_squared * square_cm * square_cm).isqrt())}"
+}
+
+type Bearing = ahead | behind | aside
+
+// Where a square is for the guest in this place. Ahead and behind take in 45 degrees to each side.
+fn bearing(place: Place, square: Square) -> Bearing {
+  (dx, dy) = (square.x - place.square.x, square.y - place.square.y)
+  forward = dx * place.facing.dx + dy * place.facing.dy
+  sideways = (dx * place.facing.dy - dy * place.facing.dx).abs()
+  if forward >= sideways { :ahead } else if -forward >= sideways { :behind } else { :aside }
+}
