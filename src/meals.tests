@@ -1,0 +1,18 @@
+import ./piece { PieceId }
+import ./samples { ann, bob, cat, dan, hall_of, long, plan_in, seat_at }
+
+fn counted(party: Plan) -> List<(Text, Int)> { labeled(party, of_seated(party)) }
+
+test "meals are counted for the seated, however they're spelled" {
+  var party = plan_in(hall_of([long(1, 1), long(8, 1)]))
+  expect counted(party) == []
+
+  seat_at(edit party, dan, 1, 0)
+  seat_at(edit party, cat, 2, 0)
+  seat_at(edit party, ann, 8, 0)
+  seat_at(edit party, bob, 9, 0)
+  expect counted(party) == [("Beef", 1), ("Fish", 2), ("Not chosen", 1)]
+
+  party.set_hall(party.hall.without_pieces([PieceId(2)]))
+  expect counted(party) == [("Fish", 1), ("Not chosen", 1)]
+}
