@@ -61,6 +61,20 @@ pub fn Area.touches(self, other: Area) -> Bool {
     or Area { ..self, top: @top - 1, bottom: @bottom + 1 }.overlaps(other)
 }
 
+pub fn Area.including(self, other: Area) -> Area {
+  Area {
+    left: min(@left, other.left),
+    top: min(@top, other.top),
+    right: max(@right, other.right),
+    bottom: max(@bottom, other.bottom),
+  }
+}
+
+// The angle from the middle of this area, which grows clockwise from the west.
+pub fn Area.angle_to(self, square: Square) -> F64 {
+  F64(2 * square.y - @top - @bottom).atan2(F64(2 * square.x - @left - @right))
+}
+
 // The square of this area that's nearest to the given one.
 pub fn Area.nearest(self, square: Square) -> Square {
   Square { x: max(@left, min(square.x, @right)), y: max(@top, min(square.y, @bottom)) }

@@ -67,6 +67,12 @@ fn Details.name(self) -> Text { "{@first_name} {@last_name}".trim() }
 
 pub fn Guest.name(self) -> Text { @details.name() }
 
+// The name as an alphabetical list has it.
+pub fn Guest.listed_name(self) -> Text {
+  if @details.first_name.is_empty() or @details.last_name.is_empty() { return @name() }
+  "{@details.last_name}, {@details.first_name}"
+}
+
 pub fn Guest.shares_household(self, other: Guest) -> Bool {
   not @household_key.is_empty() and @household_key == other.household_key
 }

@@ -2,7 +2,7 @@
 // and a hall never changes, so they can't fall out of step.
 import ./grid { Area, Square }
 import ./piece { Piece, PieceId, Place }
-import ./tables { Tables }
+import ./tables { Table, Tables }
 
 // A wall's length in squares. The longest is 600 m.
 pub type Side = Int where 1 <= it <= 1000
@@ -115,4 +115,13 @@ pub fn Hall.chair_at(self, square: Square) -> ChairId? {
   }
 
   none
+}
+
+// A table's chairs, going clockwise from the west.
+pub fn Hall.chairs_around(self, joined: Table) -> List<ChairId> {
+  var bounds = @pieces[joined.pieces[0]].top()
+  for id in joined.pieces { bounds = bounds.including(@pieces[id].top()) }
+  members = Set.of(joined.pieces)
+  chairs = @chairs.filter_map((id, _) => if members.has(id.piece) { id } else { none })
+  chairs.sorted_by(id => bounds.angle_to(@chairs[id].square))
 }
