@@ -1,0 +1,112 @@
+// The plan as a JSON file. A file may have been edited by hand, so it's read into plain records,
+// and then entered again through the same calls that the interface makes.
+import json { Json }
+import ./grid { Direction, Square }
+import ./guest { Details, Guest, GuestId, NameProblem }
+import ./hall { ChairId, Hall, Misfit, Pieces, Side }
+import ./piece { Piece, PieceId, Shape }
+import ./plan { ApartCm, Plan }
+import ./words { tidy }
+
+data Saved {
+  width: Side,
+  depth: Side,
+  apart_cm: ApartCm,
+  pieces: List<SavedPiece>,
+  guests: List<SavedGuest>,
+  // Guests and pieces are referred to by their positions in the lists above.
+  keep_apart: List<(Size, Size)>,
+}
+
+data SavedPiece { shape: Shape, x: u16, y: u16, heading: Direction, name: Text }
+data SavedGuest { details: Details, seat: SavedSeat? = none }
+data SavedSeat { piece: Size, slot: Size }
+
+Saved is Json { is_saved = true }
+
+pub data Damaged { reason: Text }
+
+pub fn encode(party: Plan) -> Text {
+  piece_position = positions(party.hall.pieces.keys())
+  guest_position = positions(party.guests.keys())
+  saved = Saved {
+    width: party.hall.width,
+    depth: party.hall.depth,
+    apart_cm: party.apart_cm,
+    pieces: party.hall.pieces.map((_, each_piece) => saved_piece(each_piece)),
+    guests: party.guests.map((id, person) => SavedGuest {
+      details: person.details,
+      seat: party.seats.get(id)
+        .map(chair => SavedSeat { piece: piece_position[chair.piece], slot: chair.slot }),
+    }),
+    keep_apart: party.feuds.map(feud => (guest_position[feud.first], guest_position[feud.second])),
+  }
+
+  json.pretty(json.encode(saved)) + "\n"
+}
+
+fn positions<T: Key + Plain>(ids: [T]) -> Map<T, Size> {
+  var found = Map<T, Size>()
+  for position, id in ids { found[id] = position }
+  found
+}
+
+fn saved_piece(from: Piece) -> SavedPiece {
+  SavedPiece {
+    shape: from.shape,
+    x: u16(from.at.x),
+    y: u16(from.at.y),
+    heading: from.heading,
+    name: from.name,
+  }
+}
+
+pub fn decode(bytes: [u8]) -> Plan {
+  rebuild(json.decode_saved<Saved>(bytes)) catch e {
+    reason: Text = match e {
+      json.Error(problem) => "{problem}"
+      Misfit(misfit) => misfit.message
+      NameProblem(problem) => problem.message()
+      Damaged(damaged) => damaged.reason
+    }
+
+    fail Damaged { reason }
+  }
+}
+
+fn rebuild(saved: Saved) -> Plan {
+  var pieces: Pieces = Map()
+  for position, from in saved.pieces {
+    at = Square { x: from.x, y: from.y }
+    pieces[PieceId(position + 1)] = Piece {
+      shape: from.shape,
+      at,
+      heading: from.heading,
+      name: tidy(from.name),
+    }
+  }
+
+  var party = Plan(Hall(saved.width, saved.depth, pieces))
+  party.set_apart_cm(saved.apart_cm)
+  for position, from in saved.guests {
+    id = GuestId(position + 1)
+    party.put_guest(id, Guest(from.details))
+    seat = from.seat else continue
+    chair = ChairId { piece: PieceId(seat.piece + 1), slot: seat.slot }
+    if not party.hall.chairs.has(chair) or party.occupant(chair) is not none {
+      fail Damaged { reason: "{party.guests[id].name()} is in a chair that's missing or taken." }
+    }
+
+    party.seat(id, chair)
+  }
+
+  for (a, b) in saved.keep_apart {
+    if a == b or max(a, b) >= saved.guests.size {
+      fail Damaged { reason: "A pair to keep apart isn't two of the guests." }
+    }
+
+    party.set_feud(GuestId(a + 1), GuestId(b + 1), true)
+  }
+
+  party
+}

@@ -1,0 +1,60 @@
+import ./printouts { Printout }
+import ./samples {
+  Sketch, ann, bob, cat, dan, hall_of, long, plan_in, round, seat_at, sketched_hall,
+}
+
+fn sample() -> Plan {
+  var party = plan_in(hall_of([Piece { ..long(1, 1), name: "Top" }, round(12, 3)]))
+  seat_at(edit party, ann, 0, 1)
+  seat_at(edit party, cat, 4, 1)
+  party.set_feud(ann, cat, true)
+  party.set_apart_cm(250)
+  party
+}
+
+test "a plan reads back as it was" { expect decode(encode(sample())) == sample() }
+
+test "everybody is back in their place, even after deletions" (
+  sketches: List<Sketch>,
+  picks: [u8; 4],
+) {
+  var party = plan_in(sketched_hall(sketches))
+  chairs = party.hall.chairs.keys()
+  for index, id in [ann, bob, cat, dan] {
+    if chairs.get(Int(picks[index]) % (chairs.size + 1)) is some(chair) { party.seat(id, chair) }
+  }
+
+  party.set_feud(bob, dan, true)
+  party.remove_guest(ann)
+  party.set_hall(party.hall.without_pieces([PieceId(1)]))
+
+  reopened = decode(encode(party))
+  expect reopened.hall.pieces.values() == party.hall.pieces.values()
+  expect reopened.guests.map((id, _) => reopened.place_of(id))
+    == party.guests.map((id, _) => party.place_of(id))
+  expect reopened.foes_of(GuestId(1)) == [GuestId(3)]
+  for printout in Printout.all {
+    expect printouts.text(reopened, printout) == printouts.text(party, printout)
+  }
+}
+
+test "a file that breaks a rule is refused" {
+  (before, after, reason) = each(
+    (`"slot":1`, `"slot":0`, "Cat Moss is in a chair that's missing or taken"),
+    (`"slot":1`, `"slot":99`, "Cat Moss is in a chair that's missing or taken"),
+    (`"x":12`, `"x":65535`, "stick out"),
+    (`"x":12,"y":3`, `"x":2,"y":2`, "on top of another"),
+    (`"Bob"`, `"ann"`, "already on the list"),
+    (`[0,2]`, `[2,2]`, "isn't two of the guests"),
+    (`[0,2]`, `[0,4]`, "isn't two of the guests"),
+    (`"width":25`, `"width":0`, "width"),
+    (`"width":25`, `"width":25,"band":true`, "known to this version"),
+  )
+  compact = encode(sample()).replace("\n", "").replace(" ", "")
+  _ = decode(compact.replace(before, after)) catch damaged {
+    expect damaged.reason.contains(reason)
+    return
+  }
+
+  panic("it was accepted")
+}
