@@ -1,9 +1,61 @@
 // The state of the interface, and what the user can do to it. Nothing here knows about the screen.
+part arranging
+
 import ./grid { Direction, Square }
 import ./hall { Hall }
+import ./plan { Plan }
 
-pub data App { hall: Hall = Hall.empty(25, 15), cursor: Square = Square { x: 3, y: 3 } }
+pub type App {
+  pub readonly plan: Frozen<Plan>,
+  // Goes up whenever the plan changes.
+  pub readonly revision: Int = 0,
+  pub readonly cursor: Square = Square { x: 0, y: 0 },
+  // What the last action did, or why it was refused.
+  pub readonly notice: Text = "",
+  pub readonly carry: Carry? = none,
+  past: List<Frozen<Plan>> = [],
+  future: List<Frozen<Plan>> = [],
+}
+
+// A new hall fits an 80 by 24 terminal.
+pub fn empty_plan() -> Plan { Plan(Hall.empty(25, 15)) }
+
+pub fn App.new(take party: Plan) -> App {
+  App { cursor: party.hall.floor().nearest(Square { x: 3, y: 3 }), plan: Frozen.of(party) }
+}
 
 pub fn App.move_cursor(edit self, direction: Direction, count: Int) {
-  @cursor = @hall.floor().nearest(@cursor.step(direction, count))
+  to = @plan.hall.floor().nearest(@cursor.step(direction, count))
+  @drag((to.x - @cursor.x).abs() + (to.y - @cursor.y).abs(), direction)
+  @cursor = to
+}
+
+pub fn App.say(edit self, notice: Str) { @notice = notice }
+
+// Every change to the plan comes through here, and is one step to undo.
+fn App.commit(edit self, take changed: Plan) {
+  if changed == @plan.value { return }
+  @past.push(@plan)
+  @future.clear()
+  @show_plan(Frozen.of(changed))
+}
+
+fn App.show_plan(edit self, take party: Frozen<Plan>) {
+  @plan = party
+  @revision += 1
+  @cursor = @plan.hall.floor().nearest(@cursor)
+}
+
+pub fn App.undo(edit self) {
+  earlier = @past.pop() else return @say("There's nothing to undo.")
+  @future.push(@plan)
+  @show_plan(earlier)
+  @say("Undone.")
+}
+
+pub fn App.redo(edit self) {
+  later = @future.pop() else return @say("There's nothing to redo.")
+  @past.push(@plan)
+  @show_plan(later)
+  @say("Redone.")
 }

@@ -1,10 +1,12 @@
 // Draws the hall from above. A square is two columns by one row, which looks square on a terminal.
-import extra/tui { Frame, Style }
+import extra/tui { Color, Frame, Style }
+import ./app { App }
 import ./grid { Square }
 import ./hall { Hall }
+import ./piece { Piece }
 
 const floor_style = Style { dim: true }
-const cursor_style = Style { color: :yellow, bold: true, reverse: true }
+const cursor_style = Style { color: :cyan, bold: true, reverse: true }
 
 // `origin` is the square at the frame's top left corner.
 type Sheet { frame: Frame, origin: Square }
@@ -13,23 +15,77 @@ fn Sheet.put(edit self, square: Square, text: Str, style: Style) {
   @frame.put((square.x - @origin.x) * 2, square.y - @origin.y, text, style)
 }
 
-// The first square to show along one wall. A hall that's too large scrolls to keep the cursor
-// near the middle.
+// The first square to show along one wall. A hall that's too large scrolls to keep the cursor near
+// the middle.
 fn first_shown(cursor: Int, hall_squares: Int, screen_squares: Int) -> Int {
   max(0, min(cursor - screen_squares / 2, hall_squares - screen_squares))
 }
 
-pub fn draw(edit frame: Frame, hall: Hall, cursor: Square) {
+pub fn draw(edit frame: Frame, state: App) {
+  room = state.plan.hall
   origin = Square {
-    x: first_shown(cursor.x, hall.width, frame.columns / 2),
-    y: first_shown(cursor.y, hall.depth, frame.rows),
+    x: first_shown(state.cursor.x, room.width, frame.columns / 2),
+    y: first_shown(state.cursor.y, room.depth, frame.rows),
   }
 
   var sheet = Sheet { frame: Frame.new((frame.columns, frame.rows)), origin }
-  for y in origin.y..min(hall.depth, origin.y + frame.rows) {
-    sheet.put(Square { x: 0, y }, "· ".repeat(hall.width), floor_style)
+  for y in origin.y..min(room.depth, origin.y + frame.rows) {
+    sheet.put(Square { x: 0, y }, "· ".repeat(room.width), floor_style)
   }
 
-  sheet.put(cursor, "[]", cursor_style)
+  if state.carry is some(carry) {
+    sheet.draw_carrying(state, carry)
+  } else {
+    sheet.draw_furniture(room, [])
+    sheet.draw_cursor(state)
+  }
+
   frame = sheet.frame
+}
+
+// Shows the hall as it will be if the pieces are put down here, so chairs come and go at a join as
+// they move.
+fn Sheet.draw_carrying(edit self, state: App, carry: app.Carry) {
+  preview = state.plan.hall.with_pieces(carry.pieces) catch _ {
+    @draw_furniture(state.plan.hall.without_pieces(carry.pieces.keys()), [])
+    for _, carried in carry.pieces { @draw_piece(carried, "✗", :red) }
+    return
+  }
+
+  @draw_furniture(preview, carry.pieces.keys())
+}
+
+fn Sheet.draw_furniture(edit self, room: Hall, carried: [piece.PieceId]) {
+  for joined in room.tables.all {
+    for index, id in joined.pieces {
+      label = if index == 0 { "{joined.number}" } else { "" }
+      @draw_piece(room.pieces[id], label, if carried.has(id) { :cyan } else { :usual })
+    }
+  }
+
+  for _, chair in room.chairs { @put(chair.square, "()", Style {}) }
+}
+
+fn Sheet.draw_piece(edit self, shown: Piece, label: Str, color: Color) {
+  top = shown.top()
+  (cloth, rim) = (Style { color, reverse: true }, Style { color })
+  for y in top.top..=top.bottom {
+    is_curved = shown.shape is :round(_) and y != shown.at.y
+    start = Square { x: top.left, y }
+    if is_curved {
+      @put(start, if y == top.top { "▄████▄" } else { "▀████▀" }, rim)
+    } else {
+      @put(start, "██".repeat(top.right - top.left + 1), rim)
+    }
+  }
+
+  middle = Square { x: (top.left + top.right) / 2, y: (top.top + top.bottom) / 2 }
+  if not label.is_empty() {
+    @put(middle, label.pad_start(2), Style { ..cloth, bold: true })
+  }
+}
+
+fn Sheet.draw_cursor(edit self, state: App) {
+  is_chair = state.plan.hall.chair_at(state.cursor) is not none
+  @put(state.cursor, if is_chair { "()" } else { "[]" }, cursor_style)
 }

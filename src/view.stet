@@ -1,6 +1,6 @@
 // What the screen shows, and what each key does.
 import extra/term_ui as ui
-import extra/tui { Key }
+import extra/tui { Key, Style }
 import ./app { App }
 import ./floor
 import ./grid { Direction, metres, square_cm }
@@ -16,21 +16,83 @@ const arrows: [(Key, Direction); 4] = [
 const long_step = 5
 
 // This runs again after every key or timer, so it changes the state only inside a handler.
-pub fn show(edit app: App) {
-  hall_panel(edit app)
-  if ui.is_pressed(:char('q'), help: "quit") { ui.quit() }
+pub fn show(edit state: App) {
+  // A notice stays until the next key.
+  ui.intercept_keys(_ => {
+    state.say("")
+    false
+  })
+
+  hall_panel(edit state)
+  status_line(state)
+  if state.carry is none { general_keys(edit state) }
   ui.key_help()
 }
 
-fn hall_panel(edit app: App) {
-  title = "Hall, {metres(app.hall.width * square_cm)} by {metres(app.hall.depth * square_cm)}"
+fn pressed(char: Char, help: Str = "") -> Bool { ui.is_pressed(:char(char), help: help) }
+
+fn general_keys(edit state: App) {
+  if pressed('z') { state.undo() }
+  if pressed('y') { state.redo() }
+  if pressed('q', "quit") { ui.quit() }
+}
+
+fn hall_panel(edit state: App) {
+  (width, depth) = (state.plan.hall.width, state.plan.hall.depth)
+  title = "Hall, {metres(width * square_cm)} by {metres(depth * square_cm)}"
   ui.panel(title, width: :fill, height: :fill, () => {
     ui.control("hall", height: :fill, _ => {
-      ui.canvas((edit frame) => floor.draw(edit frame, app.hall, app.cursor))
+      ui.canvas((edit frame) => floor.draw(edit frame, state))
       for (key, direction) in arrows {
-        if ui.is_pressed(key) { app.move_cursor(direction, 1) }
-        if ui.is_pressed(key, mods: :shift) { app.move_cursor(direction, long_step) }
+        if ui.is_pressed(key) { state.move_cursor(direction, 1) }
+        if ui.is_pressed(key, mods: :shift) { state.move_cursor(direction, long_step) }
       }
+
+      if state.carry is none { hall_keys(edit state) } else { carrying_keys(edit state) }
     })
   })
+}
+
+fn hall_keys(edit state: App) {
+  if pressed('r', "round") { state.bring_in(:round(8)) }
+  if pressed('l', "long") { state.bring_in(:long(3)) }
+  if pressed('m', "move") { state.pick_up_table() }
+  if pressed('M') { state.pick_up_piece() }
+  if pressed('x') { state.delete_table() }
+}
+
+fn carrying_keys(edit state: App) {
+  if ui.is_pressed(:enter, help: "put down") { state.put_down() }
+  if pressed('t', "turn") { state.turn_carried() }
+  if pressed('+', "larger") or pressed('=') { state.resize_carried(1) }
+  if pressed('-', "smaller") { state.resize_carried(-1) }
+  if pressed('x', "delete") { state.delete_table() }
+  if ui.is_pressed(:escape, help: "cancel") { state.put_back() }
+}
+
+fn status_line(state: App) {
+  if not state.notice.is_empty() {
+    return ui.label(state.notice, style: Style { color: :yellow })
+  }
+
+  ui.label(
+    if state.carry is some(carry) { carry_status(state, carry) } else { cursor_status(state) }
+  )
+}
+
+fn cursor_status(state: App) -> Text {
+  if state.plan.hall.pieces.is_empty() { return "Press r for a round table, or l for a long one." }
+  joined = state.table_here() else return ""
+  joined.title()
+}
+
+// Says what putting the pieces down would do.
+fn carry_status(state: App, carry: app.Carry) -> Text {
+  preview = state.plan.hall.with_pieces(carry.pieces) catch misfit { return misfit.message }
+  joined = preview.tables.with_piece(carry.pieces.keys()[0])
+  chairs = preview.chairs_around(joined).size.with_noun("chair", "chairs")
+  verb = if joined.pieces.size > carry.pieces.size { "Joins into" } else { "Makes" }
+  losers = state.unseated_by(preview)
+  warning = if losers.is_empty() { "" } else { " Unseats {state.names(losers)}." }
+  "{verb} one table with {chairs}.{warning}"
 }

@@ -1,16 +1,19 @@
 // A Session runs the view with no terminal.
 import ./grid { Square }
+import ./plan
+import ./samples { ann, bob, cat, dan, hall_of, long, plan_in, seat_at }
 
 const up = "\x1b[A"
 const down = "\x1b[B"
 const right = "\x1b[C"
 const left = "\x1b[D"
+const escape = "\x1b"
 
 // Somebody at an 80 by 24 terminal, and what they see.
 type User { app: App, session: ui.Session, screen: Text = "" }
 
-fn User.new(take app: App = App {}) -> User {
-  var user = User { app, session: ui.Session.new((80, 24)) }
+fn User.new(take party: plan.Plan = app.empty_plan()) -> User {
+  var user = User { app: App(party), session: ui.Session.new((80, 24)) }
   user.press("")
   user
 }
@@ -37,4 +40,57 @@ test "a large hall scrolls to keep the cursor in sight" {
   user.session.resize((30, 12))
   user.press(right.repeat(30) + down.repeat(30))
   expect user.screen.contains("[]")
+}
+
+test "a table is drawn with its number and its chairs" {
+  var user = User()
+  user.press("r\r")
+  expect user.screen.contains("()▄████▄()") and user.screen.contains("Table 1")
+  user.press("m++\r")
+  expect user.app.plan.hall.chairs.size == 10
+}
+
+test "a table that doesn't fit can't be put down" {
+  var user = User()
+  user.press("r\rl\r")
+  expect user.screen.contains("One table would be on top of another.")
+  user.press(escape)
+  expect user.app.carry is none and user.app.plan.hall.pieces.size == 1
+}
+
+// The cursor starts on the second of two long tables. Ann is at the near end of the first.
+fn beside_ann() -> User {
+  var party = plan_in(hall_of([long(8, 3), long(3, 3)]))
+  seat_at(edit party, ann, 7, 3)
+  seat_at(edit party, bob, 3, 2)
+  User(party)
+}
+
+test "a join says whom it will unseat, and can be undone" {
+  var user = beside_ann()
+  user.press("m" + right + right)
+  expect user.screen.contains("Joins into one table with 14 chairs. Unseats Ann Lee.")
+  user.press("\r")
+  expect user.screen.contains("Unseated Ann Lee.") and user.app.plan.unseated() == [ann, cat, dan]
+  user.press("z")
+  expect user.app.plan.value == beside_ann().app.plan.value
+  user.press("y")
+  expect user.app.plan.hall.tables.all.size == 1
+}
+
+test "carrying a table past another unseats nobody" {
+  var user = beside_ann()
+  user.press("m" + right.repeat(12) + "t\r")
+  expect user.app.plan.unseated() == [cat, dan]
+  expect user.app.plan.place_of(bob)?.square == Square { x: 16, y: 3 }
+}
+
+test "a joined table moves and is deleted as one, and M pulls a piece out" {
+  var user = beside_ann()
+  user.press("m" + right + right + "\rm" + down + down + "\r")
+  expect user.app.plan.hall.tables.all.size == 1
+  user.press("x")
+  expect user.app.plan.hall.pieces.is_empty() and user.app.plan.unseated().size == 4
+  user.press("zM" + left.repeat(3) + "\r")
+  expect user.app.plan.hall.tables.all.size == 2 and user.app.plan.hall.chairs.size == 16
 }

@@ -1,0 +1,87 @@
+// Placing, moving and deleting tables.
+part of app
+
+import ./guest { GuestId }
+import ./hall { Pieces }
+import ./piece { Piece, Shape }
+import ./tables { Table }
+
+// Pieces that follow the cursor. The plan doesn't change until they're put down, so carrying one
+// past another table unseats nobody.
+pub data Carry { pieces: Pieces }
+
+pub fn App.bring_in(edit self, shape: Shape) {
+  new_piece = Piece { shape, at: @cursor }
+  @carry = Carry { pieces: Map.of_pairs([(@plan.hall.unused_id(), new_piece)]) }
+}
+
+// The table that has its top or one of its chairs at the cursor.
+pub fn App.table_here(self) -> Table? { @plan.hall.tables.with_piece(try @piece_here()) }
+
+fn App.piece_here(self) -> piece.PieceId? {
+  @plan.hall.piece_at(@cursor) else @plan.hall.chair_at(@cursor)?.piece
+}
+
+pub fn App.pick_up_table(edit self) {
+  joined = @table_here() else return @say("There's no table here.")
+  @carry = Carry { pieces: @plan.hall.pieces.filter((id, _) => joined.pieces.has(id)) }
+}
+
+// Pulls one piece out of a joined table.
+pub fn App.pick_up_piece(edit self) {
+  here = @piece_here() else return @say("There's no table here.")
+  @carry = Carry { pieces: @plan.hall.pieces.filter((id, _) => id == here) }
+}
+
+fn App.drag(edit self, count: Int, direction: Direction) {
+  edit carry = @carry else return
+  for id in carry.pieces.keys() { carry.pieces[id] = carry.pieces[id].moved(direction, count) }
+}
+
+pub fn App.turn_carried(edit self) {
+  edit carry = @carry else return
+  for id in carry.pieces.keys() { carry.pieces[id] = carry.pieces[id].turned(@cursor) }
+}
+
+pub fn App.resize_carried(edit self, change: Int) {
+  edit carry = @carry else return
+  [id] = carry.pieces.keys() else return @say("Resize one piece at a time. Press Esc, and then M.")
+  carry.pieces[id] =
+    carry.pieces[id].resized(change) else return @say("It doesn't come in that size.")
+}
+
+pub fn App.put_back(edit self) { @carry = none }
+
+pub fn App.put_down(edit self) {
+  carry = @carry else return
+  changed = @plan.hall.with_pieces(carry.pieces) catch misfit { return @say(misfit.message) }
+  @change_hall(changed)
+}
+
+// Deletes what's being carried, or else the whole table at the cursor.
+pub fn App.delete_table(edit self) {
+  if @carry is none { @pick_up_table() }
+  carry = @carry else return
+  @change_hall(@plan.hall.without_pieces(carry.pieces.keys()))
+}
+
+fn App.change_hall(edit self, take changed: Hall) {
+  losers = @unseated_by(changed)
+  if not losers.is_empty() { @say("Unseated {@names(losers)}. Press z to undo.") }
+
+  var next = @plan.value
+  next.set_hall(changed)
+  @carry = none
+  @commit(next)
+}
+
+// The guests whose chairs aren't in that hall.
+pub fn App.unseated_by(self, changed: Hall) -> List<GuestId> {
+  @plan.seats.keys().filter(id => not changed.chairs.has(@plan.seats[id]))
+}
+
+// Short enough for the status line.
+pub fn App.names(self, ids: [GuestId]) -> Text {
+  if ids.size > 2 { return "{ids.size} guests" }
+  ids.map(id => @plan.guests[id].name()).join(" and ")
+}
