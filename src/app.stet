@@ -12,6 +12,8 @@ pub type App {
   pub readonly cursor: Square = Square { x: 0, y: 0 },
   // What the last action did, or why it was refused.
   pub readonly notice: Text = "",
+  // Why the last save failed, or empty.
+  pub readonly save_problem: Text = "",
   pub readonly carry: Carry? = none,
   past: List<Frozen<Plan>> = [],
   future: List<Frozen<Plan>> = [],
@@ -31,6 +33,8 @@ pub fn App.move_cursor(edit self, direction: Direction, count: Int) {
 }
 
 pub fn App.say(edit self, notice: Str) { @notice = notice }
+
+pub fn App.set_save_problem(edit self, problem: Str) { @save_problem = problem }
 
 // Every change to the plan comes through here, and is one step to undo.
 fn App.commit(edit self, take changed: Plan) {

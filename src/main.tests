@@ -1,37 +1,114 @@
-// These tests run the real main on a fake terminal. Time is simulated, so waiting takes no time.
-import sockets { FakeSignals }
-import system { FakeEnv, FakeLog, FakeStdin, FakeStdout }
-import unix { FakeTerminal }
+// These tests run the real main on a simulated machine. Time is simulated too.
+import extra/tui
+import server/scenarios {
+  HostProcess, becomes_true, main_host, read_file, run_command, start_command, wait, write_file,
+}
+import ./plan { Plan }
 
-with Env = FakeEnv.new(),
-  Log = FakeLog.new(),
-  Signals = FakeSignals.new(),
-  Stdin = FakeStdin { input: [], stays_open: true },
-  Stdout, Console = FakeStdout.new(),
-  Terminal = FakeTerminal.new()
+// Leaves the cursor clear of the table that was last put down.
+const aside = "\x1b[1;2C"
 
-test "q quits, and the terminal is put back" {
-  // If the q were lost, the program would rightly keep running.
-  run_as_written()
-  Stdin.after(2s, "q")
-  expect main() == 0 and Terminal.mode is :normal
-  expect Stdout.out.contains("Hall")
+fn screen(program: HostProcess) -> Text {
+  var pane = tui.Pane.new(80, 24, 0)
+  _ = pane.push(program.terminal_output().bytes)
+  pane.frame(0).text()
 }
 
-test "Ctrl-C isn't a success" {
-  run_as_written()
-  Stdin.after(1s, "\x03")
-  expect main() == 130
+// Types the keys, and waits for the screen to show the text.
+fn press(program: HostProcess, keys: Str, expected: Str) {
+  program.type_text(keys)
+  expect becomes_true(2s, () => screen(program).contains(expected))
 }
 
-test "the terminal is put back after SIGTERM" {
-  run_as_written()  // If the signal were lost, the program would rightly keep running.
-  Signals.after(1s, :term)
-  _ = main()
-  expect Terminal.mode is :normal and Signals.exit_signal == :term
+fn start(arguments: Str = "plan.json") -> HostProcess {
+  program = start_command(arguments, has_terminal: true)
+  press(program, "", "Hall")
+  program
 }
 
-test "it says so if there's no terminal" {
-  Terminal.attached = false
-  expect main() == 1 and Log.lines.any(line => line.contains("can't use the terminal"))
+fn saved() -> Plan {
+  plan_file.decode(read_file("plan.json") else panic("nothing was saved"))
+}
+
+test "the plan is saved however the program ends, and reopens" with scenarios {
+  scenarios.run(main, autostart: false, () => {
+    program = start()
+    press(program, "r\r", "Table 1")
+    match each(0..4) {
+      0 => {
+        program.type_text("q")
+        expect program.wait_for_exit(1s) == 0
+      }
+      1 => {
+        program.type_text("\x03")
+        expect program.wait_for_exit(1s) == 130
+      }
+      2 => program.signal(:term)
+      else => {
+        wait(1s)
+        program.signal(:kill)
+      }
+    }
+
+    wait(1s)
+    press(start(), "", "Table 1")
+  })
+}
+
+test "two copies don't overwrite each other's work" with scenarios {
+  scenarios.run(main, autostart: false, () => {
+    (first, second) = (start(), start())
+    first.type_text("r\r")
+    second.type_text("l\r")
+    wait(3s)
+    is_first_saved = saved().hall.pieces.values()[0].shape is :round(_)
+    loser = if is_first_saved { second } else { first }
+    press(loser, "", "NOT SAVED: another program has changed the file")
+
+    before = read_file("plan.json")
+    loser.type_text("q")
+    expect loser.wait_for_exit(1s) == 1 and read_file("plan.json") == before
+    expect loser.terminal_output().contains(`"pieces"`)
+  })
+}
+
+test "a full disk is reported, and the plan is saved once there's room" with scenarios {
+  scenarios.run(main, autostart: false, () => {
+    program = start()
+    main_host().edit_disk(disk => disk.free_bytes = 0)
+    press(program, "r\r", "NOT SAVED")
+    main_host().edit_disk(disk => disk.free_bytes = 1_000_000)
+    expect becomes_true(2s, () => not screen(program).contains("NOT SAVED"))
+    expect saved().hall.pieces.size == 1
+  })
+}
+
+test "whatever fails during a save, the file holds the old plan or the new one" with scenarios {
+  scenarios.run(main, autostart: false, () => {
+    press(start(), "r\rq", "")
+    wait(1s)
+    program = start()
+    simulate(() => {
+      program.type_text(aside + "r\r")
+      wait(1s)
+    })
+
+    expect saved().hall.pieces.size is 1 | 2
+  })
+}
+
+test "a file that isn't a plan is left alone" with scenarios {
+  scenarios.run(main, autostart: false, () => {
+    write_file("plan.json", "shopping list")
+    outcome = run_command("plan.json")
+    expect outcome.exit_code == 1 and outcome.stderr.contains("isn't a valid plan")
+    expect read_file("plan.json") == "shopping list"
+  })
+}
+
+test "it says so if there's no terminal" with scenarios {
+  scenarios.run(main, autostart: false, () => {
+    outcome = run_command("plan.json")
+    expect outcome.exit_code == 1 and outcome.stderr.contains("can't use the terminal")
+  })
 }

@@ -71,6 +71,14 @@ fn carrying_keys(edit state: App) {
 }
 
 fn status_line(state: App) {
+  if not state.save_problem.is_empty() {
+    ui.label("NOT SAVED: {state.save_problem}", style: Style {
+      color: :red,
+      bold: true,
+      reverse: true,
+    })
+  }
+
   if not state.notice.is_empty() {
     return ui.label(state.notice, style: Style { color: :yellow })
   }

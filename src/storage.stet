@@ -1,0 +1,44 @@
+// Keeps the plan in its file, without overwriting what anybody else has saved there.
+import io
+import ./app
+import ./plan { Plan }
+import ./plan_file
+
+pub type Storage {
+  path: Path,
+  // What the file may hold if nobody else has touched it. A save that failed may still have gone
+  // through, so after one there are two possibilities.
+  ours: List<List<u8>>,
+}
+
+pub data ChangedElsewhere {}
+
+ChangedElsewhere is Shown {
+  fn text(self) -> LogLine { "another program has changed the file" }
+}
+
+// A file that doesn't exist yet is an empty plan.
+pub fn open(path: Path) -> (Storage, Plan) {
+  bytes = io.read(path) catch io.Error { reason: :missing, .. } {
+    return (Storage { path, ours: [] }, app.empty_plan())
+  }
+
+  party = plan_file.decode(bytes)
+  (Storage { path, ours: [bytes] }, party)
+}
+
+pub fn Storage.save(edit self, party: Plan) {
+  bytes = plan_file.encode(party).into_bytes()
+  path = @path
+  io.update(path, wait: 2s, found => {
+    if found is some(current) and not @ours.any(known => known == current) {
+      fail ChangedElsewhere {}
+    }
+
+    @ours = [bytes]
+    if found is some(current) { @ours.push(copy current) }
+    bytes
+  })
+
+  @ours = [bytes]
+}
