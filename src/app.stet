@@ -1,6 +1,7 @@
 // The state of the interface, and what the user can do to it. Nothing here knows about the screen.
-part arranging
+part arranging, inviting
 
+import ./dialogs { Dialog }
 import ./grid { Direction, Square }
 import ./hall { Hall }
 import ./plan { Plan }
@@ -15,6 +16,10 @@ pub type App {
   // Why the last save failed, or empty.
   pub readonly save_problem: Text = "",
   pub readonly carry: Carry? = none,
+  // The guests in the order of the list on the screen.
+  pub readonly listed: List<GuestId>,
+  pub readonly selected_row: Size = 0,
+  pub dialog: Dialog? = none,
   past: List<Frozen<Plan>> = [],
   future: List<Frozen<Plan>> = [],
 }
@@ -23,7 +28,11 @@ pub type App {
 pub fn empty_plan() -> Plan { Plan(Hall.empty(25, 15)) }
 
 pub fn App.new(take party: Plan) -> App {
-  App { cursor: party.hall.floor().nearest(Square { x: 3, y: 3 }), plan: Frozen.of(party) }
+  App {
+    cursor: party.hall.floor().nearest(Square { x: 3, y: 3 }),
+    listed: list_order(party),
+    plan: Frozen.of(party),
+  }
 }
 
 pub fn App.move_cursor(edit self, direction: Direction, count: Int) {
@@ -47,6 +56,7 @@ fn App.commit(edit self, take changed: Plan) {
 fn App.show_plan(edit self, take party: Frozen<Plan>) {
   @plan = party
   @revision += 1
+  @relist()
   @cursor = @plan.hall.floor().nearest(@cursor)
 }
 

@@ -57,7 +57,7 @@ fn open(path: Path) -> State {
 // Takes over the terminal, runs the view until it ends, and then puts the terminal back.
 fn run_on_screen(edit state: State) -> ui.Ending {
   (ending, received) = terminal.full_screen(time_to_stop, screen => with ScreenIo = screen.io() {
-    options = ui.Options { uses_alt: false }
+    options = ui.Options { uses_alt: false, uses_mouse: false }
     ui.run(edit state, options, (edit draft, edit provider) => with ui.View = edit provider {
       view.show(edit draft.app)
       autosave(edit draft)

@@ -2,7 +2,9 @@
 import extra/term_ui as ui
 import extra/tui { Key, Style }
 import ./app { App }
+import ./dialogs { GuestForm }
 import ./floor
+import ./guest_panel
 import ./grid { Direction, metres, square_cm }
 
 const arrows: [(Key, Direction); 4] = [
@@ -17,21 +19,27 @@ const long_step = 5
 
 // This runs again after every key or timer, so it changes the state only inside a handler.
 pub fn show(edit state: App) {
-  // A notice stays until the next key.
-  ui.intercept_keys(_ => {
+  // A notice stays until the next key, and the focus stays in the hall while a table is carried.
+  ui.intercept_keys(event => {
     state.say("")
-    false
+    state.carry is not none and event is :key(:tab, _)
   })
 
-  hall_panel(edit state)
+  ui.row(height: :fill, () => {
+    hall_panel(edit state)
+    guest_panel.show(edit state)
+  })
+
   status_line(state)
   if state.carry is none { general_keys(edit state) }
   ui.key_help()
+  dialogs.show(edit state)
 }
 
-fn pressed(char: Char, help: Str = "") -> Bool { ui.is_pressed(:char(char), help: help) }
+pub fn pressed(char: Char, help: Str = "") -> Bool { ui.is_pressed(:char(char), help: help) }
 
 fn general_keys(edit state: App) {
+  if pressed('a', "add guests") { state.dialog = :guest_form(GuestForm {}) }
   if pressed('z') { state.undo() }
   if pressed('y') { state.redo() }
   if pressed('q', "quit") { ui.quit() }

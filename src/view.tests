@@ -94,3 +94,31 @@ test "a joined table moves and is deleted as one, and M pulls a piece out" {
   user.press("zM" + left.repeat(3) + "\r")
   expect user.app.plan.hall.tables.all.size == 2 and user.app.plan.hall.chairs.size == 16
 }
+
+test "a household is added one after another" {
+  var user = User()
+  user.press("aAnn\tLee\tThe Lees\tFish\rBob\r")
+  expect user.screen.contains("Added Bob Lee.")
+  user.press("ann\r")
+  expect user.screen.contains("ann Lee is already on the list.")
+  user.press(escape)
+  expect user.screen.contains("Unseated (2)") and user.screen.contains("Household: The Lees")
+  expect user.app.plan.guests.map((_, person) => person.details.meal) == ["Fish", ""]
+}
+
+test "the list has the unseated and then the seated, and follows a guest who is changed" {
+  var user = beside_ann()
+  expect user.app.listed == [dan, cat, ann, bob] and user.screen.contains("Seated (2)")
+  user.press("\te\t\tZed\tVeg\r")
+  expect user.app.listed == [cat, dan, ann, bob] and user.screen.contains("Meal: Veg")
+}
+
+test "a guest can be removed, and brought back" {
+  var user = beside_ann()
+  user.press("\t" + down.repeat(3) + "x")
+  expect user.app.listed == [dan, cat, ann] and user.app.selected() == ann
+  user.press("xxxx")
+  expect user.screen.contains("Nobody yet")
+  user.press("zzzz")
+  expect user.app.plan.value == beside_ann().app.plan.value
+}

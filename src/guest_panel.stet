@@ -1,0 +1,53 @@
+// The list of guests beside the hall.
+import extra/term_ui as ui
+import extra/tui { Style }
+import ./app { App }
+import ./dialogs { GuestForm }
+import ./guest { GuestId }
+import ./view { pressed }
+
+const heading_style = Style { bold: true, color: :magenta }
+
+pub fn show(edit state: App) {
+  ui.panel("Guests", width: :percent(35), height: :fill, () => {
+    if state.listed.is_empty() { ui.text("Nobody yet. Press a to add a guest.") }
+    row = ui.list("guests", state.listed.size, state.selected_row, index => guest_row(state, index))
+    state.select_row(row)
+    if state.selected() is some(id) {
+      details(state, id)
+      if state.carry is none { keys(edit state, id) }
+    }
+  })
+}
+
+// The first of the unseated and the first of the seated each have a heading above them.
+fn guest_row(state: App, index: Size) {
+  id = state.listed[index]
+  seated = state.plan.seats.size
+  unseated = state.listed.size - seated
+  if index == unseated {
+    ui.label("Seated ({seated})", style: heading_style)
+  } else if index == 0 {
+    ui.label("Unseated ({unseated})", style: heading_style)
+  }
+
+  ui.row(gap: 1, () => {
+    ui.label(" {state.plan.guests[id].name()}", width: :fill)
+    if state.plan.table_of(id) is some(joined) { ui.label("{joined.number}") }
+  })
+}
+
+fn details(state: App, id: GuestId) {
+  about = state.plan.guests[id].details
+  ui.separator()
+  ui.label("Household: {about.household}")
+  ui.label("Meal: {about.meal}")
+}
+
+fn keys(edit state: App, id: GuestId) {
+  if pressed('e', "edit") {
+    state.dialog = :guest_form(GuestForm { id, details: state.plan.guests[id].details })
+  }
+
+  if pressed('x', "remove") { state.remove_selected() }
+}

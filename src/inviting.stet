@@ -1,0 +1,50 @@
+// The guest list: choosing, adding, changing and removing guests.
+part of app
+
+import ./guest { Details, Guest }
+
+// The unseated come first. Within each part, a household stays together.
+fn list_order(party: Plan) -> List<GuestId> {
+  party.guests.keys().sorted_by(id => {
+    person = party.guests[id]
+    group = if person.household_key.is_empty() {
+      person.name_key[..]
+    } else {
+      person.household_key[..]
+    }
+
+    (party.seats.has(id), group)
+  })
+}
+
+pub fn App.selected(self) -> GuestId? { @listed.get(@selected_row) }
+
+pub fn App.select_row(edit self, row: Size) { @selected_row = row }
+
+pub fn App.select(edit self, id: GuestId) {
+  @selected_row = @listed.find(id) else panic("every guest is listed")
+}
+
+// Keeps the same guest selected, or the same row if they've gone.
+fn App.relist(edit self) {
+  was = @selected()
+  @listed = list_order(@plan.value)
+  if was is some(id) and @plan.guests.has(id) { return @select(id) }
+  @selected_row = min(@selected_row, max(@listed.size - 1, 0))
+}
+
+// Adds a guest, or changes the one who has this id.
+pub fn App.put_guest(edit self, id: GuestId, details: Details) {
+  var next = @plan.value
+  next.put_guest(id, Guest(details))
+  @commit(next)
+  @select(id)
+}
+
+pub fn App.remove_selected(edit self) {
+  id = @selected() else return
+  @say("Removed {@names([id])}. Press z to undo.")
+  var next = @plan.value
+  next.remove_guest(id)
+  @commit(next)
+}
