@@ -1,5 +1,5 @@
 // The state of the interface, and what the user can do to it. Nothing here knows about the screen.
-part arranging, inviting
+part arranging, inviting, seating
 
 import ./dialogs { Dialog }
 import ./grid { Direction, Square }

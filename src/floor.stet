@@ -3,9 +3,11 @@ import extra/tui { Color, Frame, Style }
 import ./app { App }
 import ./grid { Square }
 import ./hall { Hall }
-import ./piece { Piece }
+import ./piece { Piece, PieceId }
 
 const floor_style = Style { dim: true }
+const guest_style = Style { color: :green, bold: true }
+const selected_style = Style { color: :magenta, bold: true, underline: true }
 const cursor_style = Style { color: :cyan, bold: true, reverse: true }
 
 // `origin` is the square at the frame's top left corner.
@@ -36,7 +38,7 @@ pub fn draw(edit frame: Frame, state: App) {
   if state.carry is some(carry) {
     sheet.draw_carrying(state, carry)
   } else {
-    sheet.draw_furniture(room, [])
+    sheet.draw_furniture(state, room, [])
     sheet.draw_cursor(state)
   }
 
@@ -47,15 +49,15 @@ pub fn draw(edit frame: Frame, state: App) {
 // they move.
 fn Sheet.draw_carrying(edit self, state: App, carry: app.Carry) {
   preview = state.plan.hall.with_pieces(carry.pieces) catch _ {
-    @draw_furniture(state.plan.hall.without_pieces(carry.pieces.keys()), [])
+    @draw_furniture(state, state.plan.hall.without_pieces(carry.pieces.keys()), [])
     for _, carried in carry.pieces { @draw_piece(carried, "✗", :red) }
     return
   }
 
-  @draw_furniture(preview, carry.pieces.keys())
+  @draw_furniture(state, preview, carry.pieces.keys())
 }
 
-fn Sheet.draw_furniture(edit self, room: Hall, carried: [piece.PieceId]) {
+fn Sheet.draw_furniture(edit self, state: App, room: Hall, carried: [PieceId]) {
   for joined in room.tables.all {
     for index, id in joined.pieces {
       label = if index == 0 { "{joined.number}" } else { "" }
@@ -64,6 +66,11 @@ fn Sheet.draw_furniture(edit self, room: Hall, carried: [piece.PieceId]) {
   }
 
   for _, chair in room.chairs { @put(chair.square, "()", Style {}) }
+  for id, chair in state.plan.seats {
+    place = room.chairs.get(chair) else continue
+    style = if id == state.selected() { selected_style } else { guest_style }
+    @put(place.square, state.plan.guests[id].initials(), style)
+  }
 }
 
 fn Sheet.draw_piece(edit self, shown: Piece, label: Str, color: Color) {
@@ -86,6 +93,13 @@ fn Sheet.draw_piece(edit self, shown: Piece, label: Str, color: Color) {
 }
 
 fn Sheet.draw_cursor(edit self, state: App) {
-  is_chair = state.plan.hall.chair_at(state.cursor) is not none
-  @put(state.cursor, if is_chair { "()" } else { "[]" }, cursor_style)
+  mark: Text = if state.guest_here() is some(id) {
+    state.plan.guests[id].initials()
+  } else if state.chair_here() is not none {
+    "()"
+  } else {
+    "[]"
+  }
+
+  @put(state.cursor, mark, cursor_style)
 }

@@ -67,6 +67,18 @@ fn Details.name(self) -> Text { "{@first_name} {@last_name}".trim() }
 
 pub fn Guest.name(self) -> Text { @details.name() }
 
+// As much of the initials as fits on a chair.
+pub fn Guest.initials(self) -> Text {
+  (first, last) = (@details.first_name, @details.last_name)
+  short = if first.is_empty() or last.is_empty() {
+    @name()
+  } else {
+    unicode.first_graphemes(first, 1) + last
+  }
+
+  unicode.fit(short, 2, "")
+}
+
 // The name as an alphabetical list has it.
 pub fn Guest.listed_name(self) -> Text {
   if @details.first_name.is_empty() or @details.last_name.is_empty() { return @name() }

@@ -45,6 +45,12 @@ fn details(state: App, id: GuestId) {
 }
 
 fn keys(edit state: App, id: GuestId) {
+  if ui.is_pressed(:enter, help: "to a chair") {
+    state.go_to_guest(id)
+    ui.focus("hall")
+  }
+
+  if pressed('u', "unseat") { state.unseat(id) }
   if pressed('e', "edit") {
     state.dialog = :guest_form(GuestForm { id, details: state.plan.guests[id].details })
   }

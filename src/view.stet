@@ -62,6 +62,14 @@ fn hall_panel(edit state: App) {
 }
 
 fn hall_keys(edit state: App) {
+  if ui.is_pressed(:enter, help: "seat") { state.seat_selected() }
+  if pressed('h') { state.seat_household() }
+  if pressed(' ') { state.go_to_empty_chair() }
+  if state.guest_here() is some(id) {
+    if pressed('g') { state.select(id) }
+    if pressed('u') { state.unseat(id) }
+  }
+
   if pressed('r', "round") { state.bring_in(:round(8)) }
   if pressed('l', "long") { state.bring_in(:long(3)) }
   if pressed('m', "move") { state.pick_up_table() }
@@ -98,8 +106,23 @@ fn status_line(state: App) {
 
 fn cursor_status(state: App) -> Text {
   if state.plan.hall.pieces.is_empty() { return "Press r for a round table, or l for a long one." }
-  joined = state.table_here() else return ""
-  joined.title()
+  joined = state.table_here()
+    else return "{state.plan.seats.size} of {state.plan.guests.size} guests are seated, and there are {state.plan.hall.chairs.size} chairs."
+  if state.chair_here() is none {
+    chairs = state.plan.hall.chairs_around(joined)
+    taken = state.plan.seats.count((_, chair) => joined.pieces.has(chair.piece))
+    return "{joined.title()}, with {taken} of {chairs.size} chairs taken."
+  }
+
+  occupant = state.guest_here()
+  who: Text = if occupant is some(id) { state.names([id]) } else { "empty chair" }
+  offer: Text = if state.selected() is some(id) and id != occupant {
+    " Enter seats {state.names([id])} here."
+  } else {
+    ""
+  }
+
+  "{joined.title()}, {who}.{offer}"
 }
 
 // Says what putting the pieces down would do.

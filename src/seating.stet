@@ -1,0 +1,98 @@
+// Putting guests in chairs.
+part of app
+
+import ./hall { ChairId }
+
+pub fn App.chair_here(self) -> ChairId? { @plan.hall.chair_at(@cursor) }
+
+pub fn App.guest_here(self) -> GuestId? { @plan.occupant(try @chair_here()) }
+
+// Seats the selected guest at the cursor. If they were unseated, the next who is gets selected.
+pub fn App.seat_selected(edit self) {
+  id = @selected() else return @say("There's nobody to seat. Press a to add a guest.")
+  chair = @chair_here() else return @say("There's no chair here. Space goes to an empty one.")
+  was_seated = @plan.seats.has(id)
+  if @guest_here() is some(other) and other != id {
+    @say(
+      if was_seated {
+        "{@names([id, other])} changed places."
+      } else {
+        "Unseated {@names([other])}."
+      }
+    )
+  }
+
+  var next = @plan.value
+  next.seat(id, chair)
+  if was_seated { @commit(next) } else { @commit_and_select_next(next) }
+}
+
+// Seats those of the selected guest's household who are unseated, all or none, in the empty chairs
+// of this table that are nearest to the cursor.
+pub fn App.seat_household(edit self) {
+  id = @selected() else return @say("There's nobody to seat. Press a to add a guest.")
+  joined = @table_here() else return @say("There's no table here.")
+  person = @plan.guests[id]
+  waiting =
+    @plan.unseated().filter(other => other == id or person.shares_household(@plan.guests[other]))
+  if waiting.is_empty() {
+    return @say("All of {person.name()}'s household are seated.")
+  }
+
+  free = @plan.hall.chairs_around(joined)
+    .filter(chair => @plan.occupant(chair) is none)
+    .sorted_by(chair => @plan.hall.chairs[chair].square.distance_squared(@cursor))
+  if free.size < waiting.size {
+    return @say(
+      "There isn't room here for {@names(waiting)}: {free.size.with_noun("chair is", "chairs are")} empty."
+    )
+  }
+
+  var next = @plan.value
+  for index, member in waiting { next.seat(member, free[index]) }
+  @say("Seated {@names(waiting)}.")
+  @commit_and_select_next(next)
+}
+
+fn App.commit_and_select_next(edit self, take changed: Plan) {
+  next = (@listed[@selected_row..] + @listed[..@selected_row]).first_where(
+    id => not changed.seats.has(id)
+  )
+  @commit(changed)
+  if next is some(id) { @select(id) }
+}
+
+pub fn App.unseat(edit self, id: GuestId) {
+  var next = @plan.value
+  next.unseat(id)
+  @commit(next)
+  @select(id)
+}
+
+// Goes around each table in turn.
+pub fn App.go_to_empty_chair(edit self) {
+  room = @plan.hall
+  chairs = room.tables.all.flat_map(joined => room.chairs_around(joined))
+  start = if @chair_here() is some(here) {
+    (chairs.find(here) else panic("every chair is at a table")) + 1
+  } else if @table_here() is some(joined) {
+    room.tables.all[..joined.number - 1].sum(earlier => room.chairs_around(earlier).size)
+  } else {
+    0
+  }
+
+  taken = Set.of(@plan.seats.values())
+  empty = (chairs[start..] + chairs[..start]).first_where(chair => not taken.has(chair))
+    else return @say("There are no empty chairs.")
+  @cursor = room.chairs[empty].square
+}
+
+// Goes to the guest's chair, or to an empty one if they need one.
+pub fn App.go_to_guest(edit self, id: GuestId) {
+  @select(id)
+  if @plan.place_of(id) is some(place) {
+    @cursor = place.square
+  } else if @chair_here() is none or @guest_here() is not none {
+    @go_to_empty_chair()
+  }
+}
