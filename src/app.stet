@@ -4,7 +4,8 @@ part arranging, inviting, seating
 import ./dialogs { Dialog }
 import ./grid { Direction, Square }
 import ./hall { Hall }
-import ./plan { Plan }
+import ./keep_apart
+import ./plan { Feud, Plan }
 
 pub type App {
   pub readonly plan: Frozen<Plan>,
@@ -19,6 +20,7 @@ pub type App {
   // The guests in the order of the list on the screen.
   pub readonly listed: List<GuestId>,
   pub readonly selected_row: Size = 0,
+  pub readonly warnings: List<Feud>,
   pub dialog: Dialog? = none,
   past: List<Frozen<Plan>> = [],
   future: List<Frozen<Plan>> = [],
@@ -31,6 +33,7 @@ pub fn App.new(take party: Plan) -> App {
   App {
     cursor: party.hall.floor().nearest(Square { x: 3, y: 3 }),
     listed: list_order(party),
+    warnings: keep_apart.warnings(party),
     plan: Frozen.of(party),
   }
 }
@@ -56,6 +59,7 @@ fn App.commit(edit self, take changed: Plan) {
 fn App.show_plan(edit self, take party: Frozen<Plan>) {
   @plan = party
   @revision += 1
+  @warnings = keep_apart.warnings(@plan.value)
   @relist()
   @cursor = @plan.hall.floor().nearest(@cursor)
 }

@@ -4,16 +4,20 @@ import extra/tui { Style }
 import ./app { App }
 import ./guest { Details, GuestId }
 
-pub type Dialog = guest_form(GuestForm)
+pub type Dialog = guest_form(GuestForm) | find(Picker) | keep_apart(GuestId, Picker)
 
 // `id` is none for a new guest.
 pub data GuestForm { id: GuestId? = none, details: Details = Details {}, remark: Text = "" }
+
+pub data Picker { query: Text = "", row: Size = 0 }
 
 // Each box returns whether it stays open.
 pub fn show(edit state: App) {
   var open = state.dialog else return
   stays_open = match edit open {
     :guest_form(form) => guest_form(edit state, edit form)
+    :find(picker) => find(edit state, edit picker)
+    :keep_apart(id, picker) => choose_foes(edit state, id, edit picker)
   }
 
   state.dialog = if stays_open { open } else { none }
@@ -72,5 +76,53 @@ fn guest_form(edit state: App, edit form: GuestForm) -> Bool {
     form.details = Details { ..form.details, first_name: "", meal: "" }
     ui.focus("First name")
     form.id is not none
+  })
+}
+
+// A search field above the guests that it finds. Returns the one who is chosen with Enter.
+fn pick_guest(
+  state: App,
+  edit picker: Picker,
+  except: GuestId?,
+  mark: fn(GuestId) -> Text,
+) -> GuestId? {
+  is_entered = field("Name", edit picker.query)
+  if ui.has_changed("query", picker.query) { picker.row = 0 }
+  found = state.search(picker.query).filter(id => id != except)
+  picker.row = ui.list(
+    "found",
+    found.size,
+    picker.row,
+    takes_focus: false,
+    height: :fixed(10),
+    index => {
+      person = state.plan.guests[found[index]]
+      ui.row(gap: 1, () => {
+        ui.label("{mark(found[index])}{person.name()}", width: :fill)
+        ui.label(person.details.household, style: Style { dim: true }, width: :at_most(20))
+      })
+    },
+  )
+
+  if is_entered { found.get(picker.row) } else { none }
+}
+
+fn find(edit state: App, edit picker: Picker) -> Bool {
+  boxed("Find a guest", () => {
+    id = pick_guest(state, edit picker, none, _ => "") else return false
+    state.go_to_guest(id)
+    ui.focus("hall")
+    true
+  })
+}
+
+fn choose_foes(edit state: App, id: GuestId, edit picker: Picker) -> Bool {
+  boxed("Keep {state.names([id])} apart from", () => {
+    foes = state.plan.foes_of(id)
+    chosen =
+      pick_guest(state, edit picker, id, other => if foes.has(other) { "[x] " } else { "[ ] " })
+    remark("Enter ticks or unticks a guest.")
+    if chosen is some(other) { state.toggle_feud(id, other) }
+    false
   })
 }

@@ -3,11 +3,14 @@ import extra/tui { Color, Frame, Style }
 import ./app { App }
 import ./grid { Square }
 import ./hall { Hall }
+import ./keep_apart
 import ./piece { Piece, PieceId }
 
 const floor_style = Style { dim: true }
 const guest_style = Style { color: :green, bold: true }
 const selected_style = Style { color: :magenta, bold: true, underline: true }
+const warned_style = Style { color: :red, bold: true, reverse: true }
+const risky_style = Style { color: :yellow }
 const cursor_style = Style { color: :cyan, bold: true, reverse: true }
 
 // `origin` is the square at the frame's top left corner.
@@ -65,10 +68,37 @@ fn Sheet.draw_furniture(edit self, state: App, room: Hall, carried: [PieceId]) {
     }
   }
 
-  for _, chair in room.chairs { @put(chair.square, "()", Style {}) }
+  @draw_chairs(state, room)
+}
+
+// An empty chair is marked if the selected guest shouldn't sit there. That goes by the plan, so the
+// marks are left off while a table is carried.
+fn Sheet.draw_chairs(edit self, state: App, room: Hall) {
+  foes = if state.carry is none and state.selected() is some(id) {
+    state.plan.foes_of(id)
+  } else {
+    []
+  }
+
+  for _, chair in room.chairs {
+    if keep_apart.is_risky(state.plan.value, foes, chair.square) {
+      @put(chair.square, "><", risky_style)
+    } else {
+      @put(chair.square, "()", Style {})
+    }
+  }
+
+  warned = Set.of(state.warnings.flat_map(feud => [feud.first, feud.second]))
   for id, chair in state.plan.seats {
     place = room.chairs.get(chair) else continue
-    style = if id == state.selected() { selected_style } else { guest_style }
+    style = if warned.has(id) {
+      warned_style
+    } else if id == state.selected() {
+      selected_style
+    } else {
+      guest_style
+    }
+
     @put(place.square, state.plan.guests[id].initials(), style)
   }
 }
@@ -96,7 +126,7 @@ fn Sheet.draw_cursor(edit self, state: App) {
   mark: Text = if state.guest_here() is some(id) {
     state.plan.guests[id].initials()
   } else if state.chair_here() is not none {
-    "()"
+    if state.is_risky_here() { "><" } else { "()" }
   } else {
     "[]"
   }

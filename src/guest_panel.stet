@@ -2,7 +2,7 @@
 import extra/term_ui as ui
 import extra/tui { Style }
 import ./app { App }
-import ./dialogs { GuestForm }
+import ./dialogs { GuestForm, Picker }
 import ./guest { GuestId }
 import ./view { pressed }
 
@@ -42,6 +42,7 @@ fn details(state: App, id: GuestId) {
   ui.separator()
   ui.label("Household: {about.household}")
   ui.label("Meal: {about.meal}")
+  ui.label("Apart from: {state.names(state.plan.foes_of(id))}")
 }
 
 fn keys(edit state: App, id: GuestId) {
@@ -50,6 +51,7 @@ fn keys(edit state: App, id: GuestId) {
     ui.focus("hall")
   }
 
+  if pressed('k', "keep apart") { state.dialog = :keep_apart(id, Picker {}) }
   if pressed('u', "unseat") { state.unseat(id) }
   if pressed('e', "edit") {
     state.dialog = :guest_form(GuestForm { id, details: state.plan.guests[id].details })

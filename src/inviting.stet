@@ -1,6 +1,7 @@
 // The guest list: choosing, adding, changing and removing guests.
 part of app
 
+import text_search
 import ./guest { Details, Guest }
 
 // The unseated come first. Within each part, a household stays together.
@@ -47,4 +48,19 @@ pub fn App.remove_selected(edit self) {
   var next = @plan.value
   next.remove_guest(id)
   @commit(next)
+}
+
+pub fn App.toggle_feud(edit self, a: GuestId, b: GuestId) {
+  var next = @plan.value
+  next.set_feud(a, b, not next.foes_of(a).has(b))
+  @commit(next)
+}
+
+// The guests whose name or household has the query in it.
+pub fn App.search(self, query: Str) -> List<GuestId> {
+  @listed.filter(id => {
+    person = @plan.guests[id]
+    text_search.contains(person.name(), query)
+      or text_search.contains(person.details.household, query)
+  })
 }

@@ -7,6 +7,12 @@ pub fn App.chair_here(self) -> ChairId? { @plan.hall.chair_at(@cursor) }
 
 pub fn App.guest_here(self) -> GuestId? { @plan.occupant(try @chair_here()) }
 
+// Whether the selected guest would be too near somebody at the cursor.
+pub fn App.is_risky_here(self) -> Bool {
+  id = @selected() else return false
+  keep_apart.is_risky(@plan.value, @plan.foes_of(id), @cursor)
+}
+
 // Seats the selected guest at the cursor. If they were unseated, the next who is gets selected.
 pub fn App.seat_selected(edit self) {
   id = @selected() else return @say("There's nobody to seat. Press a to add a guest.")
@@ -95,4 +101,11 @@ pub fn App.go_to_guest(edit self, id: GuestId) {
   } else if @chair_here() is none or @guest_here() is not none {
     @go_to_empty_chair()
   }
+}
+
+// Brings the next warning to the top, and goes to one of its two guests.
+pub fn App.go_to_warning(edit self) {
+  if @warnings.is_empty() { return @say("Nobody is sitting too near.") }
+  if @guest_here() == @warnings[0].first { @warnings = @warnings[1..] + @warnings[..1] }
+  @go_to_guest(@warnings[0].first)
 }

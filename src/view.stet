@@ -2,9 +2,10 @@
 import extra/term_ui as ui
 import extra/tui { Key, Style }
 import ./app { App }
-import ./dialogs { GuestForm }
+import ./dialogs { GuestForm, Picker }
 import ./floor
 import ./guest_panel
+import ./keep_apart
 import ./grid { Direction, metres, square_cm }
 
 const arrows: [(Key, Direction); 4] = [
@@ -16,6 +17,8 @@ const arrows: [(Key, Direction); 4] = [
 
 // How many squares an arrow moves with Shift.
 const long_step = 5
+
+const max_warning_lines = 3
 
 // This runs again after every key or timer, so it changes the state only inside a handler.
 pub fn show(edit state: App) {
@@ -30,6 +33,7 @@ pub fn show(edit state: App) {
     guest_panel.show(edit state)
   })
 
+  warning_lines(state)
   status_line(state)
   if state.carry is none { general_keys(edit state) }
   ui.key_help()
@@ -40,6 +44,12 @@ pub fn pressed(char: Char, help: Str = "") -> Bool { ui.is_pressed(:char(char), 
 
 fn general_keys(edit state: App) {
   if pressed('a', "add guests") { state.dialog = :guest_form(GuestForm {}) }
+  if pressed('/') { state.dialog = :find(Picker {}) }
+  if pressed('w') {
+    state.go_to_warning()
+    ui.focus("hall")
+  }
+
   if pressed('z') { state.undo() }
   if pressed('y') { state.redo() }
   if pressed('q', "quit") { ui.quit() }
@@ -86,6 +96,19 @@ fn carrying_keys(edit state: App) {
   if ui.is_pressed(:escape, help: "cancel") { state.put_back() }
 }
 
+fn warning_lines(state: App) {
+  feuds = state.warnings
+  shown = if feuds.size > max_warning_lines { max_warning_lines - 1 } else { feuds.size }
+  style = Style { color: :red, bold: true }
+  for feud in feuds[..shown] {
+    ui.label("! {keep_apart.describe(state.plan.value, feud)}", style: style)
+  }
+
+  if shown < feuds.size {
+    ui.label("! and {feuds.size - shown} more. Press w to visit each.", style: style)
+  }
+}
+
 fn status_line(state: App) {
   if not state.save_problem.is_empty() {
     ui.label("NOT SAVED: {state.save_problem}", style: Style {
@@ -117,7 +140,8 @@ fn cursor_status(state: App) -> Text {
   occupant = state.guest_here()
   who: Text = if occupant is some(id) { state.names([id]) } else { "empty chair" }
   offer: Text = if state.selected() is some(id) and id != occupant {
-    " Enter seats {state.names([id])} here."
+    caution = if state.is_risky_here() { ", too near somebody" } else { "" }
+    " Enter seats {state.names([id])} here{caution}."
   } else {
     ""
   }

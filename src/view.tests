@@ -163,3 +163,41 @@ test "a household is seated together, or not at all" {
   expect crowded.screen.contains("There isn't room here for Ann Lee and Bob Lee: 1 chair is empty.")
   expect crowded.app.plan.value == party
 }
+
+test "cousins who are marked to be kept apart are noticed back to back" {
+  var party = plan_in(hall_of([long(2, 2), long(2, 5)]))
+  seat_at(edit party, ann, 3, 3)
+  var user = User(party)
+  user.press("/moss\r\tkann\r")
+  expect user.screen.contains("Keep Cat Moss apart from") and user.screen.contains("[x] Ann Lee")
+  user.press(escape)
+  expect user.screen.contains("Apart from: Ann Lee") and user.screen.contains("><AL><")
+
+  user.press("\tw")
+  expect user.screen.contains("Nobody is sitting too near.")
+  user.press("/ann\r" + down + "/cat\r")
+  expect user.screen.contains("Enter seats Cat Moss here, too near somebody.")
+  user.press("\r")
+  expect user.screen.contains("! Ann Lee and Cat Moss: back to back, 0.6 m")
+  user.press("m" + down.repeat(4) + "\r")
+  expect not user.screen.contains("! Ann")
+}
+
+test "w visits every warning, however many there are" {
+  var party = plan_in(hall_of([long(2, 2, 4)]))
+  everybody = [ann, bob, cat, dan]
+  for index, id in everybody {
+    seat_at(edit party, id, 2 + index, 1)
+    for other in everybody[..index] { party.set_feud(id, other, true) }
+  }
+
+  var user = User(party)
+  expect user.screen.contains("! and 4 more.")
+  var seen = ""
+  for _ in 0..6 {
+    user.press("w")
+    seen.add(user.screen)
+  }
+
+  for feud in party.feuds { expect seen.contains(keep_apart.describe(party, feud)) }
+}
