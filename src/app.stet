@@ -5,7 +5,7 @@ import ./dialogs { Dialog }
 import ./grid { Direction, Square }
 import ./hall { Hall }
 import ./keep_apart
-import ./plan { Feud, Plan }
+import ./plan { ApartCm, Feud, Plan }
 
 pub type App {
   pub readonly plan: Frozen<Plan>,

@@ -2,7 +2,9 @@
 part of app
 
 import ./guest { GuestId }
-import ./hall { Pieces }
+import ./hall { Pieces, Side }
+
+import ./words { tidy }
 import ./piece { Piece, Shape }
 import ./tables { Table }
 
@@ -65,10 +67,32 @@ pub fn App.delete_table(edit self) {
   @change_hall(@plan.hall.without_pieces(carry.pieces.keys()))
 }
 
-fn App.change_hall(edit self, take changed: Hall) {
+// Every piece gets the name, so it lasts as long as any of them does.
+pub fn App.name_table(edit self, joined: Table, name: Str) {
+  var renamed: Pieces = Map()
+  for id in joined.pieces {
+    renamed[id] = Piece { ..@plan.hall.pieces[id], name: tidy(name) }
+  }
+
+  @change_hall(@plan.hall.with_pieces(renamed) catch _ { panic("a name takes no room") })
+}
+
+pub fn App.change_settings(edit self, width: Side, depth: Side, apart_cm: ApartCm) {
+  changed = Hall(width, depth, @plan.hall.pieces)
+  @mention_unseated(changed)
+  var next = @plan.value
+  next.set_hall(changed)
+  next.set_apart_cm(apart_cm)
+  @commit(next)
+}
+
+fn App.mention_unseated(edit self, changed: Hall) {
   losers = @unseated_by(changed)
   if not losers.is_empty() { @say("Unseated {@names(losers)}. Press z to undo.") }
+}
 
+fn App.change_hall(edit self, take changed: Hall) {
+  @mention_unseated(changed)
   var next = @plan.value
   next.set_hall(changed)
   @carry = none

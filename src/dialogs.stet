@@ -2,14 +2,46 @@
 import extra/term_ui as ui
 import extra/tui { Style }
 import ./app { App }
+import ./grid { square_cm }
 import ./guest { Details, GuestId }
+import ./hall { Side }
+import ./plan { ApartCm, Plan }
+import ./tables { Table }
 
-pub type Dialog = guest_form(GuestForm) | find(Picker) | keep_apart(GuestId, Picker)
+pub type Dialog =
+  | guest_form(GuestForm)
+  | find(Picker)
+  | keep_apart(GuestId, Picker)
+  | table_name(Table, Text)
+  | settings(Settings)
+  | help
 
 // `id` is none for a new guest.
 pub data GuestForm { id: GuestId? = none, details: Details = Details {}, remark: Text = "" }
 
 pub data Picker { query: Text = "", row: Size = 0 }
+
+// Lengths in metres, as they're typed.
+pub data Settings { width: Text, depth: Text, apart: Text, remark: Text }
+
+type Metres = Decimal(2)
+
+const help_text: Str = embed "help.txt"
+
+pub fn Settings.new(party: Plan) -> Settings {
+  Settings {
+    width: typed_metres(party.hall.width * square_cm),
+    depth: typed_metres(party.hall.depth * square_cm),
+    apart: typed_metres(party.apart_cm),
+    remark: "Walls are rounded down to whole squares of 0.6 m.",
+  }
+}
+
+fn typed_metres(cm: Int) -> Text { Metres.units(cm).text().without_trailing_zeros() }
+
+fn read_cm(typed: Str) -> Int? { Metres.read(typed.trim().replace(",", "."))?.units }
+
+fn read_side(typed: Str) -> Side? { Side.of((try read_cm(typed)) / square_cm) }
 
 // Each box returns whether it stays open.
 pub fn show(edit state: App) {
@@ -18,6 +50,9 @@ pub fn show(edit state: App) {
     :guest_form(form) => guest_form(edit state, edit form)
     :find(picker) => find(edit state, edit picker)
     :keep_apart(id, picker) => choose_foes(edit state, id, edit picker)
+    :table_name(joined, name) => name_table(edit state, joined, edit name)
+    :settings(typed) => settings(edit state, edit typed)
+    :help => help()
   }
 
   state.dialog = if stays_open { open } else { none }
@@ -123,6 +158,52 @@ fn choose_foes(edit state: App, id: GuestId, edit picker: Picker) -> Bool {
       pick_guest(state, edit picker, id, other => if foes.has(other) { "[x] " } else { "[ ] " })
     remark("Enter ticks or unticks a guest.")
     if chosen is some(other) { state.toggle_feud(id, other) }
+    false
+  })
+}
+
+fn name_table(edit state: App, joined: Table, edit name: Text) -> Bool {
+  boxed("Table {joined.number}", () => {
+    is_entered = field("Name", edit name)
+    if is_entered { state.name_table(joined, name) }
+    is_entered
+  })
+}
+
+fn settings(edit state: App, edit typed: Settings) -> Bool {
+  boxed("Settings, in metres", () => {
+    entered = [
+      field("Hall width", edit typed.width),
+      field("Hall depth", edit typed.depth),
+      field("Keep apart by", edit typed.apart),
+    ]
+    remark(typed.remark)
+    if not entered.has(true) { return false }
+
+    typed.remark = apply_settings(edit state, typed) else return true
+    false
+  })
+}
+
+// Returns why they're refused, if they are.
+fn apply_settings(edit state: App, typed: Settings) -> Text? {
+  (some(width), some(depth)) = (read_side(typed.width), read_side(typed.depth))
+    else return "A wall has to be from 0.6 to 600 metres."
+
+  if read_cm(typed.apart) is some(cm) and ApartCm.of(cm) is some(apart_cm) {
+    state.change_settings(width, depth, apart_cm) catch misfit { return misfit.message }
+    return none
+  }
+
+  "The distance has to be from 1 to 1000 metres."
+}
+
+fn help() -> Bool {
+  boxed("Keys", width: :fixed(78), () => {
+    for line in help_text.lines() {
+      ui.label(line, style: Style { bold: not line.starts_with(" ") })
+    }
+
     false
   })
 }

@@ -46,13 +46,13 @@ fn details(state: App, id: GuestId) {
 }
 
 fn keys(edit state: App, id: GuestId) {
-  if ui.is_pressed(:enter, help: "to a chair") {
+  if ui.is_pressed(:enter, help: "seat") {
     state.go_to_guest(id)
     ui.focus("hall")
   }
 
   if pressed('k', "keep apart") { state.dialog = :keep_apart(id, Picker {}) }
-  if pressed('u', "unseat") { state.unseat(id) }
+  if pressed('u') { state.unseat(id) }
   if pressed('e', "edit") {
     state.dialog = :guest_form(GuestForm { id, details: state.plan.guests[id].details })
   }

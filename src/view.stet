@@ -2,7 +2,7 @@
 import extra/term_ui as ui
 import extra/tui { Key, Style }
 import ./app { App }
-import ./dialogs { GuestForm, Picker }
+import ./dialogs { GuestForm, Picker, Settings }
 import ./floor
 import ./guest_panel
 import ./keep_apart
@@ -43,13 +43,15 @@ pub fn show(edit state: App) {
 pub fn pressed(char: Char, help: Str = "") -> Bool { ui.is_pressed(:char(char), help: help) }
 
 fn general_keys(edit state: App) {
-  if pressed('a', "add guests") { state.dialog = :guest_form(GuestForm {}) }
+  if pressed('a', "add guest") { state.dialog = :guest_form(GuestForm {}) }
   if pressed('/') { state.dialog = :find(Picker {}) }
   if pressed('w') {
     state.go_to_warning()
     ui.focus("hall")
   }
 
+  if pressed('s') { state.dialog = :settings(Settings(state.plan.value)) }
+  if pressed('?', "keys") { state.dialog = :help }
   if pressed('z') { state.undo() }
   if pressed('y') { state.redo() }
   if pressed('q', "quit") { ui.quit() }
@@ -83,6 +85,10 @@ fn hall_keys(edit state: App) {
   if pressed('r', "round") { state.bring_in(:round(8)) }
   if pressed('l', "long") { state.bring_in(:long(3)) }
   if pressed('m', "move") { state.pick_up_table() }
+  if state.table_here() is some(joined) and pressed('n') {
+    state.dialog = :table_name(joined, joined.name)
+  }
+
   if pressed('M') { state.pick_up_piece() }
   if pressed('x') { state.delete_table() }
 }

@@ -201,3 +201,39 @@ test "w visits every warning, however many there are" {
 
   for feud in party.feuds { expect seen.contains(keep_apart.describe(party, feud)) }
 }
+
+test "a joined table can be named, and the name taken off" {
+  var user = beside_ann()
+  user.press("m" + right + right + "\rnTop table\r")
+  expect user.screen.contains("Table 1: Top table")
+  user.press("n\x15\r")
+  expect user.app.plan.hall.tables.all[0].title() == "Table 1"
+}
+
+test "the settings change the hall and the distance, in one step" {
+  var user = beside_ann()
+  user.press("s\x1520\t\x152,4\t\x151.25\r")
+  expect user.screen.contains("Hall, 19.8 m by 2.4 m") and user.app.plan.apart_cm == 125
+  user.press("z")
+  expect user.app.plan.value == beside_ann().app.plan.value
+}
+
+test "settings that won't do are refused" {
+  (keys, reason) = each(
+    ("\x15six", "A wall has to be"),
+    ("\x15-6", "A wall has to be"),
+    ("\t\x1599999999999999999999", "A wall has to be"),
+    ("\x153", "A table would stick out"),
+    ("\t\t\x150.5", "The distance has to be"),
+  )
+  var user = beside_ann()
+  user.press("s{keys}\r")
+  expect user.screen.contains(reason) and user.app.revision == 0
+}
+
+test "the help fits on the screen" {
+  var user = User()
+  user.press("?")
+  expect user.screen.contains("In the hall") and user.screen.contains("escape close")
+  expect not user.screen.contains("…")
+}
