@@ -22,6 +22,8 @@ pub type App {
   pub readonly selected_row: Size = 0,
   pub readonly warnings: List<Feud>,
   pub dialog: Dialog? = none,
+  // Set by the print preview. Whoever writes the files clears it.
+  pub wants_printouts: Bool = false,
   past: List<Frozen<Plan>> = [],
   future: List<Frozen<Plan>> = [],
 }

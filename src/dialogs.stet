@@ -6,6 +6,7 @@ import ./grid { square_cm }
 import ./guest { Details, GuestId }
 import ./hall { Side }
 import ./plan { ApartCm, Plan }
+import ./printouts { Printout }
 import ./tables { Table }
 
 pub type Dialog =
@@ -14,6 +15,7 @@ pub type Dialog =
   | keep_apart(GuestId, Picker)
   | table_name(Table, Text)
   | settings(Settings)
+  | print(Preview)
   | help
 
 // `id` is none for a new guest.
@@ -23,6 +25,9 @@ pub data Picker { query: Text = "", row: Size = 0 }
 
 // Lengths in metres, as they're typed.
 pub data Settings { width: Text, depth: Text, apart: Text, remark: Text }
+
+// The lines of each printout, in the order of `Printout.all`.
+pub data Preview { sheets: Frozen<List<List<Text>>>, tab: Size = 0 }
 
 type Metres = Decimal(2)
 
@@ -35,6 +40,13 @@ pub fn Settings.new(party: Plan) -> Settings {
     apart: typed_metres(party.apart_cm),
     remark: "Walls are rounded down to whole squares of 0.6 m.",
   }
+}
+
+pub fn Preview.new(party: Plan) -> Preview {
+  sheets = Printout.all.map(
+    printout => printouts.text(party, printout).replace("\x0c", "").lines().map(line => Text(line))
+  )
+  Preview { sheets: Frozen.of(sheets) }
 }
 
 fn typed_metres(cm: Int) -> Text { Metres.units(cm).text().without_trailing_zeros() }
@@ -52,6 +64,7 @@ pub fn show(edit state: App) {
     :keep_apart(id, picker) => choose_foes(edit state, id, edit picker)
     :table_name(joined, name) => name_table(edit state, joined, edit name)
     :settings(typed) => settings(edit state, edit typed)
+    :print(preview) => print(edit state, edit preview)
     :help => help()
   }
 
@@ -59,9 +72,14 @@ pub fn show(edit state: App) {
 }
 
 // Draws a box, which Esc closes. `contents` returns true when the box has done its job.
-fn boxed(title: Str, width: ui.Length = :fixed(56), contents: fn() -> Bool) -> Bool {
+fn boxed(
+  title: Str,
+  width: ui.Length = :fixed(56),
+  height: ui.Length = :fit,
+  contents: fn() -> Bool,
+) -> Bool {
   var is_done = false
-  ui.dialog(title, title, width: width, () => {
+  ui.dialog(title, title, width: width, height: height, () => {
     is_done = contents()
     if ui.is_pressed(:escape, help: "close") { is_done = true }
     ui.key_help()
@@ -196,6 +214,26 @@ fn apply_settings(edit state: App, typed: Settings) -> Text? {
   }
 
   "The distance has to be from 1 to 1000 metres."
+}
+
+fn print(edit state: App, edit preview: Preview) -> Bool {
+  boxed("Print", width: :fixed(64), height: :percent(90), () => {
+    ui.tabs(
+      "printout",
+      Printout.all.map(printout => printout.title),
+      edit preview.tab,
+      takes_focus: false,
+    )
+    lines = preview.sheets.value[preview.tab]
+    ui.scroll_list("sheet {preview.tab}", lines.size, index => ui.label(lines[index]))
+    if not state.warnings.is_empty() {
+      remark("Some guests who are best kept apart are still too near.")
+    }
+
+    is_asked = ui.is_pressed(:enter, help: "write all three to files")
+    if is_asked { state.wants_printouts = true }
+    is_asked
+  })
 }
 
 fn help() -> Bool {

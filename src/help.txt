@@ -14,6 +14,6 @@ In the guest list
 Anywhere
  Tab     hall or guest list           a  /    add or find a guest
  w       visit each warning           s       set hall size and distance
- z  y    undo and redo                q       quit (changes are saved)
+ z  y    undo and redo                p  q    print, or quit
 Chairs
  ()  empty    AL  taken    ><  too near a foe of the selected guest

@@ -8,14 +8,20 @@ import system
 import terminal
 import extra/term_ui as ui
 import ./app { App }
+import ./plan { Plan }
 import ./plan_file
+import ./printouts { Printout }
 import ./storage { Storage }
 import ./view
 
 // Plans the tables and the seating for a reception. PLAN is made if it doesn't exist.
-data Options { file: cli.File }
+data Options {
+  file: cli.File,
+  out: cli.File?,    // the folder that the p key writes to (default: printouts)
+  print: Printout?,  // print this on standard output, and don't open the screen
+}
 
-Options is cli.Cli { file as "PLAN" }
+Options is cli.Cli { file as "PLAN", out as "--out FOLDER", print as "--print" }
 
 // How long the program has to finish after a signal such as SIGTERM.
 const time_to_stop = 5s
@@ -23,7 +29,7 @@ const save_interval = 250ms
 
 type Failure { message: LogLine }
 
-type State { app: App, storage: Storage, saved_revision: Int = 0 }
+type State { app: App, storage: Storage, out: Path, saved_revision: Int = 0 }
 
 fn State.has_changes(self) -> Bool { @app.revision != @saved_revision }
 
@@ -40,8 +46,24 @@ fn autosave(edit state: State) {
   }
 }
 
-fn open(path: Path) -> State {
-  (opened, party) = storage.open(path) catch e {
+fn write_printouts(folder: Path, party: Plan) {
+  io.make_folders(folder)
+  for printout in Printout.all {
+    io.save("{folder}/{printout.file_name}", printouts.text(party, printout))
+  }
+}
+
+fn print_if_asked(edit state: State) {
+  if not replace(edit state.app.wants_printouts, false) { return }
+  write_printouts(state.out, state.app.plan.value) catch e {
+    return state.app.say("Not printed: {e}")
+  }
+
+  state.app.say("Wrote the cards, the guest list and the meal counts in {state.out.display()}.")
+}
+
+fn open(options: Options) -> State {
+  (opened, party) = storage.open(options.file.path()) catch e {
     fail Failure {
       message: match e {
         io.Error(problem) => "can't read the plan: {problem}"
@@ -51,7 +73,7 @@ fn open(path: Path) -> State {
     }
   }
 
-  State { app: App(party), storage: opened }
+  State { app: App(party), storage: opened, out: options.out?.path() else "printouts" }
 }
 
 // Takes over the terminal, runs the view until it ends, and then puts the terminal back.
@@ -61,6 +83,7 @@ fn run_on_screen(edit state: State) -> ui.Ending {
     ui.run(edit state, options, (edit draft, edit provider) => with ui.View = edit provider {
       view.show(edit draft.app)
       autosave(edit draft)
+      print_if_asked(edit draft)
     })
   }) catch e {
     fail Failure { message: "can't use the terminal: {e}" }
@@ -74,13 +97,36 @@ fn run_on_screen(edit state: State) -> ui.Ending {
 fn save_before_leaving(edit state: State) {
   if not state.has_changes() { return }
   state.save() catch e {
-    Console.print(plan_file.encode(state.app.plan.value))
-    fail Failure { message: "can't save the plan, so it's printed above: {e}" }
+    fail Failure { message: "can't save the plan: {e}. {rescue(state)}" }
   }
 }
 
+// Leaves a plan that can't be saved somewhere else, and says where.
+fn rescue(state: State) -> LogLine {
+  text = plan_file.encode(state.app.plan.value)
+  path: Path = "{state.out}/unsaved-{Clock.now().ms()}.json"
+  {
+    io.make_folders(state.out)
+    io.save_new(path, text)
+  } catch _ {
+    Console.print(text)
+    return "It's printed above."
+  }
+
+  "There's a copy in {path.display()}"
+}
+
 fn run(options: Options) -> u8 {
-  var state = open(options.file.path())
+  var state = open(options)
+  if options.print is some(printout) {
+    if not state.storage.has_file() { fail Failure { message: "there's no such plan to print" } }
+    io.write_stdout(printouts.text(state.app.plan.value, printout)) catch e {
+      fail Failure { message: "can't print: {e}" }
+    }
+
+    return 0
+  }
+
   ending = run_on_screen(edit state) catch e {
     save_before_leaving(edit state)
     fail e

@@ -4,6 +4,7 @@ import server/scenarios {
   HostProcess, becomes_true, main_host, read_file, run_command, start_command, wait, write_file,
 }
 import ./plan { Plan }
+import ./samples { hall_of, plan_in, round }
 
 // Leaves the cursor clear of the table that was last put down.
 const aside = "\x1b[1;2C"
@@ -68,7 +69,10 @@ test "two copies don't overwrite each other's work" with scenarios {
     before = read_file("plan.json")
     loser.type_text("q")
     expect loser.wait_for_exit(1s) == 1 and read_file("plan.json") == before
-    expect loser.terminal_output().contains(`"pieces"`)
+    name = loser.terminal_output().cut_text("printouts/").1?.cut_text(".json").0
+      else panic("there's no copy")
+    rescued = plan_file.decode(read_file("printouts/{name}.json") else panic("it's missing"))
+    expect rescued.hall.pieces.size == 1 and rescued != saved()
   })
 }
 
@@ -110,5 +114,32 @@ test "it says so if there's no terminal" with scenarios {
   scenarios.run(main, autostart: false, () => {
     outcome = run_command("plan.json")
     expect outcome.exit_code == 1 and outcome.stderr.contains("can't use the terminal")
+  })
+}
+
+test "a plan that can't be saved anywhere is printed at the end" with scenarios {
+  scenarios.run(main, autostart: false, () => {
+    program = start()
+    main_host().edit_disk(disk => disk.free_bytes = 0)
+    press(program, "r\rp\r", "Not printed")
+    program.type_text("q")
+    expect program.wait_for_exit(1s) == 1 and program.terminal_output().contains(`"round": 8`)
+  })
+}
+
+test "the p key writes the same sheets that --print prints" with scenarios {
+  scenarios.run(main, autostart: false, () => {
+    expect run_command("plan.json --print cards").exit_code == 1
+    write_file("plan.json", plan_file.encode(plan_in(hall_of([round(3, 3)]))))
+    program = start("plan.json --out sheets")
+    press(program, " \rp", "T A B L E   1")
+    press(program, "\x1b[C", "Abara, Dan ...")
+    press(program, "\r", "Wrote the cards")
+    wait(1s)
+    for printout in Printout.all {
+      printed = run_command("plan.json --print {printout.name}").stdout
+      expect printed == printouts.text(saved(), printout)
+      expect read_file("sheets/{printout.file_name}") == printed
+    }
   })
 }

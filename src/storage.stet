@@ -27,6 +27,8 @@ pub fn open(path: Path) -> (Storage, Plan) {
   (Storage { path, ours: [bytes] }, party)
 }
 
+pub fn Storage.has_file(self) -> Bool { not @ours.is_empty() }
+
 pub fn Storage.save(edit self, party: Plan) {
   bytes = plan_file.encode(party).into_bytes()
   path = @path

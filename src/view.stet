@@ -2,7 +2,7 @@
 import extra/term_ui as ui
 import extra/tui { Key, Style }
 import ./app { App }
-import ./dialogs { GuestForm, Picker, Settings }
+import ./dialogs { GuestForm, Picker, Preview, Settings }
 import ./floor
 import ./guest_panel
 import ./keep_apart
@@ -51,6 +51,7 @@ fn general_keys(edit state: App) {
   }
 
   if pressed('s') { state.dialog = :settings(Settings(state.plan.value)) }
+  if pressed('p', "print") { state.dialog = :print(Preview(state.plan.value)) }
   if pressed('?', "keys") { state.dialog = :help }
   if pressed('z') { state.undo() }
   if pressed('y') { state.redo() }
