@@ -3,6 +3,7 @@ part of app
 
 import text_search
 import ./guest { Details, Guest }
+import ./guest_csv
 
 // The unseated come first. Within each part, a household stays together.
 fn list_order(party: Plan) -> List<GuestId> {
@@ -40,6 +41,13 @@ pub fn App.put_guest(edit self, id: GuestId, details: Details) {
   next.put_guest(id, Guest(details))
   @commit(next)
   @select(id)
+}
+
+pub fn App.read_list(edit self, csv_text: Str) {
+  next = guest_csv.merge(@plan.value, csv_text)
+  added = next.guests.size - @plan.guests.size
+  @say("Read the list, which had {added.with_noun("new guest", "new guests")}.")
+  @commit(next)
 }
 
 pub fn App.remove_selected(edit self) {

@@ -8,6 +8,7 @@ import system
 import terminal
 import extra/term_ui as ui
 import ./app { App }
+import ./guest_csv
 import ./plan { Plan }
 import ./plan_file
 import ./printouts { Printout }
@@ -17,11 +18,14 @@ import ./view
 // Plans the tables and the seating for a reception. PLAN is made if it doesn't exist.
 data Options {
   file: cli.File,
-  out: cli.File?,    // the folder that the p key writes to (default: printouts)
-  print: Printout?,  // print this on standard output, and don't open the screen
+  guests: cli.File?,  // add or update the guests in this CSV file
+  out: cli.File?,     // the folder that the p key writes to (default: printouts)
+  print: Printout?,   // print this on standard output, and don't open the screen
 }
 
-Options is cli.Cli { file as "PLAN", out as "--out FOLDER", print as "--print" }
+Options is cli.Cli {
+  file as "PLAN", guests as "--guests FILE", out as "--out FOLDER", print as "--print"
+}
 
 // How long the program has to finish after a signal such as SIGTERM.
 const time_to_stop = 5s
@@ -76,6 +80,17 @@ fn open(options: Options) -> State {
   State { app: App(party), storage: opened, out: options.out?.path() else "printouts" }
 }
 
+fn read_list(edit state: State, path: Path) {
+  state.app.read_list(io.read_text(path)) catch e {
+    reason: LogLine = match e {
+      io.Error(problem) => "{problem}"
+      guest_csv.Unreadable(problem) => "{system.unquoted_line(problem.reason)}"
+    }
+
+    fail Failure { message: "can't read the guest list: {reason}" }
+  }
+}
+
 // Takes over the terminal, runs the view until it ends, and then puts the terminal back.
 fn run_on_screen(edit state: State) -> ui.Ending {
   (ending, received) = terminal.full_screen(time_to_stop, screen => with ScreenIo = screen.io() {
@@ -118,7 +133,9 @@ fn rescue(state: State) -> LogLine {
 
 fn run(options: Options) -> u8 {
   var state = open(options)
+  if options.guests is some(list) { read_list(edit state, list.path()) }
   if options.print is some(printout) {
+    save_before_leaving(edit state)
     if not state.storage.has_file() { fail Failure { message: "there's no such plan to print" } }
     io.write_stdout(printouts.text(state.app.plan.value, printout)) catch e {
       fail Failure { message: "can't print: {e}" }

@@ -143,3 +143,17 @@ test "the p key writes the same sheets that --print prints" with scenarios {
     }
   })
 }
+
+test "a guest list is read whole, or not at all" with scenarios {
+  scenarios.run(main, autostart: false, () => {
+    write_file("list.csv", "First name,Last name,Keep apart\nAnn,Lee,Cat Moss\n")
+    refused = run_command("plan.json --guests list.csv")
+    expect refused.exit_code == 1 and refused.stderr.contains("line 2: Cat Moss isn't on the list.")
+    expect read_file("plan.json") is none
+
+    write_file("list.csv", "First name,Last name,Keep apart\nAnn,Lee,Cat Moss\nCat,Moss,\n")
+    press(start("plan.json --guests list.csv"), "", "2 new guests")
+    wait(1s)
+    expect saved().feuds.size == 1
+  })
+}

@@ -1,0 +1,79 @@
+// Reads a guest list that was kept in a spreadsheet.
+import csv
+import ./guest { Details, Guest, GuestId, key_of_name }
+import ./plan { Plan }
+import ./words { tidy }
+
+pub data Unreadable { reason: Text }
+
+data Row { line: Int, details: Details, foes: List<Text> }
+
+fn problem(row: Row, reason: Str) -> Unreadable {
+  Unreadable { reason: "line {row.line}: {reason}" }
+}
+
+fn read_rows(text: Str) -> List<Row> {
+  var reader = csv.named_reader(text, csv.guess_separator(text)), rows = List<Row>()
+  reader.rename_columns(name => tidy(name).lower_ascii())
+  if not (reader.names.has("first name") and reader.names.has("last name")) {
+    fail Unreadable { reason: "the first row needs the headings First name and Last name" }
+  }
+
+  while reader.next() {
+    if reader.row.all(cell => cell.is_blank()) { continue }
+    details = Details {
+      first_name: reader.get("first name") else "",
+      last_name: reader.get("last name") else "",
+      household: reader.get("household") else "",
+      meal: reader.get("meal") else "",
+    }
+
+    foes = (reader.get("keep apart") else "").split(';').map(name => tidy(name))
+    rows.push(Row { line: reader.line, details, foes: foes.filter(name => not name.is_empty()) })
+  }
+
+  rows
+}
+
+// Returns the plan with the list's guests in it. Nothing is taken away, so a list can be read again
+// as the replies come in.
+pub fn merge(take party: Plan, text: Str) -> Plan {
+  rows = read_rows(text) catch csv.ParseError(e) { fail Unreadable { reason: "{e}" } }
+  var ids = List<GuestId>()
+  for row in rows {
+    id = enter(edit party, row.details) catch e { fail problem(row, e.message()) }
+    if ids.has(id) {
+      fail problem(row, guest.NameProblem.taken(party.guests[id].name()).message())
+    }
+
+    ids.push(id)
+  }
+
+  // A foe may be in a later row.
+  for index, row in rows {
+    for name in row.foes {
+      foe = party.find_guest(key_of_name(name)) else fail problem(row, "{name} isn't on the list.")
+      if foe == ids[index] {
+        fail problem(row, "Nobody can be kept apart from themselves.")
+      }
+
+      party.set_feud(ids[index], foe, true)
+    }
+  }
+
+  party
+}
+
+// A guest who is already in the plan keeps their seat, and whatever the row leaves blank.
+fn enter(edit party: Plan, details: Details) -> GuestId {
+  person = Guest(details)
+  var merged = person.details
+  id = party.find_guest(person.name_key) else party.unused_guest_id()
+  if party.guests.get(id) is some(known) {
+    if merged.household.is_empty() { merged.household = known.details.household }
+    if merged.meal.is_empty() { merged.meal = known.details.meal }
+  }
+
+  party.put_guest(id, Guest(merged))
+  id
+}
