@@ -54,10 +54,10 @@ pub fn describe(party: Plan, feud: Feud) -> Text {
   shares_table = party.table_of(feud.first)?.number == party.table_of(feud.second)?.number
   stance = match (bearing(first, second.square), bearing(second, first.square)) {
     (:behind, :behind) => "back to back"
-    (:ahead, :ahead) if shares_table => "face to face"
+    (:ahead, :ahead) if shares_table and first.facing == second.facing.opposite() => "face to face"
     _ if shares_table and squares_squared <= 4 => "side by side"
     _ if shares_table => "at the same table"
-    else => "at neighboring tables"
+    else => "at different tables"
   }
 
   names = "{party.guests[feud.first].name()} and {party.guests[feud.second].name()}"

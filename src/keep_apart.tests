@@ -26,7 +26,11 @@ test "a warning says how the two are placed" {
   expect said(feud_at([long(1, 1, 4)], (1, 0), (4, 0))).ends_with("at the same table, 1.8 m")
   expect said(feud_at([round(2, 2)], (1, 0), (3, 4))).ends_with("face to face, 2.6 m")
   expect said(feud_at([long(1, 1), long(1, 4)], (2, 0), (2, 3)))
-    .ends_with("at neighboring tables, 1.8 m")
+    .ends_with("at different tables, 1.8 m")
+}
+
+test "two who share a table's corner are side by side" {
+  expect said(feud_at([long(1, 1)], (1, 0), (0, 1))).ends_with("side by side, 0.8 m")
 }
 
 test "the two ends of one long table are far enough apart" {
