@@ -1,6 +1,8 @@
 // A Session runs the view with no terminal.
 import ./grid { Square }
+import ./guest
 import ./piece
+import ./printouts
 import ./plan
 import ./samples { ann, bob, cat, dan, hall_of, long, plan_in, round, seat_at }
 
@@ -236,4 +238,104 @@ test "the help fits on the screen" {
   user.press("?")
   expect user.screen.contains("In the hall") and user.screen.contains("escape close")
   expect not user.screen.contains("…")
+}
+
+// What the printouts and the warnings have to say, worked out slowly from the chairs.
+fn expect_consistent(state: App) {
+  party = state.plan.value
+  var sitting = List<(guest.GuestId, Square)>()
+  for chair, place in party.hall.chairs {
+    here = party.seats.keys().filter(id => party.seats[id] == chair)
+    expect here.size <= 1
+    for id in here { sitting.push((id, place.square)) }
+  }
+
+  expect (sitting.map(((id, _)) => id) + party.unseated()).sorted() == party.guests.keys().sorted()
+  expect state.listed.sorted() == party.guests.keys().sorted()
+
+  var near = Set<(guest.GuestId, guest.GuestId)>()
+  for (a, from) in sitting {
+    for (b, to) in sitting {
+      cm = F64((from.x - to.x).pow(2) + (from.y - to.y).pow(2)).sqrt() * 60.0
+      if a < b and party.foes_of(a).has(b) and cm < F64(party.apart_cm) { _ = near.add((a, b)) }
+    }
+  }
+
+  expect Set.of(state.warnings.map(feud => (feud.first, feud.second))) == near
+
+  cards = printouts.text(party, :cards)
+  for id, person in party.guests {
+    if person.details.last_name is "Moss" | "Abara" and person.details.first_name.size == 3 {
+      expect cards.contains(person.name()) == sitting.any(((other, _)) => other == id)
+    }
+  }
+
+  totals = printouts.text(party, :meals).cut_text("Total seated").0.lines()[2..]
+  expect totals.sum(line => line.words().last()?.to_int() else panic("no count")) == sitting.size
+}
+
+// Whole gestures as well as single keys, so that a short run gets things done.
+const gestures: [Str; 34] = [
+  up,
+  down,
+  left,
+  right,
+  "\r",
+  "\t",
+  escape,
+  " ",
+  " \r",
+  " h",
+  "g",
+  "u",
+  "x",
+  "z",
+  "y",
+  "w",
+  "m",
+  "M",
+  "t",
+  "+",
+  "-",
+  "r",
+  "l",
+  "l\r",
+  "m\x1b[C\r",
+  "m\x1b[D\r",
+  "M\x1b[A\r",
+  "Mt\r",
+  "M-\r",
+  "\tk\r\x1b\t",
+  "aJo\r\x1b",
+  "s\x155\r\x1b",
+  "/\r",
+  "p\x1b",
+]
+
+fn crowded() -> plan.Plan {
+  var party = plan_in(hall_of([long(3, 3, 2), long(6, 3, 2), round(4, 7)]))
+  seat_at(edit party, ann, 5, 3)
+  seat_at(edit party, bob, 3, 4)
+  seat_at(edit party, cat, 3, 5)
+  party.set_feud(bob, cat, true)
+  party.set_feud(ann, dan, true)
+  party
+}
+
+test "whatever is pressed, everything adds up, and can be undone" (choices: [u8; 25]) {
+  set_time_limit(120s)
+  var user = User(crowded())
+  for choice in choices {
+    user.press(gestures[Int(choice) % gestures.size])
+    expect_consistent(user.app)
+  }
+
+  user.press(escape + escape + "z".repeat(2 * choices.size))
+  expect user.app.plan.value == crowded()
+}
+
+test "a screen of any size can be drawn" (columns: u8, rows: u8) {
+  var user = User(crowded())
+  user.session.resize((Int(columns), Int(rows % 64)))
+  for keys in ["", "m", "\x1b?", "\x1bp", "\x1b/", "\x1ba"] { user.press(keys) }
 }

@@ -1,0 +1,77 @@
+#!/usr/bin/env python3
+"""Runs the built program on a banquet of 5,000, in the largest hall, and checks what it prints."""
+import fcntl
+import json
+import os
+import pty
+import struct
+import subprocess
+import termios
+import time
+
+PROGRAM = os.environ["PROGRAM"]
+GUESTS = 5000
+MEALS = ["Beef", "Fish", "Risotto", ""]
+
+
+def details(n):
+    return {
+        "first_name": f"Guest{n:04}",
+        "last_name": f"Family{n // 4:04}",
+        "household": f"Family{n // 4:04}",
+        "meal": MEALS[n % 4],
+    }
+
+
+def piece(shape, x, y):
+    return {"shape": shape, "x": x, "y": y, "heading": "east", "name": ""}
+
+
+def printed(*arguments):
+    started = time.time()
+    text = subprocess.check_output([PROGRAM, "plan.json", *arguments], text=True)
+    print(*arguments, f"took {time.time() - started:.2f} s")
+    return text
+
+
+# 500 round tables of ten, and one table of 250 long pieces that runs the length of the hall.
+pieces = [piece({"round": 10}, 3 + n % 25 * 5, 3 + n // 25 * 5) for n in range(GUESTS // 10)]
+pieces += [piece({"long": 4}, n * 4, 998) for n in range(250)]
+guests = [{"details": details(n), "seat": {"piece": n // 10, "slot": n % 10}} for n in range(GUESTS)]
+with open("plan.json", "w") as file:
+    json.dump(
+        {"width": 1000, "depth": 1000, "apart_cm": 300, "pieces": pieces, "guests": guests, "keep_apart": []},
+        file,
+    )
+
+with open("list.csv", "w") as file:
+    file.write("First name,Last name,Household,Meal,Keep apart\n")
+    for n in range(GUESTS):
+        foe = details((n + 7) % GUESTS)
+        file.write(",".join(details(n).values()) + f",{foe['first_name']} {foe['last_name']}\n")
+
+assert printed("--guests", "list.csv", "--print", "cards").count("T A B L E") == 501
+assert printed("--print", "guests").count(" Table ") == GUESTS
+
+# On a terminal, move the first table about and put it back, and then delete it.
+keyboard, terminal = pty.openpty()
+fcntl.ioctl(terminal, termios.TIOCSWINSZ, struct.pack("4H", 50, 200, 0, 0))
+program = subprocess.Popen([PROGRAM, "plan.json"], stdin=terminal, stdout=terminal)
+os.close(terminal)
+screen = b""
+while b"Seated" not in screen:
+    screen += os.read(keyboard, 65536)
+
+started = time.time()
+os.write(keyboard, b"m" + b"\x1b[C\x1b[D" * 10 + b"\rxq")
+try:
+    while os.read(keyboard, 65536):
+        pass
+except OSError:
+    pass  # On Linux, this is how a read says that the program has closed the terminal.
+
+assert program.wait() == 0
+print(f"24 keys took {time.time() - started:.2f} s")
+
+totals = printed("--print", "meals").split("\n\n")[1].splitlines()
+assert [int(line.split()[-1]) for line in totals] == [1247, 1247, 1248, 1248, 4990], totals
