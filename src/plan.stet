@@ -11,10 +11,11 @@ pub data Feud { first: GuestId, second: GuestId } where first < second
 // kilometre across.
 pub type ApartCm = Int where 100 <= it <= 100_000
 
-// A guest has at most one entry in `seats`, and is on the unseated list if they have none.
+// A guest has at most one entry in `seats`, and is on the unseated list if they have none. The hall
+// and the guests are frozen so that the versions kept for undo can share them.
 pub type Plan {
-  pub readonly hall: Hall,
-  pub readonly guests: Map<GuestId, Guest> = Map(),
+  pub readonly hall: Frozen<Hall>,
+  pub readonly guests: Map<GuestId, Frozen<Guest>> = Map(),
   pub readonly seats: Map<GuestId, ChairId> = Map(),
   pub readonly feuds: List<Feud> = [],
   pub readonly apart_cm: ApartCm = 300,
@@ -27,7 +28,7 @@ pub type Plan {
   }
   claim every feud in @feuds { @guests.has(feud.first) and @guests.has(feud.second) }
 
-pub fn Plan.new(take hall: Hall) -> Plan { Plan { hall } }
+pub fn Plan.new(take hall: Hall) -> Plan { Plan { hall: Frozen.of(hall) } }
 
 pub fn Plan.unseated(self) -> List<GuestId> {
   claim every id, _ in @guests {
@@ -60,7 +61,7 @@ pub fn Plan.table_of(self, id: GuestId) -> read Table? {
 
 // Every change to the furniture comes through here.
 pub fn Plan.set_hall(edit self, take hall: Hall) {
-  claim identical(self, Plan { ..old self, hall: old hall, seats: @seats })
+  claim identical(self, Plan { ..old self, hall: Frozen.of(old hall), seats: @seats })
 
   // A guest keeps their chair if it's still standing, and is otherwise unseated.
   claim every id, chair in old @seats {
@@ -70,7 +71,7 @@ pub fn Plan.set_hall(edit self, take hall: Hall) {
   claim every id, _ in @seats { (old @seats).has(id) }
 
   @seats.retain((_, chair) => hall.chairs.has(chair))
-  @hall = hall
+  @hall = Frozen.of(hall)
 }
 
 // If somebody is in that chair, the two change places, even if one place is the unseated list.
@@ -129,7 +130,7 @@ pub fn Plan.put_guest(edit self, id: GuestId, take person: Guest) {
     fail NameProblem.taken(person.name())
   }
 
-  @guests[id] = person
+  @guests[id] = Frozen.of(person)
 }
 
 pub fn Plan.remove_guest(edit self, id: GuestId) {
