@@ -3,6 +3,9 @@
 ## Open questions
 - **How near is too near?** The spec gives no distance. A plan starts at 3 m, which takes in a whole
   round table and the near side of the next one, and the couple can change it.
+- **How exact must the plan be?** The floor is a grid of 60 cm squares, and each chair stands on one,
+  so the distance that's judged is the one on the screen. A round table's chairs are therefore
+  spread only as evenly as the grid allows.
 - **What does "prints" mean?** It's taken as plain text that is ready for a printer.
 
 ## Rules that must always hold
@@ -16,3 +19,27 @@
 5. The meal counts add up to the number seated.
 6. Our work isn't lost: the plan reopens as we left it, and a file that can't be understood is never
    overwritten.
+
+## Other rules
+- A round table is 1.8 m across and has 4 to 12 chairs. A long one is 0.6 m wide and of any length,
+  with a chair at each end and every 0.6 m along both sides. A wall is from 0.6 to 600 m long.
+- Long tables join along any shared edge, but not at a corner. Round ones never join.
+- A chair is left out where a wall or a table is in its way. If two want one square, the older
+  table's stays. Chairs come back, empty, when there's room again.
+- Guests go along with a table that's moved or turned. Making one smaller drops its last chairs, even
+  if others are empty. The status line says who will be unseated before a table is put down.
+- Tables are numbered from 1 with no gaps, oldest first, so a join or a deletion renumbers the later
+  ones. A joined table has the name of its oldest named piece.
+- Distance is from the middle of one chair to the middle of the other. Exactly the chosen distance is
+  far enough, and it can be from 1 to 1,000 m. A warning never stops anybody being seated.
+- Seating a guest in a taken chair makes the two change places, even if one place is the unseated
+  list. A household is seated at one table, all or none, and those already seated stay where they are.
+- No two guests may have the same name. Case is ignored in names, households and meals.
+- The printed list goes by last name and then first, ignoring case, accents, spaces and punctuation.
+  It includes the unseated. Seated guests with no meal are counted as "Not chosen".
+- Reading a guest list adds guests and feuds, and updates guests by name. It removes nothing, and a
+  blank cell changes nothing. A list with a mistake is refused whole.
+- Undo goes back to when the program was started.
+- If a save fails, or another program has changed the file, the screen says NOT SAVED and the save is
+  tried again. If it still fails at the end, the plan is left in the printouts' folder as
+  unsaved-TIME.json, or else printed, and the exit code is 1.
