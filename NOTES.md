@@ -7,11 +7,15 @@
   so the distance that's judged is the one on the screen. A round table's chairs are therefore
   spread only as evenly as the grid allows.
 - **What does "prints" mean?** It's taken as plain text that is ready for a printer.
+- **If another table's chair takes a guest's square, is that still their chair?** It's taken as no.
+  When two tables stand one square apart, the older one has the chairs between them. A guest who was
+  there is unseated, after a warning, and isn't handed to a table that nobody chose for them.
 
 ## Rules that must always hold
 1. Every guest is in exactly one chair or on the unseated list, even after tables are joined, moved
    or deleted. No two guests share a chair.
-2. Nobody loses a seat while their chair is still standing.
+2. Nobody loses a seat while their chair is still standing, or while their table has an empty chair
+   on the square where they sat.
 3. Long tables that are pushed together are one table, with no chairs at the join. No chair stands
    in a table, in a wall or on another chair.
 4. Two people who are best kept apart get a warning exactly when their chairs are too near, whichever
@@ -28,6 +32,9 @@
   table's stays. Chairs come back, empty, when there's room again.
 - Guests go along with a table that's moved or turned. Making one smaller drops its last chairs, even
   if others are empty. The status line says who will be unseated before a table is put down.
+- A guest whose chair is left out or dropped takes an empty chair of the same table, if there's one
+  where theirs would have stood, or else where they sat. A table counts as the same if it was joined
+  to theirs before the change, or is after it.
 - Tables are numbered from 1 with no gaps, oldest first, so a join or a deletion renumbers the later
   ones. A joined table has the name of its oldest named piece.
 - Distance is from the middle of one chair to the middle of the other. Exactly the chosen distance is

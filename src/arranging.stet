@@ -99,9 +99,14 @@ fn App.change_hall(edit self, take changed: Hall) {
   @commit(next)
 }
 
-// The guests whose chairs aren't in that hall.
+// The guests who would have no seat in that hall.
 pub fn App.unseated_by(self, changed: Hall) -> List<GuestId> {
-  @plan.seats.keys().filter(id => not changed.chairs.has(@plan.seats[id]))
+  claim every id: GuestId {
+    result.has(id) == (@plan.seats.has(id) and not @plan.seats_in(changed).has(id))
+  }
+
+  kept = @plan.seats_in(changed)
+  @plan.seats.keys().filter(id => not kept.has(id))
 }
 
 // Short enough for the status line.

@@ -89,8 +89,7 @@ fn Sheet.draw_chairs(edit self, state: App, room: Hall) {
   }
 
   warned = Set.of(state.warnings.flat_map(feud => [feud.first, feud.second]))
-  for id, chair in state.plan.seats {
-    place = room.chairs.get(chair) else continue
+  for id, chair in state.plan.seats_in(room) {
     style = if warned.has(id) {
       warned_style
     } else if id == state.selected() {
@@ -99,7 +98,7 @@ fn Sheet.draw_chairs(edit self, state: App, room: Hall) {
       guest_style
     }
 
-    @put(place.square, state.plan.guests[id].initials(), style)
+    @put(room.chairs[chair].square, state.plan.guests[id].initials(), style)
   }
 }
 

@@ -110,11 +110,33 @@ pub fn Hall.piece_at(self, square: Square) -> PieceId? {
 }
 
 pub fn Hall.chair_at(self, square: Square) -> ChairId? {
+  claim every id, chair in @chairs { (result == id) == (chair.square == square) }
+  claim if result is some(id) { @chairs.has(id) }
+
   for id, chair in @chairs {
     if chair.square == square { return id }
   }
 
   none
+}
+
+// For when `chair_at` would be called many times.
+pub fn Hall.chairs_by_square(self) -> Map<Square, ChairId> {
+  claim is_index_of(result, @chairs)
+
+  var by_square = Map<Square, ChairId>()
+  for id, chair in @chairs { by_square[chair.square] = id }
+  by_square
+}
+
+pub spec fn is_index_of(by_square: Map<Square, ChairId>, chairs: Map<ChairId, Place>) -> Bool {
+  (every id, chair in chairs { by_square.get(chair.square) == id })
+    and (every square, id in by_square { chairs.get(id)?.square == square })
+}
+
+// The square where that chair belongs, whether or not there's room for it.
+pub fn Hall.square_for(self, chair: ChairId) -> Square? {
+  (try @pieces.get(chair.piece)).place(chair.slot)?.square
 }
 
 // A table's chairs, going clockwise from the west.

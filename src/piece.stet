@@ -41,7 +41,17 @@ pub fn Piece.top(self) -> Area {
 pub fn Piece.places(self) -> List<Place> {
   match @shape {
     :round(chairs) => @round_places(chairs)
-    :long(length) => @long_places(length)
+    :long(length) => List.filled_by(2 * length + 2, slot => @long_place(length, slot))
+  }
+}
+
+// One of the places, without making the whole list for a long piece.
+pub fn Piece.place(self, slot: Size) -> Place? {
+  claim result == @places().get(slot)
+
+  match @shape {
+    :round(chairs) => @round_places(chairs).get(slot)
+    :long(length) => if slot < 2 * length + 2 { @long_place(length, slot) } else { none }
   }
 }
 
@@ -60,18 +70,18 @@ fn Piece.round_places(self, chairs: RoundChairs) -> List<Place> {
   places
 }
 
-fn Piece.long_places(self, length: Length) -> List<Place> {
-  var places: List<Place> = [
-    facing_square(@at, @heading),
-    facing_square(@at.step(@heading, length - 1), @heading.opposite()),
-  ]
-  for offset in 0..length {
-    square = @at.step(@heading, offset)
-    places.push(facing_square(square, @heading.turned()))
-    places.push(facing_square(square, @heading.turned().opposite()))
+// The two ends come first, and then a pair of places for each square of the top.
+fn Piece.long_place(self, length: Length, slot: Size) -> Place {
+  if slot == 0 { return facing_square(@at, @heading) }
+  if slot == 1 {
+    return facing_square(@at.step(@heading, length - 1), @heading.opposite())
   }
 
-  places
+  square = @at.step(@heading, slot / 2 - 1)
+  facing_square(
+    square,
+    if slot % 2 == 0 { @heading.turned() } else { @heading.turned().opposite() },
+  )
 }
 
 fn facing_square(square: Square, facing: Direction) -> Place {

@@ -1,6 +1,7 @@
 // The whole plan: the hall, the guests and who sits where.
+import ./grid { Square }
 import ./guest { Guest, GuestId, NameProblem }
-import ./hall { ChairId, Hall }
+import ./hall { ChairId, Hall, is_index_of }
 import ./piece { Place }
 import ./tables { Table }
 
@@ -11,22 +12,28 @@ pub data Feud { first: GuestId, second: GuestId } where first < second
 // kilometre across.
 pub type ApartCm = Int where 100 <= it <= 100_000
 
+pub type Seats = Map<GuestId, ChairId>
+
 // A guest has at most one entry in `seats`, and is on the unseated list if they have none. The hall
 // and the guests are frozen so that the versions kept for undo can share them.
 pub type Plan {
   pub readonly hall: Frozen<Hall>,
   pub readonly guests: Map<GuestId, Frozen<Guest>> = Map(),
-  pub readonly seats: Map<GuestId, ChairId> = Map(),
+  pub readonly seats: Seats = Map(),
   pub readonly feuds: List<Feud> = [],
   pub readonly apart_cm: ApartCm = 300,
 }
   // Whoever is seated is on the guest list, and in a chair that's standing in the hall.
   claim every id, chair in @seats { @guests.has(id) and @hall.chairs.has(chair) }
   // No two guests share a chair.
-  claim every a, first in @seats {
-    every b, second in @seats { a == b or first != second }
-  }
+  claim are_unshared(@seats)
   claim every feud in @feuds { @guests.has(feud.first) and @guests.has(feud.second) }
+
+spec fn are_unshared(seats: Seats) -> Bool {
+  every a, first in seats {
+    every b, second in seats { a == b or first != second }
+  }
+}
 
 pub fn Plan.new(take hall: Hall) -> Plan { Plan { hall: Frozen.of(hall) } }
 
@@ -62,16 +69,102 @@ pub fn Plan.table_of(self, id: GuestId) -> read Table? {
 // Every change to the furniture comes through here.
 pub fn Plan.set_hall(edit self, take hall: Hall) {
   claim identical(self, Plan { ..old self, hall: Frozen.of(old hall), seats: @seats })
+  claim identical(@seats, (old self).seats_in(old hall))
 
-  // A guest keeps their chair if it's still standing, and is otherwise unseated.
+  // A guest keeps their chair if it's still standing, and nobody who was unseated is given one.
   claim every id, chair in old @seats {
-    if @hall.chairs.has(chair) { @seats.get(id) == chair } else { not @seats.has(id) }
+    if @hall.chairs.has(chair) { @seats.get(id) == chair }
   }
 
   claim every id, _ in @seats { (old @seats).has(id) }
 
-  @seats.retain((_, chair) => hall.chairs.has(chair))
+  // Going by the floor, nobody is unseated while their table has an empty chair where they sat.
+  claim every id, had in old @seats {
+    every chair, place in @hall.chairs {
+      if place.square == (old @hall).chairs[had].square
+          and is_same_table(old @hall, @hall, had, chair) {
+        @seats.has(id) or any _, taken in @seats { taken == chair }
+      }
+    }
+  }
+
+  @seats = @seats_in(hall)
   @hall = Frozen.of(hall)
+}
+
+// Who would sit where after a change to the furniture. Two pieces can have a place on one square,
+// so a chair that goes by one id before the change may go by another afterward.
+pub fn Plan.seats_in(self, changed: Hall) -> Seats {
+  claim every id, had in @seats {
+    if changed.chairs.has(had) { result.get(id) == had }
+  }
+
+  // Anybody else who has a seat is in a stand-in for their chair, and nobody shares one.
+  claim every id, chair in result {
+    @seats.get(id) is some(had)
+      and changed.chairs.has(chair)
+      and (chair == had or stands_in(@hall, changed, had, chair))
+  }
+
+  claim are_unshared(result)
+
+  // A guest is unseated only if every stand-in is taken.
+  claim every id, had in @seats {
+    result.has(id) or are_stand_ins_taken(@hall, changed, had, result)
+  }
+
+  var seats = @seats.filter((_, chair) => changed.chairs.has(chair))
+  if seats.size == @seats.size { return seats }
+
+  by_square = changed.chairs_by_square()
+  for id, had in @seats {
+    if seats.has(id) { continue }
+    free = stand_ins(@hall, changed, by_square, had)
+      .first_where(chair => not seats.any((_, taken) => taken == chair))
+    if free is some(chair) { seats[id] = chair }
+  }
+
+  seats
+}
+
+// The chairs that could replace one that's gone, with the better one first.
+fn stand_ins(
+  before: Hall,
+  after: Hall,
+  by_square: Map<Square, ChairId>,
+  lost: ChairId,
+) -> List<ChairId> {
+  require before.chairs.has(lost)
+  proved require is_index_of(by_square, after.chairs)
+  claim every chair: ChairId { result.has(chair) == stands_in(before, after, lost, chair) }
+
+  var found = List<ChairId>()
+  if after.square_for(lost) is some(square) and by_square.get(square) is some(chair) {
+    found.push(chair)
+  }
+
+  if by_square.get(before.chairs[lost].square) is some(chair) { found.push(chair) }
+  found.filter(chair => is_same_table(before, after, lost, chair))
+}
+
+// A stand-in is at the same table, on the square where the lost chair was or would now be.
+spec fn stands_in(before: Hall, after: Hall, lost: ChairId, chair: ChairId) -> Bool {
+  place = after.chairs.get(chair) else return false
+  is_same_table(before, after, lost, chair)
+    and (before.chairs.get(lost)?.square == place.square or after.square_for(lost) == place.square)
+}
+
+spec fn are_stand_ins_taken(before: Hall, after: Hall, lost: ChairId, seats: Seats) -> Bool {
+  every chair, _ in after.chairs {
+    if stands_in(before, after, lost, chair) {
+      any _, taken in seats { taken == chair }
+    }
+  }
+}
+
+// Whether the chairs' pieces are parts of one table, either before a change or after it.
+fn is_same_table(before: Hall, after: Hall, a: ChairId, b: ChairId) -> Bool {
+  before.tables.are_joined(a.piece, b.piece) or after.tables.are_joined(a.piece, b.piece)
 }
 
 // If somebody is in that chair, the two change places, even if one place is the unseated list.

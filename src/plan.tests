@@ -1,4 +1,5 @@
-import ./piece { PieceId }
+import ./grid { Square }
+import ./piece { Piece, PieceId }
 import ./samples { add_guest, ann, bob, cat, chair_at, dan, hall_of, long, plan_in, round, seat_at }
 
 // Ann is at the east end of one long table, Bob is at its side, and Cat is at another.
@@ -23,6 +24,65 @@ test "deleting a table unseats its guests, and a new one in its place is empty" 
   party.set_hall(party.hall.without_pieces([PieceId(2)]))
   party.set_hall(party.hall.with_pieces(Map.of_pairs([(party.hall.unused_id(), round(9, 3))])))
   expect party.unseated() == [cat, dan]
+}
+
+fn put(edit party: Plan, id: Int, piece: Piece) {
+  party.set_hall(party.hall.with_pieces(Map.of_pairs([(PieceId(id), piece)])))
+}
+
+// Two long pieces make an L, and each has a place on this square.
+const corner = Square { x: 4, y: 4 }
+
+test "a guest stays in the inside corner of an L, whichever piece is moved to make it" {
+  (older, newer) = (long(3, 3), long(3, 4, 3, :south))
+  var party = plan_in(hall_of([long(12, 3), newer]))
+  seat_at(edit party, ann, 4, 4)
+  put(edit party, 1, older)
+  expect party.place_of(ann)?.square == corner
+
+  party = plan_in(hall_of([older, long(13, 4, 3, :south)]))
+  seat_at(edit party, ann, 14, 4)
+  put(edit party, 2, newer)
+  expect party.place_of(ann)?.square == corner
+}
+
+test "a guest stays in the corner when the other piece of the L is deleted or shortened" {
+  var party = plan_in(hall_of([long(3, 3), long(3, 4, 3, :south)]))
+  seat_at(edit party, ann, 4, 4)
+  if each(true, false) {
+    party.set_hall(party.hall.without_pieces([PieceId(1)]))
+  } else {
+    put(edit party, 1, long(3, 3, 1))
+  }
+
+  expect party.place_of(ann)?.square == corner
+}
+
+test "if two guests come to one corner, the older piece's has it" {
+  var party = plan_in(hall_of([long(12, 3), long(3, 4, 3, :south)]))
+  seat_at(edit party, ann, 4, 4)
+  seat_at(edit party, bob, 13, 4)
+  put(edit party, 1, long(3, 3))
+  expect party.place_of(bob)?.square == corner and party.unseated() == [ann, cat, dan]
+}
+
+test "a guest isn't handed to another table whose chair takes their square" {
+  var party = plan_in(hall_of([long(12, 3), long(3, 5)]))
+  seat_at(edit party, ann, 4, 4)
+  put(edit party, 1, long(3, 3))
+  expect party.seats.is_empty()
+
+  seat_at(edit party, ann, 4, 4)
+  party.set_hall(party.hall.without_pieces([PieceId(1)]))
+  expect party.seats.is_empty()
+}
+
+test "a round table's last guest stays if a smaller one has an empty chair on their square" {
+  var party = plan_in(hall_of([round(3, 3, 9)]))
+  seat_at(edit party, ann, 1, 2)
+  expect party.seats[ann].slot == 8
+  put(edit party, 1, round(3, 3, 8))
+  expect party.place_of(ann)?.square == Square { x: 1, y: 2 }
 }
 
 test "taking somebody's chair changes places with them" {

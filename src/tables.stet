@@ -35,6 +35,11 @@ pub fn Tables.with_piece(self, id: PieceId) -> read Table {
   @all[@index_of.get(id) else panic("the piece is in this hall")]
 }
 
+// Whether both pieces are in this hall, and are parts of one table.
+pub fn Tables.are_joined(self, a: PieceId, b: PieceId) -> Bool {
+  @index_of.get(a) is some(index) and @index_of.get(b) == index
+}
+
 fn are_pushed_together(a: Piece, b: Piece) -> Bool {
   a.shape is :long(_) and b.shape is :long(_) and a.top().touches(b.top())
 }

@@ -81,6 +81,16 @@ test "a join says whom it will unseat, and can be undone" {
   expect user.app.plan.hall.tables.all.size == 1
 }
 
+test "a guest in the corner of a new L is shown there, and stays there" {
+  var party = plan_in(hall_of([long(3, 1), long(3, 4, 3, :south)]))
+  seat_at(edit party, ann, 4, 4)
+  var user = User(party)
+  user.press(up + up + "m" + down + down)
+  expect user.screen.contains("()██AL()") and not user.screen.contains("Unseats")
+  user.press("\r")
+  expect user.screen.contains("()██AL()") and not user.screen.contains("Unseated Ann")
+}
+
 test "carrying a table past another unseats nobody" {
   var user = beside_ann()
   user.press("m" + right.repeat(12) + "t\r")
