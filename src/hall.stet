@@ -99,7 +99,11 @@ pub fn Hall.without_pieces(self, ids: [PieceId]) -> Hall {
   }
 }
 
-pub fn Hall.unused_id(self) -> PieceId { PieceId(Int(@pieces.keys().max() else PieceId(0)) + 1) }
+pub fn Hall.unused_id(self) -> PieceId {
+  claim not @pieces.has(result)
+
+  PieceId(Int(@pieces.keys().max() else PieceId(0)) + 1)
+}
 
 pub fn Hall.piece_at(self, square: Square) -> PieceId? {
   for id, piece in @pieces {

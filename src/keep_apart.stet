@@ -17,6 +17,8 @@ pub fn warnings(party: Plan) -> List<Feud> {
   claim every feud in result { party.feuds.has(feud) }
   claim every feud in party.feuds { result.has(feud) == are_within(party, feud, party.apart_cm) }
 
+  claim every feud in result { result.count_of(feud) == 1 }
+
   // Whatever distance the couple chose, two who feud never sit on neighboring squares unnoticed.
   claim every feud in party.feuds {
     if are_within(party, feud, 90) { result.has(feud) }
@@ -32,13 +34,21 @@ pub fn warnings(party: Plan) -> List<Feud> {
 spec fn are_within(party: Plan, feud: Feud, cm: Int) -> Bool {
   first_chair = party.seats.get(feud.first) else return false
   second_chair = party.seats.get(feud.second) else return false
-  (a, b) = (party.hall.chairs[first_chair], party.hall.chairs[second_chair])
-  (dx, dy) = (a.square.x - b.square.x, a.square.y - b.square.y)
+  is_within(party.hall.chairs[first_chair].square, party.hall.chairs[second_chair].square, cm)
+}
+
+spec fn is_within(a: Square, b: Square, cm: Int) -> Bool {
+  (dx, dy) = (a.x - b.x, a.y - b.y)
   3600 * (dx * dx + dy * dy) < cm * cm
 }
 
 // Whether a guest who has these foes would be too near one of them, on that square.
 pub fn is_risky(party: Plan, foes: [GuestId], square: Square) -> Bool {
+  claim result == any foe in foes {
+    party.seats.get(foe) is some(chair)
+      and is_within(party.hall.chairs[chair].square, square, party.apart_cm)
+  }
+
   foes.any(
     foe => party.place_of(foe) is some(place) and is_too_near(square, place.square, party.apart_cm)
   )

@@ -65,6 +65,16 @@ test "a feud is the same from either side, and ends when a guest is removed" {
   expect party.feuds.is_empty()
 }
 
+test "ending one feud, or removing a guest, leaves the other feuds" {
+  var party = feud_at([long(1, 1)], (1, 0), (2, 0))
+  party.set_feud(bob, cat, true)
+  party.set_feud(ann, bob, true)
+  party.set_feud(bob, ann, false)
+  expect party.foes_of(cat) == [ann, bob] and party.foes_of(bob) == [cat]
+  party.remove_guest(bob)
+  expect said(party) == "Ann Lee and Cat Moss: side by side, 0.6 m"
+}
+
 test "a chair is risky if it's too near a foe who is seated" {
   party = feud_at([long(1, 1, 8)], (1, 0), (8, 0))
   expect is_risky(party, [cat], Square { x: 4, y: 0 })

@@ -28,6 +28,12 @@ pub type Plan {
   // No two guests share a chair.
   claim are_unshared(@seats)
   claim every feud in @feuds { @guests.has(feud.first) and @guests.has(feud.second) }
+  // No feud is listed twice, so none is warned about twice.
+  claim every feud in @feuds { @feuds.count_of(feud) == 1 }
+  // No two guests have the same name.
+  claim every a, first in @guests {
+    every b, second in @guests { a == b or first.name_key != second.name_key }
+  }
 
 spec fn are_unshared(seats: Seats) -> Bool {
   every a, first in seats {
@@ -198,6 +204,9 @@ pub fn Plan.unseat(edit self, id: GuestId) {
 }
 
 pub fn Plan.find_guest(self, name_key: Str) -> GuestId? {
+  claim every id, known in @guests { (result == id) == (known.name_key == name_key) }
+  claim if result is some(id) { @guests.has(id) }
+
   for id, known in @guests {
     if known.name_key == name_key { return id }
   }
@@ -219,6 +228,11 @@ pub fn Plan.put_guest(edit self, id: GuestId, take person: Guest) {
     other == id or @guests.get(other) == (old @guests).get(other)
   }
 
+  // It's refused only for a name that somebody else has, and then nothing changes.
+  claim fails
+    == any other, known in old @guests { other != id and known.name_key == (old person).name_key }
+  claim if fails { identical(self, old self) } else { @guests.get(id) == Frozen.of(old person) }
+
   if @find_guest(person.name_key) is some(namesake) and namesake != id {
     fail NameProblem.taken(person.name())
   }
@@ -227,11 +241,19 @@ pub fn Plan.put_guest(edit self, id: GuestId, take person: Guest) {
 }
 
 pub fn Plan.remove_guest(edit self, id: GuestId) {
+  claim identical(self, Plan { ..old self, guests: @guests, seats: @seats, feuds: @feuds })
   claim not @guests.has(id)
   claim every other: GuestId {
     other == id
       or (@guests.get(other) == (old @guests).get(other)
         and @seats.get(other) == (old @seats).get(other))
+  }
+
+  // Their own feuds end, and everybody else's are kept.
+  claim every a: GuestId {
+    every b: GuestId {
+      are_foes(@feuds, a, b) == (are_foes(old @feuds, a, b) and a != id and b != id)
+    }
   }
 
   @unseat(id)
@@ -241,12 +263,30 @@ pub fn Plan.remove_guest(edit self, id: GuestId) {
 
 pub fn Plan.set_feud(edit self, a: GuestId, b: GuestId, is_feuding: Bool) {
   require a != b, @guests.has(a), @guests.has(b)
+  claim identical(self, Plan { ..old self, feuds: @feuds })
+  claim are_foes(@feuds, a, b) == is_feuding
+  claim every c: GuestId {
+    every d: GuestId {
+      (c == a and d == b)
+        or (c == b and d == a)
+        or are_foes(@feuds, c, d) == are_foes(old @feuds, c, d)
+    }
+  }
 
   feud = if a < b { Feud { first: a, second: b } } else { Feud { first: b, second: a } }
   if is_feuding { @feuds.push_unique(feud) } else { @feuds.retain(other => other != feud) }
 }
 
+// Whether the two are marked to be kept apart, whichever of them is named first.
+pub spec fn are_foes(feuds: [Feud], a: GuestId, b: GuestId) -> Bool {
+  any feud in feuds {
+    (feud.first == a and feud.second == b) or (feud.first == b and feud.second == a)
+  }
+}
+
 pub fn Plan.foes_of(self, id: GuestId) -> List<GuestId> {
+  claim every other: GuestId { result.has(other) == are_foes(@feuds, id, other) }
+
   @feuds.filter_map(feud => if feud.first == id {
     feud.second
   } else if feud.second == id {
@@ -256,4 +296,8 @@ pub fn Plan.foes_of(self, id: GuestId) -> List<GuestId> {
   })
 }
 
-pub fn Plan.set_apart_cm(edit self, apart_cm: ApartCm) { @apart_cm = apart_cm }
+pub fn Plan.set_apart_cm(edit self, apart_cm: ApartCm) {
+  claim identical(self, Plan { ..old self, apart_cm })
+
+  @apart_cm = apart_cm
+}
