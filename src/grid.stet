@@ -36,8 +36,13 @@ pub fn Square.distance_squared(self, other: Square) -> Int {
   dx * dx + dy * dy
 }
 
+// Whether the two share an edge.
+pub spec fn are_adjacent(a: Square, b: Square) -> Bool {
+  (a.x == b.x and (a.y - b.y).abs() == 1) or (a.y == b.y and (a.x - b.x).abs() == 1)
+}
+
 // A rectangle of squares, which includes all four of these edges.
-pub data Area { left: Int, top: Int, right: Int, bottom: Int }
+pub data Area { left: Int, top: Int, right: Int, bottom: Int } where left <= right and top <= bottom
 
 pub fn Area.between(a: Square, b: Square) -> Area {
   Area { left: min(a.x, b.x), top: min(a.y, b.y), right: max(a.x, b.x), bottom: max(a.y, b.y) }
@@ -48,15 +53,38 @@ pub fn Area.has(self, square: Square) -> Bool {
 }
 
 pub fn Area.encloses(self, other: Area) -> Bool {
+  claim result == every square: Square { not other.has(square) or @has(square) }
+
+  spec corners = [
+    Square { x: other.left, y: other.top },
+    Square { x: other.right, y: other.bottom },
+  ]
+  prove other.has(corners[0]) and other.has(corners[1])
+
   @left <= other.left and other.right <= @right and @top <= other.top and other.bottom <= @bottom
 }
 
 pub fn Area.overlaps(self, other: Area) -> Bool {
+  claim result == any square: Square { @has(square) and other.has(square) }
+
+  spec corner = Square { x: max(@left, other.left), y: max(@top, other.top) }
+  prove (@has(corner) and other.has(corner))
+    == (max(@left, other.left) <= min(@right, other.right)
+      and max(@top, other.top) <= min(@bottom, other.bottom))
+
   @left <= other.right and other.left <= @right and @top <= other.bottom and other.top <= @bottom
 }
 
 // Whether the two share some length of an edge. A corner isn't enough.
 pub fn Area.touches(self, other: Area) -> Bool {
+  claim result == any a: Square {
+    any b: Square { @has(a) and other.has(b) and (a == b or are_adjacent(a, b)) }
+  }
+
+  spec ours = @nearest(Square { x: other.left, y: other.top })
+  spec theirs = other.nearest(ours)
+  prove @has(ours) and other.has(theirs)
+
   Area { ..self, left: @left - 1, right: @right + 1 }.overlaps(other)
     or Area { ..self, top: @top - 1, bottom: @bottom + 1 }.overlaps(other)
 }

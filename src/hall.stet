@@ -1,7 +1,7 @@
 // The hall, and the tables and chairs that stand in it. Those are worked out from the pieces,
 // and a hall never changes, so they can't fall out of step.
 import ./grid { Area, Square }
-import ./piece { Piece, PieceId, Place }
+import ./piece { Piece, PieceId, Place, covers }
 import ./tables { Table, Tables }
 
 // A wall's length in squares. The longest is 600 m.
@@ -27,10 +27,47 @@ pub type Hall {
     every _, piece in @pieces { not piece.top().has(chair.square) }
   }
   claim are_apart(@chairs)
+  // Each chair is in the place that its id names, and every place with room has a chair on it.
+  claim are_in_place(@chairs, @pieces)
+  claim every _, piece in @pieces {
+    is_furnished(piece, @chairs, floor_of(@width, @depth), @pieces)
+  }
+  // No piece stands in a wall or on another piece.
+  claim do_fit(floor_of(@width, @depth), @pieces.values())
 
 spec fn are_apart(chairs: Map<ChairId, Place>) -> Bool {
   every a, first in chairs {
     every b, second in chairs { a == b or first.square != second.square }
+  }
+}
+
+spec fn are_in_place(chairs: Map<ChairId, Place>, pieces: Pieces) -> Bool {
+  every id, chair in chairs {
+    pieces.get(id.piece) is some(piece) and piece.places().get(id.slot) == chair
+  }
+}
+
+spec fn is_furnished(
+  piece: Piece,
+  chairs: Map<ChairId, Place>,
+  floor: Area,
+  pieces: Pieces,
+) -> Bool {
+  every place in piece.places() {
+    if has_room(floor, pieces, place.square) {
+      any _, chair in chairs { chair.square == place.square }
+    }
+  }
+}
+
+spec fn has_room(floor: Area, pieces: Pieces, square: Square) -> Bool {
+  floor.has(square) and every _, piece in pieces { not covers(piece, square) }
+}
+
+spec fn do_fit(floor: Area, pieces: [Piece]) -> Bool {
+  every index, piece in pieces {
+    floor.encloses(piece.top())
+      and every earlier in 0..index { not pieces[earlier].top().overlaps(piece.top()) }
   }
 }
 
@@ -44,6 +81,11 @@ pub fn Hall.empty(width: Side, depth: Side) -> Hall {
 }
 
 pub fn Hall.new(width: Side, depth: Side, take pieces: Pieces) -> Hall {
+  claim succeeds == do_fit(floor_of(width, depth), (old pieces).values())
+  claim if succeeds {
+    result.width == width and result.depth == depth and identical(result.pieces, old pieces)
+  }
+
   floor = floor_of(width, depth)
   tops = pieces.map((_, piece) => piece.top())
   for index, top in tops {
@@ -67,33 +109,69 @@ fn set_chairs(floor: Area, pieces: Pieces) -> Map<ChairId, Place> {
   }
 
   claim are_apart(result)
+  claim are_in_place(result, pieces)
+  claim every _, piece in pieces { is_furnished(piece, result, floor, pieces) }
 
   tops = pieces.map((_, piece) => piece.top())
   var chairs = Map<ChairId, Place>(), taken = Set<Square>()
   for id, piece in pieces {
-    invariant every _, chair in chairs { taken.has(chair.square) }
+    invariant are_squares_of(taken, chairs)
+    invariant every chair, _ in chairs { not _rest.has(chair.piece) }
+    invariant every done, earlier in pieces {
+      _rest.has(done) or every place in earlier.places() {
+        taken.has(place.square) or not has_room(floor, pieces, place.square)
+      }
+    }
 
-    for slot, place in piece.places() {
-      invariant every _, chair in chairs { taken.has(chair.square) }
+    spec (chairs_before, taken_before) = (chairs, taken)
+    places = piece.places()
+    for slot, place in places {
+      invariant are_squares_of(taken, chairs)
+      invariant every chair, _ in chairs {
+        chairs_before.has(chair) or (chair.piece == id and chair.slot < slot)
+      }
 
-      has_room = floor.has(place.square) and not tops.any(top => top.has(place.square))
-      if has_room and taken.add(place.square) { chairs[ChairId { piece: id, slot }] = place }
+      invariant every square in taken_before { taken.has(square) }
+      invariant every done in 0..slot {
+        taken.has(places[done].square) or not has_room(floor, pieces, places[done].square)
+      }
+
+      is_clear = floor.has(place.square) and not tops.any(top => top.has(place.square))
+      if is_clear and taken.add(place.square) { chairs[ChairId { piece: id, slot }] = place }
     }
   }
 
   chairs
 }
 
+spec fn are_squares_of(squares: Set<Square>, chairs: Map<ChairId, Place>) -> Bool {
+  (every _, chair in chairs { squares.has(chair.square) })
+    and (every square in squares {
+      any _, chair in chairs { chair.square == square }
+    })
+}
+
 pub fn Hall.floor(self) -> Area { floor_of(@width, @depth) }
 
 // The hall with these pieces added, or put in place of those that have the same ids.
 pub fn Hall.with_pieces(self, changed: Pieces) -> Hall {
+  claim if succeeds {
+    result.width == @width and result.depth == @depth and every id: PieceId {
+      result.pieces.get(id) == (changed.get(id) else @pieces.get(id))
+    }
+  }
+
   var pieces = @pieces
   for id, piece in changed { pieces[id] = piece }
   Hall(@width, @depth, pieces)
 }
 
 pub fn Hall.without_pieces(self, ids: [PieceId]) -> Hall {
+  claim result.width == @width and result.depth == @depth
+  claim every id: PieceId {
+    result.pieces.get(id) == if ids.has(id) { none } else { @pieces.get(id) }
+  }
+
   Hall(@width, @depth, @pieces.filter((id, _) => not ids.has(id))) catch _ {
     panic("the pieces that are left still fit")
   }

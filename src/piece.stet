@@ -1,6 +1,6 @@
 // One piece of furniture, and the places around it where a chair could stand. A table, as the
 // guests see it, is one round piece, or any number of long ones that have been pushed together.
-import ./grid { Area, Direction, Square }
+import ./grid { Area, Direction, Square, are_adjacent }
 
 pub type PieceId = distinct Int
 
@@ -29,7 +29,23 @@ table ring(chairs: RoundChairs) -> Str {
   else => "oooooooooooo"
 }
 
+// Whether the piece's top is on that square.
+pub spec fn covers(piece: Piece, square: Square) -> Bool {
+  (east, south) = (square.x - piece.at.x, square.y - piece.at.y)
+  match piece.shape {
+    :round(_) => east.abs() <= 1 and south.abs() <= 1
+    :long(length) => match piece.heading {
+      :north => east == 0 and 0 <= -south < length
+      :east => south == 0 and 0 <= east < length
+      :south => east == 0 and 0 <= south < length
+      :west => south == 0 and 0 <= -east < length
+    }
+  }
+}
+
 pub fn Piece.top(self) -> Area {
+  claim every square: Square { result.has(square) == covers(self, square) }
+
   match @shape {
     :round(_) => Area { left: @at.x - 1, top: @at.y - 1, right: @at.x + 1, bottom: @at.y + 1 }
     :long(length) => Area.between(@at, @at.step(@heading, length - 1))
@@ -39,9 +55,56 @@ pub fn Piece.top(self) -> Area {
 // A place's position in this list is its *slot*, which is what a guest is seated in. Moving or
 // turning a piece keeps every slot, and resizing it adds or drops only the last ones.
 pub fn Piece.places(self) -> List<Place> {
+  // A long piece has a place on every square along its edges, and each place faces it.
+  claim every square: Square {
+    if @shape is :long(_) and is_beside(self, square) {
+      any place in result { place.square == square }
+    }
+  }
+
+  claim if @shape is :long(_) {
+    every place in result {
+      not covers(self, place.square) and covers(self, place.square.step(place.facing))
+    }
+  }
+
   match @shape {
     :round(chairs) => @round_places(chairs)
-    :long(length) => List.filled_by(2 * length + 2, slot => @long_place(length, slot))
+    :long(length) => {
+      places = List.filled_by(2 * length + 2, slot => @long_place(length, slot))
+      prove every square: Square {
+        if is_beside(self, square) { places.get(slot_on(self, length, square))?.square == square }
+      } by {
+        cases @heading
+      }
+
+      places
+    }
+  }
+}
+
+spec fn is_beside(piece: Piece, square: Square) -> Bool {
+  not covers(piece, square) and any top: Square { covers(piece, top) and are_adjacent(top, square) }
+}
+
+// Which slot of a long piece is on a square beside it.
+spec fn slot_on(piece: Piece, length: Int, square: Square) -> Int {
+  (east, south) = (square.x - piece.at.x, square.y - piece.at.y)
+  (along, across) = match piece.heading {
+    :north => (-south, east)
+    :east => (east, south)
+    :south => (south, -east)
+    :west => (-east, -south)
+  }
+
+  if along < 0 {
+    0
+  } else if along >= length {
+    1
+  } else if across < 0 {
+    2 * along + 2
+  } else {
+    2 * along + 3
   }
 }
 
