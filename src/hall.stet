@@ -34,6 +34,7 @@ pub type Hall {
   }
   // No piece stands in a wall or on another piece.
   claim do_fit(floor_of(@width, @depth), @pieces.values())
+  claim @tables.are_made_of(@pieces)
 
 spec fn are_apart(chairs: Map<ChairId, Place>) -> Bool {
   every a, first in chairs {

@@ -1,4 +1,4 @@
-import ./grid { Direction, Square }
+import ./grid { Direction }
 import ./hall { Hall }
 import ./samples { Sketch, hall_of, long, round, sketched_hall }
 
