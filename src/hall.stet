@@ -224,6 +224,10 @@ pub fn Hall.square_for(self, chair: ChairId) -> Square? {
 
 // A table's chairs, going clockwise from the west.
 pub fn Hall.chairs_around(self, joined: Table) -> List<ChairId> {
+  claim every id: ChairId {
+    result.count_of(id) == if @chairs.has(id) and joined.pieces.has(id.piece) { 1 } else { 0 }
+  }
+
   var bounds = @pieces[joined.pieces[0]].top()
   for id in joined.pieces { bounds = bounds.including(@pieces[id].top()) }
   members = Set.of(joined.pieces)

@@ -66,9 +66,37 @@ pub fn Plan.occupant(self, chair: ChairId) -> GuestId? {
   none
 }
 
+// For when `occupant` would be called many times.
+pub fn Plan.occupants(self) -> Map<ChairId, GuestId> {
+  claim @has_occupants(result)
+
+  var occupants = Map<ChairId, GuestId>()
+  for id, chair in @seats {
+    invariant every taken, occupant in occupants { @seats.get(occupant) == taken }
+    invariant every done, taken in @seats { _rest.has(done) or occupants.get(taken) == done }
+
+    occupants[chair] = id
+  }
+
+  occupants
+}
+
+pub spec fn Plan.has_occupants(self, occupants: Map<ChairId, GuestId>) -> Bool {
+  (every id, chair in @seats { occupants.get(chair) == id })
+    and (every chair, id in occupants { @seats.get(id) == chair })
+}
+
 pub fn Plan.place_of(self, id: GuestId) -> Place? { @hall.chairs[try @seats.get(id)] }
 
+pub spec fn Plan.sits_at(self, id: GuestId, joined: Table) -> Bool {
+  @seats.get(id) is some(chair) and joined.pieces.has(chair.piece)
+}
+
 pub fn Plan.table_of(self, id: GuestId) -> read Table? {
+  claim (result is not none) == @seats.has(id)
+  claim if result is some(joined) { @hall.tables.all.has(joined) }
+  claim every joined in @hall.tables.all { (result == joined) == @sits_at(id, joined) }
+
   @hall.tables.with_piece((try @seats.get(id)).piece)
 }
 

@@ -1,6 +1,7 @@
 // The sheets to print, as plain text.
 import unicode
 import ./guest { GuestId }
+import ./hall { ChairId }
 import ./meals
 import ./plan { Plan }
 import ./tables { Table }
@@ -25,10 +26,40 @@ pub fn text(party: Plan, printout: Printout) -> Text {
 
 // The guests at each table, in the order that they sit around it.
 fn guests_by_table(party: Plan) -> List<List<GuestId>> {
-  occupants = Map.of_pairs(party.seats.map((id, chair) => (chair, id)))
-  party.hall.tables.all.map(
-    joined => party.hall.chairs_around(joined).filter_map(chair => occupants.get(chair))
-  )
+  claim result.size == party.hall.tables.all.size
+  claim every index, joined in party.hall.tables.all { are_guests_at(party, joined, result[index]) }
+
+  // Every seated guest is there once, and nobody else is there at all.
+  claim every id: GuestId {
+    result.sum(seated => seated.count_of(id)) == if party.seats.has(id) { 1 } else { 0 }
+  }
+
+  occupants = party.occupants()
+  party.hall.tables.all.map(joined => guests_at(party, occupants, joined))
+}
+
+fn guests_at(party: Plan, occupants: Map<ChairId, GuestId>, joined: Table) -> List<GuestId> {
+  proved require party.has_occupants(occupants)
+  claim are_guests_at(party, joined, result)
+
+  chairs = party.hall.chairs_around(joined)
+  var seated = List<GuestId>()
+  for index, chair in chairs {
+    invariant every id: GuestId {
+      seated.count_of(id)
+        == if party.seats.get(id) is some(taken) { chairs[..index].count_of(taken) } else { 0 }
+    }
+
+    if occupants.get(chair) is some(id) { seated.push(id) }
+  }
+
+  seated
+}
+
+spec fn are_guests_at(party: Plan, joined: Table, ids: [GuestId]) -> Bool {
+  every id: GuestId {
+    ids.count_of(id) == if party.sits_at(id, joined) { 1 } else { 0 }
+  }
 }
 
 // Two texts at either end of a line, with dots between them.
@@ -73,9 +104,18 @@ fn card(party: Plan, joined: Table, seated: [GuestId]) -> List<Text> {
   boxed
 }
 
+fn alphabetical(party: Plan) -> List<GuestId> {
+  claim is_permutation(result, party.guests.keys())
+  claim every index in 1..result.size {
+    party.guests[result[index - 1]].alphabetical_key <= party.guests[result[index]].alphabetical_key
+  }
+
+  party.guests.keys().sorted_by(id => party.guests[id].alphabetical_key)
+}
+
 fn guest_list(party: Plan) -> Text {
   var sheet = "GUEST LIST\n\n"
-  for id in party.guests.keys().sorted_by(id => party.guests[id].alphabetical_key) {
+  for id in alphabetical(party) {
     place = if party.table_of(id) is some(joined) { joined.title() } else { "Not seated" }
     sheet.add(with_leader(party.guests[id].listed_name(), place, columns) + "\n")
   }
