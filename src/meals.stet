@@ -3,23 +3,50 @@ import ./guest { GuestId }
 import ./plan { Plan }
 
 // The counts are by `Guest.meal_key`. Those who haven't chosen are counted under an empty key.
-pub type Counts = Map<Text, Int>
+type Counts = Map<Text, Int>
 
-pub fn of_seated(party: Plan) -> Counts {
-  claim result.values().sum() == party.seats.size
-  claim every meal: Text {
-    (result.get(meal) else 0) == party.seats.keys().count(id => party.guests[id].meal_key == meal)
-  }
+// A meal's name and its count, for each line of a printout.
+pub type Lines = List<(Text, Int)>
 
-  of_guests(party, party.seats.keys())
+// The lines add up to the number of guests, none is for nobody, and each guest's meal has a line
+// with the number of them who chose it.
+pub spec fn are_lines_for(party: Plan, ids: [GuestId], lines: Lines) -> Bool {
+  lines.sum(line => line.1) == ids.size
+    and (every line in lines { line.1 > 0 })
+    and (every id in ids {
+      party.guests.get(id) is some(person) and any line in lines {
+        is_label(party, person.meal_key, line.0) and line.1 == orders(party, ids, person.meal_key)
+      }
+    })
 }
 
-pub fn of_guests(party: Plan, ids: [GuestId]) -> Counts {
+spec fn orders(party: Plan, ids: [GuestId], meal_key: Text) -> Int {
+  ids.count(id => party.guests.get(id) is some(person) and person.meal_key == meal_key)
+}
+
+spec fn is_label(party: Plan, meal_key: Str, label: Str) -> Bool {
+  if meal_key.is_empty() { return label == "Not chosen" }
+  any _, person in party.guests { person.meal_key == meal_key and person.details.meal == label }
+}
+
+pub fn lines_for(party: Plan, ids: [GuestId]) -> Lines {
+  require ids.all(id => party.guests.has(id))
+  claim are_lines_for(party, ids, result)
+
+  counts = of_guests(party, ids)
+  prove every id in ids { orders(party, ids, party.guests[id].meal_key) > 0 }
+  prove every id in ids {
+    counts.get(party.guests[id].meal_key) == orders(party, ids, party.guests[id].meal_key)
+  }
+
+  labeled(party, counts)
+}
+
+fn of_guests(party: Plan, ids: [GuestId]) -> Counts {
   require ids.all(id => party.guests.has(id))
   claim result.values().sum() == ids.size
-  claim every meal: Text {
-    (result.get(meal) else 0) == ids.count(id => party.guests[id].meal_key == meal)
-  }
+  claim every meal: Text { (result.get(meal) else 0) == orders(party, ids, meal) }
+  claim every _, count in result { count > 0 }
 
   var counts: Counts = Map()
   for id in ids { counts.increment(party.guests[id].meal_key) }
@@ -28,12 +55,23 @@ pub fn of_guests(party: Plan, ids: [GuestId]) -> Counts {
 
 // Each meal's name and count, in alphabetical order, with those who haven't chosen last. A meal is
 // spelled as it is for the first guest on the list who chose it.
-pub fn labeled(party: Plan, counts: Counts) -> List<(Text, Int)> {
+fn labeled(party: Plan, counts: Counts) -> Lines {
+  claim result.sum(line => line.1) == counts.values().sum()
+  claim every line in result {
+    any meal, count in counts { is_label(party, meal, line.0) and line.1 == count }
+  }
+
+  claim every meal, count in counts {
+    any line in result { is_label(party, meal, line.0) and line.1 == count }
+  }
+
   keys = counts.keys().sorted_by(key => (key.is_empty(), key[..]))
   keys.map(key => (label(party, key), counts[key]))
 }
 
 fn label(party: Plan, meal_key: Str) -> Text {
+  claim is_label(party, meal_key, result)
+
   if meal_key.is_empty() { return "Not chosen" }
   for _, person in party.guests {
     if person.meal_key == meal_key { return person.details.meal }

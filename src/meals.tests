@@ -1,7 +1,7 @@
 import ./piece { PieceId }
 import ./samples { ann, bob, cat, dan, hall_of, long, plan_in, seat_at }
 
-fn counted(party: Plan) -> List<(Text, Int)> { labeled(party, of_seated(party)) }
+fn counted(party: Plan) -> List<(Text, Int)> { lines_for(party, party.seats.keys()) }
 
 test "meals are counted for the seated, however they're spelled" {
   var party = plan_in(hall_of([long(1, 1), long(8, 1)]))

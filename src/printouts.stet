@@ -1,5 +1,6 @@
 // The sheets to print, as plain text.
 import unicode
+import ./counting
 import ./guest { GuestId }
 import ./hall { ChairId }
 import ./meals
@@ -34,8 +35,16 @@ fn guests_by_table(party: Plan) -> List<List<GuestId>> {
     result.sum(seated => seated.count_of(id)) == if party.seats.has(id) { 1 } else { 0 }
   }
 
+  claim result.sum(seated => seated.size) == party.seats.size
+
   occupants = party.occupants()
-  party.hall.tables.all.map(joined => guests_at(party, occupants, joined))
+  by_table = party.hall.tables.all.map(joined => guests_at(party, occupants, joined))
+  prove every id: GuestId {
+    by_table.sum(seated => seated.count_of(id)) == if party.seats.has(id) { 1 } else { 0 }
+  }
+
+  proof counting.sizes_add_up(by_table, party.seats.keys())
+  by_table
 }
 
 fn guests_at(party: Plan, occupants: Map<ChairId, GuestId>, joined: Table) -> List<GuestId> {
@@ -123,11 +132,28 @@ fn guest_list(party: Plan) -> Text {
   sheet
 }
 
-fn meal_counts(party: Plan) -> Text {
-  var sheet = "MEAL COUNTS\n\n"
-  for (meal, count) in meals.labeled(party, meals.of_seated(party)) {
-    sheet.add(with_leader(meal, "{count}", columns) + "\n")
+data MealSheet { in_all: meals.Lines, by_table: List<meals.Lines> }
+
+fn meal_sheet(party: Plan) -> MealSheet {
+  claim meals.are_lines_for(party, party.seats.keys(), result.in_all)
+  claim result.by_table.size == party.hall.tables.all.size
+  claim every index, seated in guests_by_table(party) {
+    meals.are_lines_for(party, seated, result.by_table[index])
   }
+
+  // The tables' counts add up to the number seated too.
+  claim result.by_table.sum(lines => lines.sum(line => line.1)) == party.seats.size
+
+  MealSheet {
+    in_all: meals.lines_for(party, party.seats.keys()),
+    by_table: guests_by_table(party).map(seated => meals.lines_for(party, seated)),
+  }
+}
+
+fn meal_counts(party: Plan) -> Text {
+  counts = meal_sheet(party)
+  var sheet = "MEAL COUNTS\n\n"
+  for (meal, count) in counts.in_all { sheet.add(with_leader(meal, "{count}", columns) + "\n") }
 
   sheet.add(with_leader("Total seated", "{party.seats.size}", columns) + "\n")
   unseated = party.unseated().size
@@ -135,10 +161,10 @@ fn meal_counts(party: Plan) -> Text {
     sheet.add("\nThis leaves out {unseated.with_noun("unseated guest", "unseated guests")}.\n")
   }
 
-  for index, seated in guests_by_table(party) {
-    if seated.is_empty() { continue }
+  for index, lines in counts.by_table {
+    if lines.is_empty() { continue }
     sheet.add("\n{party.hall.tables.all[index].title()}\n")
-    for (meal, count) in meals.labeled(party, meals.of_guests(party, seated)) {
+    for (meal, count) in lines {
       sheet.add(with_leader("  {meal}", "{count}", columns) + "\n")
     }
   }

@@ -1,0 +1,44 @@
+// Facts about counting guests, which only the proofs use.
+import ./guest { GuestId }
+
+// If each of the ids is in the lists once, and nothing else is, the lists' sizes add up.
+pub proof fn sizes_add_up(lists: [List<GuestId>], ids: [GuestId]) {
+  require every id in ids {
+    ids.count_of(id) == 1 and lists.sum(list => list.count_of(id)) == 1
+  }
+
+  require every list in lists {
+    every id in list { ids.has(id) }
+  }
+
+  claim lists.sum(list => list.size) == ids.size
+
+  prove every list in lists { list.size == ids.sum(id => list.count_of(id)) } by {
+    prove every a in list {
+      ids.sum(b => if a == b { 1 } else { 0 }) == 1
+    } by {
+      count_as_sum(ids, a)
+    }
+
+    prove every b in ids {
+      list.count_of(b) == list.sum(a => if a == b { 1 } else { 0 })
+    } by {
+      count_as_sum(list, b)
+    }
+
+    sum_by_rows_or_columns(
+      list,
+      ids,
+      (a, b) => if a == b { 1 } else { 0 },
+      _ => 1,
+      id => list.count_of(id),
+    )
+  }
+
+  sum_by_rows_or_columns(lists, ids, (list, id) => list.count_of(id), list => list.size, _ => 1)
+}
+
+proof fn count_as_sum(ids: [GuestId], id: GuestId) {
+  claim ids.count_of(id) == ids.sum(other => if id == other { 1 } else { 0 })
+  claim ids.count_of(id) == ids.sum(other => if other == id { 1 } else { 0 })
+}
