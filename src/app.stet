@@ -27,6 +27,9 @@ pub type App {
   past: List<Frozen<Plan>> = [],
   future: List<Frozen<Plan>> = [],
 }
+  // The list and the warnings on the screen are always those of the plan in hand.
+  claim is_list_of(@plan.value, @listed)
+  claim is_permutation(@warnings, keep_apart.warnings(@plan.value))
 
 // A new hall fits an 80 by 24 terminal.
 pub fn empty_plan() -> Plan { Plan(Hall.empty(25, 15)) }
@@ -59,10 +62,12 @@ fn App.commit(edit self, take changed: Plan) {
 }
 
 fn App.show_plan(edit self, take party: Frozen<Plan>) {
+  was_selected = @selected()
   @plan = party
   @revision += 1
   @warnings = keep_apart.warnings(@plan.value)
-  @relist()
+  @listed = list_order(@plan.value)
+  @reselect(was_selected)
   @cursor = @plan.hall.floor().nearest(@cursor)
 }
 

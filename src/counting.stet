@@ -42,3 +42,19 @@ proof fn count_as_sum(ids: [GuestId], id: GuestId) {
   claim ids.count_of(id) == ids.sum(other => if id == other { 1 } else { 0 })
   claim ids.count_of(id) == ids.sum(other => if other == id { 1 } else { 0 })
 }
+
+pub proof fn unseated_are_the_rest<A, B>(guests: Map<GuestId, A>, seats: Map<GuestId, B>) {
+  require every id, _ in seats { guests.has(id) }
+  claim guests.keys().filter(id => not seats.has(id)).size + seats.size == guests.size
+
+  seated = guests.keys().filter(id => seats.has(id))
+  prove every id: GuestId {
+    seated.count_of(id) == if seats.has(id) { 1 } else { 0 }
+  }
+
+  prove every id: GuestId {
+    seats.keys().count_of(id) == if seats.has(id) { 1 } else { 0 }
+  }
+
+  permutation_size(seated, seats.keys())
+}

@@ -20,15 +20,12 @@ pub fn show(edit state: App) {
   })
 }
 
-// The first of the unseated and the first of the seated each have a heading above them.
 fn guest_row(state: App, index: Size) {
   id = state.listed[index]
-  seated = state.plan.seats.size
-  unseated = state.listed.size - seated
-  if index == unseated {
-    ui.label("Seated ({seated})", style: heading_style)
-  } else if index == 0 {
-    ui.label("Unseated ({unseated})", style: heading_style)
+  match state.heading_above(index) {
+    some(:unseated(count)) => ui.label("Unseated ({count})", style: heading_style)
+    some(:seated(count)) => ui.label("Seated ({count})", style: heading_style)
+    none => {}
   }
 
   ui.row(gap: 1, () => {

@@ -7,6 +7,8 @@ import ./guest_csv
 
 // The unseated come first. Within each part, a household stays together.
 fn list_order(party: Plan) -> List<GuestId> {
+  claim is_list_of(party, result)
+
   party.guests.keys().sorted_by(id => {
     person = party.guests[id]
     group = if person.household_key.is_empty() {
@@ -19,6 +21,31 @@ fn list_order(party: Plan) -> List<GuestId> {
   })
 }
 
+// Whether every guest is listed once, with all the unseated above all the seated.
+spec fn is_list_of(party: Plan, ids: [GuestId]) -> Bool {
+  is_permutation(ids, party.guests.keys()) and every below in 0..ids.size {
+    every above in 0..below {
+      if party.seats.has(ids[above]) { party.seats.has(ids[below]) }
+    }
+  }
+}
+
+// Each has the number of guests under it.
+pub type Heading = unseated(Int) | seated(Int)
+
+// The first of the unseated and the first of the seated each have a heading above them.
+pub fn App.heading_above(self, row: Size) -> Heading? {
+  require row < @listed.size
+  claim (result is some(:unseated(_))) == (@listed.find_where(id => not @plan.seats.has(id)) == row)
+  claim (result is some(:seated(_))) == (@listed.find_where(id => @plan.seats.has(id)) == row)
+  claim if result is some(:unseated(count)) { count == @plan.unseated().size }
+  claim if result is some(:seated(count)) { count == @plan.seats.size }
+
+  is_seated = @plan.seats.has(@listed[row])
+  if row > 0 and @plan.seats.has(@listed[row - 1]) == is_seated { return none }
+  if is_seated { :seated(@plan.seats.size) } else { :unseated(@listed.size - @plan.seats.size) }
+}
+
 pub fn App.selected(self) -> GuestId? { @listed.get(@selected_row) }
 
 pub fn App.select_row(edit self, row: Size) { @selected_row = row }
@@ -28,9 +55,7 @@ pub fn App.select(edit self, id: GuestId) {
 }
 
 // Keeps the same guest selected, or the same row if they've gone.
-fn App.relist(edit self) {
-  was = @selected()
-  @listed = list_order(@plan.value)
+fn App.reselect(edit self, was: GuestId?) {
   if was is some(id) and @plan.guests.has(id) { return @select(id) }
   @selected_row = min(@selected_row, max(@listed.size - 1, 0))
 }

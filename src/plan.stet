@@ -1,4 +1,5 @@
 // The whole plan: the hall, the guests and who sits where.
+import ./counting
 import ./grid { Square }
 import ./guest { Guest, GuestId, NameProblem }
 import ./hall { ChairId, Hall, is_index_of }
@@ -49,6 +50,9 @@ pub fn Plan.unseated(self) -> List<GuestId> {
   }
 
   claim every id in result { @guests.has(id) }
+  claim result.size + @seats.size == @guests.size by {
+    counting.unseated_are_the_rest(@guests, @seats)
+  }
 
   @guests.keys().filter(id => not @seats.has(id))
 }
