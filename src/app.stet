@@ -30,6 +30,10 @@ pub type App {
   // The list and the warnings on the screen are always those of the plan in hand.
   claim is_list_of(@plan.value, @listed)
   claim is_permutation(@warnings, keep_apart.warnings(@plan.value))
+  // Saving goes by the revision, so a change that left it alone would be lost.
+  claim every method {
+    @revision > old @revision or (@revision == old @revision and identical(@plan, old @plan))
+  }
 
 // A new hall fits an 80 by 24 terminal.
 pub fn empty_plan() -> Plan { Plan(Hall.empty(25, 15)) }
@@ -55,6 +59,11 @@ pub fn App.set_save_problem(edit self, problem: Str) { @save_problem = problem }
 
 // Every change to the plan comes through here, and is one step to undo.
 fn App.commit(edit self, take changed: Plan) {
+  claim identical(@plan.value, old changed)
+    or (identical(@plan, old @plan) and old changed == @plan.value)
+  claim identical(self, old self)
+    or (identical(@past, old @past + [old @plan]) and @future.is_empty())
+
   if changed == @plan.value { return }
   @past.push(@plan)
   @future.clear()
@@ -71,7 +80,13 @@ fn App.show_plan(edit self, take party: Frozen<Plan>) {
   @cursor = @plan.hall.floor().nearest(@cursor)
 }
 
+// Every version of the plan, oldest first. Undo and redo only step along it.
+spec fn App.history(self) -> [Frozen<Plan>] { @past + [@plan] + @future.reversed() }
+
 pub fn App.undo(edit self) {
+  claim identical(@history(), (old self).history())
+  claim @past.size == max(old @past.size - 1, 0)
+
   earlier = @past.pop() else return @say("There's nothing to undo.")
   @future.push(@plan)
   @show_plan(earlier)
@@ -79,6 +94,9 @@ pub fn App.undo(edit self) {
 }
 
 pub fn App.redo(edit self) {
+  claim identical(@history(), (old self).history())
+  claim @future.size == max(old @future.size - 1, 0)
+
   later = @future.pop() else return @say("There's nothing to redo.")
   @past.push(@plan)
   @show_plan(later)

@@ -13,6 +13,9 @@ import ./tables { Table }
 pub data Carry { pieces: Pieces }
 
 pub fn App.bring_in(edit self, shape: Shape) {
+  // Putting it down can't replace a piece that's already in the hall.
+  claim @carry is some(carry) and every id, _ in carry.pieces { not @plan.hall.pieces.has(id) }
+
   new_piece = Piece { shape, at: @cursor }
   @carry = Carry { pieces: Map.of_pairs([(@plan.hall.unused_id(), new_piece)]) }
 }

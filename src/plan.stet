@@ -226,6 +226,31 @@ pub fn Plan.seat(edit self, id: GuestId, chair: ChairId) {
   @seats[id] = chair
 }
 
+// Puts some unseated guests in the first of these empty chairs, and moves nobody else.
+pub fn Plan.seat_each(edit self, ids: [GuestId], chairs: [ChairId]) {
+  require ids.size <= chairs.size
+  proved require every id in ids { ids.count_of(id) == 1 and not @seats.has(id) }
+  proved require every chair in chairs {
+    chairs.count_of(chair) == 1 and every _, taken in @seats { taken != chair }
+  }
+
+  claim identical(self, Plan { ..old self, seats: @seats })
+  claim every index, id in ids { @seats.get(id) == chairs[index] }
+  claim every other: GuestId {
+    ids.has(other) or @seats.get(other) == (old @seats).get(other)
+  }
+
+  for index, id in ids {
+    invariant identical(self, Plan { ..old self, seats: @seats })
+    invariant every done in 0..index { @seats.get(ids[done]) == chairs[done] }
+    invariant every other: GuestId {
+      ids[..index].has(other) or @seats.get(other) == (old @seats).get(other)
+    }
+
+    @seat(id, chairs[index])
+  }
+}
+
 pub fn Plan.unseat(edit self, id: GuestId) {
   claim identical(self, Plan { ..old self, seats: @seats })
   claim every other: GuestId {

@@ -36,6 +36,9 @@ pub fn App.seat_selected(edit self) {
 // Seats those of the selected guest's household who are unseated, all or none, in the empty chairs
 // of this table that are nearest to the cursor.
 pub fn App.seat_household(edit self) {
+  // Those who were already seated stay where they are.
+  claim every id, chair in (old @plan).seats { @plan.seats.get(id) == chair }
+
   id = @selected() else return @say("There's nobody to seat. Press a to add a guest.")
   joined = @table_here() else return @say("There's no table here.")
   person = @plan.guests[id]
@@ -55,7 +58,7 @@ pub fn App.seat_household(edit self) {
   }
 
   var next = @plan.value
-  for index, member in waiting { next.seat(member, free[index]) }
+  next.seat_each(waiting, free)
   @say("Seated {@names(waiting)}.")
   @commit_and_select_next(next)
 }
