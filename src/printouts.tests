@@ -1,5 +1,7 @@
 import ./piece { Piece }
-import ./samples { add_guest, ann, bob, cat, hall_of, long, plan_in, round, seat_at }
+import ./samples {
+  Sketch, add_guest, ann, bob, cat, hall_of, long, plan_in, round, seat_at, sketched_hall,
+}
 
 fn sample() -> Plan {
   var party = plan_in(hall_of([Piece { ..long(1, 1), name: "Top" }, round(12, 3), long(4, 1)]))
@@ -85,4 +87,101 @@ test "the meal counts are given in all and for each table" {
       Fish ............................................... 1
 
     """
+}
+
+// What a sheet should say of one guest.
+data Entry { first_name: Text, meal: Text, table_number: Int? }
+
+// Seats a guest in each chair that's picked, unless it's taken.
+fn banquet(sketches: [Sketch], picks: [u8]) -> (Plan, List<Entry>) {
+  var party = Plan(sketched_hall(sketches)), entries = List<Entry>()
+  chairs = party.hall.chairs.keys()
+  for index, pick in picks {
+    var entry = Entry {
+      first_name: "G{index.zero_pad(2)}",
+      meal: ["Beef", "Fish", ""][Int(pick) % 3],
+      table_number: none,
+    }
+
+    id = party.unused_guest_id()
+    add_guest(edit party, entry.first_name, "Lee", meal: entry.meal)
+    if chairs.get((Int(pick) + 5 * index) % (chairs.size + 1)) is some(chair)
+        and party.occupant(chair) is none {
+      party.seat(id, chair)
+      entry.table_number =
+        party.hall.tables.all.first_where(joined => joined.pieces.has(chair.piece))?.number
+    }
+
+    entries.push(entry)
+  }
+
+  (party, entries)
+}
+
+// A sheet's lines, without the frames, dots and blanks.
+fn wording(sheet: Str) -> List<Text> {
+  var plain = Text(sheet)
+  for mark in ["╭", "─", "╮", "│", "╰", "╯", "~", ".", "\x0c"] { plain = plain.replace(mark, "") }
+  plain.lines().map(line => line.words().list().join(" ")).filter(line => not line.is_empty())
+}
+
+fn tally(entries: [Entry]) -> List<Text> {
+  var lines = List<Text>()
+  for (meal, label) in [("Beef", "Beef"), ("Fish", "Fish"), ("", "Not chosen")] {
+    count = entries.count(entry => entry.meal == meal)
+    if count > 0 { lines.push("{label} {count}") }
+  }
+
+  lines
+}
+
+test "each card has the guests of its table, and nobody else" (
+  sketches: List<Sketch>,
+  picks: [u8; 12],
+) {
+  (party, entries) = banquet(sketches, picks)
+  cards = text(party, :cards).split_text("╭").map(card => wording(card))[1..]
+  expect cards.size == party.hall.tables.all.size
+  for index, lines in cards {
+    expect lines[0] == "T A B L E {index + 1}"
+    expect lines[1..].sorted()
+      == entries
+        .filter(entry => entry.table_number == index + 1)
+        .map(entry => if entry.meal.is_empty() {
+          "{entry.first_name} Lee"
+        } else {
+          "{entry.first_name} Lee ({entry.meal})"
+        })
+  }
+}
+
+test "the guest list sends everybody to their own table" (sketches: List<Sketch>, picks: [u8; 12]) {
+  (party, entries) = banquet(sketches, picks)
+  expect wording(text(party, :guests))[1..] == entries.map(entry => match entry.table_number {
+    some(number) => "Lee, {entry.first_name} Table {number}"
+    none => "Lee, {entry.first_name} Not seated"
+  })
+}
+
+test "the printed meal counts are those of a plain tally" (
+  sketches: List<Sketch>,
+  picks: [u8; 12],
+) {
+  (party, entries) = banquet(sketches, picks)
+  seated = entries.filter(entry => entry.table_number is not none)
+  var expected = tally(seated)
+  expected.push("Total seated {seated.size}")
+  left_out = entries.size - seated.size
+  if left_out > 0 {
+    expected.push("This leaves out {left_out.with_noun("unseated guest", "unseated guests")}")
+  }
+
+  for number in 1..=party.hall.tables.all.size {
+    lines = tally(seated.filter(entry => entry.table_number == number))
+    if lines.is_empty() { continue }
+    expected.push("Table {number}")
+    expected.append(lines)
+  }
+
+  expect wording(text(party, :meals))[1..] == expected
 }
