@@ -126,6 +126,17 @@ test "the list has the unseated and then the seated, and follows a guest who is 
   expect user.app.listed == [cat, dan, ann, bob] and user.screen.contains("Meal: Veg")
 }
 
+test "each heading comes and goes with its guests" {
+  var user = at_round_table()
+  expect_list_shown(user)
+  for keys in [" \r", " \r", " \r", " \r", "u", "z", "x"] {
+    user.press(keys)
+    expect_list_shown(user)
+  }
+
+  expect user.screen.contains("Unseated (4)") and not user.screen.contains("Seated (")
+}
+
 test "a guest can be removed, and brought back" {
   var user = beside_ann()
   user.press("\t" + down.repeat(3) + "x")
@@ -211,6 +222,7 @@ test "w visits every warning, however many there are" {
     seen.add(user.screen)
   }
 
+  expect_warnings_shown(user)
   for feud in party.feuds { expect seen.contains(keep_apart.describe(party, feud)) }
 }
 
@@ -284,6 +296,63 @@ fn expect_consistent(state: App) {
   expect totals.sum(line => line.words().last()?.to_int() else panic("no count")) == sitting.size
 }
 
+// The guest list as it's drawn: each heading, and under it the names with their table numbers.
+fn expect_list_shown(user: User) {
+  party = user.app.plan.value
+  if party.guests.is_empty() { return }
+
+  var expected = List<Text>()
+  for (heading, is_seated) in [("Unseated", false), ("Seated", true)] {
+    ids = user.app.listed.filter(id => party.seats.has(id) == is_seated)
+    if not ids.is_empty() { expected.push("{heading} ({ids.size})") }
+    for id in ids {
+      name = party.guests[id].name()
+      expected.push(
+        if party.table_of(id) is some(joined) { "{name} {joined.number}" } else { name }
+      )
+    }
+  }
+
+  rows = user.screen.lines()[1..=expected.size]
+  expect rows.map(row => (row.cut_text("││").1 else "").replace("│", "").words().list().join(" "))
+    == expected
+}
+
+// The warnings as they're drawn, for as many as there's room.
+fn expect_warnings_shown(user: User) {
+  lines =
+    user.screen.lines().filter(line => line.starts_with("! ")).map(line => Text(line[2..].trim()))
+  all = user.app.warnings.map(feud => keep_apart.describe(user.app.plan.value, feud))
+  expect lines
+    == if all.size <= 3 {
+      all
+    } else {
+      all[..2] + ["and {all.size - 2} more. Press w to visit each."]
+    }
+}
+
+// The chairs as they're drawn. While a table is carried, they're those that Enter would leave.
+fn expect_chairs_shown(user: User) {
+  var settled = user.app
+  settled.put_down()
+  if settled.carry is not none { return }
+
+  party = settled.plan.value
+  rows = user.screen.lines().map(line => line.char_list())
+  for chair, place in party.hall.chairs {
+    (row, column) = (1 + place.square.y, 1 + 2 * place.square.x)
+    mark = "{rows[row][column]}{rows[row][column + 1]}"
+    if party.occupant(chair) is some(id) {
+      expect mark == party.guests[id].initials()
+    } else {
+      expect mark is "()" | "><"
+    }
+  }
+
+  floor = user.screen.lines()[1..=party.hall.depth].join("")
+  expect floor.count("()") + floor.count("><") == party.hall.chairs.size - party.seats.size
+}
+
 // Whole gestures as well as single keys, so that a short run gets things done.
 const gestures: [Str; 34] = [
   up,
@@ -338,6 +407,11 @@ test "whatever is pressed, everything adds up, and can be undone" (choices: [u8;
   for choice in choices {
     user.press(gestures[Int(choice) % gestures.size])
     expect_consistent(user.app)
+    if user.app.dialog is none {
+      expect_list_shown(user)
+      expect_warnings_shown(user)
+      expect_chairs_shown(user)
+    }
   }
 
   user.press(escape + escape + "z".repeat(2 * choices.size))
