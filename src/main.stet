@@ -27,6 +27,9 @@ Options is cli.Cli {
   file as "PLAN", guests as "--guests FILE", out as "--out FOLDER", print as "--print"
 }
 
+// Nothing else writes a file, so every save of the plan is checked against what the file holds.
+claim never uses files except [files.read, storage.Storage.save, write_printouts, rescue]
+
 // How long the program has to finish after a signal such as SIGTERM.
 const time_to_stop = 5s
 const save_interval = 250ms

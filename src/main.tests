@@ -1,4 +1,5 @@
 // These tests run the real main on a simulated machine. Time is simulated too.
+import sim
 import extra/tui
 import server/scenarios {
   HostProcess, becomes_true, main_host, read_file, run_command, start_command, wait, write_file,
@@ -107,6 +108,67 @@ test "a file that isn't a plan is left alone" with scenarios {
     outcome = run_command("plan.json")
     expect outcome.exit_code == 1 and outcome.stderr.contains("isn't a valid plan")
     expect read_file("plan.json") == "shopping list"
+  })
+}
+
+test "a guest list isn't saved over a file that isn't a plan" with scenarios {
+  scenarios.run(main, autostart: false, () => {
+    contents = each("", "shopping list", plan_file.encode(plan_in(hall_of([])))[..200])
+    write_file("plan.json", contents)
+    write_file("list.csv", "First name,Last name\nEve,Poe\n")
+    outcome = run_command("plan.json --guests list.csv --print guests")
+    expect outcome.exit_code == 1 and outcome.stderr.contains("isn't a valid plan")
+    expect read_file("plan.json") == contents
+  })
+}
+
+test "a file that's spoiled while it's open is left alone" with scenarios {
+  scenarios.run(main, autostart: false, () => {
+    program = start()
+    press(program, "r\r", "Table 1")
+    wait(1s)
+    write_file("plan.json", "shopping list")
+    press(program, aside + "r\r", "NOT SAVED: another program has changed the file")
+    program.type_text("q")
+    expect program.wait_for_exit(1s) == 1 and read_file("plan.json") == "shopping list"
+  })
+}
+
+test "a plan that can't be read isn't taken for a new one" with scenarios {
+  scenarios.run(main, autostart: false, () => {
+    write_file("plan.json", plan_file.encode(plan_in(hall_of([]))))
+    main_host().edit_disk(disk => disk.denied.push("plan.json"))
+    outcome = run_command("plan.json --print guests")
+    expect outcome.exit_code == 1 and outcome.stderr.contains("can't read the plan")
+  })
+}
+
+// A save can fail after it has replaced the file, and that mustn't look like another program's
+// work.
+test "once the disk works again, every change is saved" with scenarios {
+  scenarios.run(main, autostart: false, () => {
+    program = start()
+    sim.set_max_delay(10ms)  // Otherwise the simulator can hold the save's timer up for seconds.
+    simulate(only: [:error], () => {
+      for keys in ["r\r", aside + "r\r"] {
+        program.type_text(keys)
+        wait(300ms)
+      }
+    })
+
+    wait(1s)
+    expect saved().hall.pieces.size == 2 and not screen(program).contains("NOT SAVED")
+  })
+}
+
+test "an undo and a redo are saved" with scenarios {
+  scenarios.run(main, autostart: false, () => {
+    program = start()
+    for (keys, pieces) in [("r\r", 1), ("z", 0), ("y", 1)] {
+      program.type_text(keys)
+      wait(1s)
+      expect saved().hall.pieces.size == pieces
+    }
   })
 }
 

@@ -38,6 +38,15 @@ test "everybody is back in their place, even after deletions" (
   }
 }
 
+test "whatever was typed reads back the same" (typed: List<Details>, table_name: Text) {
+  var party = Plan(hall_of([Piece { ..long(1, 1), name: tidy(table_name) }]))
+  for details in typed {
+    party.put_guest(party.unused_guest_id(), Guest(details)) catch _ { continue }
+  }
+
+  expect decode(encode(party)) == party
+}
+
 test "a file that breaks a rule is refused" {
   (before, after, reason) = each(
     (`"slot":1`, `"slot":0`, "Cat Moss is in a chair that's missing or taken"),

@@ -19,6 +19,9 @@ ChangedElsewhere is Shown {
 
 // A file that doesn't exist yet is an empty plan.
 pub fn open(path: Path) -> (Storage, Plan) {
+  // There's no Storage, and so no way to save, for a file that couldn't be read or understood.
+  claim if succeeds { plan_file.decode never failed }
+
   bytes = io.read(path) catch io.Error { reason: :missing, .. } {
     return (Storage { path, ours: [] }, app.empty_plan())
   }

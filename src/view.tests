@@ -4,6 +4,7 @@ import ./guest
 import ./piece
 import ./printouts
 import ./plan
+import ./plan_file
 import ./samples { ann, bob, cat, dan, hall_of, long, plan_in, round, seat_at }
 
 const up = "\x1b[A"
@@ -353,6 +354,24 @@ fn expect_chairs_shown(user: User) {
   expect floor.count("()") + floor.count("><") == party.hall.chairs.size - party.seats.size
 }
 
+// Ids aren't saved, so this compares everything else.
+fn expect_reopens(party: plan.Plan) {
+  reopened = plan_file.decode(plan_file.encode(party))
+  expect reopened.hall.floor() == party.hall.floor() and reopened.apart_cm == party.apart_cm
+  expect reopened.hall.pieces.values() == party.hall.pieces.values()
+  expect guests_of(reopened) == guests_of(party)
+}
+
+fn guests_of(party: plan.Plan) -> List<(guest.Details, piece.Place?, List<Text>)> {
+  party.guests.map(
+    (id, person) => (
+      person.details,
+      party.place_of(id),
+      party.foes_of(id).map(foe => party.guests[foe].name()),
+    )
+  )
+}
+
 // Whole gestures as well as single keys, so that a short run gets things done.
 const gestures: [Str; 34] = [
   up,
@@ -414,6 +433,7 @@ test "whatever is pressed, everything adds up, and can be undone" (choices: [u8;
     }
   }
 
+  expect_reopens(user.app.plan.value)
   user.press(escape + escape + "z".repeat(2 * choices.size))
   expect user.app.plan.value == crowded()
 }
