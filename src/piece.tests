@@ -8,6 +8,18 @@ test "a round piece has the chairs that were asked for" {
   expect any_piece(chairs, each(Direction.all)).places().size == chairs
 }
 
+test "a round piece's chairs are spread as evenly as the grid allows" {
+  chairs = each(4..13)
+  ring_places = any_piece(12, :east).places()
+  positions = any_piece(chairs, :east)
+    .places()
+    .map(place => ring_places.find(place) else panic("it's off the ring"))
+  for index, position in positions {
+    gap = (positions[(index + 1) % chairs] - position).floor_mod(12)
+    expect 12 / chairs <= gap <= 12.ceil_div(chairs)
+  }
+}
+
 test "a long piece has chairs down both sides, and one at each end" {
   piece = Piece { shape: :long(2), at: Square { x: 1, y: 1 } }
   squares = piece.places().map(place => (place.square.x, place.square.y))

@@ -46,6 +46,13 @@ test "a guest stays in the inside corner of an L, whichever piece is moved to ma
   expect party.place_of(ann)?.square == corner
 }
 
+test "a guest goes along with their piece to the corner, and isn't left where they sat" {
+  var party = plan_in(hall_of([long(3, 3), long(3, 5, 3, :south)]))
+  seat_at(edit party, ann, 4, 5)
+  put(edit party, 2, long(3, 4, 3, :south))
+  expect party.place_of(ann)?.square == corner
+}
+
 test "a guest stays in the corner when the other piece of the L is deleted or shortened" {
   var party = plan_in(hall_of([long(3, 3), long(3, 4, 3, :south)]))
   seat_at(edit party, ann, 4, 4)

@@ -69,6 +69,13 @@ test "alphabetical order ignores case, accents, spaces and punctuation" {
     == ["Dean", "de Vries", "Éluard", "Evans", "Nana", "Oates", "Ødegaard", "O'Neil", "Zorn"]
 }
 
+test "guests with one last name are listed by their first" {
+  var party = Plan(hall_of([]))
+  for name in ["Zoe", "Émile", "Al"] { add_guest(edit party, name, "Lee") }
+  expect wording(text(party, :guests))[1..]
+    == ["Lee, Al Not seated", "Lee, Émile Not seated", "Lee, Zoe Not seated"]
+}
+
 test "the meal counts are given in all and for each table" {
   expect text(sample(), :meals) == """
     MEAL COUNTS

@@ -1,4 +1,5 @@
 // A Session runs the view with no terminal.
+import extra/tui
 import ./grid { Square }
 import ./guest
 import ./piece
@@ -99,6 +100,14 @@ test "carrying a table past another unseats nobody" {
   expect user.app.plan.place_of(bob)?.square == Square { x: 16, y: 3 }
 }
 
+test "nothing else changes the plan while a table is carried" {
+  var user = beside_ann()
+  user.press("m" + down + "\rm")
+  before = user.app.plan.value
+  user.press(each("z", "\tu", "u", "a", "k", "e", "s"))
+  expect user.app.plan.value == before and user.app.dialog is none
+}
+
 test "a joined table moves and is deleted as one, and M pulls a piece out" {
   var user = beside_ann()
   user.press("m" + right + right + "\rm" + down + down + "\r")
@@ -188,6 +197,21 @@ test "a household is seated together, or not at all" {
   expect crowded.app.plan.value == party
 }
 
+test "a household takes the chairs nearest the cursor" {
+  var user = User(plan_in(hall_of([long(1, 4, 8)])))
+  user.app.select(ann)
+  user.press(right.repeat(2) + "h")
+  expect user.screen.contains("()()()BLAL()()()")
+}
+
+test "guests with no household aren't taken for one" {
+  var party = plan_in(hall_of([round(3, 3)]))
+  samples.add_guest(edit party, "Eve", "Poe")
+  var user = User(party)
+  user.press("h")
+  expect user.app.plan.seats.keys() == [dan]
+}
+
 test "cousins who are marked to be kept apart are noticed back to back" {
   var party = plan_in(hall_of([long(2, 2), long(2, 5)]))
   seat_at(edit party, ann, 3, 3)
@@ -205,6 +229,45 @@ test "cousins who are marked to be kept apart are noticed back to back" {
   expect user.screen.contains("! Ann Lee and Cat Moss: back to back, 0.6 m")
   user.press("m" + down.repeat(4) + "\r")
   expect not user.screen.contains("! Ann")
+}
+
+// Ann and Cat feud, and sit back to back. Bob is beside Ann, and Dan has no chair.
+fn cousins() -> plan.Plan {
+  var party = plan_in(hall_of([long(2, 2), long(2, 5)]))
+  seat_at(edit party, ann, 2, 3)
+  seat_at(edit party, bob, 4, 3)
+  seat_at(edit party, cat, 2, 4)
+  party.set_feud(ann, cat, true)
+  party
+}
+
+test "the chairs of two who are too near are red, and nobody else's is" {
+  var frame = tui.Frame.new((50, 15))
+  floor.draw(edit frame, App(cousins()))
+  runs = frame.runs().flat_map(row => row)
+  expect runs.filter(run => run.style.color is :red).map(run => run.text) == ["AL", "CM"]
+}
+
+test "only the empty chairs that are too near a foe are marked" {
+  var party = plan_in(hall_of([long(2, 1, 8)]))
+  seat_at(edit party, ann, 2, 0)
+  party.set_feud(ann, dan, true)
+  expect User(party).screen.contains("· AL><><><><()()()· ")
+}
+
+test "unticking a guest ends the feud and its warning" {
+  var user = User(cousins())
+  user.press("/moss\r\tkann\r")
+  expect user.screen.contains("[ ] Ann Lee") and user.app.warnings.is_empty()
+}
+
+test "the print preview says so if there's still a warning" {
+  var party = cousins()
+  is_feuding = each(true, false)
+  party.set_feud(ann, cat, is_feuding)
+  var user = User(party)
+  user.press("p")
+  expect user.screen.contains("are still too near") == is_feuding
 }
 
 test "w visits every warning, however many there are" {
@@ -241,6 +304,14 @@ test "the settings change the hall and the distance, in one step" {
   expect user.screen.contains("Hall, 19.8 m by 2.4 m") and user.app.plan.apart_cm == 125
   user.press("z")
   expect user.app.plan.value == beside_ann().app.plan.value
+}
+
+test "a wall that's moved onto a chair says whom it unseated" {
+  var user = User(cousins())
+  user.app.move_cursor(:south, 3)
+  user.app.select(dan)
+  user.press("\rs\t\x153.6\r")
+  expect user.screen.contains("Unseated Dan Abara.") and user.app.plan.unseated() == [dan]
 }
 
 test "settings that won't do are refused" {
