@@ -20,12 +20,6 @@ pub proof fn sizes_add_up(lists: [List<GuestId>], ids: [GuestId]) {
       count_as_sum(ids, a)
     }
 
-    prove every b in ids {
-      list.count_of(b) == list.sum(a => if a == b { 1 } else { 0 })
-    } by {
-      count_as_sum(list, b)
-    }
-
     sum_by_rows_or_columns(
       list,
       ids,
@@ -40,7 +34,6 @@ pub proof fn sizes_add_up(lists: [List<GuestId>], ids: [GuestId]) {
 
 proof fn count_as_sum(ids: [GuestId], id: GuestId) {
   claim ids.count_of(id) == ids.sum(other => if id == other { 1 } else { 0 })
-  claim ids.count_of(id) == ids.sum(other => if other == id { 1 } else { 0 })
 }
 
 pub proof fn unseated_are_the_rest<A, B>(guests: Map<GuestId, A>, seats: Map<GuestId, B>) {

@@ -33,13 +33,7 @@ pub fn lines_for(party: Plan, ids: [GuestId]) -> Lines {
   require ids.all(id => party.guests.has(id))
   claim are_lines_for(party, ids, result)
 
-  counts = of_guests(party, ids)
-  prove every id in ids { orders(party, ids, party.guests[id].meal_key) > 0 }
-  prove every id in ids {
-    counts.get(party.guests[id].meal_key) == orders(party, ids, party.guests[id].meal_key)
-  }
-
-  labeled(party, counts)
+  labeled(party, of_guests(party, ids))
 }
 
 fn of_guests(party: Plan, ids: [GuestId]) -> Counts {

@@ -74,8 +74,6 @@ pub fn Piece.places(self) -> List<Place> {
       places = List.filled_by(2 * length + 2, slot => @long_place(length, slot))
       prove every square: Square {
         if is_beside(self, square) { places.get(slot_on(self, length, square))?.square == square }
-      } by {
-        cases @heading
       }
 
       places

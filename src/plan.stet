@@ -241,11 +241,7 @@ pub fn Plan.seat_each(edit self, ids: [GuestId], chairs: [ChairId]) {
   }
 
   for index, id in ids {
-    invariant identical(self, Plan { ..old self, seats: @seats })
     invariant every done in 0..index { @seats.get(ids[done]) == chairs[done] }
-    invariant every other: GuestId {
-      ids[..index].has(other) or @seats.get(other) == (old @seats).get(other)
-    }
 
     @seat(id, chairs[index])
   }
