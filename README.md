@@ -38,20 +38,61 @@ To print one sheet without opening the screen, ask for `cards`, `guests` or `mea
 you like Household, Meal and Keep apart, which has full names separated by semicolons.
 
 ## What's proved
+Each proof is about the calls that return, so none rules out a panic. They stop at the values that
+are handed to the screen and the printouts, and drawing those is only tested.
+
+**Seats**
 - Every guest is in exactly one chair that's standing in the hall, or is on the unseated list once.
   No two share a chair. That holds after every change, and for a plan that's read from a file.
-- A change to the tables unseats exactly those whose chairs are gone, and moves nobody else to
-  another chair. Seating a guest affects only them and whoever was in that chair.
+- A change to the tables leaves everybody in their chair if it's still standing. Nobody is unseated
+  while their table has an empty chair on the square where they sat, and nobody is handed to a table
+  that wasn't joined to theirs before or after. Which of two such chairs they get is only tested.
+- Seating a guest affects only them and whoever was in that chair. Seating a household moves nobody
+  who was already seated. Who is in a household, and which chairs they get, is only tested.
+- The list beside the hall has every guest once, with the unseated first. Each heading is above the
+  first of its guests, and has the right number.
+
+**Tables and chairs**
+- No piece stands outside the hall or on another, and a layout is refused for no other reason. A new
+  piece never replaces one that's there.
+- Two pieces are one table exactly when a chain of long pieces, each sharing an edge with the next,
+  leads from one to the other. The tables are numbered from 1 with no gaps. Their order and their
+  names are only tested.
 - No chair stands outside the hall, on another chair or on a tabletop, so there's none at a join.
-- Two guests who are marked to be kept apart have a warning exactly when both are seated and their
-  chairs are nearer than the chosen distance, at whatever tables.
-- The meal counts add up to the number seated, and each is the number of seated guests who chose it.
-- Long pieces that are found to touch are put in one group.
+- Every place with room has a chair on it, and there are no other chairs. A long piece's places are
+  the squares along its edges. Where a round piece's are, and that the older piece gets a square
+  that two want, is only tested.
+
+**Warnings**
+- Two guests who are marked to be kept apart have one warning exactly when both are seated and their
+  chairs are nearer than the chosen distance, at whatever tables. The screen's warnings are always
+  those of the plan in hand. Their wording is only tested.
+- Marking or unmarking a pair changes that pair alone, whichever of the two is named first. Removing
+  a guest ends their own feuds, and changes nobody else's feuds or seat.
+
+**Printouts**
+- Every seated guest is among those for one card, that of their own table, once. Nobody else is.
+- The guest list has every guest once, and the table that's looked up for them is their own.
+- The meal counts add up to the number seated, both in all and across the tables. Each meal that a
+  seated guest chose has a line with its name and the number who chose it, in all and at their table.
+
+**Keeping the work**
+- Undo and redo lose no version of the plan, and every change raises the revision that saving goes by.
+- A file that can't be understood is never opened as a plan. The compiler checks that files are
+  written only by the save, the printouts and the copy that's left when a save fails.
+
+## What's checked as it runs
+- That a guest and a chair exist when one is put in the other, and that a feud is between two
+  different guests. A slip there would panic, and undo that key. A file or a guest list with such a
+  mistake is refused before that.
 
 ## What's only tested
-- The shapes: which squares a table covers, which pieces touch, where the chairs go, and that every
-  place with room gets one. Also that each group, and nothing more, becomes one table.
-- Marking who to keep apart, and deciding that two spellings are the same name or meal.
-- The screen, the keys and undo, the printouts' text, and reading a guest list. Random sessions are
-  checked against a slow model, and a banquet of 5,000 is run through the built program.
-- Saving and reopening, including a full disk, failures during a save, and two copies at once.
+- Deciding that two spellings are the same name, household or meal, and what alphabetical order is.
+- Moving, turning and resizing a piece.
+- The keys and the screen. Random sessions are checked against a slow model, and so are the list,
+  the warnings and the chairs that they draw.
+- The printouts' text, which is compared line by line with a plain tally on generated plans.
+- Reading a guest list.
+- That a plan reopens as it was left, and that a save never overwrites somebody else's file. That
+  includes a full disk, failures during a save and the retry after them, and two copies at once.
+- A banquet of 5,000 is run through the built program.
