@@ -53,8 +53,9 @@ are handed to the screen and the printouts, and drawing those is only tested.
   first of its guests, and has the right number.
 
 **Tables and chairs**
-- No piece stands outside the hall or on another, and a layout is refused for no other reason. A new
-  piece never replaces one that's there.
+- No piece stands outside the hall or on another, and a layout is refused for no other reason. A piece
+  that's brought in is distinct from all those in the hall. That nothing else changes while it's
+  carried is only tested.
 - Two pieces are one table exactly when a chain of long pieces, each sharing an edge with the next,
   leads from one to the other. The tables are numbered from 1 with no gaps. Their order and their
   names are only tested.

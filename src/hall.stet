@@ -98,6 +98,10 @@ pub fn Hall.new(width: Side, depth: Side, take pieces: Pieces) -> Hall {
 }
 
 fn floor_of(width: Side, depth: Side) -> Area {
+  claim every square: Square {
+    result.has(square) == (0 <= square.x < width and 0 <= square.y < depth)
+  }
+
   Area { left: 0, top: 0, right: width - 1, bottom: depth - 1 }
 }
 

@@ -202,7 +202,13 @@ spec fn are_stand_ins_taken(before: Hall, after: Hall, lost: ChairId, seats: Sea
 
 // Whether the chairs' pieces are parts of one table, either before a change or after it.
 fn is_same_table(before: Hall, after: Hall, a: ChairId, b: ChairId) -> Bool {
+  claim result == (lists_both(before.tables.all, a, b) or lists_both(after.tables.all, a, b))
+
   before.tables.are_joined(a.piece, b.piece) or after.tables.are_joined(a.piece, b.piece)
+}
+
+spec fn lists_both(all: [Table], a: ChairId, b: ChairId) -> Bool {
+  any joined in all { joined.pieces.has(a.piece) and joined.pieces.has(b.piece) }
 }
 
 // If somebody is in that chair, the two change places, even if one place is the unseated list.
