@@ -219,3 +219,18 @@ test "a guest list is read whole, or not at all" with scenarios {
     expect saved().feuds.size == 1
   })
 }
+
+test "a printout isn't written over the plan or the guest list" with scenarios {
+  scenarios.run(main, autostart: false, () => {
+    (plan_name, list_name) = each(("meal-counts.txt", "list.csv"), ("plan.json", "guest-list.txt"))
+    list = "First name,Last name,Phone\nAnn,Lee,555\n"
+    write_file(list_name, list)
+    program = start("{plan_name} --guests {list_name} --out .")
+    wait(1s)
+    before = read_file(plan_name)
+    program.type_text("p\r")
+    wait(1s)
+    expect read_file(plan_name) == before and read_file(list_name) == list
+    expect screen(program).contains("Not printed") and read_file("table-cards.txt") is none
+  })
+}
