@@ -36,7 +36,8 @@ const save_interval = 250ms
 
 type Failure { message: LogLine }
 
-type State { app: App, storage: Storage, out: Path, saved_revision: Int = 0 }
+// `inputs` are the plan's file and the guest list's.
+type State { app: App, storage: Storage, inputs: List<Path>, out: Path, saved_revision: Int = 0 }
 
 fn State.has_changes(self) -> Bool { @app.revision != @saved_revision }
 
@@ -53,7 +54,14 @@ fn autosave(edit state: State) {
   }
 }
 
-fn write_printouts(folder: Path, party: Plan) {
+fn write_printouts(folder: Path, inputs: [Path], party: Plan) {
+  // No printout replaces one of the couple's own files, whatever name or link leads to it.
+  claim before io.save(target) {
+    every input in inputs { io.is_same_file(target, input) returned false }
+  }
+
+  claim never uses files except [files.read, io.make_folders, io.save]
+
   io.make_folders(folder)
   for printout in Printout.all {
     io.save("{folder}/{printout.file_name}", printouts.text(party, printout))
@@ -62,7 +70,7 @@ fn write_printouts(folder: Path, party: Plan) {
 
 fn print_if_asked(edit state: State) {
   if not replace(edit state.app.wants_printouts, false) { return }
-  write_printouts(state.out, state.app.plan.value) catch e {
+  write_printouts(state.out, state.inputs, state.app.plan.value) catch e {
     return state.app.say("Not printed: {e}")
   }
 
@@ -80,7 +88,9 @@ fn open(options: Options) -> State {
     }
   }
 
-  State { app: App(party), storage: opened, out: options.out?.path() else "printouts" }
+  var inputs: List<Path> = [options.file.path()]
+  if options.guests is some(list) { inputs.push(list.path()) }
+  State { app: App(party), storage: opened, inputs, out: options.out?.path() else "printouts" }
 }
 
 fn read_list(edit state: State, path: Path) {
