@@ -46,6 +46,7 @@
   It includes the unseated. Seated guests with no meal are counted as "Not chosen".
 - Reading a guest list adds guests and feuds, and updates guests by name. It removes nothing, and a
   blank cell changes nothing. A list with a mistake is refused whole.
+- If a printout would replace the plan or the guest list that was read, none of the three is written.
 - Undo goes back to when the program was started.
 - If a save fails, or another program has changed the file, the screen says NOT SAVED and the save is
   tried again. If it still fails at the end, the plan is left in the printouts' folder as

@@ -54,6 +54,14 @@ fn autosave(edit state: State) {
   }
 }
 
+data WouldReplace { input: Path }
+
+WouldReplace is Shown {
+  fn text(self) -> LogLine {
+    "that would replace {@input.display()}. Choose another --out folder."
+  }
+}
+
 fn write_printouts(folder: Path, inputs: [Path], party: Plan) {
   // No printout replaces one of the couple's own files, whatever name or link leads to it.
   claim before io.save(target) {
@@ -62,10 +70,19 @@ fn write_printouts(folder: Path, inputs: [Path], party: Plan) {
 
   claim never uses files except [files.read, io.make_folders, io.save]
 
-  io.make_folders(folder)
-  for printout in Printout.all {
-    io.save("{folder}/{printout.file_name}", printouts.text(party, printout))
+  sheets = Printout.all.map(printout => {
+    path: Path = "{folder}/{printout.file_name}"
+    (path, printout)
+  })
+
+  for (path, _) in sheets {
+    for input in inputs {
+      if io.is_same_file(path, input) { fail WouldReplace { input } }
+    }
   }
+
+  io.make_folders(folder)
+  for (path, printout) in sheets { io.save(path, printouts.text(party, printout)) }
 }
 
 fn print_if_asked(edit state: State) {
