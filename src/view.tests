@@ -514,3 +514,9 @@ test "a screen of any size can be drawn" (columns: u8, rows: u8) {
   user.session.resize((Int(columns), Int(rows % 64)))
   for keys in ["", "m", "\x1b?", "\x1bp", "\x1b/", "\x1ba"] { user.press(keys) }
 }
+
+test "a distance of 1,000 m isn't taken for 1 m" {
+  var user = User(cousins())
+  user.press("s\t\t\x151,000\r")
+  expect user.app.plan.apart_cm == 300 and user.screen.contains("The distance has to be")
+}
