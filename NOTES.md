@@ -39,6 +39,7 @@
   ones. A joined table has the name of its oldest named piece.
 - Distance is from the middle of one chair to the middle of the other. Exactly the chosen distance is
   far enough, and it can be from 1 to 1,000 m. A warning never stops anybody being seated.
+- A length is typed with a point or a comma and at most two decimals, so 1,000 is refused.
 - Seating a guest in a taken chair makes the two change places, even if one place is the unseated
   list. A household is seated at one table, all or none, and those already seated stay where they are.
 - No two guests may have the same name. Case is ignored in names, households and meals.

@@ -51,7 +51,12 @@ pub fn Preview.new(party: Plan) -> Preview {
 
 fn typed_metres(cm: Int) -> Text { Metres.units(cm).text().without_trailing_zeros() }
 
-fn read_cm(typed: Str) -> Int? { Metres.read(typed.trim().replace(",", "."))?.units }
+// Either mark can be the decimal one, but with three digits after it, it may mean thousands.
+fn read_cm(typed: Str) -> Int? {
+  number = typed.trim().replace(",", ".")
+  if number.cut('.').1 is some(decimals) and decimals.size > 2 { return none }
+  Metres.read(number)?.units
+}
 
 fn read_side(typed: Str) -> Side? { Side.of((try read_cm(typed)) / square_cm) }
 
@@ -206,14 +211,14 @@ fn settings(edit state: App, edit typed: Settings) -> Bool {
 // Returns why they're refused, if they are.
 fn apply_settings(edit state: App, typed: Settings) -> Text? {
   (some(width), some(depth)) = (read_side(typed.width), read_side(typed.depth))
-    else return "A wall has to be from 0.6 to 600 metres."
+    else return "A wall has to be from 0.6 to 600 metres, with at most two decimals."
 
   if read_cm(typed.apart) is some(cm) and ApartCm.of(cm) is some(apart_cm) {
     state.change_settings(width, depth, apart_cm) catch misfit { return misfit.message }
     return none
   }
 
-  "The distance has to be from 1 to 1000 metres."
+  "The distance has to be from 1 to 1000 metres, with at most two decimals."
 }
 
 fn print(edit state: App, edit preview: Preview) -> Bool {
