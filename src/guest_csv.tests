@@ -49,3 +49,8 @@ test "a mistake is reported with its line" {
 
   panic("it was accepted")
 }
+
+test "a row with the whole name in one cell doesn't wipe the guest's last name" {
+  party = merge(plan_in(hall_of([])), heading + "Ann Lee,,,Veg,\n")
+  expect party.guests[ann].listed_name() == "Lee, Ann" and party.guests[ann].details.meal == "Veg"
+}
