@@ -54,3 +54,24 @@ test "a row with the whole name in one cell doesn't wipe the guest's last name" 
   party = merge(plan_in(hall_of([])), heading + "Ann Lee,,,Veg,\n")
   expect party.guests[ann].listed_name() == "Lee, Ann" and party.guests[ann].details.meal == "Veg"
 }
+
+// A name of three words can be split between the two cells in four ways.
+fn cells_of_mary(household: Str, meal: Str) -> List<Text> {
+  name: List<Text> = ["Mary", "Ann", "Lee"]
+  split = each(0..4)
+  [name[..split].join(" "), name[split..].join(" "), each("", household), each("", meal)]
+}
+
+test "whichever cells are blank, reading a list again takes nothing away" {
+  (earlier, later) = (cells_of_mary("Lees", "Fish"), cells_of_mary("Poes", "Veg"))
+  before = merge(Plan(hall_of([])), heading + earlier.join(",") + ",\n")
+  after = merge(before, heading + later.join(",") + ",\n")
+  [person] = after.guests.values() else panic("she was listed twice")
+  expect person.name() == "Mary Ann Lee"
+
+  kept = person.details
+  for column, cell in [kept.first_name, kept.last_name, kept.household, kept.meal] {
+    if later[column].is_empty() { expect cell == earlier[column] }
+    if not later.has("") { expect cell == later[column] }
+  }
+}
