@@ -46,7 +46,8 @@
 - The printed list goes by last name and then first, ignoring case, accents, spaces and punctuation.
   It includes the unseated. Seated guests with no meal are counted as "Not chosen".
 - Reading a guest list adds guests and feuds, and updates guests by name. It removes nothing, and a
-  blank cell changes nothing. A list with a mistake is refused whole.
+  blank cell changes nothing, so only a row with both names can respell a guest. A list with a mistake
+  is refused whole.
 - If a printout would replace the plan or the guest list that was read, none of the three is written.
 - Undo goes back to when the program was started.
 - If a save fails, or another program has changed the file, the screen says NOT SAVED and the save is

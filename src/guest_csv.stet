@@ -70,6 +70,11 @@ fn enter(edit party: Plan, details: Details) -> GuestId {
   var merged = person.details
   id = party.find_guest(person.name_key) else party.unused_guest_id()
   if party.guests.get(id) is some(known) {
+    if merged.first_name.is_empty() or merged.last_name.is_empty() {
+      merged.first_name = known.details.first_name
+      merged.last_name = known.details.last_name
+    }
+
     if merged.household.is_empty() { merged.household = known.details.household }
     if merged.meal.is_empty() { merged.meal = known.details.meal }
   }
