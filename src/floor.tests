@@ -1,6 +1,7 @@
+import ./grid { Direction }
 import ./hall { Pieces }
 import ./plan { Plan }
-import ./samples { long }
+import ./samples { long, round }
 
 // The digits on the screen when that piece is the table with this number. The others are out of
 // sight.
@@ -20,3 +21,10 @@ fn number_drawn(shown: Piece, number: Int) -> Text {
 }
 
 test "table 123 isn't drawn as table 12" { expect number_drawn(long(8, 8, 3, :south), 123) == "1…" }
+
+test "on any piece, a table's number is whole, or is marked as cut where it can't fit" {
+  number = each(1, 12, 99, 100, 123, 1234)
+  shown = if each(true, false) { round(8, 8) } else { long(8, 8, each(1..4), each(Direction.all)) }
+  has_room = number < 100 or shown.top().left < shown.top().right
+  expect number_drawn(shown, number) == if has_room { "{number}" } else { "1…" }
+}
