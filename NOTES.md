@@ -37,6 +37,7 @@
   to theirs before the change, or is after it.
 - Tables are numbered from 1 with no gaps, oldest first, so a join or a deletion renumbers the later
   ones. A joined table has the name of its oldest named piece.
+- A number that's too wide for its table is drawn as 1…, and the status line has all of it.
 - Distance is from the middle of one chair to the middle of the other. Exactly the chosen distance is
   far enough, and it can be from 1 to 1,000 m. A warning never stops anybody being seated.
 - A length is typed with a point or a comma and at most two decimals, so 1,000 is refused.

@@ -1,4 +1,5 @@
 // Draws the hall from above. A square is two columns by one row, which looks square on a terminal.
+import unicode
 import extra/tui { Color, Frame, Style }
 import ./app { App }
 import ./grid { Square }
@@ -117,7 +118,8 @@ fn Sheet.draw_piece(edit self, shown: Piece, label: Str, color: Color) {
 
   middle = Square { x: (top.left + top.right) / 2, y: (top.top + top.bottom) / 2 }
   if not label.is_empty() {
-    @put(middle, label.pad_start(2), Style { ..cloth, bold: true })
+    columns = 2 * (top.right - middle.x + 1)
+    @put(middle, unicode.truncate(label.pad_start(2), columns), Style { ..cloth, bold: true })
   }
 }
 
