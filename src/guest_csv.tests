@@ -75,3 +75,9 @@ test "whichever cells are blank, reading a list again takes nothing away" {
     if not later.has("") { expect cell == later[column] }
   }
 }
+
+// Text that's pasted from a phone or a web page often has these marks in it.
+test "an invisible mark doesn't make a second guest or a second meal" {
+  party = merge(plan_in(hall_of([])), heading + "\u{202a}Ann,Lee\u{200b},,Beef\u{200e},\n")
+  expect party.guests.size == 4 and party.guests[ann].meal_key == party.guests[bob].meal_key
+}
