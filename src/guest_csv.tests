@@ -81,3 +81,19 @@ test "an invisible mark doesn't make a second guest or a second meal" {
   party = merge(plan_in(hall_of([])), heading + "\u{202a}Ann,Lee\u{200b},,Beef\u{200e},\n")
   expect party.guests.size == 4 and party.guests[ann].meal_key == party.guests[bob].meal_key
 }
+
+const invisible: Str =
+  "\u{ad}\u{200b}\u{200c}\u{200d}\u{200e}\u{200f}\u{202a}\u{202e}\u{2060}\u{2067}\u{fe0f}\u{feff}"
+
+test "a list that looks the same means the same, wherever an invisible mark is" {
+  list = heading + "Ann,Lee,Lee,Beef,Cat Moss\nBob,Lee,,,\n,,,,\n"
+  for mark in invisible.chars {
+    for at in 0..list.size {
+      party = merge(plan_in(hall_of([])), "{list[..at]}{mark}{list[at..]}")
+      expect party.guests.size == 4 and party.foes_of(ann) == [cat]
+      expect party.guests[ann].shares_household(party.guests[bob])
+      expect party.guests[ann].meal_key == party.guests[bob].meal_key
+      expect not party.guests[ann].name().char_list().any(char => char.is_unsafe_to_print())
+    }
+  }
+}
