@@ -43,7 +43,8 @@
 - A length is typed with a point or a comma and at most two decimals, so 1,000 is refused.
 - Seating a guest in a taken chair makes the two change places, even if one place is the unseated
   list. A household is seated at one table, all or none, and those already seated stay where they are.
-- No two guests may have the same name. Case is ignored in names, households and meals.
+- No two guests may have the same name. Case and invisible marks are ignored in names, households
+  and meals. If only such a mark sets a saved guest's name apart, they open as, say, Ann Lee (3).
 - The printed list goes by last name and then first, ignoring case, accents, spaces and punctuation.
   It includes the unseated. Seated guests with no meal are counted as "Not chosen".
 - Reading a guest list adds guests and feuds, and updates guests by name. It removes nothing, and a

@@ -1,7 +1,7 @@
 // One person on the guest list.
 import text_search
 import unicode
-import ./words { tidy }
+import ./words { key_of, tidy }
 
 pub type GuestId = distinct Int
 
@@ -43,15 +43,13 @@ pub fn Guest.new(typed: Details) -> Guest {
 
   filed_under = if details.last_name.is_empty() { details.first_name } else { details.last_name }
   Guest {
-    name_key: key_of_name(details.name()),
-    household_key: unicode.name_key(details.household),
-    meal_key: unicode.name_key(details.meal),
+    name_key: key_of(details.name()),
+    household_key: key_of(details.household),
+    meal_key: key_of(details.meal),
     alphabetical_key: (letters(filed_under), letters(details.first_name)),
     details,
   }
 }
-
-pub fn key_of_name(name: Str) -> Text { unicode.name_key(tidy(name)) }
 
 // Alphabetical order ignores case, accents, spaces and punctuation.
 fn letters(name: Str) -> Text {
@@ -63,7 +61,7 @@ fn letters(name: Str) -> Text {
     .join("")
 }
 
-fn Details.name(self) -> Text { "{@first_name} {@last_name}".trim() }
+pub fn Details.name(self) -> Text { "{@first_name} {@last_name}".trim() }
 
 pub fn Guest.name(self) -> Text { @details.name() }
 

@@ -1,8 +1,8 @@
 // Reads a guest list that was kept in a spreadsheet.
 import csv
-import ./guest { Details, Guest, GuestId, key_of_name }
+import ./guest { Details, Guest, GuestId }
 import ./plan { Plan }
-import ./words { tidy }
+import ./words { key_of, tidy }
 
 pub data Unreadable { reason: Text }
 
@@ -14,13 +14,13 @@ fn problem(row: Row, reason: Str) -> Unreadable {
 
 fn read_rows(text: Str) -> List<Row> {
   var reader = csv.named_reader(text, csv.guess_separator(text)), rows = List<Row>()
-  reader.rename_columns(name => tidy(name).lower_ascii())
+  reader.rename_columns(name => key_of(name))
   if not (reader.names.has("first name") and reader.names.has("last name")) {
     fail Unreadable { reason: "the first row needs the headings First name and Last name" }
   }
 
   while reader.next() {
-    if reader.row.all(cell => cell.is_blank()) { continue }
+    if reader.row.all(cell => tidy(cell).is_empty()) { continue }
     details = Details {
       first_name: reader.get("first name") else "",
       last_name: reader.get("last name") else "",
@@ -52,7 +52,7 @@ pub fn merge(take party: Plan, text: Str) -> Plan {
   // A foe may be in a later row.
   for index, row in rows {
     for name in row.foes {
-      foe = party.find_guest(key_of_name(name)) else fail problem(row, "{name} isn't on the list.")
+      foe = party.find_guest(key_of(name)) else fail problem(row, "{name} isn't on the list.")
       if foe == ids[index] {
         fail problem(row, "Nobody can be kept apart from themselves.")
       }

@@ -1,12 +1,13 @@
 // The plan as a JSON file. A file may have been edited by hand, so it's read into plain records,
 // and then entered again through the same calls that the interface makes.
 import json { Json }
+import unicode
 import ./grid { Direction, Square }
 import ./guest { Details, Guest, GuestId, NameProblem }
 import ./hall { ChairId, Hall, Misfit, Pieces, Side }
 import ./piece { Piece, PieceId, Shape }
 import ./plan { ApartCm, Plan }
-import ./words { tidy }
+import ./words { key_of, tidy }
 
 data Saved {
   width: Side,
@@ -90,7 +91,7 @@ fn rebuild(saved: Saved) -> Plan {
   party.set_apart_cm(saved.apart_cm)
   for position, from in saved.guests {
     id = GuestId(position + 1)
-    party.put_guest(id, Guest(from.details))
+    party.put_guest(id, Guest(told_apart(party, from.details, saved.guests[..position])))
     seat = from.seat else continue
     chair = ChairId { piece: PieceId(seat.piece + 1), slot: seat.slot }
     if not party.hall.chairs.has(chair) or party.occupant(chair) is not none {
@@ -109,4 +110,17 @@ fn rebuild(saved: Saved) -> Plan {
   }
 
   party
+}
+
+// An older plan may have a name that only invisible marks set apart from another, or from no name
+// at all. It still has to open, so that guest gets their number on the list after their name.
+fn told_apart(party: Plan, details: Details, earlier: [SavedGuest]) -> Details {
+  key = key_of(details.name())
+  if not key.is_empty() and party.find_guest(key) is none { return details }
+
+  spelling = unicode.name_key(details.name())
+  is_mistake =
+    spelling.is_empty() or earlier.any(other => unicode.name_key(other.details.name()) == spelling)
+  if is_mistake { return details }
+  Details { ..details, last_name: "{details.last_name} ({earlier.size + 1})" }
 }

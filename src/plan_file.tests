@@ -67,3 +67,10 @@ test "a file that breaks a rule is refused" {
 
   panic("it was accepted")
 }
+
+test "a plan still opens if only an invisible mark sets a name apart" {
+  (first, last, name) = each(("Ann", "Lee\u{200b}", "Ann Lee\u{200b} (3)"), ("\u{200e}", "", "(3)"))
+  party = decode(encode(sample()).replace("Cat", first).replace("Moss", last))
+  expect party.guests[cat].name() == name and party.guests[ann].name() == "Ann Lee"
+  expect party.seats == sample().seats and party.feuds == sample().feuds
+}
