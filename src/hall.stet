@@ -166,6 +166,18 @@ pub fn Hall.with_pieces(self, changed: Pieces) -> Hall {
     }
   }
 
+  // It's refused only if some piece would be in a wall or on another.
+  claim if fails {
+    any id: PieceId {
+      (changed.get(id) else @pieces.get(id)) is some(piece)
+        and (not @floor().encloses(piece.top()) or any other: PieceId {
+          other != id
+            and (changed.get(other) else @pieces.get(other)) is some(second)
+            and second.top().overlaps(piece.top())
+        })
+    }
+  }
+
   var pieces = @pieces
   for id, piece in changed { pieces[id] = piece }
   Hall(@width, @depth, pieces)

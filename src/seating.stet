@@ -39,6 +39,15 @@ pub fn App.seat_household(edit self) {
   // Those who were already seated stay where they are.
   claim every id, chair in (old @plan).seats { @plan.seats.get(id) == chair }
 
+  // Nobody is seated, or else just the selected guest's household is, and all of it.
+  claim @plan.seats == (old @plan).seats
+    or ((old self).selected() is some(chosen) and every other, member in (old @plan).guests {
+      @plan.seats.has(other)
+        == ((old @plan).seats.has(other)
+          or other == chosen
+          or (old @plan).guests[chosen].shares_household(member))
+    })
+
   id = @selected() else return @say("There's nobody to seat. Press a to add a guest.")
   joined = @table_here() else return @say("There's no table here.")
   person = @plan.guests[id]

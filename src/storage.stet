@@ -21,6 +21,9 @@ ChangedElsewhere is Shown {
 pub fn open(path: Path) -> (Storage, Plan) {
   // There's no Storage, and so no way to save, for a file that couldn't be read or understood.
   claim if succeeds { plan_file.decode never failed }
+  claim if succeeds {
+    plan_file.decode returned _ or io.read failed io.Error { reason: :missing, .. }
+  }
 
   bytes = io.read(path) catch io.Error { reason: :missing, .. } {
     return (Storage { path, ours: [] }, app.empty_plan())
