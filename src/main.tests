@@ -234,3 +234,19 @@ test "a printout isn't written over the plan or the guest list" with scenarios {
     expect screen(program).contains("Not printed") and read_file("table-cards.txt") is none
   })
 }
+
+const example_list: Str = embed "../example-guests.csv"
+
+// `stet test --thorough` also runs this with each file damaged.
+test "the example list goes into a saved plan, and is printed" with scenarios {
+  scenarios.run(main, autostart: false, () => {
+    var party = plan_in(hall_of([round(3, 3), samples.long(8, 3)]))
+    samples.seat_at(edit party, samples.ann, 7, 3)
+    party.set_feud(samples.ann, samples.cat, true)
+    write_file("plan.json", plan_file.encode(party))
+    write_file("list.csv", example_list)
+    printed = run_command("plan.json --guests list.csv --print guests").stdout
+    expect printed.count("Not seated") == 21 and printed.count("Table 2") == 1
+    expect saved().feuds.size == 4
+  })
+}
