@@ -10,6 +10,14 @@
 - **If another table's chair takes a guest's square, is that still their chair?** It's taken as no.
   When two tables stand one square apart, the older one has the chairs between them. A guest who was
   there is unseated, after a warning, and isn't handed to a table that nobody chose for them.
+  The alternative is for a chair with a guest in it to win over an empty one.
+- **When a list is read again, does it win over changes made on the screen?** It does, without saying
+  so: its meals replace those that were edited, and guests and feuds that were removed come back. The
+  alternatives are to add only new guests, or to say what was changed.
+- **Should a column with an unknown heading be reported?** It's ignored, so that a list can have a
+  Phone column. But then one headed Keep-apart or Meal choice gives no feuds or meals, and no message.
+- **Should a smaller table move its guests to its empty chairs?** It doesn't. Those in its last chairs
+  are unseated, after a warning.
 
 ## Rules that must always hold
 1. Every guest is in exactly one chair or on the unseated list, even after tables are joined, moved

@@ -35,7 +35,9 @@ To print one sheet without opening the screen, ask for `cards`, `guests` or `mea
     tmp/main wedding.json --print guests
 
 `--guests` is optional. It takes a UTF-8 CSV file with the headings First name and Last name, and if
-you like Household, Meal and Keep apart, which has full names separated by semicolons.
+you like Household, Meal and Keep apart, which has full names separated by semicolons. Any other
+heading is ignored. Leave `--guests` off when you reopen a plan, unless the list has changed, since
+what it says replaces changes that were made on the screen.
 
 ## What's proved
 Each proof is about the calls that return, so none rules out a panic. They stop at the values that
@@ -48,7 +50,8 @@ are handed to the screen and the printouts, and drawing those is only tested.
   while their table has an empty chair on the square where they sat, and nobody is handed to a table
   that wasn't joined to theirs before or after. Which of two such chairs they get is only tested.
 - Seating a guest affects only them and whoever was in that chair. Seating a household moves nobody
-  who was already seated. Who is in a household, and which chairs they get, is only tested.
+  who was already seated, and seats either all the rest of that household or nobody. Who is in a
+  household, that they're seated whenever there's room, and which chairs they get, is only tested.
 - The list beside the hall has every guest once, with the unseated first. Each heading is above the
   first of its guests, and has the right number.
 
@@ -79,8 +82,11 @@ are handed to the screen and the printouts, and drawing those is only tested.
 
 **Keeping the work**
 - Undo and redo lose no version of the plan, and every change raises the revision that saving goes by.
-- A file that can't be understood is never opened as a plan. The compiler checks that files are
-  written only by the save, the printouts and the copy that's left when a save fails.
+- A plan opens only if its file is missing or the reader accepted it. Which files the reader refuses
+  is only tested.
+- A printout is written only after its file was found to be none of the inputs. That those are the
+  plan and the guest list is only tested. The compiler checks that files are written only by the
+  save, the printouts and the copy that's left when a save fails.
 
 ## What's checked as it runs
 - That a guest and a chair exist when one is put in the other, and that a feud is between two
@@ -93,7 +99,7 @@ are handed to the screen and the printouts, and drawing those is only tested.
 - The keys and the screen. Random sessions are checked against a slow model, and so are the list,
   the warnings and the chairs that they draw.
 - The printouts' text, which is compared line by line with a plain tally on generated plans.
-- Reading a guest list.
+- Reading a guest list, and the lengths that are typed in the settings.
 - That a plan reopens as it was left, and that a save never overwrites somebody else's file. That
   includes a full disk, failures during a save and the retry after them, and two copies at once.
 - A banquet of 5,000 is run through the built program.
