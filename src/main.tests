@@ -250,3 +250,65 @@ test "the example list goes into a saved plan, and is printed" with scenarios {
     expect saved().feuds.size == 4
   })
 }
+
+// Ann is seated, and her meal was changed on the screen after the list was written.
+fn write_plan_and_older_list() {
+  var party = Plan(hall_of([round(3, 3)]))
+  samples.add_guest(edit party, "Ann", "Lee", meal: "Nut-free")
+  samples.add_guest(edit party, "Bob", "Lee")
+  samples.seat_at(edit party, samples.ann, 2, 1)
+  write_file("plan.json", plan_file.encode(party))
+  write_file(
+    "list.csv",
+    """
+      First name,Last name,Meal,Keep apart
+      Ann,Lee,Beef,Bob Lee
+      Bob,Lee,Fish,Ann Lee
+      Cat,Moss,,
+      """,
+  )
+}
+
+const older_list_report: Str = """
+  Ann Lee: meal Nut-free -> Beef
+  Bob Lee: meal (none) -> Fish
+  Added Cat Moss
+  Keep apart: Ann Lee and Bob Lee
+
+  """
+
+test "what a list changed is shown over the hall, and z undoes it all" with scenarios {
+  scenarios.run(main, autostart: false, () => {
+    write_plan_and_older_list()
+    before = saved()
+    program = start("plan.json --guests list.csv")
+    for line in older_list_report.lines() { press(program, "", line) }
+    program.type_text(each("\x1b", "\r"))
+    wait(1s)
+    expect not screen(program).contains("Added Cat Moss")
+    expect saved().guests[samples.ann].details.meal == "Beef" and saved().seats == before.seats
+    press(program, "z", "Undone.")
+    wait(1s)
+    expect saved() == before
+  })
+}
+
+test "with --print, what a list changed goes to standard error" with scenarios {
+  scenarios.run(main, autostart: false, () => {
+    write_plan_and_older_list()
+    for report in [older_list_report, ""] {
+      outcome = run_command("plan.json --guests list.csv --print guests")
+      expect outcome.exit_code == 0 and outcome.stderr == report
+      expect outcome.stdout == printouts.text(saved(), :guests)
+    }
+  })
+}
+
+test "with no terminal, a list still isn't saved without its report" with scenarios {
+  scenarios.run(main, autostart: false, () => {
+    write_plan_and_older_list()
+    outcome = run_command("plan.json --guests list.csv")
+    expect outcome.exit_code == 1 and saved().guests.size == 3
+    expect outcome.stderr.starts_with(older_list_report + "reception: can't use the terminal")
+  })
+}
