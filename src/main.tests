@@ -4,6 +4,7 @@ import extra/tui
 import server/scenarios {
   HostProcess, becomes_true, main_host, read_file, run_command, start_command, wait, write_file,
 }
+import ./guest
 import ./plan { Plan }
 import ./samples { hall_of, plan_in, round }
 
@@ -310,5 +311,106 @@ test "with no terminal, a list still isn't saved without its report" with scenar
     outcome = run_command("plan.json --guests list.csv")
     expect outcome.exit_code == 1 and saved().guests.size == 3
     expect outcome.stderr.starts_with(older_list_report + "reception: can't use the terminal")
+  })
+}
+
+// A row for a test to generate. There are few people, so that two lists often name the same ones.
+data DrawnRow { person: Pick, spelling: Pick, household: Pick, meal: Pick, foes: [Pick; 2] }
+type Pick = Int where 0 <= it <= 3
+
+const people: [Str; 4] = ["Ann", "Bob", "Cat", "Dan"]
+
+fn one_row_each(rows: [DrawnRow]) -> List<DrawnRow> {
+  rows.group_by(row => row.person).map((_, same) => same[0])
+}
+
+fn list_of(rows: [DrawnRow]) -> Text {
+  var list = "First name,Last name,Household,Meal,Keep apart\n"
+  for row in rows {
+    name = people[row.person] + [",Jo Lee", ",JO LEE", " Jo,Lee", " Jo Lee,"][row.spelling]
+    household = ["", "Lees", "lees", "Poes"][row.household]
+    meal = ["", "Beef", "beef", "Nut-free"][row.meal]
+    foes = listed_foes(rows, row).map(foe => "{people[foe]} Jo Lee").join(";")
+    list.add("{name},{household},{meal},{foes}\n")
+  }
+
+  list
+}
+
+fn listed_foes(rows: [DrawnRow], row: DrawnRow) -> List<Pick> {
+  row.foes.filter(foe => foe != row.person and rows.any(other => other.person == foe))
+}
+
+fn id_of(party: Plan, person: Pick) -> guest.GuestId {
+  party.guests.keys().first_where(id => party.guests[id].name().starts_with(people[person]))
+    else panic("they aren't in the plan")
+}
+
+// Carries out a report by hand, and expects each of its lines to change something. The order that
+// the lines have to come in is that of the rows.
+fn follow_report(edit party: Plan, after: Plan, rows: [DrawnRow], report: Str) {
+  var lines = report.lines().reversed()
+  for row in rows {
+    id = id_of(after, row.person)
+    person = after.guests[id]
+    if lines.last() == "Added {person.name()}" {
+      expect not party.guests.has(id)
+      party.put_guest(id, person)
+      _ = lines.pop()
+    }
+
+    while lines.last()?.strip_prefix("{person.name()}: ") is some(change) {
+      party.put_guest(id, guest.Guest(followed(party.guests[id], person, change)))
+      _ = lines.pop()
+    }
+  }
+
+  for row in rows {
+    for foe in listed_foes(rows, row) {
+      (a, b) = (id_of(after, row.person), id_of(after, foe))
+      if party.foes_of(a).has(b) { continue }
+      expect lines.pop() == "Keep apart: {after.guests[a].name()} and {after.guests[b].name()}"
+      party.set_feud(a, b, true)
+    }
+  }
+
+  expect lines == []
+}
+
+// A guest's details after a change such as "meal (none) -> Fish".
+fn followed(before: guest.Guest, after: guest.Guest, change: Str) -> guest.Details {
+  (field, some(values)) = change.replace("(none)", "").cut(' ') else panic("there are no values")
+  (was, some(now)) = values.cut_text(" -> ") else panic("there's no arrow")
+  expect was != now and change.words().count() >= 4
+
+  var details = before.details
+  match field {
+    "meal" => expect replace(edit details.meal, now) == was
+    "household" => expect replace(edit details.household, now) == was
+    "name" => {
+      expect (was, now) == (before.name(), after.name())
+        or (was, now) == (before.listed_name(), after.listed_name())
+      (details.first_name, details.last_name) = (after.details.first_name, after.details.last_name)
+    }
+    else => panic("there's no such field")
+  }
+
+  details
+}
+
+test "a list changes all that its report says, and nothing else" (
+  earlier: [DrawnRow; 4],
+  later: List<DrawnRow>,
+) with scenarios {
+  scenarios.run(main, autostart: false, () => {
+    var party = guest_csv.merge(Plan(hall_of([round(3, 3)])), list_of(one_row_each(earlier)))
+    samples.seat_at(edit party, samples.ann, 2, 1)
+    write_file("plan.json", plan_file.encode(party))
+    rows = one_row_each(later)
+    write_file("list.csv", list_of(rows))
+    outcome = run_command("plan.json --guests list.csv --print guests")
+    expect outcome.exit_code == 0
+    follow_report(edit party, saved(), rows, outcome.stderr)
+    expect party == saved()
   })
 }
