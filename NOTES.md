@@ -11,9 +11,6 @@
   When two tables stand one square apart, the older one has the chairs between them. A guest who was
   there is unseated, after a warning, and isn't handed to a table that nobody chose for them.
   The alternative is for a chair with a guest in it to win over an empty one.
-- **When a list is read again, does it win over changes made on the screen?** It does, without saying
-  so: its meals replace those that were edited, and guests and feuds that were removed come back. The
-  alternatives are to add only new guests, or to say what was changed.
 - **Should a column with an unknown heading be reported?** It's ignored, so that a list can have a
   Phone column. But then one headed Keep-apart or Meal choice gives no feuds or meals, and no message.
 - **Should a smaller table move its guests to its empty chairs?** It doesn't. Those in its last chairs
@@ -31,6 +28,8 @@
 5. The meal counts add up to the number seated.
 6. Our work isn't lost: the plan reopens as we left it, and a file that can't be understood is never
    overwritten.
+7. Reading a list into a plan that has guests changes nothing that its report doesn't name, and
+   reports no change that it didn't make.
 
 ## Other rules
 - A round table is 1.8 m across and has 4 to 12 chairs. A long one is 0.6 m wide and of any length,
@@ -58,6 +57,11 @@
 - Reading a guest list adds guests and feuds, and updates guests by name. It removes nothing, and a
   blank cell changes nothing, so only a row with both names can respell a guest. A list with a mistake
   is refused whole.
+- A list's report goes in the order of its rows: name, household and then meal. New pairs come last,
+  each once, with its row's guest first. If the plan had no guests, none of these lines is given.
+- The report calls a guest by their new name. Any respelling is a change, even of case alone, and a
+  name that's only split another way is shown last name first.
+- An empty report isn't shown. If there's no terminal, the report goes to standard error.
 - If a printout would replace the plan or the guest list that was read, none of the three is written.
 - Undo goes back to when the program was started.
 - If a save fails, or another program has changed the file, the screen says NOT SAVED and the save is

@@ -36,8 +36,16 @@ To print one sheet without opening the screen, ask for `cards`, `guests` or `mea
 
 `--guests` is optional. It takes a UTF-8 CSV file with the headings First name and Last name, and if
 you like Household, Meal and Keep apart, which has full names separated by semicolons. Any other
-heading is ignored. Leave `--guests` off when you reopen a plan, unless the list has changed, since
-what it says replaces changes that were made on the screen.
+heading is ignored.
+
+What the list says replaces changes that were made on the screen, and a report names each change:
+
+    Ann Lee: meal Nut-free -> Beef
+    Added Cat Moss
+    Keep apart: Ann Lee and Bob Lee
+
+The report opens over the hall, and the arrows scroll it. Enter or Esc closes it, and `z` then undoes
+the whole reading. With `--print` it goes to standard error.
 
 ## What's proved
 Each proof is about the calls that return, so none rules out a panic. They stop at the values that

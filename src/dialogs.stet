@@ -16,6 +16,7 @@ pub type Dialog =
   | table_name(Table, Text)
   | settings(Settings)
   | print(Preview)
+  | report(Frozen<List<Text>>)
   | help
 
 // `id` is none for a new guest.
@@ -70,6 +71,7 @@ pub fn show(edit state: App) {
     :table_name(joined, name) => name_table(edit state, joined, edit name)
     :settings(typed) => settings(edit state, edit typed)
     :print(preview) => print(edit state, edit preview)
+    :report(lines) => report(lines.value)
     :help => help()
   }
 
@@ -238,6 +240,14 @@ fn print(edit state: App, edit preview: Preview) -> Bool {
     is_asked = ui.is_pressed(:enter, help: "write all three to files")
     if is_asked { state.wants_printouts = true }
     is_asked
+  })
+}
+
+// A long line wraps, since its end has the new value.
+fn report(lines: [Text]) -> Bool {
+  boxed("Read the guest list", width: :fixed(72), height: :percent(80), () => {
+    ui.scroll_list("lines", lines.size, index => ui.text(lines[index]))
+    ui.is_pressed(:enter, help: "close")
   })
 }
 

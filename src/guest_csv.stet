@@ -2,9 +2,13 @@
 import csv
 import ./guest { Details, Guest, GuestId }
 import ./plan { Plan }
+import ./report { Change }
 import ./words { key_of, tidy }
 
 pub data Unreadable { reason: Text }
+
+// The plan with a list's guests in it. The changes go by the list's rows, with the new feuds last.
+pub data Reading { party: Plan, changes: List<Change> }
 
 data Row { line: Int, details: Details, foes: List<Text> }
 
@@ -35,11 +39,10 @@ fn read_rows(text: Str) -> List<Row> {
   rows
 }
 
-// Returns the plan with the list's guests in it. Nothing is taken away, so a list can be read again
-// as the replies come in.
-pub fn merge(take party: Plan, text: Str) -> Plan {
+// Nothing is taken away, so a list can be read again as the replies come in.
+pub fn merge(before: Plan, text: Str) -> Reading {
   rows = read_rows(text) catch csv.ParseError(e) { fail Unreadable { reason: "{e}" } }
-  var ids = List<GuestId>()
+  var party = before, ids = List<GuestId>()
   for row in rows {
     id = enter(edit party, row.details) catch e { fail problem(row, e.message()) }
     if ids.has(id) {
@@ -49,6 +52,8 @@ pub fn merge(take party: Plan, text: Str) -> Plan {
     ids.push(id)
   }
 
+  var changes = ids.flat_map(id => report.changes_to(before, id, party.guests[id]))
+
   // A foe may be in a later row.
   for index, row in rows {
     for name in row.foes {
@@ -57,11 +62,19 @@ pub fn merge(take party: Plan, text: Str) -> Plan {
         fail problem(row, "Nobody can be kept apart from themselves.")
       }
 
+      if party.foes_of(ids[index]).has(foe) { continue }
       party.set_feud(ids[index], foe, true)
+      changes.push(:kept_apart(ids[index], foe))
     }
   }
 
-  party
+  Reading { party, changes }
+}
+
+// What the couple are told. If the plan had no guests, everything is new, so none of it is listed.
+pub fn Reading.report_lines(self, before: Plan) -> List<Text> {
+  if before.guests.is_empty() { return [] }
+  @changes.map(change => change.line(before, @party))
 }
 
 // A guest who is already in the plan keeps their seat, and whatever the row leaves blank.

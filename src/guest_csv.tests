@@ -2,8 +2,10 @@ import ./samples { ann, bob, cat, hall_of, long, plan_in, seat_at }
 
 const heading = "First name,Last name,Household,Meal,Keep apart\n"
 
+fn merged(party: Plan, text: Str) -> Plan { merge(party, text).party }
+
 test "a list has households, meals and feuds" {
-  party = merge(
+  party = merged(
     Plan(hall_of([])),
     heading + "Ann,Lee,Lees,Fish,cat moss; Bob Lee\nBob,Lee,Lees,,\n,,,,\nCat,Moss,,Beef,Ann Lee\n",
   )
@@ -13,7 +15,7 @@ test "a list has households, meals and feuds" {
 }
 
 test "a spreadsheet's own habits are put up with" {
-  party = merge(
+  party = merged(
     Plan(hall_of([])),
     "\u{feff}LAST NAME ;Phone;first name\r\nØdegaard;555;\"Ann\nMarie\"\r\n\r\n",
   )
@@ -24,11 +26,11 @@ test "reading a list again keeps the seats, and fills in the replies" {
   var before = plan_in(hall_of([long(1, 1)]))
   seat_at(edit before, ann, 1, 0)
   list = heading + "Ann,Lee,,Veg,\nBob,Lee,,,\nEve,Poe,,,Dan Abara\n"
-  after = merge(before, list)
+  after = merged(before, list)
   expect after.seats == before.seats and after.guests.size == 5
   expect after.guests[ann].details == Details { ..before.guests[ann].details, meal: "Veg" }
   expect after.guests[bob] == before.guests[bob]
-  expect merge(after, list) == after
+  expect merged(after, list) == after
 }
 
 test "a mistake is reported with its line" {
@@ -51,7 +53,7 @@ test "a mistake is reported with its line" {
 }
 
 test "a row with the whole name in one cell doesn't wipe the guest's last name" {
-  party = merge(plan_in(hall_of([])), heading + "Ann Lee,,,Veg,\n")
+  party = merged(plan_in(hall_of([])), heading + "Ann Lee,,,Veg,\n")
   expect party.guests[ann].listed_name() == "Lee, Ann" and party.guests[ann].details.meal == "Veg"
 }
 
@@ -64,8 +66,8 @@ fn cells_of_mary(household: Str, meal: Str) -> List<Text> {
 
 test "whichever cells are blank, reading a list again takes nothing away" {
   (earlier, later) = (cells_of_mary("Lees", "Fish"), cells_of_mary("Poes", "Veg"))
-  before = merge(Plan(hall_of([])), heading + earlier.join(",") + ",\n")
-  after = merge(before, heading + later.join(",") + ",\n")
+  before = merged(Plan(hall_of([])), heading + earlier.join(",") + ",\n")
+  after = merged(before, heading + later.join(",") + ",\n")
   [person] = after.guests.values() else panic("she was listed twice")
   expect person.name() == "Mary Ann Lee"
 
@@ -78,7 +80,7 @@ test "whichever cells are blank, reading a list again takes nothing away" {
 
 // Text that's pasted from a phone or a web page often has these marks in it.
 test "an invisible mark doesn't make a second guest or a second meal" {
-  party = merge(plan_in(hall_of([])), heading + "\u{202a}Ann,Lee\u{200b},,Beef\u{200e},\n")
+  party = merged(plan_in(hall_of([])), heading + "\u{202a}Ann,Lee\u{200b},,Beef\u{200e},\n")
   expect party.guests.size == 4 and party.guests[ann].meal_key == party.guests[bob].meal_key
 }
 
@@ -89,11 +91,32 @@ test "a list that looks the same means the same, wherever an invisible mark is" 
   list = heading + "Ann,Lee,Lee,Beef,Cat Moss\nBob,Lee,,,\n,,,,\n"
   for mark in invisible.chars {
     for at in 0..list.size {
-      party = merge(plan_in(hall_of([])), "{list[..at]}{mark}{list[at..]}")
+      party = merged(plan_in(hall_of([])), "{list[..at]}{mark}{list[at..]}")
       expect party.guests.size == 4 and party.foes_of(ann) == [cat]
       expect party.guests[ann].shares_household(party.guests[bob])
       expect party.guests[ann].meal_key == party.guests[bob].meal_key
       expect not party.guests[ann].name().char_list().any(char => char.is_unsafe_to_print())
     }
   }
+}
+
+fn reported(party: Plan, text: Str) -> List<Text> { merge(party, text).report_lines(party) }
+
+test "a respelled name and a new household are reported like a meal" {
+  expect reported(plan_in(hall_of([])), heading + "Dan,ABARA,Abaras,Veg,\nBob,Lee,Poe,,\n") == [
+    "Dan ABARA: name Dan Abara -> Dan ABARA",
+    "Dan ABARA: household (none) -> Abaras",
+    "Dan ABARA: meal (none) -> Veg",
+    "Bob Lee: household Lee -> Poe",
+  ]
+}
+
+test "a name that's only split another way is reported as the printed list has it" {
+  party = merged(Plan(hall_of([])), heading + "Mary Ann,Lee,,,\n")
+  expect reported(party, heading + "Mary,Ann Lee,,,\n")
+    == ["Mary Ann Lee: name Lee, Mary Ann -> Ann Lee, Mary"]
+}
+
+test "a plan that had no guests gets no line for each" {
+  expect reported(Plan(hall_of([long(1, 1)])), heading + "Ann,Lee,,,Bob Lee\nBob,Lee,,,\n") == []
 }

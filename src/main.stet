@@ -121,6 +121,11 @@ fn read_list(edit state: State, path: Path) {
   }
 }
 
+// For when there's no screen to show it on.
+fn print_report(state: State) {
+  if state.app.dialog is some(:report(lines)) { io.print_error(lines.value.join("\n")) }
+}
+
 // Takes over the terminal, runs the view until it ends, and then puts the terminal back.
 fn run_on_screen(edit state: State) -> ui.Ending {
   (ending, received) = terminal.full_screen(time_to_stop, screen => with ScreenIo = screen.io() {
@@ -165,6 +170,7 @@ fn run(options: Options) -> u8 {
   var state = open(options)
   if options.guests is some(list) { read_list(edit state, list.path()) }
   if options.print is some(printout) {
+    print_report(state)
     save_before_leaving(edit state)
     if not state.storage.has_file() { fail Failure { message: "there's no such plan to print" } }
     io.write_stdout(printouts.text(state.app.plan.value, printout)) catch e {
@@ -175,6 +181,7 @@ fn run(options: Options) -> u8 {
   }
 
   ending = run_on_screen(edit state) catch e {
+    print_report(state)
     save_before_leaving(edit state)
     fail e
   }

@@ -520,3 +520,22 @@ test "a distance of 1,000 m isn't taken for 1 m" {
   user.press("s\t\t\x151,000\r")
   expect user.app.plan.apart_cm == 300 and user.screen.contains("The distance has to be")
 }
+
+test "a long report scrolls and wraps, and the hall has the keys once it's closed" {
+  var state = App(plan_in(hall_of([]))), list = "First name,Last name,Meal\n"
+  for number in 1..=60 { list.add("Guest,{number},\n") }
+  state.read_list(list + "Ann,Lee,{"very ".repeat(20)}plain rice\n")
+  var user = User { app: state, session: ui.Session.new((80, 24)) }
+  user.press("")
+  expect user.screen.contains("Added Guest 1 ") and not user.screen.contains("Added Guest 60")
+  user.press(down.repeat(70))
+  expect user.screen.contains("Added Guest 60") and user.screen.contains("plain rice")
+  user.press(each("\r", escape) + right)
+  expect user.app.dialog is none and user.app.cursor == Square { x: 4, y: 3 }
+}
+
+test "an empty report isn't shown" {
+  var state = App(plan_in(hall_of([])))
+  state.read_list("First name,Last name,Meal\nAnn,Lee,Fish\n")
+  expect state.dialog is none
+}
