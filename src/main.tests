@@ -414,3 +414,28 @@ test "a list changes all that its report says, and nothing else" (
     expect party == saved()
   })
 }
+
+test "Keep-apart is understood, and Meal choice is reported as ignored" with scenarios {
+  scenarios.run(main, autostart: false, () => {
+    write_file(
+      "list.csv",
+      """
+        First name,Last_name,Meal choice,Keep-apart,Phone
+        Ann,Lee,Beef,Bob Lee,555
+        Bob,Lee,Fish,,
+        """,
+    )
+    outcome = run_command("plan.json --guests list.csv --print guests")
+    expect outcome.stderr == "Ignored column: Meal choice\nIgnored column: Phone\n"
+    expect outcome.exit_code == 0 and saved().foes_of(samples.ann) == [samples.bob]
+    expect saved().guests.map((_, person) => person.details.meal) == ["", ""]
+  })
+}
+
+test "a list with both Keep apart and Keep-apart is refused" with scenarios {
+  scenarios.run(main, autostart: false, () => {
+    write_file("list.csv", "First name,Last name,Keep apart,Keep-apart\nAnn,Lee,,\n")
+    outcome = run_command("plan.json --guests list.csv --print guests")
+    expect outcome.exit_code == 1 and read_file("plan.json") is none
+  })
+}
