@@ -120,3 +120,57 @@ test "a name that's only split another way is reported as the printed list has i
 test "a plan that had no guests gets no line for each" {
   expect reported(Plan(hall_of([long(1, 1)])), heading + "Ann,Lee,,,Bob Lee\nBob,Lee,,,\n") == []
 }
+
+// A heading for a test to generate: some words, with a mark before, between and after them.
+data DrawnHeading { words: Wording, marks: [Mark; 3], is_upper: Bool }
+type Wording = Int where 0 <= it <= 7
+type Mark = Int where 0 <= it <= 5
+
+// The first three are the optional columns. The rest are near misses, or have no words at all.
+const wordings: [(Str, Str); 8] = [
+  ("house", "hold"),
+  ("me", "al"),
+  ("keep", "apart"),
+  ("meal", "choice"),
+  ("meal", "s"),
+  ("keep.", "apart"),
+  ("name", ""),
+  ("", ""),
+]
+
+fn DrawnHeading.text(self) -> Text {
+  marks = @marks.map(mark => ["", " ", "-", "_", " - ", "\u{2011}"][mark])
+  (first, second) = wordings[@words]
+  written = "{marks[0]}{first}{marks[1]}{second}{marks[2]}"
+  if @is_upper { written.upper_ascii() } else { written }
+}
+
+test "every column is read, reported or has no heading" (drawn: [DrawnHeading; 4]) {
+  headings = drawn.map(column => tidy(column.text()))
+  list = "first-name,LastName,{headings.join(",")}\nDan,Abara{",Bob Lee".repeat(4)}\n"
+
+  var expected = List<Text>(), is_doubled = false
+  for index, column in drawn {
+    written = headings[index]
+    if written.is_empty() { continue }
+    if column.words > 2 { expected.push("Ignored column: {written}") }
+    is_doubled = is_doubled
+      or headings[..index].any(earlier => earlier.equals_no_case_ascii(written))
+      or (column.words <= 2 and drawn[..index].any(earlier => earlier.words == column.words))
+  }
+
+  for words, line in [
+    "Dan Abara: household (none) -> Bob Lee",
+    "Dan Abara: meal (none) -> Bob Lee",
+    "Keep apart: Dan Abara and Bob Lee",
+  ] {
+    if drawn.any(column => column.words == words) { expected.push(line) }
+  }
+
+  party = plan_in(hall_of([]))
+  if is_doubled {
+    expect merge(party, list) fails Unreadable { .. }
+  } else {
+    expect reported(party, list) == expected
+  }
+}
