@@ -11,8 +11,6 @@
   When two tables stand one square apart, the older one has the chairs between them. A guest who was
   there is unseated, after a warning, and isn't handed to a table that nobody chose for them.
   The alternative is for a chair with a guest in it to win over an empty one.
-- **Should a column with an unknown heading be reported?** It's ignored, so that a list can have a
-  Phone column. But then one headed Keep-apart or Meal choice gives no feuds or meals, and no message.
 - **Should a smaller table move its guests to its empty chairs?** It doesn't. Those in its last chairs
   are unseated, after a warning.
 
@@ -57,8 +55,10 @@
 - Reading a guest list adds guests and feuds, and updates guests by name. It removes nothing, and a
   blank cell changes nothing, so only a row with both names can respell a guest. A list with a mistake
   is refused whole.
-- A list's report goes in the order of its rows: name, household and then meal. New pairs come last,
-  each once, with its row's guest first. If the plan had no guests, none of these lines is given.
+- A list is refused if two columns match one heading, or if it repeats a heading that's ignored.
+- A list's report begins with the ignored columns, in their order. Changes follow in the order of the
+  rows: name, household and then meal. New pairs come last, each once, with its row's guest first. If
+  the plan had no guests, only the ignored columns are given.
 - The report calls a guest by their new name. Any respelling is a change, even of case alone, and a
   name that's only split another way is shown last name first.
 - An empty report isn't shown. If there's no terminal, the report goes to standard error.

@@ -35,8 +35,9 @@ To print one sheet without opening the screen, ask for `cards`, `guests` or `mea
     tmp/main wedding.json --print guests
 
 `--guests` is optional. It takes a UTF-8 CSV file with the headings First name and Last name, and if
-you like Household, Meal and Keep apart, which has full names separated by semicolons. Any other
-heading is ignored.
+you like Household, Meal and Keep apart, which has full names separated by semicolons. Case,
+spaces, hyphens and underscores don't matter in a heading, but nothing else is guessed. So Keep-apart
+is read, while Meal choice isn't, and is reported as `Ignored column: Meal choice`.
 
 What the list says replaces changes that were made on the screen, and a report names each change:
 

@@ -1,5 +1,6 @@
 // Reads a guest list that was kept in a spreadsheet.
 import csv
+import unicode
 import ./guest { Details, Guest, GuestId }
 import ./plan { Plan }
 import ./report { Change }
@@ -8,7 +9,7 @@ import ./words { key_of, tidy }
 pub data Unreadable { reason: Text }
 
 // The plan with a list's guests in it. The changes go by the list's rows, with the new feuds last.
-pub data Reading { party: Plan, changes: List<Change> }
+pub data Reading { party: Plan, ignored_headings: List<Text>, changes: List<Change> }
 
 data Row { line: Int, details: Details, foes: List<Text> }
 
@@ -16,32 +17,53 @@ fn problem(row: Row, reason: Str) -> Unreadable {
   Unreadable { reason: "line {row.line}: {reason}" }
 }
 
-fn read_rows(text: Str) -> List<Row> {
+// Each is named for its heading, with nothing between the words.
+type Column = firstname | lastname | household | meal | keepapart
+
+// Spaces, hyphens and underscores are ignored, and there's no more guessing than that.
+fn column_of(heading: Str) -> Column? {
+  words =
+    unicode.split_where(key_of(heading), char => char is ' ' | '-' | '\u{2010}' | '\u{2011}' | '_')
+  Column.from_name(words.join(""))
+}
+
+fn cell(reader: csv.Reader, column: Column) -> Text { reader.get(column.name) else "" }
+
+// Returns the headings that are ignored, and the rows.
+fn read_rows(text: Str) -> (List<Text>, List<Row>) {
   var reader = csv.named_reader(text, csv.guess_separator(text)), rows = List<Row>()
-  reader.rename_columns(name => key_of(name))
-  if not (reader.names.has("first name") and reader.names.has("last name")) {
+  ignored = reader.names
+    .map(heading => tidy(heading))
+    .filter(heading => not heading.is_empty() and column_of(heading) is none)
+
+  // This refuses two columns that come to the same name.
+  reader.rename_columns(heading => column_of(heading)?.name else unicode.name_key(tidy(heading)))
+  if not (reader.names.has(Column.firstname.name) and reader.names.has(Column.lastname.name)) {
     fail Unreadable { reason: "the first row needs the headings First name and Last name" }
   }
 
   while reader.next() {
-    if reader.row.all(cell => tidy(cell).is_empty()) { continue }
+    if reader.row.all(typed => tidy(typed).is_empty()) { continue }
     details = Details {
-      first_name: reader.get("first name") else "",
-      last_name: reader.get("last name") else "",
-      household: reader.get("household") else "",
-      meal: reader.get("meal") else "",
+      first_name: cell(reader, :firstname),
+      last_name: cell(reader, :lastname),
+      household: cell(reader, :household),
+      meal: cell(reader, :meal),
     }
 
-    foes = (reader.get("keep apart") else "").split(';').map(name => tidy(name))
+    foes = cell(reader, :keepapart).split(';').map(name => tidy(name))
     rows.push(Row { line: reader.line, details, foes: foes.filter(name => not name.is_empty()) })
   }
 
-  rows
+  (ignored, rows)
 }
 
 // Nothing is taken away, so a list can be read again as the replies come in.
 pub fn merge(before: Plan, text: Str) -> Reading {
-  rows = read_rows(text) catch csv.ParseError(e) { fail Unreadable { reason: "{e}" } }
+  (ignored_headings, rows) = read_rows(text) catch csv.ParseError(e) {
+    fail Unreadable { reason: "{e}" }
+  }
+
   var party = before, ids = List<GuestId>()
   for row in rows {
     id = enter(edit party, row.details) catch e { fail problem(row, e.message()) }
@@ -68,13 +90,14 @@ pub fn merge(before: Plan, text: Str) -> Reading {
     }
   }
 
-  Reading { party, changes }
+  Reading { party, ignored_headings, changes }
 }
 
 // What the couple are told. If the plan had no guests, everything is new, so none of it is listed.
 pub fn Reading.report_lines(self, before: Plan) -> List<Text> {
-  if before.guests.is_empty() { return [] }
-  @changes.map(change => change.line(before, @party))
+  ignored = @ignored_headings.map(heading => "Ignored column: {heading}")
+  if before.guests.is_empty() { return ignored }
+  ignored + @changes.map(change => change.line(before, @party))
 }
 
 // A guest who is already in the plan keeps their seat, and whatever the row leaves blank.

@@ -227,9 +227,10 @@ test "a printout isn't written over the plan or the guest list" with scenarios {
     list = "First name,Last name,Phone\nAnn,Lee,555\n"
     write_file(list_name, list)
     program = start("{plan_name} --guests {list_name} --out .")
+    press(program, "", "Ignored column: Phone")
     wait(1s)
     before = read_file(plan_name)
-    program.type_text("p\r")
+    program.type_text("\rp\r")
     wait(1s)
     expect read_file(plan_name) == before and read_file(list_name) == list
     expect screen(program).contains("Not printed") and read_file("table-cards.txt") is none
