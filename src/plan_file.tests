@@ -74,3 +74,22 @@ test "a plan still opens if only an invisible mark sets a name apart" {
   expect party.guests[cat].name() == name and party.guests[ann].name() == "Ann Lee"
   expect party.seats == sample().seats and party.feuds == sample().feuds
 }
+
+// The plan that would be saved if its guests, who are all seated, could have these last names. The
+// first two are kept apart.
+fn saved_sams(last_names: [Str]) -> Text {
+  var party = Plan(hall_of([long(1, 1, 4)]))
+  for index, _ in last_names {
+    samples.add_guest(edit party, "Sam", "#{index}")
+    seat_at(edit party, GuestId(index + 1), index + 1, 0)
+  }
+
+  party.set_feud(GuestId(1), GuestId(2), true)
+  var text = encode(party)
+  for index, name in last_names { text = text.replace("#{index}", name) }
+  text
+}
+
+test "a plan still opens if only an apostrophe sets a name apart" {
+  expect encode(decode(saved_sams(["O'Neil", "O’Neil"]))) == saved_sams(["O'Neil", "O’Neil (2)"])
+}

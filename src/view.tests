@@ -539,3 +539,13 @@ test "an empty report isn't shown" {
   state.read_list("First name,Last name,Meal\nAnn,Lee,Fish\n")
   expect state.dialog is none
 }
+
+test "Sam O'Neil and Sam O’Neil are one guest" {
+  var party = plan.Plan(hall_of([round(3, 3)]))
+  samples.add_guest(edit party, "Sam", "O'Neil")
+  seat_at(edit party, guest.GuestId(1), 2, 1)
+  var state = App(party)
+  state.read_list("First name,Last name\nSam,O’Neil\n")
+  expect state.plan.guests.size == 1 and state.plan.seats == party.seats
+  expect state.search("o'neil") == [guest.GuestId(1)]
+}
