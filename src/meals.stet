@@ -1,6 +1,7 @@
 // Counts the meals that the kitchen has to serve.
 import ./guest { GuestId }
 import ./plan { Plan }
+import ./words { key_of }
 
 // The counts are by `Guest.meal_key`. Those who haven't chosen are counted under an empty key.
 type Counts = Map<Text, Int>
@@ -32,6 +33,11 @@ spec fn is_label(party: Plan, meal_key: Str, label: Str) -> Bool {
 pub fn lines_for(party: Plan, ids: [GuestId]) -> Lines {
   require ids.all(id => party.guests.has(id))
   claim are_lines_for(party, ids, result)
+
+  // No two lines read the same, or the kitchen might see only one of them.
+  claim every index, line in result {
+    every earlier in 0..index { key_of(result[earlier].0) != key_of(line.0) }
+  }
 
   labeled(party, of_guests(party, ids))
 }

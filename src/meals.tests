@@ -38,3 +38,32 @@ test "an apostrophe or a typed \"not chosen\" doesn't give a meal a second line"
 
     """
 }
+
+// One of these meals, as somebody might type it.
+data Order { meal: Choice, apostrophe: Apostrophe, is_upper: Bool, is_seated: Bool }
+type Choice = Int where 0 <= it <= 4
+type Apostrophe = Int where 0 <= it <= 2
+
+const menu: [Str; 5] = ["Child's plate", "Childs plate", "Mac 'n' cheese", "Not chosen", ""]
+
+fn Order.typed(self) -> Text {
+  typed = menu[@meal].replace("'", ["'", "‘", "’"][@apostrophe])
+  if @is_upper { typed.upper_ascii() } else { typed }
+}
+
+test "however it's typed, a meal has one line, with all who chose it" (drawn: [Order; 8]) {
+  var party = Plan(hall_of([long(1, 1, 8)]))
+  for index, order in drawn {
+    samples.add_guest(edit party, "Guest", "{index}", meal: order.typed())
+    if order.is_seated { seat_at(edit party, GuestId(index + 1), index + 1, 0) }
+  }
+
+  var expected = Lines()
+  for meal in 0..3 {
+    first = drawn.first_where(order => order.meal == meal) else continue
+    expected.push((first.typed(), drawn.count(order => order.is_seated and order.meal == meal)))
+  }
+
+  expected.push(("Not chosen", drawn.count(order => order.is_seated and order.meal >= 3)))
+  expect counted(party) == expected.filter(line => line.1 > 0)
+}

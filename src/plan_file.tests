@@ -93,3 +93,16 @@ fn saved_sams(last_names: [Str]) -> Text {
 test "a plan still opens if only an apostrophe sets a name apart" {
   expect encode(decode(saved_sams(["O'Neil", "O’Neil"]))) == saved_sams(["O'Neil", "O’Neil (2)"])
 }
+
+test "a plan opens with its seats and feuds, whichever names an apostrophe once set apart" {
+  names: [Str; 5] = ["O'Neil", "O’Neil", "O‘Neil", "O'Neil (2)", "O’Neil (3)"]
+  last_names = [names[each(0..5)], names[each(0..5)], names[each(0..5)]]
+  if Set.of(last_names.map(name => Text(name))).size < 3 { return }
+
+  party = decode(saved_sams(last_names))
+  expect party.foes_of(GuestId(1)) == [GuestId(2)]
+  for index, name in last_names {
+    expect party.guests[GuestId(index + 1)].name().starts_with("Sam {name}")
+    expect party.place_of(GuestId(index + 1))?.square == Square { x: index + 1, y: 0 }
+  }
+}

@@ -549,3 +549,18 @@ test "Sam O'Neil and Sam O’Neil are one guest" {
   expect state.plan.guests.size == 1 and state.plan.seats == party.seats
   expect state.search("o'neil") == [guest.GuestId(1)]
 }
+
+test "any apostrophe stands for any other, in a name, a household, a feud and a search" {
+  (ours, theirs) = (each("'", "‘", "’"), each("'", "‘", "’"))
+  var party = plan.Plan(hall_of([]))
+  samples.add_guest(edit party, "Ann", "O{ours}Neil", "Nana{ours}s")
+  expect samples.add_guest(edit party, "Ann", "O{theirs}Neil") fails guest.NameProblem.taken(_)
+
+  var state = App(party)
+  state.read_list(
+    "First name,Last name,Household,Keep apart\nBob,Lee,Nana{theirs}s,Ann O{theirs}Neil\n"
+  )
+  expect state.plan.foes_of(bob) == [ann]
+  expect state.plan.guests[ann].shares_household(state.plan.guests[bob])
+  expect state.search("o{theirs}neil") == [ann] and state.search("nana{ours}s") == [ann, bob]
+}
