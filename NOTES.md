@@ -23,7 +23,7 @@
    in a table, in a wall or on another chair.
 4. Two people who are best kept apart get a warning exactly when their chairs are too near, whichever
    tables those belong to.
-5. The meal counts add up to the number seated.
+5. No meal has two lines in one count, and the meal counts add up to the number seated.
 6. Our work isn't lost: the plan reopens as we left it, and a file that can't be understood is never
    overwritten.
 7. Reading a list into a plan that has guests changes nothing that its report doesn't name, and
@@ -49,9 +49,12 @@
 - Seating a guest in a taken chair makes the two change places, even if one place is the unseated
   list. A household is seated at one table, all or none, and those already seated stay where they are.
 - No two guests may have the same name. Case and invisible marks are ignored in names, households
-  and meals. If only such a mark sets a saved guest's name apart, they open as, say, Ann Lee (3).
+  and meals, and the apostrophes ', ‘ and ’ are one, in searches too.
+- If only such a mark or an apostrophe sets a saved guest's name apart, they open as, say, Ann Lee (3).
+  The number is their place on the list, or the next that no earlier namesake has.
 - The printed list goes by last name and then first, ignoring case, accents, spaces and punctuation.
-  It includes the unseated. Seated guests with no meal are counted as "Not chosen".
+  It includes the unseated. Seated guests with no meal are counted as "Not chosen", and so are those
+  whose meal was typed that way, in any case.
 - Reading a guest list adds guests and feuds, and updates guests by name. It removes nothing, and a
   blank cell changes nothing, so only a row with both names can respell a guest. A list with a mistake
   is refused whole.

@@ -21,6 +21,15 @@ pub type Guest {
   pub readonly meal_key: Text,
   pub readonly alphabetical_key: (Text, Text),
 }
+  claim @meal_key == meal_key_of(@details.meal)
+
+// What the counts call a blank meal. Typing it means the same as leaving the meal blank.
+pub const not_chosen: Str = "Not chosen"
+
+pub fn meal_key_of(meal: Str) -> Text {
+  key = key_of(meal)
+  if key == key_of(not_chosen) { "" } else { key }
+}
 
 pub type NameProblem = blank | taken(Text)
 
@@ -45,7 +54,7 @@ pub fn Guest.new(typed: Details) -> Guest {
   Guest {
     name_key: key_of(details.name()),
     household_key: key_of(details.household),
-    meal_key: key_of(details.meal),
+    meal_key: meal_key_of(details.meal),
     alphabetical_key: (letters(filed_under), letters(details.first_name)),
     details,
   }

@@ -1,5 +1,5 @@
 // Counts the meals that the kitchen has to serve.
-import ./guest { GuestId }
+import ./guest { GuestId, not_chosen }
 import ./plan { Plan }
 import ./words { key_of }
 
@@ -65,14 +65,26 @@ fn labeled(party: Plan, counts: Counts) -> Lines {
     any line in result { is_label(party, meal, line.0) and line.1 == count }
   }
 
+  claim every index, line in result {
+    every earlier in 0..index { key_of(result[earlier].0) != key_of(line.0) }
+  }
+
   keys = counts.keys().sorted_by(key => (key.is_empty(), key[..]))
-  keys.map(key => (label(party, key), counts[key]))
+  proof permutation_distinct(keys, counts.keys(), key => key)
+  prove every index, key in keys {
+    every earlier in 0..index { keys[earlier] != key }
+  }
+
+  lines = keys.map(key => (label(party, key), counts[key]))
+  prove every index, line in lines { guest.meal_key_of(line.0) == keys[index] }
+  lines
 }
 
 fn label(party: Plan, meal_key: Str) -> Text {
   claim is_label(party, meal_key, result)
+  claim guest.meal_key_of(result) == meal_key
 
-  if meal_key.is_empty() { return "Not chosen" }
+  if meal_key.is_empty() { return not_chosen }
   for _, person in party.guests {
     if person.meal_key == meal_key { return person.details.meal }
   }

@@ -112,8 +112,9 @@ fn rebuild(saved: Saved) -> Plan {
   party
 }
 
-// An older plan may have a name that only invisible marks set apart from another, or from no name
-// at all. It still has to open, so that guest gets their number on the list after their name.
+// An older plan may have a name that only invisible marks or an apostrophe set apart from another,
+// or from no name at all. It still has to open, so that guest gets their number on the list after
+// their name, or the next number if somebody has that name already.
 fn told_apart(party: Plan, details: Details, earlier: [SavedGuest]) -> Details {
   key = key_of(details.name())
   if not key.is_empty() and party.find_guest(key) is none { return details }
@@ -122,5 +123,8 @@ fn told_apart(party: Plan, details: Details, earlier: [SavedGuest]) -> Details {
   is_mistake =
     spelling.is_empty() or earlier.any(other => unicode.name_key(other.details.name()) == spelling)
   if is_mistake { return details }
-  Details { ..details, last_name: "{details.last_name} ({earlier.size + 1})" }
+
+  var number = earlier.size + 1
+  while party.find_guest(key_of("{details.name()} ({number})")) is not none { number += 1 }
+  Details { ..details, last_name: "{details.last_name} ({number})" }
 }

@@ -14,9 +14,12 @@ pub fn tidy(text: Str) -> Text {
     .join(" ")
 }
 
-// Two texts have one key if they differ only in case, spacing or invisible marks. Some scripts need
-// such marks to be shaped properly, so `tidy` can't drop them all.
-pub fn key_of(text: Str) -> Text { unicode.name_key(visible(tidy(text))) }
+// Two texts have one key if they differ only in case, spacing, the shape of an apostrophe or
+// invisible marks. Some scripts need such marks to be shaped properly, so `tidy` can't drop them
+// all.
+pub fn key_of(text: Str) -> Text {
+  unicode.name_key(visible(tidy(text))).replace("‘", "'").replace("’", "'")
+}
 
 fn visible(text: Str) -> Text { without(text, char => unicode.is_default_ignorable(char)) }
 
