@@ -564,3 +564,51 @@ test "any apostrophe stands for any other, in a name, a household, a feud and a 
   expect state.plan.guests[ann].shares_household(state.plan.guests[bob])
   expect state.search("o{theirs}neil") == [ann] and state.search("nana{ours}s") == [ann, bob]
 }
+
+const lees: [Str; 5] = ["Ann", "Bob", "Cat", "Dan", "Eve"]
+
+// The Lees sit on these squares of a round of eight, and the cursor is on the table.
+fn lees_at(squares: [(Int, Int)]) -> plan.Plan {
+  var party = plan.Plan(hall_of([round(3, 3)]))
+  for index, (x, y) in squares {
+    samples.add_guest(edit party, lees[index], "Lee")
+    seat_at(edit party, guest.GuestId(index + 1), x, y)
+  }
+
+  party
+}
+
+fn squares_of(party: plan.Plan) -> List<(Int, Int)?> {
+  party.guests.keys().map(id => party.place_of(id).map(place => (place.square.x, place.square.y)))
+}
+
+test "a round of eight with three guests goes down to six, and unseats nobody" {
+  party = lees_at([(2, 1), (1, 4), (1, 2)])
+  var user = User(party)
+  user.press("m--")
+  expect user.screen.contains("Makes one table with 6 chairs.")
+    and not user.screen.contains("Unseats")
+  expect_chairs_shown(user)
+  user.press("\r")
+  expect squares_of(user.app.plan.value) == [(2, 1), (1, 3), (4, 1)]
+  user.press("z")
+  expect user.app.plan.value == party
+}
+
+test "a table that's too small unseats only those who come last on the printed list" {
+  var user = User(lees_at([(2, 1), (1, 4), (1, 2), (4, 1), (5, 2)]))
+  user.press("m----")
+  expect user.screen.contains("Makes one table with 4 chairs. Unseats Cat Lee.")
+  expect_chairs_shown(user)
+  user.press("\r")
+  expect user.screen.contains("Unseated Cat Lee.") and user.app.plan.unseated() == [cat]
+  expect squares_of(user.app.plan.value) == [(3, 1), (1, 3), none, (5, 3), (3, 5)]
+}
+
+test "a warning follows a guest to their new chair at a smaller table" {
+  var party = lees_at([(2, 1), (1, 4), (1, 2)])
+  party.set_feud(ann, cat, true)
+  var user = User(party)
+  user.press("m--\r")
+  expect user.screen.contains("! Ann Lee and Cat Lee: side by side, 1.2 m")
+}
