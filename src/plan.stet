@@ -3,7 +3,7 @@ import ./counting
 import ./grid { Square }
 import ./guest { Guest, GuestId, NameProblem }
 import ./hall { ChairId, Hall, is_index_of }
-import ./piece { Place }
+import ./piece { PieceId, Place }
 import ./tables { Table }
 
 // Two guests who are best kept apart.
@@ -126,6 +126,13 @@ pub fn Plan.set_hall(edit self, take hall: Hall) {
     }
   }
 
+  // Making a piece smaller unseats none of its guests while its table has an empty chair.
+  claim every id, had in old @seats {
+    if is_made_smaller(old @hall, @hall, had.piece) {
+      @seats.has(id) or is_table_full(@hall, had, @seats)
+    }
+  }
+
   @seats = @seats_in(hall)
   @hall = Frozen.of(hall)
 }
@@ -195,6 +202,21 @@ spec fn stands_in(before: Hall, after: Hall, lost: ChairId, chair: ChairId) -> B
 spec fn are_stand_ins_taken(before: Hall, after: Hall, lost: ChairId, seats: Seats) -> Bool {
   every chair, _ in after.chairs {
     if stands_in(before, after, lost, chair) {
+      any _, taken in seats { taken == chair }
+    }
+  }
+}
+
+spec fn is_made_smaller(before: Hall, after: Hall, id: PieceId) -> Bool {
+  before.pieces.get(id) is some(was)
+    and after.pieces.get(id) is some(now)
+    and now.places().size < was.places().size
+}
+
+// Whether every chair is taken at the table that this chair's piece is part of.
+spec fn is_table_full(hall: Hall, lost: ChairId, seats: Seats) -> Bool {
+  every chair, _ in hall.chairs {
+    if lists_both(hall.tables.all, lost, chair) {
       any _, taken in seats { taken == chair }
     }
   }

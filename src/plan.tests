@@ -1,6 +1,10 @@
 import ./grid { Square }
-import ./piece { Piece, PieceId }
-import ./samples { add_guest, ann, bob, cat, chair_at, dan, hall_of, long, plan_in, round, seat_at }
+import ./piece { Piece }
+import ./printouts
+import ./samples {
+  Few, Sketch, sketched_hall, add_guest, ann, bob, cat, chair_at, dan, hall_of, long, plan_in,
+  round, seat_at,
+}
 
 // Ann is at the east end of one long table, Bob is at its side, and Cat is at another.
 fn two_tables() -> Plan {
@@ -111,4 +115,84 @@ test "two guests can't have the same name" {
   expect add_guest(edit party, "ANN ", "lee") fails NameProblem.taken("ANN lee")
   party.put_guest(ann, party.guests[ann])
   expect party == two_tables()
+}
+
+test "a shorter piece's guest takes the nearest empty chair of the whole joined table" {
+  var party = plan_in(hall_of([long(1, 1, 1), long(2, 1, 2)]))
+  for (id, x, y) in [(ann, 3, 0), (bob, 2, 0), (cat, 4, 1)] { seat_at(edit party, id, x, y) }
+  put(edit party, 2, long(2, 1, 1))
+  expect party.place_of(ann)?.square == Square { x: 1, y: 0 }
+}
+
+// Where everybody sits after one piece is changed, worked out slowly from the rules.
+fn seats_by_hand(party: Plan, after: Hall, changed: PieceId, is_smaller: Bool) -> Seats {
+  var seats = party.seats.filter((_, chair) => after.chairs.has(chair))
+  for id, had in party.seats {
+    for square in [after.square_for(had), party.hall.chairs[had].square] {
+      chair = after.chair_at(square else continue) else continue
+      is_theirs = party.hall.tables.are_joined(had.piece, chair.piece)
+        or after.tables.are_joined(had.piece, chair.piece)
+      if is_theirs and not seats.has(id) and not seats.values().has(chair) { seats[id] = chair }
+    }
+  }
+
+  if not is_smaller { return seats }
+  for line in printouts.text(party, :guests).lines()[2..] {
+    id = party.guests.keys()
+        .first_where(each_id => line.starts_with(party.guests[each_id].listed_name()))
+      else panic("a stranger is on the list")
+    had = party.seats.get(id) else continue
+    if had.piece != changed or seats.has(id) { continue }
+
+    // Going over the floor like a page finds the upper of two chairs first, and then the left.
+    var best: (Int, ChairId)? = none
+    for y in 0..after.depth {
+      for x in 0..after.width {
+        chair = after.chair_at(Square { x, y }) else continue
+        if seats.values().has(chair) or not after.tables.are_joined(changed, chair.piece) {
+          continue
+        }
+
+        distance = party.hall.chairs[had].square.distance_squared(Square { x, y })
+        if distance < (best?.0 else 999) { best = (distance, chair) }
+      }
+    }
+
+    if best is some((_, chair)) { seats[id] = chair }
+  }
+
+  seats
+}
+
+// Seats a guest in each chair that's picked. The printed list isn't in the order they're added in.
+fn filled(take hall: Hall, picks: [u8]) -> Plan {
+  var party = Plan(hall)
+  for index, chair in party.hall.chairs.keys() {
+    pick = picks[index % picks.size]
+    if pick % 3 == 2 { continue }
+    id = party.unused_guest_id()
+    add_guest(edit party, "G{index.zero_pad(3)}", "Lee{(pick + index * 7) % 5}")
+    party.seat(id, chair)
+  }
+
+  party
+}
+
+test "whichever piece is resized, moved or turned, everybody sits where the rules say" (
+  sketches: [Sketch; 5],
+  picks: [u8; 11],
+  shrinking: Few,
+  direction: grid.Direction,
+) {
+  set_time_limit(120s)
+  party = filled(sketched_hall(sketches), picks)
+  for id, was in party.hall.pieces {
+    for change in [0, 1, -1, -2 - shrinking % 4] {
+      resized = was.resized(change) else continue
+      for now in [resized, resized.moved(direction, 1), resized.turned(was.at)] {
+        after = party.hall.with_pieces(Map.of_pairs([(id, now)])) catch _ { continue }
+        expect party.seats_in(after) == seats_by_hand(party, after, id, change < 0)
+      }
+    }
+  }
 }
