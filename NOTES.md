@@ -11,8 +11,6 @@
   When two tables stand one square apart, the older one has the chairs between them. A guest who was
   there is unseated, after a warning, and isn't handed to a table that nobody chose for them.
   The alternative is for a chair with a guest in it to win over an empty one.
-- **Should a smaller table move its guests to its empty chairs?** It doesn't. Those in its last chairs
-  are unseated, after a warning.
 
 ## Rules that must always hold
 1. Every guest is in exactly one chair or on the unseated list, even after tables are joined, moved
@@ -28,6 +26,7 @@
    overwritten.
 7. Reading a list into a plan that has guests changes nothing that its report doesn't name, and
    reports no change that it didn't make.
+8. Making a piece smaller unseats none of its guests while its table still has an empty chair.
 
 ## Other rules
 - A round table is 1.8 m across and has 4 to 12 chairs. A long one is 0.6 m wide and of any length,
@@ -35,11 +34,14 @@
 - Long tables join along any shared edge, but not at a corner. Round ones never join.
 - A chair is left out where a wall or a table is in its way. If two want one square, the older
   table's stays. Chairs come back, empty, when there's room again.
-- Guests go along with a table that's moved or turned. Making one smaller drops its last chairs, even
-  if others are empty. The status line says who will be unseated before a table is put down.
+- Guests go along with a table that's moved or turned. Making one smaller drops its last chairs.
+  The status line says who will be unseated before a table is put down, or how many if it's over two.
 - A guest whose chair is left out or dropped takes an empty chair of the same table, if there's one
   where theirs would have stood, or else where they sat. A table counts as the same if it was joined
   to theirs before the change, or is after it.
+- If a piece is put down smaller, each of its guests who still has no chair takes an empty one of the
+  table that it's now part of: the nearest to the square where they sat, and on a tie the upper, then
+  the left. They choose in the order of the printed list. The hall shows this before Enter.
 - Tables are numbered from 1 with no gaps, oldest first, so a join or a deletion renumbers the later
   ones. A joined table has the name of its oldest named piece.
 - A number that's too wide for its table is drawn as 1…, and the status line has all of it.

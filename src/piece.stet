@@ -106,6 +106,15 @@ spec fn slot_on(piece: Piece, length: Int, square: Square) -> Int {
   }
 }
 
+pub fn Piece.place_count(self) -> Size {
+  claim result == @places().size
+
+  match @shape {
+    :round(chairs) => @round_places(chairs).size
+    :long(length) => 2 * length + 2
+  }
+}
+
 // One of the places, without making the whole list for a long piece.
 pub fn Piece.place(self, slot: Size) -> Place? {
   claim result == @places().get(slot)

@@ -57,6 +57,16 @@ pub fn Plan.unseated(self) -> List<GuestId> {
   @guests.keys().filter(id => not @seats.has(id))
 }
 
+// The order of the printed guest list.
+pub fn Plan.alphabetical(self) -> List<GuestId> {
+  claim is_permutation(result, @guests.keys())
+  claim every index in 1..result.size {
+    @guests[result[index - 1]].alphabetical_key <= @guests[result[index]].alphabetical_key
+  }
+
+  @guests.keys().sorted_by(id => @guests[id].alphabetical_key)
+}
+
 pub fn Plan.occupant(self, chair: ChairId) -> GuestId? {
   claim if result is some(id) { @seats.get(id) == chair }
   claim if result is none {
@@ -137,9 +147,96 @@ pub fn Plan.set_hall(edit self, take hall: Hall) {
   @hall = Frozen.of(hall)
 }
 
-// Who would sit where after a change to the furniture. Two pieces can have a place on one square,
-// so a chair that goes by one id before the change may go by another afterward.
+// Who would sit where after a change to the furniture. If a piece was made smaller, its guests who
+// lost their seats choose among the table's empty chairs, in the order of the printed list.
 pub fn Plan.seats_in(self, changed: Hall) -> Seats {
+  claim every id, chair in @seats_kept_in(changed) { result.get(id) == chair }
+
+  // Anybody else who has a seat is from a smaller piece, and is at its table. Nobody shares a
+  // chair.
+  claim every id, chair in result {
+    @seats.get(id) is some(had)
+      and changed.chairs.has(chair)
+      and (@seats_kept_in(changed).has(id)
+        or (is_made_smaller(@hall, changed, had.piece)
+          and lists_both(changed.tables.all, had, chair)))
+  }
+
+  claim are_unshared(result)
+  claim every id, had in @seats {
+    if is_made_smaller(@hall, changed, had.piece) {
+      result.has(id) or is_table_full(changed, had, result)
+    }
+  }
+
+  var seats = @seats_kept_in(changed)
+  displaced = @seats.filter(
+    (id, had) => not seats.has(id)
+      and changed.pieces.get(had.piece) is some(now)
+      and now.place_count() < @hall.pieces[had.piece].place_count()
+  )
+  prove every id, had in @seats {
+    if is_made_smaller(@hall, changed, had.piece) { seats.has(id) or displaced.get(id) == had }
+  }
+
+  if displaced.is_empty() { return seats }
+
+  var empty = empty_chairs(changed, seats)
+  order = @alphabetical()
+  for index, id in order {
+    invariant are_unshared(seats) and are_empty_chairs(changed, seats, empty)
+    invariant every waiting in order[index..] {
+      not (displaced.has(waiting) and seats.has(waiting))
+    }
+
+    invariant every done in order[..index] {
+      if displaced.get(done) is some(had) { seats.has(done) or is_table_full(changed, had, seats) }
+    }
+
+    had = displaced.get(id) else continue
+    chair = nearest_at_table(changed, empty, had, @hall.chairs[had].square) else continue
+    seats[id] = chair
+    empty.retain(other => other != chair)
+  }
+
+  prove every id, _ in displaced { order.has(id) }
+  prove every id, had in displaced { seats.has(id) or is_table_full(changed, had, seats) }
+  seats
+}
+
+fn empty_chairs(hall: Hall, seats: Seats) -> List<ChairId> {
+  claim are_empty_chairs(hall, seats, result)
+
+  taken = Set.of(seats.values())
+  hall.chairs.keys().filter(chair => not taken.has(chair))
+}
+
+spec fn are_empty_chairs(hall: Hall, seats: Seats, chairs: [ChairId]) -> Bool {
+  every chair: ChairId {
+    chairs.has(chair) == (hall.chairs.has(chair) and every _, taken in seats { taken != chair })
+  }
+}
+
+// Of those chairs that are at the lost one's table, the nearest to the square. On a tie it's the
+// upper, and then the left.
+fn nearest_at_table(hall: Hall, chairs: [ChairId], lost: ChairId, from: Square) -> ChairId? {
+  claim if result is some(chair) {
+    chairs.has(chair) and lists_both(hall.tables.all, lost, chair)
+  }
+
+  claim if result is none {
+    every chair in chairs { not lists_both(hall.tables.all, lost, chair) }
+  }
+
+  chairs.filter(chair => hall.tables.are_joined(lost.piece, chair.piece)).min_by(chair => {
+    square = hall.chairs[chair].square
+    (square.distance_squared(from), square.y, square.x)
+  })
+}
+
+// The guests who keep their chair, or a stand-in for it. Two pieces can have a place on one square,
+// so a chair that goes by one id before the change may go by another afterward.
+fn Plan.seats_kept_in(self, changed: Hall) -> Seats {
   claim every id, had in @seats {
     if changed.chairs.has(had) { result.get(id) == had }
   }

@@ -113,18 +113,9 @@ fn card(party: Plan, joined: Table, seated: [GuestId]) -> List<Text> {
   boxed
 }
 
-fn alphabetical(party: Plan) -> List<GuestId> {
-  claim is_permutation(result, party.guests.keys())
-  claim every index in 1..result.size {
-    party.guests[result[index - 1]].alphabetical_key <= party.guests[result[index]].alphabetical_key
-  }
-
-  party.guests.keys().sorted_by(id => party.guests[id].alphabetical_key)
-}
-
 fn guest_list(party: Plan) -> Text {
   var sheet = "GUEST LIST\n\n"
-  for id in alphabetical(party) {
+  for id in party.alphabetical() {
     place = if party.table_of(id) is some(joined) { joined.title() } else { "Not seated" }
     sheet.add(with_leader(party.guests[id].listed_name(), place, columns) + "\n")
   }
