@@ -612,3 +612,30 @@ test "a warning follows a guest to their new chair at a smaller table" {
   user.press("m--\r")
   expect user.screen.contains("! Ann Lee and Cat Lee: side by side, 1.2 m")
 }
+
+// Two guests who are kept apart sit back to back.
+fn back_to_back(first: Str, second: Str) -> User {
+  var party = plan.Plan(hall_of([round(3, 3), round(8, 3)]))
+  samples.add_guest(edit party, first, "")
+  samples.add_guest(edit party, second, "")
+  seat_at(edit party, ann, 5, 2)
+  seat_at(edit party, bob, 6, 2)
+  party.set_feud(ann, bob, true)
+  User(party)
+}
+
+fn User.warning_at(edit self, columns: Size) -> Text {
+  @session.resize((columns, 24))
+  @press("")
+  @screen.lines().first_where(line => line.starts_with("! "))?.trim()
+    else panic("there's no warning")
+}
+
+test "two long names don't cut off the end of a warning" {
+  maria = "Maria Fernanda Rodriguez de la Fuente"
+  christopher = "Christopher Featherstonehaugh-Cholmondeley"
+  var user = back_to_back(maria, christopher)
+  expect user.warning_at(80)
+    == "! Maria Fernanda Rodriguez … and Christopher Featherstoneh…: back to back, 0.6 m"
+  expect user.warning_at(120) == "! {maria} and {christopher}: back to back, 0.6 m"
+}
