@@ -1,4 +1,5 @@
 // A Session runs the view with no terminal.
+import unicode
 import extra/tui
 import ./grid { Square }
 import ./guest
@@ -638,4 +639,29 @@ test "two long names don't cut off the end of a warning" {
   expect user.warning_at(80)
     == "! Maria Fernanda Rodriguez … and Christopher Featherstoneh…: back to back, 0.6 m"
   expect user.warning_at(120) == "! {maria} and {christopher}: back to back, 0.6 m"
+}
+
+type NameLength = Int where 1 <= it <= 90
+
+test "whatever the names and the width, a warning ends whole, and the longer name gives way first" (
+  lengths: [NameLength; 2],
+  extra_columns: samples.Few,
+) {
+  columns = each(40, 80, 120) + extra_columns
+  (letter, slack) = each(("b", 0), ("李", 1))  // Half of a wide letter can't be shown.
+  names = ["a".repeat(lengths[0]), letter.repeat(lengths[1])]
+  var user = back_to_back(names[0], names[1])
+  line = user.warning_at(columns)
+  both = line.strip_prefix("! ")?.strip_suffix(": back to back, 0.6 m") else panic("{line} is cut")
+  (first, some(second)) = both.cut_text(" and ") else panic("{line} has one name")
+
+  for (shown, name, other) in [(first, names[0], second), (second, names[1], first)] {
+    if shown == name { continue }
+    start = shown.strip_suffix("…") else panic("{shown} isn't marked as cut")
+    expect not start.is_empty() and name.starts_with(start)
+
+    // It's cut only to fit the line, and only as far as the other name's length.
+    expect unicode.display_width(line) >= columns - slack
+    expect unicode.display_width(shown) + 1 + 2 * slack >= unicode.display_width(other)
+  }
 }
