@@ -47,6 +47,8 @@
 - A number that's too wide for its table is drawn as 1…, and the status line has all of it.
 - Distance is from the middle of one chair to the middle of the other. Exactly the chosen distance is
   far enough, and it can be from 1 to 1,000 m. A warning never stops anybody being seated.
+- If a warning is too wide for the screen, its names are shortened with …, the longer first, so that
+  all from the colon on is whole.
 - A length is typed with a point or a comma and at most two decimals, so 1,000 is refused.
 - Seating a guest in a taken chair makes the two change places, even if one place is the unseated
   list. A household is seated at one table, all or none, and those already seated stay where they are.

@@ -1,5 +1,6 @@
 // Finds people who are best kept apart and are sitting too near each other. That's judged only by
 // where their chairs stand, and never by which tables they're at.
+import unicode
 import ./grid { Square, square_cm }
 import ./guest { GuestId }
 import ./piece { Place }
@@ -54,8 +55,9 @@ pub fn is_risky(party: Plan, foes: [GuestId], square: Square) -> Bool {
   )
 }
 
-// Says how two seated guests are placed, as in "Ann Lee and Cat Moss: back to back, 0.6 m".
-pub fn describe(party: Plan, feud: Feud) -> Text {
+// Says how two seated guests are placed, as in "Ann Lee and Cat Moss: back to back, 0.6 m". The
+// names are shortened if that's wider than `columns`.
+pub fn describe(party: Plan, feud: Feud, columns: Int) -> Text {
   (some(first), some(second)) = (party.place_of(feud.first), party.place_of(feud.second)) else {
     panic("a warning is about two seated guests")
   }
@@ -70,8 +72,19 @@ pub fn describe(party: Plan, feud: Feud) -> Text {
     else => "at different tables"
   }
 
-  names = "{party.guests[feud.first].name()} and {party.guests[feud.second].name()}"
-  "{names}: {stance}, {grid.metres((squares_squared * square_cm * square_cm).isqrt())}"
+  ending = ": {stance}, {grid.metres((squares_squared * square_cm * square_cm).isqrt())}"
+  room = columns - " and ".size - ending.size
+  (a, b) = shortened(party.guests[feud.first].name(), party.guests[feud.second].name(), room)
+  "{a} and {b}{ending}"
+}
+
+// Fits two names in that many columns. The longer gives way first, and then they share the room.
+fn shortened(a: Str, b: Str, columns: Int) -> (Text, Text) {
+  is_a_shorter = unicode.display_width(a) <= unicode.display_width(b)
+  shorter = unicode.truncate(if is_a_shorter { a } else { b }, columns.ceil_div(2))
+  longer =
+    unicode.truncate(if is_a_shorter { b } else { a }, columns - unicode.display_width(shorter))
+  if is_a_shorter { (shorter, longer) } else { (longer, shorter) }
 }
 
 type Bearing = ahead | behind | aside

@@ -11,7 +11,7 @@ fn feud_at(pieces: [Piece], first: (Int, Int), second: (Int, Int)) -> Plan {
 }
 
 fn said(party: Plan) -> Text {
-  warnings(party).map(feud => describe(party, feud)).join("\n")
+  warnings(party).map(feud => describe(party, feud, 78)).join("\n")
 }
 
 test "cousins at different tables are noticed back to back" {

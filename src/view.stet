@@ -107,9 +107,11 @@ fn warning_lines(state: App) {
   feuds = state.warnings
   shown = if feuds.size > max_warning_lines { max_warning_lines - 1 } else { feuds.size }
   style = Style { color: :red, bold: true }
-  for feud in feuds[..shown] {
-    ui.label("! {keep_apart.describe(state.plan.value, feud)}", style: style)
-  }
+  ui.with_size(height: :fixed(shown), (columns, _) => {
+    for feud in feuds[..shown] {
+      ui.label("! {keep_apart.describe(state.plan.value, feud, columns - "! ".size)}", style: style)
+    }
+  })
 
   if shown < feuds.size {
     ui.label("! and {feuds.size - shown} more. Press w to visit each.", style: style)

@@ -288,7 +288,7 @@ test "w visits every warning, however many there are" {
   }
 
   expect_warnings_shown(user)
-  for feud in party.feuds { expect seen.contains(keep_apart.describe(party, feud)) }
+  for feud in party.feuds { expect seen.contains(keep_apart.describe(party, feud, 78)) }
 }
 
 test "a joined table can be named, and the name taken off" {
@@ -395,7 +395,7 @@ fn expect_list_shown(user: User) {
 fn expect_warnings_shown(user: User) {
   lines =
     user.screen.lines().filter(line => line.starts_with("! ")).map(line => Text(line[2..].trim()))
-  all = user.app.warnings.map(feud => keep_apart.describe(user.app.plan.value, feud))
+  all = user.app.warnings.map(feud => keep_apart.describe(user.app.plan.value, feud, 78))
   expect lines
     == if all.size <= 3 {
       all
