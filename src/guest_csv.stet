@@ -2,7 +2,7 @@
 import csv
 import unicode
 import ./guest { Details, Guest, GuestId }
-import ./plan { Plan }
+import ./plan { Plan, differ_only_in_guests }
 import ./report { Change }
 import ./words { key_of, tidy }
 
@@ -60,12 +60,18 @@ fn read_rows(text: Str) -> (List<Text>, List<Row>) {
 
 // Nothing is taken away, so a list can be read again as the replies come in.
 pub fn merge(before: Plan, text: Str) -> Reading {
+  claim if succeeds { report.tells_all(before, result.party, result.changes) }
+
   (ignored_headings, rows) = read_rows(text) catch csv.ParseError(e) {
     fail Unreadable { reason: "{e}" }
   }
 
   var party = before, ids = List<GuestId>()
   for row in rows {
+    invariant differ_only_in_guests(before, party)
+    invariant every id in ids { party.guests.has(id) }
+    invariant every id: GuestId { ids.has(id) or party.guests.get(id) == before.guests.get(id) }
+
     id = enter(edit party, row.details) catch e { fail problem(row, e.message()) }
     if ids.has(id) {
       fail problem(row, guest.NameProblem.taken(party.guests[id].name()).message())
@@ -75,10 +81,24 @@ pub fn merge(before: Plan, text: Str) -> Reading {
   }
 
   var changes = ids.flat_map(id => report.changes_to(before, id, party.guests[id]))
+  prove every a: GuestId {
+    every b: GuestId { not changes.has(:kept_apart(a, b)) }
+  }
+
+  prove every id: GuestId {
+    every field: report.Field {
+      changes.has(:edited(id, field))
+        == (ids.has(id) and report.changes_to(before, id, party.guests[id]).has(:edited(id, field)))
+    }
+  }
 
   // A foe may be in a later row.
   for index, row in rows {
+    invariant report.tells_all(before, party, changes)
+
     for name in row.foes {
+      invariant report.tells_all(before, party, changes)
+
       foe = party.find_guest(key_of(name)) else fail problem(row, "{name} isn't on the list.")
       if foe == ids[index] {
         fail problem(row, "Nobody can be kept apart from themselves.")
@@ -102,6 +122,13 @@ pub fn Reading.report_lines(self, before: Plan) -> List<Text> {
 
 // A guest who is already in the plan keeps their seat, and whatever the row leaves blank.
 fn enter(edit party: Plan, details: Details) -> GuestId {
+  claim differ_only_in_guests(old party, party)
+  claim if succeeds {
+    party.guests.has(result) and every other: GuestId {
+      other == result or party.guests.get(other) == (old party).guests.get(other)
+    }
+  }
+
   person = Guest(details)
   var merged = person.details
   id = party.find_guest(person.name_key) else party.unused_guest_id()

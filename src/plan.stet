@@ -418,6 +418,13 @@ pub fn Plan.put_guest(edit self, id: GuestId, take person: Guest) {
   @guests[id] = Frozen.of(person)
 }
 
+pub spec fn differ_only_in_guests(before: Plan, after: Plan) -> Bool {
+  identical(after.hall, before.hall)
+    and identical(after.seats, before.seats)
+    and after.feuds == before.feuds
+    and after.apart_cm == before.apart_cm
+}
+
 pub fn Plan.remove_guest(edit self, id: GuestId) {
   claim identical(self, Plan { ..old self, guests: @guests, seats: @seats, feuds: @feuds })
   claim not @guests.has(id)
