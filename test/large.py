@@ -27,11 +27,12 @@ def piece(shape, x, y):
     return {"shape": shape, "x": x, "y": y, "heading": "east", "name": ""}
 
 
-def printed(*arguments):
+def printed(*arguments, report_lines=0):
     started = time.time()
-    text = subprocess.check_output([PROGRAM, "plan.json", *arguments], text=True)
+    run = subprocess.run([PROGRAM, "plan.json", *arguments], text=True, capture_output=True, check=True)
     print(*arguments, f"took {time.time() - started:.2f} s")
-    return text
+    assert len(run.stderr.splitlines()) == report_lines, run.stderr[:200]
+    return run.stdout
 
 
 # 500 round tables of ten, and one table of 250 long pieces that runs the length of the hall.
@@ -50,20 +51,28 @@ with open("list.csv", "w") as file:
         foe = details((n + 7) % GUESTS)
         file.write(",".join(details(n).values()) + f",{foe['first_name']} {foe['last_name']}\n")
 
-assert printed("--guests", "list.csv", "--print", "cards").count("T A B L E") == 501
+cards = printed("--guests", "list.csv", "--print", "cards", report_lines=GUESTS)
+assert cards.count("T A B L E") == 501
 assert printed("--print", "guests").count(" Table ") == GUESTS
 
-# On a terminal, move the first table about and put it back, and then delete it.
+# The same list in capitals respells every name, household and meal.
+with open("list.csv") as file, open("capitals.csv", "w") as capitals:
+    capitals.write(file.read().upper())
+
+# On a terminal, go to the end of that list's report and undo it. Move the first table about and put
+# it back smaller, and then delete it.
 keyboard, terminal = pty.openpty()
 fcntl.ioctl(terminal, termios.TIOCSWINSZ, struct.pack("4H", 50, 200, 0, 0))
-program = subprocess.Popen([PROGRAM, "plan.json"], stdin=terminal, stdout=terminal)
+program = subprocess.Popen([PROGRAM, "plan.json", "--guests", "capitals.csv"], stdin=terminal, stdout=terminal)
 os.close(terminal)
-screen = b""
-while b"Seated" not in screen:
-    screen += os.read(keyboard, 65536)
+for keys, expected in [(b"", b"FAMILY0000: name"), (b"\x1b[F", b"1249"), (b"\rz", b"Undone.")]:
+    os.write(keyboard, keys)
+    screen = b""
+    while expected not in screen:
+        screen += os.read(keyboard, 65536)
 
 started = time.time()
-os.write(keyboard, b"m" + b"\x1b[C\x1b[D" * 10 + b"\rxq")
+os.write(keyboard, b"m" + b"\x1b[C\x1b[D" * 10 + b"--\rxq")
 try:
     while os.read(keyboard, 65536):
         pass
@@ -71,7 +80,7 @@ except OSError:
     pass  # On Linux, this is how a read says that the program has closed the terminal.
 
 assert program.wait() == 0
-print(f"24 keys took {time.time() - started:.2f} s")
+print(f"26 keys took {time.time() - started:.2f} s")
 
 totals = printed("--print", "meals").split("\n\n")[1].splitlines()
 assert [int(line.split()[-1]) for line in totals] == [1247, 1247, 1248, 1248, 4990], totals
