@@ -9,16 +9,24 @@ type Counts = Map<Text, Int>
 // A meal's name and its count, for each line of a printout.
 pub type Lines = List<(Text, Int)>
 
-// The lines add up to the number of guests, none is for nobody, and each guest's meal has a line
+// The lines add up to the number of guests, none is for nobody, and each guest's meal has one line
 // with the number of them who chose it.
 pub spec fn are_lines_for(party: Plan, ids: [GuestId], lines: Lines) -> Bool {
   lines.sum(line => line.1) == ids.size
+    and are_distinct(lines)
     and (every line in lines { line.1 > 0 })
     and (every id in ids {
       party.guests.get(id) is some(person) and any line in lines {
         is_label(party, person.meal_key, line.0) and line.1 == orders(party, ids, person.meal_key)
       }
     })
+}
+
+// No two lines read the same, or the kitchen might see only one of them.
+spec fn are_distinct(lines: Lines) -> Bool {
+  every index, line in lines {
+    every earlier in 0..index { key_of(lines[earlier].0) != key_of(line.0) }
+  }
 }
 
 spec fn orders(party: Plan, ids: [GuestId], meal_key: Text) -> Int {
@@ -33,11 +41,6 @@ spec fn is_label(party: Plan, meal_key: Str, label: Str) -> Bool {
 pub fn lines_for(party: Plan, ids: [GuestId]) -> Lines {
   require ids.all(id => party.guests.has(id))
   claim are_lines_for(party, ids, result)
-
-  // No two lines read the same, or the kitchen might see only one of them.
-  claim every index, line in result {
-    every earlier in 0..index { key_of(result[earlier].0) != key_of(line.0) }
-  }
 
   labeled(party, of_guests(party, ids))
 }
@@ -65,9 +68,7 @@ fn labeled(party: Plan, counts: Counts) -> Lines {
     any line in result { is_label(party, meal, line.0) and line.1 == count }
   }
 
-  claim every index, line in result {
-    every earlier in 0..index { key_of(result[earlier].0) != key_of(line.0) }
-  }
+  claim are_distinct(result)
 
   keys = counts.keys().sorted_by(key => (key.is_empty(), key[..]))
   proof permutation_distinct(keys, counts.keys(), key => key)
