@@ -1,16 +1,8 @@
 # Notes
 
 ## Open questions
-- **How near is too near?** The spec gives no distance. A plan starts at 3 m, which takes in a whole
-  round table and the near side of the next one, and the couple can change it.
-- **How exact must the plan be?** The floor is a grid of 60 cm squares, and each chair stands on one,
-  so the distance that's judged is the one on the screen. A round table's chairs are therefore
-  spread only as evenly as the grid allows.
-- **What does "prints" mean?** It's taken as plain text that is ready for a printer.
-- **If another table's chair takes a guest's square, is that still their chair?** It's taken as no.
-  When two tables stand one square apart, the older one has the chairs between them. A guest who was
-  there is unseated, after a warning, and isn't handed to a table that nobody chose for them.
-  The alternative is for a chair with a guest in it to win over an empty one.
+- **Should the status line name three or more guests who'll be unseated?** It names one or two, and
+  otherwise says how many, as in "Unseats 4 guests", so that it fits. That goes for a smaller table too.
 
 ## Rules that must always hold
 1. Every guest is in exactly one chair or on the unseated list, even after tables are joined, moved
@@ -29,13 +21,16 @@
 8. Making a piece smaller unseats none of its guests while its table still has an empty chair.
 
 ## Other rules
+- The floor is a grid of 60 cm squares, and each chair stands on one, so the distance that's judged is
+  the one on the screen. A round table's chairs are spread only as evenly as the grid allows.
 - A round table is 1.8 m across and has 4 to 12 chairs. A long one is 0.6 m wide and of any length,
   with a chair at each end and every 0.6 m along both sides. A wall is from 0.6 to 600 m long.
 - Long tables join along any shared edge, but not at a corner. Round ones never join.
 - A chair is left out where a wall or a table is in its way. If two want one square, the older
-  table's stays. Chairs come back, empty, when there's room again.
+  table's stays, even if a guest of another table sat there. That guest is unseated, after the
+  warning. Chairs come back, empty, when there's room again.
 - Guests go along with a table that's moved or turned. Making one smaller drops its last chairs.
-  The status line says who will be unseated before a table is put down, or how many if it's over two.
+  The status line says who will be unseated before a table is put down.
 - A guest whose chair is left out or dropped takes an empty chair of the same table, if there's one
   where theirs would have stood, or else where they sat. A table counts as the same if it was joined
   to theirs before the change, or is after it.
@@ -46,16 +41,17 @@
   ones. A joined table has the name of its oldest named piece.
 - A number that's too wide for its table is drawn as 1…, and the status line has all of it.
 - Distance is from the middle of one chair to the middle of the other. Exactly the chosen distance is
-  far enough, and it can be from 1 to 1,000 m. A warning never stops anybody being seated.
+  far enough. It starts at 3 m, and can be from 1 to 1,000 m. A warning never stops anybody being seated.
 - If a warning is too wide for the screen, its names are shortened with …, the longer first, so that
   all from the colon on is whole.
 - A length is typed with a point or a comma and at most two decimals, so 1,000 is refused.
 - Seating a guest in a taken chair makes the two change places, even if one place is the unseated
   list. A household is seated at one table, all or none, and those already seated stay where they are.
 - No two guests may have the same name. Case and invisible marks are ignored in names, households
-  and meals, and the apostrophes ', ‘ and ’ are one, in searches too.
+  and meals. There and in searches, the apostrophes ', ‘ and ’ are one.
 - If only such a mark or an apostrophe sets a saved guest's name apart, they open as, say, Ann Lee (3).
   The number is their place on the list, or the next that no earlier namesake has.
+- The printouts are plain text that is ready for a printer.
 - The printed list goes by last name and then first, ignoring case, accents, spaces and punctuation.
   It includes the unseated. Seated guests with no meal are counted as "Not chosen", and so are those
   whose meal was typed that way, in any case.

@@ -58,6 +58,8 @@ are handed to the screen and the printouts, and drawing those is only tested.
 - A change to the tables leaves everybody in their chair if it's still standing. Nobody is unseated
   while their table has an empty chair on the square where they sat, and nobody is handed to a table
   that wasn't joined to theirs before or after. Which of two such chairs they get is only tested.
+- Making a piece smaller unseats none of its guests while its table has an empty chair, and moves
+  nobody who would have kept a seat anyway. Who chooses first, and which chair, is only tested.
 - Seating a guest affects only them and whoever was in that chair. Seating a household moves nobody
   who was already seated, and seats either all the rest of that household or nobody. Who is in a
   household, that they're seated whenever there's room, and which chairs they get, is only tested.
@@ -79,7 +81,7 @@ are handed to the screen and the printouts, and drawing those is only tested.
 **Warnings**
 - Two guests who are marked to be kept apart have one warning exactly when both are seated and their
   chairs are nearer than the chosen distance, at whatever tables. The screen's warnings are always
-  those of the plan in hand. Their wording is only tested.
+  those of the plan in hand. Their wording, and shortening it to fit, is only tested.
 - Marking or unmarking a pair changes that pair alone, whichever of the two is named first. Removing
   a guest ends their own feuds, and changes nobody else's feuds or seat.
 
@@ -88,6 +90,13 @@ are handed to the screen and the printouts, and drawing those is only tested.
 - The guest list has every guest once, and the table that's looked up for them is their own.
 - The meal counts add up to the number seated, both in all and across the tables. Each meal that a
   seated guest chose has a line with its name and the number who chose it, in all and at their table.
+  No two lines of one count have names that are taken as the same, and that includes "Not chosen".
+
+**Reading a guest list**
+- The changes that are found for the report are exactly those that were made: each guest who was added,
+  each name, household and meal that differs, and each new pair. No seat, table, guest or feud is lost
+  or otherwise changed. Their wording and order, that each is given once, and that the report is shown
+  is only tested, and so is which lists are accepted and what is taken from them.
 
 **Keeping the work**
 - Undo and redo lose no version of the plan, and every change raises the revision that saving goes by.
@@ -104,11 +113,11 @@ are handed to the screen and the printouts, and drawing those is only tested.
 
 ## What's only tested
 - Deciding that two spellings are the same name, household or meal, and what alphabetical order is.
-- Moving, turning and resizing a piece.
+- Moving, turning and resizing a piece. Where its guests then sit is checked against a slow model.
 - The keys and the screen. Random sessions are checked against a slow model, and so are the list,
   the warnings and the chairs that they draw.
 - The printouts' text, which is compared line by line with a plain tally on generated plans.
-- Reading a guest list, and the lengths that are typed in the settings.
+- A guest list's rows and headings, and the lengths that are typed in the settings.
 - That a plan reopens as it was left, and that a save never overwrites somebody else's file. That
   includes a full disk, failures during a save and the retry after them, and two copies at once.
 - A banquet of 5,000 is run through the built program.
