@@ -73,6 +73,8 @@ pub fn App.seat_household(edit self) {
 }
 
 fn App.commit_and_select_next(edit self, take changed: Plan) {
+  claim @plan.seats == (old changed).seats
+
   next = (@listed[@selected_row..] + @listed[..@selected_row]).first_where(
     id => not changed.seats.has(id)
   )
