@@ -36,7 +36,8 @@
   to theirs before the change, or is after it.
 - If a piece is put down smaller, each of its guests who still has no chair takes an empty one of the
   table that it's now part of: the nearest to the square where they sat, and on a tie the upper, then
-  the left. They choose in the order of the printed list. The hall shows this before Enter.
+  the left. They choose in the order of the printed list. The hall shows this before Enter, and the
+  warnings change once the piece is down.
 - Tables are numbered from 1 with no gaps, oldest first, so a join or a deletion renumbers the later
   ones. A joined table has the name of its oldest named piece.
 - A number that's too wide for its table is drawn as 1…, and the status line has all of it.

@@ -58,8 +58,8 @@ are handed to the screen and the printouts, and drawing those is only tested.
 - A change to the tables leaves everybody in their chair if it's still standing. Nobody is unseated
   while their table has an empty chair on the square where they sat, and nobody is handed to a table
   that wasn't joined to theirs before or after. Which of two such chairs they get is only tested.
-- Making a piece smaller unseats none of its guests while its table has an empty chair, and moves
-  nobody who would have kept a seat anyway. Who chooses first, and which chair, is only tested.
+- Making a piece smaller unseats none of its guests while its table has an empty chair. Those who
+  lost their chairs take nobody else's. Who chooses first, and which chair, is only tested.
 - Seating a guest affects only them and whoever was in that chair. Seating a household moves nobody
   who was already seated, and seats either all the rest of that household or nobody. Who is in a
   household, that they're seated whenever there's room, and which chairs they get, is only tested.
