@@ -1,8 +1,7 @@
 # Notes
 
 ## Open questions
-- **Should the status line name three or more guests who'll be unseated?** It names one or two, and
-  otherwise says how many, as in "Unseats 4 guests", so that it fits. That goes for a smaller table too.
+None.
 
 ## Rules that must always hold
 1. Every guest is in exactly one chair or on the unseated list, even after tables are joined, moved
@@ -19,6 +18,10 @@
 7. Reading a list into a plan that has guests changes nothing that its report doesn't name, and
    reports no change that it didn't make.
 8. Making a piece smaller unseats none of its guests while its table still has an empty chair.
+9. `f` never moves or unseats anybody, and seats nobody at a reserved table.
+10. `f` never adds a warning.
+11. `f` seats each party whole at one table, or else its report names every one of them, and nobody
+    who is seated.
 
 ## Other rules
 - The floor is a grid of 60 cm squares, and each chair stands on one, so the distance that's judged is
@@ -31,6 +34,8 @@
   warning. Chairs come back, empty, when there's room again.
 - Guests go along with a table that's moved or turned. Making one smaller drops its last chairs.
   The status line says who will be unseated before a table is put down.
+- The status line names one or two guests. It counts three or more without naming them, as in
+  "Unseats 4 guests".
 - A guest whose chair is left out or dropped takes an empty chair of the same table, if there's one
   where theirs would have stood, or else where they sat. A table counts as the same if it was joined
   to theirs before the change, or is after it.
@@ -40,6 +45,8 @@
   warnings change once the piece is down.
 - Tables are numbered from 1 with no gaps, oldest first, so a join or a deletion renumbers the later
   ones. A joined table has the name of its oldest named piece.
+- `R` reserves or frees all of a table's pieces, and each keeps that wherever it goes. A table is
+  reserved if any of its pieces is. Only `f` heeds it, and the printouts don't show it.
 - A number that's too wide for its table is drawn as 1…, and the status line has all of it.
 - Distance is from the middle of one chair to the middle of the other. Exactly the chosen distance is
   far enough. It starts at 3 m, and can be from 1 to 1,000 m. A warning never stops anybody being seated.
@@ -48,8 +55,10 @@
 - A length is typed with a point or a comma and at most two decimals, so 1,000 is refused.
 - Seating a guest in a taken chair makes the two change places, even if one place is the unseated
   list. A household is seated at one table, all or none, and those already seated stay where they are.
-- No two guests may have the same name. Case and invisible marks are ignored in names, households
-  and meals. There and in searches, the apostrophes ', ‘ and ’ are one.
+- No two guests may have the same name. Case and invisible marks are ignored in names, households,
+  meals and groups. There and in searches, the apostrophes ', ‘ and ’ are one.
+- A guest may have a group, which stays on the form for the next guest. The printouts don't show it,
+  and a search doesn't look at it. A plan from before there were groups and reservations opens with none.
 - If only such a mark or an apostrophe sets a saved guest's name apart, they open as, say, Ann Lee (3).
   The number is their place on the list, or the next that no earlier namesake has.
 - The printouts are plain text that is ready for a printer.
@@ -61,8 +70,8 @@
   is refused whole.
 - A list is refused if two columns match one heading, or if it repeats a heading that's ignored.
 - A list's report begins with the ignored columns, in their order. Changes follow in the order of the
-  rows: name, household and then meal. New pairs come last, each once, with its row's guest first. If
-  the plan had no guests, only the ignored columns are given.
+  rows: name, household, meal and then group. New pairs come last, each once, with its row's guest first.
+  If the plan had no guests, only the ignored columns are given.
 - The report calls a guest by their new name. Any respelling is a change, even of case alone, and a
   name that's only split another way is shown last name first.
 - An empty report isn't shown. If there's no terminal, the report goes to standard error.
@@ -71,3 +80,24 @@
 - If a save fails, or another program has changed the file, the screen says NOT SAVED and the save is
   tried again. If it still fails at the end, the plan is left in the printouts' folder as
   unsaved-TIME.json, or else printed, and the exit code is 1.
+
+### Seating the rest with `f`
+Here a table is one that isn't reserved, so a household's members at a reserved one don't hold the
+others back. They still count for warnings.
+- A party is a household's unseated members, or an unseated guest with no household. Its guests are in
+  the order of the printed list, and its group is the first that any of them has.
+- Parties take turns, and each sees those seated before it. Those with some of their household at a
+  table go first. Then the larger go first, and ties go by their first guests in the printed list.
+- At a table, a party takes successive empty chairs in the order that Space visits them, wrapping
+  around. Any empty chair can be the start, if they all fit and none would get a warning, even about
+  another of the party. The best start puts all of the household at that table in the shortest stretch
+  of chairs, which may wrap around too. On a tie it's the earliest.
+- A party with some of its household at tables may use only those. Among the tables with a start, it
+  prefers one where somebody of its group sits, then the most empty chairs, then the lowest number. A
+  seated guest counts by their own group, and having no group matches nobody.
+- If no table has a start, the whole party stays unseated. The report says "too near somebody" if, at
+  its turn, it was allowed a table with enough empty chairs. Otherwise it says "no room with their
+  household" if some of them sit at a table, and else "no room". It goes by the printed list.
+- The status line says "Seated 5 of 7.", counting those who were unseated, or "Everybody is seated." if
+  there were none. If anybody is left, the next of them is selected, as after `h`.
+- It's one step to undo, or none if it seats nobody. It takes under a second for 500 guests.
