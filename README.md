@@ -35,7 +35,7 @@ To print one sheet without opening the screen, ask for `cards`, `guests` or `mea
     tmp/main wedding.json --print guests
 
 `--guests` is optional. It takes a UTF-8 CSV file with the headings First name and Last name, and if
-you like Household, Meal and Keep apart, which has full names separated by semicolons. Case,
+you like Household, Meal, Group and Keep apart, which has full names separated by semicolons. Case,
 spaces, hyphens and underscores don't matter in a heading, but nothing else is guessed. So Keep-apart
 is read, while Meal choice isn't, and is reported as `Ignored column: Meal choice`.
 
@@ -94,7 +94,7 @@ are handed to the screen and the printouts, and drawing those is only tested.
 
 **Reading a guest list**
 - The changes that are found for the report are exactly those that were made: each guest who was added,
-  each name, household and meal that differs, and each new pair. No seat, table, guest or feud is lost
+  each name, household, meal and group that differs, and each new pair. No seat, table, guest or feud is lost
   or otherwise changed. Their wording and order, that each is given once, and that the report is shown
   is only tested, and so is which lists are accepted and what is taken from them.
 
@@ -112,7 +112,7 @@ are handed to the screen and the printouts, and drawing those is only tested.
   mistake is refused before that.
 
 ## What's only tested
-- Deciding that two spellings are the same name, household or meal, and what alphabetical order is.
+- Deciding that two spellings are the same name, household, meal or group, and what alphabetical order is.
 - Moving, turning and resizing a piece. Where its guests then sit is checked against a slow model.
 - The keys and the screen. Random sessions are checked against a slow model, and so are the list,
   the warnings and the chairs that they draw.

@@ -116,6 +116,7 @@ fn guest_form(edit state: App, edit form: GuestForm) -> Bool {
       field("Last name", edit form.details.last_name),
       field("Household", edit form.details.household),
       field("Meal", edit form.details.meal),
+      field("Group", edit form.details.group),
     ]
     remark(
       if form.remark.is_empty() {

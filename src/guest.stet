@@ -11,14 +11,16 @@ pub data Details {
   last_name: Text = "",
   household: Text = "",
   meal: Text = "",
+  group: Text = "",
 }
 
-// The keys are for comparing names, households and meals, where case doesn't matter.
+// The keys are for comparing names, households, meals and groups, where case doesn't matter.
 pub type Guest {
   pub readonly details: Details,
   pub readonly name_key: Text,
   pub readonly household_key: Text,
   pub readonly meal_key: Text,
+  pub readonly group_key: Text,
   pub readonly alphabetical_key: (Text, Text),
 }
   claim @meal_key == meal_key_of(@details.meal)
@@ -46,6 +48,7 @@ pub fn Guest.new(typed: Details) -> Guest {
     last_name: tidy(typed.last_name),
     household: tidy(typed.household),
     meal: tidy(typed.meal),
+    group: tidy(typed.group),
   }
 
   if details.name().is_empty() { fail NameProblem.blank }
@@ -55,6 +58,7 @@ pub fn Guest.new(typed: Details) -> Guest {
     name_key: key_of(details.name()),
     household_key: key_of(details.household),
     meal_key: meal_key_of(details.meal),
+    group_key: key_of(details.group),
     alphabetical_key: (letters(filed_under), letters(details.first_name)),
     details,
   }

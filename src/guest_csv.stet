@@ -18,7 +18,7 @@ fn problem(row: Row, reason: Str) -> Unreadable {
 }
 
 // Each is named for its heading, with nothing between the words.
-type Column = firstname | lastname | household | meal | keepapart
+type Column = firstname | lastname | household | meal | group | keepapart
 
 // Spaces, hyphens and underscores are ignored, and there's no more guessing than that.
 fn column_of(heading: Str) -> Column? {
@@ -49,6 +49,7 @@ fn read_rows(text: Str) -> (List<Text>, List<Row>) {
       last_name: cell(reader, :lastname),
       household: cell(reader, :household),
       meal: cell(reader, :meal),
+      group: cell(reader, :group),
     }
 
     foes = cell(reader, :keepapart).split(';').map(name => tidy(name))
@@ -140,6 +141,7 @@ fn enter(edit party: Plan, details: Details) -> GuestId {
 
     if merged.household.is_empty() { merged.household = known.details.household }
     if merged.meal.is_empty() { merged.meal = known.details.meal }
+    if merged.group.is_empty() { merged.group = known.details.group }
   }
 
   party.put_guest(id, Guest(merged))

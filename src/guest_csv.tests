@@ -111,6 +111,16 @@ test "a respelled name and a new household are reported like a meal" {
   ]
 }
 
+test "a group is matched like a household" {
+  party = merged(
+    Plan(hall_of([])),
+    "First name,Last name,GROUP\nAnn,Lee, St  Mary's\nBob,Lee,st mary’s\u{200b}\nCat,Moss,St Marys\n",
+  )
+  expect party.guests[ann].details.group == "St Mary's"
+  expect party.guests[ann].group_key == party.guests[bob].group_key
+  expect party.guests[ann].group_key != party.guests[cat].group_key
+}
+
 test "a name that's only split another way is reported as the printed list has it" {
   party = merged(Plan(hall_of([])), heading + "Mary Ann,Lee,,,\n")
   expect reported(party, heading + "Mary,Ann Lee,,,\n")

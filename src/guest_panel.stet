@@ -39,6 +39,7 @@ fn details(state: App, id: GuestId) {
   ui.separator()
   ui.label("Household: {about.household}")
   ui.label("Meal: {about.meal}")
+  ui.label("Group: {about.group}")
   ui.label("Apart from: {state.names(state.plan.foes_of(id))}")
 }
 

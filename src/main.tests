@@ -315,8 +315,46 @@ test "with no terminal, a list still isn't saved without its report" with scenar
   })
 }
 
+// As it was saved before there were groups and reserved tables.
+const older_plan: Str = """
+  \{
+    "width": 25, "depth": 15, "apart_cm": 300,
+    "pieces": [\{"shape": \{"round": 8}, "x": 3, "y": 3, "heading": "east", "name": ""}],
+    "guests": [
+      \{
+        "details": \{"first_name": "Ann", "last_name": "Lee", "household": "", "meal": "Beef"},
+        "seat": \{"piece": 0, "slot": 0}
+      }
+    ],
+    "keep_apart": []
+  }
+  """
+
+test "an older plan gets a group from a list, and a blank cell leaves it" with scenarios {
+  scenarios.run(main, autostart: false, () => {
+    write_file("plan.json", older_plan)
+    for (cell, report) in [
+      ("University", "Ann Lee: meal Beef -> Fish\nAnn Lee: group (none) -> University\n"),
+      ("", ""),
+    ] {
+      write_file("list.csv", "First name,Last name,Group,Meal\nAnn,Lee,{cell},Fish\n")
+      outcome = run_command("plan.json --guests list.csv --print guests")
+      expect outcome.exit_code == 0 and outcome.stderr == report
+      expect saved().guests[samples.ann].details.group == "University"
+    }
+  })
+}
+
 // A row for a test to generate. There are few people, so that two lists often name the same ones.
-data DrawnRow { person: Pick, spelling: Pick, household: Pick, meal: Pick, foes: [Pick; 2] }
+data DrawnRow {
+  person: Pick,
+  spelling: Pick,
+  household: Pick,
+  meal: Pick,
+  group: Pick,
+  foes: [Pick; 2],
+}
+
 type Pick = Int where 0 <= it <= 3
 
 const people: [Str; 4] = ["Ann", "Bob", "Cat", "Dan"]
@@ -326,13 +364,14 @@ fn one_row_each(rows: [DrawnRow]) -> List<DrawnRow> {
 }
 
 fn list_of(rows: [DrawnRow]) -> Text {
-  var list = "First name,Last name,Household,Meal,Keep apart\n"
+  var list = "First name,Last name,Household,Meal,Group,Keep apart\n"
   for row in rows {
     name = people[row.person] + [",Jo Lee", ",JO LEE", " Jo,Lee", " Jo Lee,"][row.spelling]
     household = ["", "Lees", "lees", "Poes"][row.household]
     meal = ["", "Beef", "beef", "Nut-free"][row.meal]
+    group = ["", "Choir", "choir", "Work"][row.group]
     foes = listed_foes(rows, row).map(foe => "{people[foe]} Jo Lee").join(";")
-    list.add("{name},{household},{meal},{foes}\n")
+    list.add("{name},{household},{meal},{group},{foes}\n")
   }
 
   list
@@ -387,6 +426,7 @@ fn followed(before: guest.Guest, after: guest.Guest, change: Str) -> guest.Detai
   var details = before.details
   match field {
     "meal" => expect replace(edit details.meal, now) == was
+    "group" => expect replace(edit details.group, now) == was
     "household" => expect replace(edit details.household, now) == was
     "name" => {
       expect (was, now) == (before.name(), after.name())

@@ -2,7 +2,7 @@
 import ./guest { Details, Guest, GuestId }
 import ./plan { Plan, are_foes }
 
-pub type Field = name | household | meal
+pub type Field = name | household | meal | group
 
 pub type Change = added(GuestId) | edited(GuestId, Field) | kept_apart(GuestId, GuestId)
 
@@ -40,6 +40,7 @@ fn differs_in(field: Field, was: Details, now: Details) -> Bool {
     :name => was.first_name != now.first_name or was.last_name != now.last_name
     :household => was.household != now.household
     :meal => was.meal != now.meal
+    :group => was.group != now.group
   }
 }
 
@@ -84,6 +85,7 @@ fn edited_line(field: Field, was: Guest, now: Guest) -> Text {
     :name => (was.name(), now.name())
     :household => (or_none(was.details.household), or_none(now.details.household))
     :meal => (or_none(was.details.meal), or_none(now.details.meal))
+    :group => (or_none(was.details.group), or_none(now.details.group))
   }
 
   "{now.name()}: {field.name} {from} -> {to}"

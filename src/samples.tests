@@ -53,10 +53,11 @@ pub fn add_guest(
   last_name: Str,
   household: Str = "",
   meal: Str = "",
+  group: Str = "",
 ) {
   party.put_guest(
     party.unused_guest_id(),
-    Guest(Details { first_name, last_name, household, meal }),
+    Guest(Details { first_name, last_name, household, meal, group }),
   )
 }
 

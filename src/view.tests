@@ -130,6 +130,25 @@ test "a household is added one after another" {
   expect user.app.plan.guests.map((_, person) => person.details.meal) == ["Fish", ""]
 }
 
+test "a group is last on the form, and stays for the next guest" {
+  var user = User()
+  user.press("aAnn\tLee\t\tFish\tUniversity\rBob\r" + escape)
+  expect user.app.plan.guests.map((_, person) => person.details.group)
+    == ["University", "University"]
+  expect user.screen.contains("Group: University")
+  user.press("\te\t\t\t\t\x15Choir\r")
+  expect user.screen.contains("Group: Choir")
+  user.press("z")
+  expect user.screen.contains("Group: University")
+}
+
+test "the printouts don't show a group" {
+  var party = cousins()
+  party.put_guest(ann, guest.Guest(guest.Details { ..party.guests[ann].details, group: "Choir" }))
+  printout = each(printouts.Printout.all)
+  expect printouts.text(party, printout) == printouts.text(cousins(), printout)
+}
+
 test "the list has the unseated and then the seated, and follows a guest who is changed" {
   var user = beside_ann()
   expect user.app.listed == [dan, cat, ann, bob] and user.screen.contains("Seated (2)")
