@@ -23,6 +23,7 @@ of at least 80 by 24. `?` lists all the keys, and these are enough to begin:
 |-|-|
 | `r` or `l`, arrows, Enter | Places a round or a long table. Before Enter, `t` turns it and `+` and `-` resize it. Guests whose chairs go take the table's empty ones. |
 | `m`, `M`, `x` | Moves a table, pulls one piece out of it, or deletes it. Push long tables together to join them. |
+| `R` | Reserves a table, such as the top table, or frees it. The hall shades it. |
 | Space, then Enter or `h` | Goes to the next empty chair, and seats the selected guest or their household. |
 | Tab | Goes to the guest list, where `k` says who to keep apart and `e` edits a guest. |
 | `a`, `/`, `w` | Adds guests, finds one, or visits each warning. |

@@ -80,6 +80,16 @@ pub fn App.name_table(edit self, joined: Table, name: Str) {
   @change_hall(@plan.hall.with_pieces(renamed) catch _ { panic("a name takes no room") })
 }
 
+// Reserves the table at the cursor, or frees it. Every piece is set, and keeps that if it's pulled
+// out.
+pub fn App.toggle_reserved(edit self) {
+  joined = @table_here() else return @say("There's no table here.")
+  is_reserved = not @plan.hall.is_reserved(joined)
+  var marked: Pieces = Map()
+  for id in joined.pieces { marked[id] = Piece { ..@plan.hall.pieces[id], is_reserved } }
+  @change_hall(@plan.hall.with_pieces(marked) catch _ { panic("a reservation takes no room") })
+}
+
 pub fn App.change_settings(edit self, width: Side, depth: Side, apart_cm: ApartCm) {
   changed = Hall(width, depth, @plan.hall.pieces)
   @mention_unseated(changed)

@@ -54,7 +54,7 @@ pub fn draw(edit frame: Frame, state: App) {
 fn Sheet.draw_carrying(edit self, state: App, carry: app.Carry) {
   preview = state.plan.hall.with_pieces(carry.pieces) catch _ {
     @draw_furniture(state, state.plan.hall.without_pieces(carry.pieces.keys()), [])
-    for _, carried in carry.pieces { @draw_piece(carried, "✗", :red) }
+    for _, carried in carry.pieces { @draw_piece(carried, "✗", :red, carried.is_reserved) }
     return
   }
 
@@ -63,9 +63,11 @@ fn Sheet.draw_carrying(edit self, state: App, carry: app.Carry) {
 
 fn Sheet.draw_furniture(edit self, state: App, room: Hall, carried: [PieceId]) {
   for joined in room.tables.all {
+    is_reserved = room.is_reserved(joined)
     for index, id in joined.pieces {
       label = if index == 0 { "{joined.number}" } else { "" }
-      @draw_piece(room.pieces[id], label, if carried.has(id) { :cyan } else { :usual })
+      color: Color = if carried.has(id) { :cyan } else if is_reserved { :blue } else { :usual }
+      @draw_piece(room.pieces[id], label, color, is_reserved)
     }
   }
 
@@ -103,23 +105,26 @@ fn Sheet.draw_chairs(edit self, state: App, room: Hall) {
   }
 }
 
-fn Sheet.draw_piece(edit self, shown: Piece, label: Str, color: Color) {
+// A reserved top is shaded, so that it can be told without colors.
+fn Sheet.draw_piece(edit self, shown: Piece, label: Str, color: Color, is_reserved: Bool) {
+  fill = if is_reserved { "▒▒" } else { "██" }
   top = shown.top()
-  (cloth, rim) = (Style { color, reverse: true }, Style { color })
+  (cloth, rim) = (Style { color, reverse: not is_reserved }, Style { color })
   for y in top.top..=top.bottom {
     is_curved = shown.shape is :round(_) and y != shown.at.y
     start = Square { x: top.left, y }
     if is_curved {
-      @put(start, if y == top.top { "▄████▄" } else { "▀████▀" }, rim)
+      @put(start, if y == top.top { "▄{fill}{fill}▄" } else { "▀{fill}{fill}▀" }, rim)
     } else {
-      @put(start, "██".repeat(top.right - top.left + 1), rim)
+      @put(start, fill.repeat(top.right - top.left + 1), rim)
     }
   }
 
   middle = Square { x: (top.left + top.right) / 2, y: (top.top + top.bottom) / 2 }
   if not label.is_empty() {
     columns = 2 * (top.right - middle.x + 1)
-    @put(middle, unicode.truncate(label.pad_start(2), columns), Style { ..cloth, bold: true })
+    padded = label.pad_start(2).replace(" ", if is_reserved { "▒" } else { " " })
+    @put(middle, unicode.truncate(padded, columns), Style { ..cloth, bold: true })
   }
 }
 

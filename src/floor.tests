@@ -28,3 +28,11 @@ test "on any piece, a table's number is whole, or is marked as cut where it can'
   has_room = number < 100 or shown.top().left < shown.top().right
   expect number_drawn(shown, number) == if has_room { "{number}" } else { "1…" }
 }
+
+test "a reserved table is shaded, even if it's a single square" {
+  shown = each(round(8, 8), long(8, 8, 3, :south), long(8, 8, 1))
+  is_reserved = each(true, false)
+  var frame = Frame.new((50, 15))
+  draw(edit frame, App(Plan(samples.hall_of([Piece { ..shown, is_reserved }]))))
+  expect frame.text().contains("▒1") == is_reserved
+}

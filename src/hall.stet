@@ -238,6 +238,10 @@ pub fn Hall.square_for(self, chair: ChairId) -> Square? {
   (try @pieces.get(chair.piece)).place(chair.slot)?.square
 }
 
+pub fn Hall.is_reserved(self, joined: Table) -> Bool {
+  joined.pieces.any(id => @pieces[id].is_reserved)
+}
+
 // A table's chairs, going clockwise from the west.
 pub fn Hall.chairs_around(self, joined: Table) -> List<ChairId> {
   claim every id: ChairId {

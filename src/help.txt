@@ -5,6 +5,7 @@ In the hall
  m       move this table              g       select the guest who is here
  M       pull out one of its pieces   u       unseat the guest who is here
  n       name this table              x       delete this table
+ R       reserve it, or free it
 Moving a table (push long ones together to join them)
  Enter   put it down                  + -     more or fewer chairs
  t       turn it                      Esc     put it back

@@ -342,6 +342,8 @@ test "an older plan gets a group from a list, and a blank cell leaves it" with s
       expect outcome.exit_code == 0 and outcome.stderr == report
       expect saved().guests[samples.ann].details.group == "University"
     }
+
+    expect saved().hall.pieces.values() == [round(3, 3)]
   })
 }
 

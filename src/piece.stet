@@ -11,7 +11,13 @@ pub type Length = Int where 1 <= it <= 1000
 pub type Shape = round(chairs: RoundChairs) | long(length: Length)
 
 // `at` is a round piece's center, or the square from which a long one runs toward `heading`.
-pub data Piece { shape: Shape, at: Square, heading: Direction = :east, name: Text = "" }
+pub data Piece {
+  shape: Shape,
+  at: Square,
+  heading: Direction = :east,
+  name: Text = "",
+  is_reserved: Bool = false,
+}
 
 // Where a chair stands, and which way its guest looks.
 pub data Place { square: Square, facing: Direction }

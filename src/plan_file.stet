@@ -19,7 +19,15 @@ data Saved {
   keep_apart: List<(Size, Size)>,
 }
 
-data SavedPiece { shape: Shape, x: u16, y: u16, heading: Direction, name: Text }
+data SavedPiece {
+  shape: Shape,
+  x: u16,
+  y: u16,
+  heading: Direction,
+  name: Text,
+  is_reserved: Bool = false,
+}
+
 data SavedGuest { details: Details, seat: SavedSeat? = none }
 data SavedSeat { piece: Size, slot: Size }
 
@@ -59,6 +67,7 @@ fn saved_piece(from: Piece) -> SavedPiece {
     y: u16(from.at.y),
     heading: from.heading,
     name: from.name,
+    is_reserved: from.is_reserved,
   }
 }
 
@@ -84,6 +93,7 @@ fn rebuild(saved: Saved) -> Plan {
       at,
       heading: from.heading,
       name: tidy(from.name),
+      is_reserved: from.is_reserved,
     }
   }
 

@@ -90,6 +90,7 @@ fn hall_keys(edit state: App) {
     state.dialog = :table_name(joined, joined.name)
   }
 
+  if pressed('R') { state.toggle_reserved() }
   if pressed('M') { state.pick_up_piece() }
   if pressed('x') { state.delete_table() }
 }
@@ -140,10 +141,11 @@ fn cursor_status(state: App) -> Text {
   if state.plan.hall.pieces.is_empty() { return "Press r for a round table, or l for a long one." }
   joined = state.table_here()
     else return "{state.plan.seats.size} of {state.plan.guests.size} guests are seated, and there are {state.plan.hall.chairs.size} chairs."
+  title = joined.title() + if state.plan.hall.is_reserved(joined) { ", reserved" } else { "" }
   if state.chair_here() is none {
     chairs = state.plan.hall.chairs_around(joined)
     taken = state.plan.seats.count((_, chair) => joined.pieces.has(chair.piece))
-    return "{joined.title()}, with {taken} of {chairs.size} chairs taken."
+    return "{title}, with {taken} of {chairs.size} chairs taken."
   }
 
   occupant = state.guest_here()
@@ -155,7 +157,7 @@ fn cursor_status(state: App) -> Text {
     ""
   }
 
-  "{joined.title()}, {who}.{offer}"
+  "{title}, {who}.{offer}"
 }
 
 // Says what putting the pieces down would do.

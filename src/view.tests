@@ -105,7 +105,7 @@ test "nothing else changes the plan while a table is carried" {
   var user = beside_ann()
   user.press("m" + down + "\rm")
   before = user.app.plan.value
-  user.press(each("z", "\tu", "u", "a", "k", "e", "s"))
+  user.press(each("z", "\tu", "u", "a", "k", "e", "s", "R"))
   expect user.app.plan.value == before and user.app.dialog is none
 }
 
@@ -318,6 +318,54 @@ test "a joined table can be named, and the name taken off" {
   expect user.app.plan.hall.tables.all[0].title() == "Table 1"
 }
 
+test "R reserves a table or frees it, and both can be undone" {
+  var user = at_round_table()
+  user.press("R")
+  expect user.screen.contains("Table 1, reserved, with 0 of 8 chairs taken.")
+  expect user.screen.contains("()▄▒▒▒▒▄()")
+  user.press(" ")
+  expect user.screen.contains("Table 1, reserved, empty chair.")
+  for (keys, is_reserved) in [("R", false), ("z", true), ("z", false), ("y", true)] {
+    user.press(keys + " ")
+    expect user.screen.contains("reserved") == is_reserved
+    expect user.screen.contains("▒") == is_reserved
+  }
+}
+
+test "R needs a table at the cursor" {
+  var user = User(plan_in(hall_of([round(9, 3)])))
+  user.press("R")
+  expect user.screen.contains("There's no table here.") and user.app.revision == 0
+}
+
+test "seating by hand ignores a reservation, and so do the printouts" {
+  var free = at_round_table(), reserved = at_round_table()
+  free.press(" \r h")
+  reserved.press("R \r h")
+  expect reserved.app.plan.seats.size == 3 and reserved.app.plan.seats == free.app.plan.seats
+  printout = each(printouts.Printout.all)
+  expect printouts.text(reserved.app.plan.value, printout)
+    == printouts.text(free.app.plan.value, printout)
+}
+
+fn reserved_pieces(user: User) -> List<Bool> {
+  user.app.plan.hall.pieces.map((_, part) => part.is_reserved)
+}
+
+test "a piece keeps its reservation, and R sets every piece of a joined table" {
+  var user = beside_ann()
+  user.press("Rm" + right + right + "\r")
+  expect reserved_pieces(user) == [false, true]
+  expect user.screen.contains("▒") and not user.screen.contains("█")
+  user.press("R")
+  expect reserved_pieces(user) == [false, false]
+  user.press("R")
+  expect reserved_pieces(user) == [true, true]
+  user.press("M" + down.repeat(4) + "t+\rnTop\r")
+  expect reserved_pieces(user) == [true, true] and user.app.plan.hall.tables.all.size == 2
+  expect_reopens(user.app.plan.value)
+}
+
 test "the settings change the hall and the distance, in one step" {
   var user = beside_ann()
   user.press("s\x1520\t\x152,4\t\x151.25\r")
@@ -347,11 +395,14 @@ test "settings that won't do are refused" {
   expect user.screen.contains(reason) and user.app.revision == 0
 }
 
+const help_text: Str = embed "help.txt"
+
 test "the help fits on the screen" {
   var user = User()
   user.press("?")
   expect user.screen.contains("In the hall") and user.screen.contains("escape close")
   expect not user.screen.contains("…")
+  for line in help_text.lines() { expect user.screen.contains(line) }
 }
 
 // What the printouts and the warnings have to say, worked out slowly from the chairs.
@@ -464,7 +515,7 @@ fn guests_of(party: plan.Plan) -> List<(guest.Details, piece.Place?, List<Text>)
 }
 
 // Whole gestures as well as single keys, so that a short run gets things done.
-const gestures: [Str; 34] = [
+const gestures: [Str; 35] = [
   up,
   down,
   left,
@@ -483,6 +534,7 @@ const gestures: [Str; 34] = [
   "w",
   "m",
   "M",
+  "R",
   "t",
   "+",
   "-",
