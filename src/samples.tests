@@ -74,3 +74,24 @@ pub fn plan_in(take hall: Hall) -> Plan {
 pub fn seat_at(edit party: Plan, id: GuestId, x: Int, y: Int) {
   party.seat(id, chair_at(party.hall, x, y))
 }
+
+// Guests with one last name are one household, except that the Dunns and the Orrs have none.
+pub fn invited(pieces: [Piece], names: Str) -> Plan {
+  var party = Plan(hall_of(pieces))
+  for name in names.split(',') {
+    (first, some(last)) = name.trim().cut(' ') else panic("{name} has no last name")
+    add_guest(edit party, first, last, if last is "Dunn" | "Orr" { "" } else { last })
+  }
+
+  party
+}
+
+pub fn named(party: Plan, first_name: Str) -> GuestId {
+  party.guests.keys().first_where(id => party.guests[id].details.first_name == first_name)
+    else panic("{first_name} isn't a guest")
+}
+
+// Where everybody sits, in the order that they were added.
+pub fn squares_of(party: Plan) -> List<(Int, Int)?> {
+  party.guests.keys().map(id => party.place_of(id).map(place => (place.square.x, place.square.y)))
+}

@@ -7,7 +7,7 @@ import ./piece
 import ./printouts
 import ./plan
 import ./plan_file
-import ./samples { ann, bob, cat, dan, hall_of, long, plan_in, round, seat_at }
+import ./samples { ann, bob, cat, dan, hall_of, long, plan_in, round, seat_at, squares_of }
 
 const up = "\x1b[A"
 const down = "\x1b[B"
@@ -648,10 +648,6 @@ fn lees_at(squares: [(Int, Int)]) -> plan.Plan {
   }
 
   party
-}
-
-fn squares_of(party: plan.Plan) -> List<(Int, Int)?> {
-  party.guests.keys().map(id => party.place_of(id).map(place => (place.square.x, place.square.y)))
 }
 
 test "a round of eight with three guests goes down to six, and unseats nobody" {
