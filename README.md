@@ -25,11 +25,16 @@ of at least 80 by 24. `?` lists all the keys, and these are enough to begin:
 | `m`, `M`, `x` | Moves a table, pulls one piece out of it, or deletes it. Push long tables together to join them. |
 | `R` | Reserves a table, such as the top table, or frees it. The hall shades it. |
 | Space, then Enter or `h` | Goes to the next empty chair, and seats the selected guest or their household. |
+| `f` | Seats the rest by household and group, as a first draft, and reports anybody who is left. |
 | Tab | Goes to the guest list, where `k` says who to keep apart and `e` edits a guest. |
 | `a`, `/`, `w` | Adds guests, finds one, or visits each warning. |
 | `s` | Sets the hall's size, and how far apart is far enough. |
 | `p` | Shows the three printouts, and writes them as text in printouts/, or the folder given by `--out`. |
 | `z`, `y`, `q` | Undoes, redoes or quits. |
+
+`f` puts each household's unseated members at one table: with the rest of their household, or else
+with somebody of their group, such as "University", or else at the emptiest. It moves nobody, adds no
+warning and leaves reserved tables alone, and one `z` undoes it. NOTES.md has the exact rules.
 
 To print one sheet without opening the screen, ask for `cards`, `guests` or `meals`:
 

@@ -16,7 +16,7 @@ pub type Dialog =
   | table_name(Table, Text)
   | settings(Settings)
   | print(Preview)
-  | report(Frozen<List<Text>>)
+  | report(title: Text, lines: Frozen<List<Text>>)
   | help
 
 // `id` is none for a new guest.
@@ -71,7 +71,7 @@ pub fn show(edit state: App) {
     :table_name(joined, name) => name_table(edit state, joined, edit name)
     :settings(typed) => settings(edit state, edit typed)
     :print(preview) => print(edit state, edit preview)
-    :report(lines) => report(lines.value)
+    :report(title, lines) => report(title, lines.value)
     :help => help()
   }
 
@@ -244,9 +244,9 @@ fn print(edit state: App, edit preview: Preview) -> Bool {
   })
 }
 
-// A long line wraps, since its end has the new value.
-fn report(lines: [Text]) -> Bool {
-  boxed("Read the guest list", width: :fixed(72), height: :percent(80), () => {
+// A long line wraps, since its end has the new value or the reason.
+fn report(title: Str, lines: [Text]) -> Bool {
+  boxed(title, width: :fixed(72), height: :percent(80), () => {
     ui.scroll_list("lines", lines.size, index => ui.text(lines[index]))
     ui.is_pressed(:enter, help: "close")
   })

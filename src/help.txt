@@ -13,6 +13,7 @@ In the guest list
  Enter   go to a chair for them       k       keep them apart from...
  e  x    edit or remove them          u       unseat them
 Anywhere
+ f       seat the rest, by household and group, at tables not reserved
  Tab     hall or guest list           a  /    add or find a guest
  w       visit each warning           s       set hall size and distance
  z  y    undo and redo                p  q    print, or quit

@@ -71,7 +71,7 @@ pub fn App.put_guest(edit self, id: GuestId, details: Details) {
 pub fn App.read_list(edit self, csv_text: Str) {
   reading = guest_csv.merge(@plan.value, csv_text)
   lines = reading.report_lines(@plan.value)
-  if not lines.is_empty() { @dialog = :report(Frozen.of(lines)) }
+  if not lines.is_empty() { @dialog = :report("Read the guest list", Frozen.of(lines)) }
   added = reading.party.guests.size - @plan.guests.size
   @say("Read the list, which had {added.with_noun("new guest", "new guests")}.")
   @commit(reading.party)

@@ -123,7 +123,7 @@ fn read_list(edit state: State, path: Path) {
 
 // For when there's no screen to show it on.
 fn print_report(state: State) {
-  if state.app.dialog is some(:report(lines)) { io.print_error(lines.value.join("\n")) }
+  if state.app.dialog is some(:report(_, lines)) { io.print_error(lines.value.join("\n")) }
 }
 
 // Takes over the terminal, runs the view until it ends, and then puts the terminal back.

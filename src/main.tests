@@ -482,3 +482,23 @@ test "a list with both Keep apart and Keep-apart is refused" with scenarios {
     expect outcome.exit_code == 1 and read_file("plan.json") is none
   })
 }
+
+test "a table is still reserved when the plan reopens, but only against f" with scenarios {
+  scenarios.run(main, autostart: false, () => {
+    var party = samples.invited([round(3, 3), round(9, 3)], "Ann Lee, Bob Lee, Gus Orr")
+    samples.seat_at(edit party, samples.ann, 1, 2)
+    samples.seat_at(edit party, samples.named(party, "Gus"), 2, 1)
+    write_file("plan.json", plan_file.encode(party))
+    first = start()
+    press(first, "R", "reserved")
+    first.type_text("q")
+    expect first.wait_for_exit(1s) == 0
+
+    second = start()
+    for (keys, square) in [("f", (7, 2)), ("z \r", (4, 1))] {
+      second.type_text(keys)
+      wait(1s)
+      expect samples.squares_of(saved()) == [(1, 2), square, (2, 1)]
+    }
+  })
+}

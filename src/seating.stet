@@ -1,6 +1,7 @@
 // Putting guests in chairs.
 part of app
 
+import ./first_draft
 import ./hall { ChairId }
 
 pub fn App.chair_here(self) -> ChairId? { @plan.hall.chair_at(@cursor) }
@@ -70,6 +71,17 @@ pub fn App.seat_household(edit self) {
   next.seat_each(waiting, free)
   @say("Seated {@names(waiting)}.")
   @commit_and_select_next(next)
+}
+
+pub fn App.seat_the_rest(edit self) {
+  waiting = @plan.unseated().size
+  if waiting == 0 { return @say("Everybody is seated.") }
+
+  draft = first_draft.seat_the_rest(@plan.value)
+  lines = draft.left_over.map(((id, obstacle)) => "{@plan.guests[id].name()}: {obstacle.message}")
+  if not lines.is_empty() { @dialog = :report("Still unseated", Frozen.of(lines)) }
+  @say("Seated {waiting - lines.size} of {waiting}.")
+  @commit_and_select_next(draft.seated)
 }
 
 fn App.commit_and_select_next(edit self, take changed: Plan) {

@@ -45,6 +45,7 @@ pub fn pressed(char: Char, help: Str = "") -> Bool { ui.is_pressed(:char(char), 
 fn general_keys(edit state: App) {
   if pressed('a', "add guest") { state.dialog = :guest_form(GuestForm {}) }
   if pressed('/') { state.dialog = :find(Picker {}) }
+  if pressed('f') { state.seat_the_rest() }
   if pressed('w') {
     state.go_to_warning()
     ui.focus("hall")

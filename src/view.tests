@@ -7,7 +7,9 @@ import ./piece
 import ./printouts
 import ./plan
 import ./plan_file
-import ./samples { ann, bob, cat, dan, hall_of, long, plan_in, round, seat_at, squares_of }
+import ./samples {
+  ann, bob, cat, dan, hall_of, invited, long, named, plan_in, round, seat_at, squares_of,
+}
 
 const up = "\x1b[A"
 const down = "\x1b[B"
@@ -105,7 +107,7 @@ test "nothing else changes the plan while a table is carried" {
   var user = beside_ann()
   user.press("m" + down + "\rm")
   before = user.app.plan.value
-  user.press(each("z", "\tu", "u", "a", "k", "e", "s", "R"))
+  user.press(each("z", "\tu", "u", "a", "k", "e", "s", "R", "f"))
   expect user.app.plan.value == before and user.app.dialog is none
 }
 
@@ -403,6 +405,7 @@ test "the help fits on the screen" {
   expect user.screen.contains("In the hall") and user.screen.contains("escape close")
   expect not user.screen.contains("…")
   for line in help_text.lines() { expect user.screen.contains(line) }
+  expect user.screen.contains(" R       reserve") and user.screen.contains(" f       seat the rest")
 }
 
 // What the printouts and the warnings have to say, worked out slowly from the chairs.
@@ -515,7 +518,7 @@ fn guests_of(party: plan.Plan) -> List<(guest.Details, piece.Place?, List<Text>)
 }
 
 // Whole gestures as well as single keys, so that a short run gets things done.
-const gestures: [Str; 35] = [
+const gestures: [Str; 36] = [
   up,
   down,
   left,
@@ -535,6 +538,7 @@ const gestures: [Str; 35] = [
   "m",
   "M",
   "R",
+  "f",
   "t",
   "+",
   "-",
@@ -731,4 +735,71 @@ test "whatever the names and the width, a warning ends whole, and the longer nam
     expect unicode.display_width(line) >= columns - slack
     expect unicode.display_width(shown) + 1 + 2 * slack >= unicode.display_width(other)
   }
+}
+
+fn User.report(self) -> List<Text> {
+  some(:report(_, lines)) = @app.dialog else return []
+  for line in lines.value { expect @screen.contains(line) }
+  lines.value
+}
+
+test "f seats the rest from the hall or the list, and one z undoes it" {
+  party =
+    invited([round(3, 3), round(9, 3)], "Ann Lee, Bob Lee, Cat Lee, Dan Moss, Eva Moss, Fay Dunn")
+  var user = User(party)
+  user.press(each("f", "\tf"))
+  expect squares_of(user.app.plan.value) == [(1, 2), (2, 1), (4, 1), (7, 2), (8, 1), (10, 1)]
+  expect user.screen.contains("Seated 6 of 6.") and user.app.dialog is none
+  user.press("f")
+  expect user.screen.contains("Everybody is seated.")
+  user.press("z")
+  expect user.app.plan.value == party
+}
+
+test "an f that seats nobody says why, and leaves nothing to undo" {
+  var party = invited([round(3, 3), round(8, 3)], "Ann Lee, Dan Moss, Eva Moss")
+  seat_at(edit party, ann, 5, 2)
+  party.set_feud(ann, named(party, "Dan"), true)
+  party.set_apart_cm(400)
+  var user = User(party)
+  user.press("f")
+  expect user.screen.contains("Seated 0 of 2.")
+  expect user.report() == ["Dan Moss: too near somebody", "Eva Moss: too near somebody"]
+  user.press(each("\r", escape))
+  user.press("z")
+  expect user.screen.contains("There's nothing to undo.")
+}
+
+test "f reports those who are left, in the order of the printed list" {
+  var party = invited(
+    [round(3, 3, 4), round(9, 3, 4)],
+    "Ann Lee, Gus Orr, Hal Orr, Fay Dunn, Kit Moss, Jon Moss, Ida Moss, Eva Moss, Dan Moss, Cat Lee, Bob Lee",
+  )
+  for (name, x, y) in [("Ann", 3, 1), ("Gus", 5, 3), ("Hal", 3, 5)] {
+    seat_at(edit party, named(party, name), x, y)
+  }
+
+  var user = User(party)
+  user.press("f")
+  expect squares_of(user.app.plan.value)[..4] == [(3, 1), (5, 3), (3, 5), (9, 1)]
+  expect user.screen.contains("Seated 1 of 8.")
+  expect user.report() == [
+    "Bob Lee: no room with their household",
+    "Cat Lee: no room with their household",
+    "Dan Moss: no room",
+    "Eva Moss: no room",
+    "Ida Moss: no room",
+    "Jon Moss: no room",
+    "Kit Moss: no room",
+  ]
+  expect user.app.selected() == named(party, "Cat")
+}
+
+test "f leaves a joined table alone until its reserved piece is pulled away" {
+  var user = User(invited([long(2, 2), long(5, 8)], "Dan Moss, Eva Moss"))
+  user.press(right.repeat(2) + down.repeat(5) + "Rm" + up.repeat(6) + "\rf")
+  expect user.report() == ["Dan Moss: no room", "Eva Moss: no room"]
+  user.press("\rM" + down.repeat(6) + "\rf")
+  expect reserved_pieces(user) == [false, true]
+  expect squares_of(user.app.plan.value) == [(2, 1), (3, 1)]
 }
