@@ -1,6 +1,8 @@
 import ./guest { Details }
 import ./piece { Piece }
-import ./samples { ann, bob, cat, invited, long, named, round, seat_at, squares_of }
+import ./printouts
+import ./samples { Few, Sketch, ann, bob, cat, invited, long, named, round, seat_at, squares_of }
+import ./tables { Table }
 
 fn two_rounds(names: Str) -> Plan { invited([round(3, 3), round(9, 3)], names) }
 
@@ -71,4 +73,149 @@ test "a warning that's there already stops nobody" {
 test "with no tables there's no room" {
   expect seat_the_rest(invited([], "Bob Moss, Ann Lee")).left_over
     == [(GuestId(2), :no_room), (GuestId(1), :no_room)]
+}
+
+// The rest of this file is a slow model, which follows the rules a sentence at a time.
+
+fn printed_order(draft: Plan) -> List<GuestId> {
+  printouts.text(draft, :guests).lines()[2..].map(line => {
+    draft.guests.keys().first_where(id => line.starts_with("{draft.guests[id].listed_name()} "))
+      else panic("a stranger is on the list")
+  })
+}
+
+fn are_kin(draft: Plan, a: GuestId, b: GuestId) -> Bool {
+  (ours, theirs) = (draft.guests[a].details.household, draft.guests[b].details.household)
+  a == b or (not ours.is_empty() and ours.equals_no_case_ascii(theirs))
+}
+
+fn sitters(draft: Plan, joined: Table) -> List<GuestId> {
+  draft.seats.keys().filter(id => joined.pieces.has(draft.seats[id].piece))
+}
+
+fn open_tables(draft: Plan) -> List<Table> {
+  draft.hall.tables.all.filter(
+    joined => joined.pieces.all(id => not draft.hall.pieces[id].is_reserved)
+  )
+}
+
+fn household_tables(draft: Plan, id: GuestId) -> List<Table> {
+  open_tables(draft)
+    .filter(joined => sitters(draft, joined).any(other => are_kin(draft, id, other)))
+}
+
+// Walks around the table from each chair, until it has passed all of the guest's household.
+fn stretch_by_hand(draft: Plan, around: [ChairId], id: GuestId) -> Int {
+  is_kin = around.map(chair => draft.occupant(chair) is some(other) and are_kin(draft, id, other))
+  var shortest = around.size
+  for from in 0..around.size {
+    walk = is_kin[from..] + is_kin[..from]
+    shortest = min(shortest, 1 + (walk.find_last_where(it_is => it_is) else panic("they sit here")))
+  }
+
+  shortest
+}
+
+// The plan with the party at this table, from the best start.
+fn seated_by_hand(draft: Plan, joined: Table, party: [GuestId]) -> Plan? {
+  around = draft.hall.chairs_around(joined)
+  if around.size - sitters(draft, joined).size < party.size { return none }
+
+  var trials = List<Plan>()
+  for start, chair in around {
+    if draft.occupant(chair) is not none { continue }
+    var trial = draft, at = start
+    for id in party {
+      while trial.occupant(around[at]) is not none { at = (at + 1) % around.size }
+      trial.seat(id, around[at])
+    }
+
+    if keep_apart.warnings(trial) == keep_apart.warnings(draft) { trials.push(trial) }
+  }
+
+  trials.min_by(trial => stretch_by_hand(trial, around, party[0]))
+}
+
+// Seats the party, or says why it can't.
+fn take_turn_by_hand(edit draft: Plan, party: [GuestId]) -> Obstacle? {
+  group = party.map(id => draft.guests[id].details.group).first_where(name => not name.is_empty())
+  theirs = household_tables(draft, party[0])
+  var best: ((Bool, Int), Plan)? = none, had_room = false
+  for joined in if theirs.is_empty() { open_tables(draft) } else { theirs } {
+    empty = draft.hall.chairs_around(joined).size - sitters(draft, joined).size
+    if empty >= party.size { had_room = true }
+    trial = seated_by_hand(draft, joined, party) else continue
+    has_group = group is some(name)
+      and sitters(draft, joined)
+        .any(id => draft.guests[id].details.group.equals_no_case_ascii(name))
+    if (has_group, empty) > (best?.0 else (false, 0)) { best = ((has_group, empty), trial) }
+  }
+
+  if best is some((_, trial)) {
+    draft = trial
+    return none
+  }
+
+  if had_room { :too_near } else if theirs.is_empty() { :no_room } else { :no_room_with_household }
+}
+
+fn draft_by_hand(before: Plan) -> Draft {
+  waiting = printed_order(before).filter(id => not before.seats.has(id))
+  var draft = before, reasons = Map<GuestId, Obstacle>()
+  for is_first_lot in [true, false] {
+    for size in reverse 1..waiting.size + 1 {
+      for first in waiting {
+        party = waiting.filter(id => are_kin(before, first, id))
+        if party[0] != first or party.size != size { continue }
+        if household_tables(before, first).is_empty() == is_first_lot { continue }
+        obstacle = take_turn_by_hand(edit draft, party) else continue
+        for id in party { reasons[id] = obstacle }
+      }
+    }
+  }
+
+  Draft { seated: draft, left_over: waiting.filter_map(id => (id, try reasons.get(id))) }
+}
+
+// A guest for a test to generate. Few households and groups, so that they're often shared.
+data DrawnGuest { surname: Few, household: Few, group: Few, seat: u8, foe: u8 }
+
+fn drawn_plan(sketches: [Sketch], reserved: [Few], guests: [DrawnGuest], distance: Few) -> Plan {
+  room = samples.sketched_hall(sketches)
+  var pieces = copy room.pieces
+  for index, id in pieces.keys() { pieces[id].is_reserved = reserved[index] == 5 }
+
+  var draft = Plan(room.with_pieces(pieces))
+  draft.set_apart_cm(100 + 40 * distance)
+  chairs = draft.hall.chairs.keys()
+  for index, drawn in guests {
+    id = GuestId(index + 1)
+    samples.add_guest(
+      edit draft,
+      "G{index.zero_pad(2)}",
+      "Lee{drawn.surname}",
+      ["", "Lees", "Poes", "lees", "Orrs", "", "Kims", "Roys"][drawn.household],
+      group: ["", "Choir", "Work", "choir"][drawn.group % 4],
+    )
+    if drawn.seat % 3 == 1 and not chairs.is_empty() {
+      draft.seat(id, chairs[Int(drawn.seat / 3) % chairs.size])
+    }
+
+    if drawn.foe % 2 == 1 and index > 0 {
+      draft.set_feud(id, GuestId(1 + Int(drawn.foe / 2) % index), true)
+    }
+  }
+
+  draft
+}
+
+test "whatever the hall and the guests, everybody sits where the rules say" (
+  sketches: [Sketch; 6],
+  reserved: [Few; 6],
+  guests: [DrawnGuest; 20],
+  distance: Few,
+) {
+  set_time_limit(120s)
+  before = drawn_plan(sketches, reserved, guests[..each(8, 20)], distance)
+  expect seat_the_rest(before) == draft_by_hand(before)
 }
