@@ -1,0 +1,87 @@
+#!/usr/bin/env python3
+"""Presses f in the built program, on large and awkward plans, and times it."""
+import fcntl
+import json
+import os
+import pty
+import struct
+import subprocess
+import termios
+import time
+
+PROGRAM = os.environ["PROGRAM"]
+
+
+def piece(shape, x, y):
+    return {"shape": shape, "x": x, "y": y, "heading": "east", "name": ""}
+
+
+def rounds(count):
+    return [piece({"round": 10}, 3 + n % 25 * 5, 3 + n // 25 * 5) for n in range(count)]
+
+
+def guests(count, household_size):
+    return [
+        {
+            "details": {
+                "first_name": f"Guest{n:04}",
+                "last_name": f"Family{n // household_size:04}",
+                "household": f"Family{n // household_size:04}",
+                "group": f"Group{n % 17}",
+            }
+        }
+        for n in range(count)
+    ]
+
+
+def read_until(keyboard, expected):
+    screen = b""
+    while expected not in screen:
+        screen += os.read(keyboard, 65536)
+
+
+def press_f(title, pieces, guests, feuds, seated, apart_cm=300):
+    """Checks how many are seated, and returns how long that took to reach the screen."""
+    plan = {"width": 1000, "depth": 1000, "apart_cm": apart_cm, "pieces": pieces, "guests": guests}
+    with open("draft.json", "w") as file:
+        json.dump({**plan, "keep_apart": feuds}, file)
+
+    keyboard, terminal = pty.openpty()
+    fcntl.ioctl(terminal, termios.TIOCSWINSZ, struct.pack("4H", 24, 80, 0, 0))
+    program = subprocess.Popen([PROGRAM, "draft.json"], stdin=terminal, stdout=terminal)
+    os.close(terminal)
+    read_until(keyboard, b"quit")
+    started = time.time()
+    os.write(keyboard, b"f")
+    read_until(keyboard, b"Seated")
+    seconds = time.time() - started
+    print(f"{title} took {seconds:.2f} s")
+
+    os.write(keyboard, b"q" if seated == len(guests) else b"\rq")
+    try:
+        while os.read(keyboard, 65536):
+            pass
+    except OSError:
+        pass  # On Linux, this is how a read says that the program has closed the terminal.
+
+    assert program.wait() == 0
+    with open("draft.json") as file:
+        count = sum(guest.get("seat") is not None for guest in json.load(file)["guests"])
+    assert count == seated, count
+    return seconds
+
+
+longest = [piece({"long": 1000}, 0, 1)]
+pairs = [(n, (n + 7 * step) % 500) for n in range(500) for step in range(1, 5)]
+against_one = [(0, n) for n in range(1, 500)]
+for case in [
+    ("500 in fours", rounds(70), guests(500, 4), pairs[::4], 500),
+    ("500 singles in a hall for 5,000", rounds(500), guests(500, 1), pairs, 500),
+    ("500 singles at the longest table", longest, guests(500, 1), pairs, 500),
+    ("500 singles who are too near anywhere", rounds(200), guests(500, 1), against_one, 1, 100_000),
+    ("one household of 500", longest, guests(500, 500), pairs, 500, 100),
+    ("one household of 500 with no start", longest, guests(500, 500), pairs[::4] + [(498, 499)], 0, 130),
+]:
+    assert press_f(*case) < 1
+
+press_f("5,000 singles", rounds(500), guests(5000, 1), [(n, n + 1) for n in range(0, 5000, 10)], 5000)
