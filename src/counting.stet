@@ -51,3 +51,24 @@ pub proof fn unseated_are_the_rest<A, B>(guests: Map<GuestId, A>, seats: Map<Gue
 
   permutation_size(seated, seats.keys())
 }
+
+// If no item is repeated, and no position is, those positions pick each item at most once.
+pub proof fn picks_once<T: Exact>(items: [T], positions: [Size], picked: [T]) {
+  require every item in items { items.count_of(item) == 1 }
+  require every at in positions { at < items.size and positions.count_of(at) == 1 }
+  require picked.size == positions.size,
+    every i, at in positions { identical(picked[i], items[at]) }
+  claim every item in picked { picked.count_of(item) == 1 }
+
+  prove every i in 0..picked.size {
+    every j in 0..i { positions[i] != positions[j] }
+  }
+
+  prove every i in 0..items.size {
+    every j in 0..i { not identical(items[i], items[j]) }
+  }
+
+  prove every i in 0..picked.size {
+    every j in 0..i { not identical(picked[i], picked[j]) }
+  }
+}

@@ -1,10 +1,11 @@
 // Seats the unseated guests by household and group, as a first draft for the couple to adjust.
 // Throughout, a table is one that isn't reserved, and is given as its chairs in the order that
 // Space visits them.
+import ./counting
 import ./grid { Square }
 import ./guest { Guest, GuestId }
-import ./hall { ChairId }
-import ./keep_apart
+import ./hall { ChairId, Hall }
+import ./keep_apart { are_within }
 import ./plan { Feud, Plan }
 
 // Why a party stays unseated.
@@ -18,13 +19,31 @@ pub table Obstacle       | message: Str {
 pub data Draft { seated: Plan, left_over: List<(GuestId, Obstacle)> }
 
 pub fn seat_the_rest(before: Plan) -> Draft {
+  claim only_fills_chairs(before, result.seated)
+  claim adds_no_warning(before, result.seated)
+  claim keeps_parties_whole(before, result.seated)
+  claim every id: GuestId {
+    result.left_over.any(entry => entry.0 == id)
+      == (before.guests.has(id) and not result.seated.seats.has(id))
+  }
+
   room = before.hall
   tables = room.tables.all
     .filter(joined => not room.is_reserved(joined))
     .map(joined => room.chairs_around(joined))
 
+  prove every around in tables { is_open_table(room, around) }
+
   var draft = before, obstacles = Map<GuestId, Obstacle>()
-  for party in parties(before) {
+  turns = parties_by_turn(before)
+  for turn, party in turns {
+    invariant only_fills_chairs(before, draft)
+    invariant adds_no_warning(before, draft)
+    invariant keeps_parties_whole(before, draft)
+    invariant every later in turn..turns.size {
+      every id in turns[later] { not draft.seats.has(id) }
+    }
+
     chairs = choose_chairs(draft, tables, party) catch obstacle {
       for id in party { obstacles[id] = obstacle }
       continue
@@ -37,6 +56,53 @@ pub fn seat_the_rest(before: Plan) -> Draft {
   Draft { left_over: unseated.map(id => (id, obstacles[id])), seated: draft }
 }
 
+// Nobody is moved or unseated, no new seat is at a reserved table, and only the seats change.
+pub spec fn only_fills_chairs(before: Plan, after: Plan) -> Bool {
+  identical(after.hall, before.hall)
+    and identical(after.guests, before.guests)
+    and after.feuds == before.feuds
+    and after.apart_cm == before.apart_cm
+    and (every id, chair in before.seats { after.seats.get(id) == chair })
+    and (every id, chair in after.seats { before.seats.has(id) or is_open(before.hall, chair) })
+}
+
+// Whether no piece of that chair's table is reserved.
+spec fn is_open(room: Hall, chair: ChairId) -> Bool {
+  every id, part in room.pieces {
+    not (part.is_reserved and room.tables.are_joined(id, chair.piece))
+  }
+}
+
+pub spec fn adds_no_warning(before: Plan, after: Plan) -> Bool {
+  every feud in after.feuds {
+    if are_within(after, feud, after.apart_cm) { are_within(before, feud, before.apart_cm) }
+  }
+}
+
+// Any two of a household who were unseated are now at one table, or are both still unseated.
+pub spec fn keeps_parties_whole(before: Plan, after: Plan) -> Bool {
+  every a, first in before.guests {
+    every b, second in before.guests {
+      if first.shares_household(second) and not before.seats.has(a) and not before.seats.has(b) {
+        if after.seats.get(a) is some(ours) {
+          after.seats.get(b) is some(theirs)
+            and before.hall.tables.are_joined(ours.piece, theirs.piece)
+        }
+      }
+    }
+  }
+}
+
+// Whether these are different chairs of one table that isn't reserved.
+spec fn is_open_table(room: Hall, chairs: [ChairId]) -> Bool {
+  every chair in chairs {
+    room.chairs.has(chair)
+      and chairs.count_of(chair) == 1
+      and is_open(room, chair)
+      and every other in chairs { room.tables.are_joined(chair.piece, other.piece) }
+  }
+}
+
 // What the guests of one party have in common.
 type PartyKey = household(Text) | alone(GuestId)
 
@@ -44,8 +110,60 @@ fn party_key(id: GuestId, person: Guest) -> PartyKey {
   if person.household_key.is_empty() { :alone(id) } else { :household(person.household_key) }
 }
 
-// The parties in the order of their turns, each with its guests in the order of the printed list.
+// The parties, and the guests within each, in the order of the printed list.
 fn parties(draft: Plan) -> List<List<GuestId>> {
+  claim every party in result { is_party(draft, party) }
+  claim are_disjoint(result)
+
+  order = draft.alphabetical()
+  prove every id: GuestId { order.count_of(id) == draft.guests.keys().count_of(id) }
+  prove every id: GuestId {
+    order.count_of(id) == if draft.guests.has(id) { 1 } else { 0 }
+  }
+
+  waiting = order.filter(id => not draft.seats.has(id))
+  prove every id: GuestId {
+    waiting.count_of(id) == if draft.seats.has(id) { 0 } else { order.count_of(id) }
+  }
+
+  prove every id: GuestId {
+    waiting.count_of(id) == if draft.guests.has(id) and not draft.seats.has(id) { 1 } else { 0 }
+  }
+
+  by_key = waiting.group_by(id => party_key(id, draft.guests[id]))
+  prove every key, party in by_key {
+    every id in party { waiting.has(id) and party_key(id, draft.guests[id]) == key }
+  }
+
+  prove every key, party in by_key {
+    every id in waiting {
+      if party_key(id, draft.guests[id]) == key { party.has(id) }
+    }
+  }
+
+  prove every _, party in by_key {
+    every id in party { party.count_of(id) == 1 }
+  }
+
+  spec lists = by_key.values()
+  prove every i in 0..lists.size {
+    every j in 0..i {
+      every id in lists[i] { not lists[j].has(id) }
+    }
+  }
+
+  prove every i in 0..lists.size {
+    every j in 0..i { lists[i] != lists[j] }
+  }
+
+  by_key.values()
+}
+
+// The sort is stable, so a tie goes by the parties' first guests.
+fn parties_by_turn(draft: Plan) -> List<List<GuestId>> {
+  claim every party in result { is_party(draft, party) }
+  claim are_disjoint(result)
+
   var at_tables = Set<PartyKey>()
   for id, person in draft.guests {
     if draft.table_of(id) is some(joined) and not draft.hall.is_reserved(joined) {
@@ -53,26 +171,48 @@ fn parties(draft: Plan) -> List<List<GuestId>> {
     }
   }
 
-  // The sort is stable, so a tie goes by the parties' first guests.
-  draft.alphabetical()
-    .filter(id => not draft.seats.has(id))
-    .group_by(id => party_key(id, draft.guests[id]))
-    .values()
-    .sorted_by(
-      party => (not at_tables.has(party_key(party[0], draft.guests[party[0]])), -party.size)
-    )
+  parties(draft).sorted_by(
+    party => (not at_tables.has(party_key(party[0], draft.guests[party[0]])), -party.size)
+  )
+}
+
+spec fn are_disjoint(lists: [List<GuestId>]) -> Bool {
+  every list in lists {
+    lists.count_of(list) == 1 and every other in lists {
+      other == list or every id in list { not other.has(id) }
+    }
+  }
+}
+
+// Whether these are unseated guests, each given once, with all the unseated of their households.
+spec fn is_party(draft: Plan, party: [GuestId]) -> Bool {
+  every id in party {
+    party.count_of(id) == 1
+      and not draft.seats.has(id)
+      and draft.guests.get(id) is some(person)
+      and every other, member in draft.guests {
+        if person.shares_household(member) and not draft.seats.has(other) { party.has(other) }
+      }
+  }
 }
 
 // A table as a party finds it at its turn. The lists hold positions among the table's chairs.
 data Prospect { index: Size, empty: List<Size>, household: List<Size>, has_group: Bool }
 
 fn prospects(draft: Plan, tables: [List<ChairId>], party: [GuestId]) -> List<Prospect> {
+  claim every prospect in result {
+    prospect.index < tables.size and are_empty(draft, tables[prospect.index], prospect.empty)
+  }
+
   first = draft.guests[party[0]]
   group = party.map(id => draft.guests[id].group_key).first_where(key => not key.is_empty())
   occupants = draft.occupants()
   List.filled_by(tables.size, index => {
     var prospect = Prospect { index, empty: [], household: [], has_group: false }
     for position, chair in tables[index] {
+      invariant prospect.index == index and are_empty(draft, tables[index], prospect.empty)
+      invariant every earlier in prospect.empty { earlier < position }
+
       if occupants.get(chair) is some(id) {
         person = draft.guests[id]
         if first.shares_household(person) { prospect.household.push(position) }
@@ -86,8 +226,35 @@ fn prospects(draft: Plan, tables: [List<ChairId>], party: [GuestId]) -> List<Pro
   })
 }
 
+spec fn are_empty(draft: Plan, around: [ChairId], positions: [Size]) -> Bool {
+  every position in positions {
+    positions.count_of(position) == 1
+      and position < around.size
+      and every _, taken in draft.seats { taken != around[position] }
+  }
+}
+
+// Whether the party can have these chairs: they're empty and at one table, and add no warning.
+spec fn can_take(draft: Plan, party: [GuestId], chairs: [ChairId]) -> Bool {
+  chairs.size == party.size
+    and is_open_table(draft.hall, chairs)
+    and (every chair in chairs {
+      every _, taken in draft.seats { taken != chair }
+    })
+}
+
 // Returns a chair for each of the party, or fails with the Obstacle.
 fn choose_chairs(draft: Plan, tables: [List<ChairId>], party: [GuestId]) -> List<ChairId> {
+  proved require every around in tables { is_open_table(draft.hall, around) }
+  claim if succeeds { can_take(draft, party, result) }
+  claim if succeeds {
+    every feud in draft.feuds {
+      if party.has(feud.first) or party.has(feud.second) {
+        not would_warn(draft, party, result, feud)
+      }
+    }
+  }
+
   all = prospects(draft, tables, party)
   is_tied = all.any(prospect => not prospect.household.is_empty())
   roomy = all
@@ -116,13 +283,27 @@ fn best_chairs(
   party: [GuestId],
   feuds: [Feud],
 ) -> List<ChairId>? {
+  require party.size <= prospect.empty.size
+  proved require is_open_table(draft.hall, around) and are_empty(draft, around, prospect.empty)
+  claim if result is some(chairs) {
+    can_take(draft, party, chairs)
+      and every feud in feuds { not would_warn(draft, party, chairs, feud) }
+  }
+
   var best: List<ChairId>? = none, shortest = around.size + 1
   for start in 0..prospect.empty.size {
+    invariant if best is some(chairs) {
+      can_take(draft, party, chairs)
+        and every feud in feuds { not would_warn(draft, party, chairs, feud) }
+    }
+
     positions = successive(prospect.empty, start, party.size)
     length = stretch(copy prospect.household + positions, around.size)
     if length >= shortest { continue }
 
     chairs = positions.map(position => around[position])
+    proof counting.picks_once(around, positions, chairs)
+    prove can_take(draft, party, chairs)
     if feuds.any(feud => would_warn(draft, party, chairs, feud)) { continue }
     (best, shortest) = (chairs, length)
   }
@@ -132,6 +313,10 @@ fn best_chairs(
 
 // That many of the positions from `start` on, wrapping around.
 fn successive(positions: [Size], start: Size, count: Size) -> List<Size> {
+  require start < positions.size, count <= positions.size
+  claim result.size == count
+  claim every position: Size { result.count_of(position) <= positions.count_of(position) }
+
   end = start + count
   if end <= positions.size {
     copy positions[start..end]

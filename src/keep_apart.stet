@@ -32,7 +32,7 @@ pub fn warnings(party: Plan) -> List<Feud> {
   })
 }
 
-spec fn are_within(party: Plan, feud: Feud, cm: Int) -> Bool {
+pub spec fn are_within(party: Plan, feud: Feud, cm: Int) -> Bool {
   first_chair = party.seats.get(feud.first) else return false
   second_chair = party.seats.get(feud.second) else return false
   is_within(party.hall.chairs[first_chair].square, party.hall.chairs[second_chair].square, cm)

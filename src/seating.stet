@@ -74,6 +74,10 @@ pub fn App.seat_household(edit self) {
 }
 
 pub fn App.seat_the_rest(edit self) {
+  claim first_draft.only_fills_chairs((old @plan).value, @plan.value)
+  claim first_draft.keeps_parties_whole((old @plan).value, @plan.value)
+  claim first_draft.adds_no_warning((old @plan).value, @plan.value)
+
   waiting = @plan.unseated().size
   if waiting == 0 { return @say("Everybody is seated.") }
 
