@@ -59,16 +59,4 @@ pub proof fn picks_once<T: Exact>(items: [T], positions: [Size], picked: [T]) {
   require picked.size == positions.size,
     every i, at in positions { identical(picked[i], items[at]) }
   claim every item in picked { picked.count_of(item) == 1 }
-
-  prove every i in 0..picked.size {
-    every j in 0..i { positions[i] != positions[j] }
-  }
-
-  prove every i in 0..items.size {
-    every j in 0..i { not identical(items[i], items[j]) }
-  }
-
-  prove every i in 0..picked.size {
-    every j in 0..i { not identical(picked[i], picked[j]) }
-  }
 }

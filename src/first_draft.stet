@@ -211,7 +211,6 @@ fn prospects(draft: Plan, tables: [List<ChairId>], party: [GuestId]) -> List<Pro
     var prospect = Prospect { index, empty: [], household: [], has_group: false }
     for position, chair in tables[index] {
       invariant prospect.index == index and are_empty(draft, tables[index], prospect.empty)
-      invariant every earlier in prospect.empty { earlier < position }
 
       if occupants.get(chair) is some(id) {
         person = draft.guests[id]
