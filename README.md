@@ -72,6 +72,15 @@ are handed to the screen and the printouts, and drawing those is only tested.
 - The list beside the hall has every guest once, with the unseated first. Each heading is above the
   first of its guests, and has the right number.
 
+**Seating the rest**
+- `f` moves and unseats nobody, and changes nothing in the plan but seats. Nobody gets a chair at a
+  table that has a reserved piece.
+- Two guests who are kept apart are too near after `f` only if they already were.
+- A household's unseated members all get chairs at one table, or none of them does. Those who are
+  found for the report are exactly the guests who are still unseated.
+- Who is in a household, that a party is seated whenever the rules allow, and where, is only tested.
+  So are the report's reasons, order and wording, and the count on the status line.
+
 **Tables and chairs**
 - No piece stands outside the hall or on another, and a layout is refused for no other reason. A piece
   that's brought in is distinct from all those in the hall. That nothing else changes while it's
@@ -120,6 +129,9 @@ are handed to the screen and the printouts, and drawing those is only tested.
 ## What's only tested
 - Deciding that two spellings are the same name, household, meal or group, and what alphabetical order is.
 - Moving, turning and resizing a piece. Where its guests then sit is checked against a slow model.
+- The turns, tables, chairs and reasons of `f`, which are checked against a slow model on generated
+  plans. It's timed in the built program, on several plans of 500 guests and one of 5,000.
+- That `R` sets every piece of a table, and that a piece keeps its reservation.
 - The keys and the screen. Random sessions are checked against a slow model, and so are the list,
   the warnings and the chairs that they draw.
 - The printouts' text, which is compared line by line with a plain tally on generated plans.
