@@ -10,8 +10,8 @@ None.
    on the square where they sat.
 3. Long tables that are pushed together are one table, with no chairs at the join. No chair stands
    in a table, in a wall or on another chair.
-4. Two people who are best kept apart get a warning exactly when their chairs are too near, whichever
-   tables those belong to.
+4. Two people who are best kept apart get a warning exactly when their chairs are nearer than their own
+   distance, or the hall's if they have none, whichever tables those belong to.
 5. No meal has two lines in one count, and the meal counts add up to the number seated.
 6. Our work isn't lost: the plan reopens as we left it, and a file that can't be understood is never
    overwritten.
@@ -22,6 +22,7 @@ None.
 10. `f` never adds a warning.
 11. `f` seats each party whole at one table, or else its report names every one of them, and nobody
     who is seated.
+12. Setting a pair's distance moves nobody, and changes no other pair.
 
 ## Other rules
 - The floor is a grid of 60 cm squares, and each chair stands on one, so the distance that's judged is
@@ -49,7 +50,8 @@ None.
   reserved if any of its pieces is. Only `f` heeds it, and the printouts don't show it.
 - A number that's too wide for its table is drawn as 1…, and the status line has all of it.
 - Distance is from the middle of one chair to the middle of the other. Exactly the chosen distance is
-  far enough. It starts at 3 m, and can be from 1 to 1,000 m. A warning never stops anybody being seated.
+  far enough. The hall's starts at 3 m, and any can be from 1 to 1,000 m. A warning never stops anybody
+  being seated.
 - If a warning is too wide for the screen, its names are shortened with …, the longer first, so that
   all from the colon on is whole.
 - A length is typed with a point or a comma and at most two decimals, so 1,000 is refused.
@@ -80,6 +82,20 @@ None.
 - If a save fails, or another program has changed the file, the screen says NOT SAVED and the save is
   tried again. If it still fails at the end, the plan is left in the printouts' folder as
   unsaved-TIME.json, or else printed, and the exit code is 1.
+
+### A pair's own distance
+- It's the same from either side, and may be longer or shorter than the hall's. The pair's warning, the
+  `><` marks, "too near somebody" and `f` all go by it.
+- It stays when the hall's distance changes, even if the two were equal, and when a list is read.
+  Unticking the pair or removing one of them forgets it. A new pair has none, and nor has an older plan.
+- `d` lists the selected guest's foes in the order of the printed list, each with `6 m` or
+  `3 m (hall's)`. If there are none, the status line says "Gus Orr isn't kept apart from anybody."
+- Enter asks for the distance, starting blank. It's typed, limited and refused as in the settings, and
+  spaces alone are a blank. Enter saves it, Esc doesn't, and both go back to the same row of the box.
+- Each change is one step to undo. Entering what the pair already has is no change.
+- The pair's warning ends with it, as in "(keep 6 m)". It's shown as in the settings: 6, 2.5 or 3.61.
+  The printouts don't show it.
+- A plan's file is refused if it gives a distance to two who aren't kept apart, or two to one pair.
 
 ### Seating the rest with `f`
 Here a table is one that isn't reserved, so a household's members at a reserved one don't hold the
