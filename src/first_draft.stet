@@ -5,7 +5,7 @@ import ./counting
 import ./grid { Square }
 import ./guest { Guest, GuestId }
 import ./hall { ChairId, Hall }
-import ./keep_apart { are_within }
+import ./keep_apart { are_too_near }
 import ./plan { Feud, Plan }
 
 // Why a party stays unseated.
@@ -75,7 +75,7 @@ spec fn is_open(room: Hall, chair: ChairId) -> Bool {
 
 pub spec fn adds_no_warning(before: Plan, after: Plan) -> Bool {
   every feud in after.feuds {
-    if are_within(after, feud, after.apart_cm) { are_within(before, feud, before.apart_cm) }
+    if are_too_near(after, feud) { are_too_near(before, feud) }
   }
 }
 
@@ -340,7 +340,7 @@ fn stretch(take positions: List<Size>, chair_count: Size) -> Int {
 fn would_warn(draft: Plan, party: [GuestId], chairs: [ChairId], feud: Feud) -> Bool {
   square_of(draft, party, chairs, feud.first) is some(first)
     and square_of(draft, party, chairs, feud.second) is some(second)
-    and keep_apart.is_too_near(first, second, draft.apart_cm)
+    and keep_apart.is_too_near(first, second, draft.apart_cm_for(feud))
 }
 
 fn square_of(draft: Plan, party: [GuestId], chairs: [ChairId], id: GuestId) -> Square? {

@@ -38,6 +38,18 @@ test "a party starts where nobody is too near, or stays unseated" {
     == Draft { seated: before, left_over: [(dan, :too_near), (eva, :too_near)] }
 }
 
+test "a pair's own distance counts in place of the hall's, whether it's shorter or longer" {
+  var before = invited([round(3, 3), round(8, 3)], "Ann Lee, Dan Moss, Eva Moss")
+  dan = named(before, "Dan")
+  seat_at(edit before, ann, 5, 2)
+  before.set_feud(ann, dan, true)
+  before.set_own_cm(ann, dan, 120)
+  expect squares_after(before) == [(5, 2), (7, 1), (9, 1)]
+
+  before.set_own_cm(ann, dan, 400)
+  expect squares_after(before) == [(5, 2), none, none]
+}
+
 test "a guest sits beside their household, even around the end of the table's order" {
   var before = two_rounds("Ann Lee, Bob Lee, Gus Orr")
   seat_at(edit before, ann, 1, 2)
@@ -178,7 +190,7 @@ fn draft_by_hand(before: Plan) -> Draft {
 }
 
 // A guest for a test to generate. Few households and groups, so that they're often shared.
-data DrawnGuest { surname: Few, household: Few, group: Few, seat: u8, foe: u8 }
+data DrawnGuest { surname: Few, household: Few, group: Few, seat: u8, foe: u8, own: Few }
 
 fn drawn_plan(sketches: [Sketch], reserved: [Few], guests: [DrawnGuest], distance: Few) -> Plan {
   room = samples.sketched_hall(sketches)
@@ -202,7 +214,9 @@ fn drawn_plan(sketches: [Sketch], reserved: [Few], guests: [DrawnGuest], distanc
     }
 
     if drawn.foe % 2 == 1 and index > 0 {
-      draft.set_feud(id, GuestId(1 + Int(drawn.foe / 2) % index), true)
+      foe = GuestId(1 + Int(drawn.foe / 2) % index)
+      draft.set_feud(id, foe, true)
+      if drawn.own % 2 == 1 { draft.set_own_cm(id, foe, 60 + 60 * drawn.own) }
     }
   }
 

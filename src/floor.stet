@@ -77,14 +77,14 @@ fn Sheet.draw_furniture(edit self, state: App, room: Hall, carried: [PieceId]) {
 // An empty chair is marked if the selected guest shouldn't sit there. That goes by the plan, so the
 // marks are left off while a table is carried.
 fn Sheet.draw_chairs(edit self, state: App, room: Hall) {
-  foes = if state.carry is none and state.selected() is some(id) {
-    state.plan.foes_of(id)
+  zones = if state.carry is none and state.selected() is some(id) {
+    keep_apart.zones_for(state.plan.value, id)
   } else {
     []
   }
 
   for _, chair in room.chairs {
-    if keep_apart.is_risky(state.plan.value, foes, chair.square) {
+    if keep_apart.is_risky(zones, chair.square) {
       @put(chair.square, "><", risky_style)
     } else {
       @put(chair.square, "()", Style {})

@@ -33,6 +33,14 @@ test "reading a list again keeps the seats, and fills in the replies" {
   expect merged(after, list) == after
 }
 
+test "a list that names a pair again leaves their own distance" {
+  var before = plan_in(hall_of([]))
+  before.set_feud(ann, cat, true)
+  before.set_own_cm(ann, cat, 600)
+  reading = merge(before, heading + "Cat,Moss,,,Ann Lee\n")
+  expect reading.party == before and reading.changes.is_empty()
+}
+
 test "a mistake is reported with its line" {
   (text, reason) = each(
     ("Name\nAnn Lee\n", "the first row needs"),

@@ -4,7 +4,7 @@ import unicode
 import ./grid { Square, square_cm }
 import ./guest { GuestId }
 import ./piece { Place }
-import ./plan { Feud, Plan }
+import ./plan { ApartCm, Feud, Plan }
 
 pub fn is_too_near(a: Square, b: Square, apart_cm: Int) -> Bool {
   // By Pythagoras, from the middle of one chair to the middle of the other.
@@ -16,7 +16,7 @@ pub fn is_too_near(a: Square, b: Square, apart_cm: Int) -> Bool {
 // The feuds that need a warning.
 pub fn warnings(party: Plan) -> List<Feud> {
   claim every feud in result { party.feuds.has(feud) }
-  claim every feud in party.feuds { result.has(feud) == are_within(party, feud, party.apart_cm) }
+  claim every feud in party.feuds { result.has(feud) == are_too_near(party, feud) }
 
   claim every feud in result { result.count_of(feud) == 1 }
 
@@ -28,11 +28,16 @@ pub fn warnings(party: Plan) -> List<Feud> {
   party.feuds.filter(feud => {
     party.place_of(feud.first) is some(first)
       and party.place_of(feud.second) is some(second)
-      and is_too_near(first.square, second.square, party.apart_cm)
+      and is_too_near(first.square, second.square, party.apart_cm_for(feud))
   })
 }
 
-pub spec fn are_within(party: Plan, feud: Feud, cm: Int) -> Bool {
+// Whether both are seated, and nearer than their own distance, or the hall's if they have none.
+pub spec fn are_too_near(party: Plan, feud: Feud) -> Bool {
+  are_within(party, feud, feud.own_cm else party.apart_cm)
+}
+
+spec fn are_within(party: Plan, feud: Feud, cm: Int) -> Bool {
   first_chair = party.seats.get(feud.first) else return false
   second_chair = party.seats.get(feud.second) else return false
   is_within(party.hall.chairs[first_chair].square, party.hall.chairs[second_chair].square, cm)
@@ -43,16 +48,30 @@ spec fn is_within(a: Square, b: Square, cm: Int) -> Bool {
   3600 * (dx * dx + dy * dy) < cm * cm
 }
 
-// Whether a guest who has these foes would be too near one of them, on that square.
-pub fn is_risky(party: Plan, foes: [GuestId], square: Square) -> Bool {
-  claim result == any foe in foes {
-    party.seats.get(foe) is some(chair)
-      and is_within(party.hall.chairs[chair].square, square, party.apart_cm)
+// The floor around a seated foe's chair that's too near them.
+pub data Zone { middle: Square, apart_cm: ApartCm }
+
+// Where a guest shouldn't sit.
+pub fn zones_for(party: Plan, id: GuestId) -> List<Zone> {
+  claim every square: Square {
+    (any zone in result { is_within(zone.middle, square, zone.apart_cm) })
+      == any feud in party.feuds {
+        feud.foe_of(id) is some(foe)
+          and party.seats.get(foe) is some(chair)
+          and is_within(party.hall.chairs[chair].square, square, feud.own_cm else party.apart_cm)
+      }
   }
 
-  foes.any(
-    foe => party.place_of(foe) is some(place) and is_too_near(square, place.square, party.apart_cm)
-  )
+  party.feuds.filter_map(feud => {
+    place = try party.place_of(try feud.foe_of(id))
+    Zone { middle: place.square, apart_cm: party.apart_cm_for(feud) }
+  })
+}
+
+pub fn is_risky(zones: [Zone], square: Square) -> Bool {
+  claim result == any zone in zones { is_within(zone.middle, square, zone.apart_cm) }
+
+  zones.any(zone => is_too_near(square, zone.middle, zone.apart_cm))
 }
 
 // Says how two seated guests are placed, as in "Ann Lee and Cat Moss: back to back, 0.6 m". The

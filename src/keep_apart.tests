@@ -76,7 +76,42 @@ test "ending one feud, or removing a guest, leaves the other feuds" {
 }
 
 test "a chair is risky if it's too near a foe who is seated" {
-  party = feud_at([long(1, 1, 8)], (1, 0), (8, 0))
-  expect is_risky(party, [cat], Square { x: 4, y: 0 })
-  expect not is_risky(party, [cat, bob], Square { x: 3, y: 0 })
+  var party = feud_at([long(1, 1, 8)], (1, 0), (8, 0))
+  expect is_risky(zones_for(party, ann), Square { x: 4, y: 0 })
+  party.set_feud(ann, bob, true)
+  expect not is_risky(zones_for(party, ann), Square { x: 3, y: 0 })
+}
+
+test "a pair's own distance may be longer or shorter, and exactly that is far enough" {
+  (x, cm) = each((3, 120), (8, 420))
+  (a, b) = each((ann, cat), (cat, ann))
+  var party = feud_at([long(1, 1, 8)], (1, 0), (x, 0))
+  by_the_hall = warnings(party)
+  for (own_cm, is_warned) in [(cm, false), (cm + 1, true)] {
+    party.set_own_cm(a, b, ApartCm.of(own_cm))
+    expect warnings(party).size == if is_warned { 1 } else { 0 }
+    expect is_risky(zones_for(party, cat), Square { x, y: 0 }) == is_warned
+  }
+
+  party.set_own_cm(b, a, none)
+  expect warnings(party) == by_the_hall
+}
+
+test "a pair's own distance lasts until they're unticked, or one of them is removed" {
+  var party = feud_at([long(1, 1)], (1, 0), (2, 0))
+  party.set_own_cm(ann, cat, 300)
+  party.set_apart_cm(500)
+  party.set_feud(cat, ann, true)
+  expect party.feuds == [Feud { first: ann, second: cat, own_cm: 300 }]
+
+  if each(true, false) {
+    party.set_feud(cat, ann, false)
+  } else {
+    person = party.guests[cat]
+    party.remove_guest(cat)
+    party.put_guest(cat, person)
+  }
+
+  party.set_feud(ann, cat, true)
+  expect party.feuds == [Feud { first: ann, second: cat }]
 }

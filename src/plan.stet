@@ -6,8 +6,17 @@ import ./hall { ChairId, Hall, is_index_of }
 import ./piece { PieceId, Place }
 import ./tables { Table }
 
-// Two guests who are best kept apart.
-pub data Feud { first: GuestId, second: GuestId } where first < second
+// Two guests who are best kept apart. Without a distance of their own, they go by the hall's.
+pub data Feud { first: GuestId, second: GuestId, own_cm: ApartCm? = none } where first < second
+
+// The other of the two, if this guest is one of them.
+pub fn Feud.foe_of(self, id: GuestId) -> GuestId? {
+  if @first == id { @second } else if @second == id { @first } else { none }
+}
+
+fn Feud.is_between(self, a: GuestId, b: GuestId) -> Bool {
+  (@first == a and @second == b) or (@first == b and @second == a)
+}
 
 // How far apart their chairs should be. A metre is enough to catch neighbors, and no hall is a
 // kilometre across.
@@ -29,8 +38,11 @@ pub type Plan {
   // No two guests share a chair.
   claim are_unshared(@seats)
   claim every feud in @feuds { @guests.has(feud.first) and @guests.has(feud.second) }
-  // No feud is listed twice, so none is warned about twice.
+  // No pair is listed twice, so none is warned about twice or has two distances.
   claim every feud in @feuds { @feuds.count_of(feud) == 1 }
+  claim every a in @feuds {
+    every b in @feuds { a == b or a.first != b.first or a.second != b.second }
+  }
   // No two guests have the same name.
   claim every a, first in @guests {
     every b, second in @guests { a == b or first.name_key != second.name_key }
@@ -458,9 +470,24 @@ pub fn Plan.set_feud(edit self, a: GuestId, b: GuestId, is_feuding: Bool) {
     }
   }
 
-  feud = if a < b { Feud { first: a, second: b } } else { Feud { first: b, second: a } }
-  if is_feuding { @feuds.push_unique(feud) } else { @feuds.retain(other => other != feud) }
+  if not is_feuding {
+    @feuds.retain(feud => not feud.is_between(a, b))
+  } else if @feud_between(a, b) is none {
+    @feuds.push(if a < b { Feud { first: a, second: b } } else { Feud { first: b, second: a } })
+  }
 }
+
+pub fn Plan.feud_between(self, a: GuestId, b: GuestId) -> Feud? {
+  @feuds.first_where(feud => feud.is_between(a, b))
+}
+
+// Gives two who are kept apart a distance of their own, or with none puts them back on the hall's.
+pub fn Plan.set_own_cm(edit self, a: GuestId, b: GuestId, own_cm: ApartCm?) {
+  index = @feuds.find_where(feud => feud.is_between(a, b)) else panic("the two are kept apart")
+  @feuds[index].own_cm = own_cm
+}
+
+pub fn Plan.apart_cm_for(self, feud: Feud) -> ApartCm { feud.own_cm else @apart_cm }
 
 // Whether the two are marked to be kept apart, whichever of them is named first.
 pub spec fn are_foes(feuds: [Feud], a: GuestId, b: GuestId) -> Bool {
@@ -472,13 +499,7 @@ pub spec fn are_foes(feuds: [Feud], a: GuestId, b: GuestId) -> Bool {
 pub fn Plan.foes_of(self, id: GuestId) -> List<GuestId> {
   claim every other: GuestId { result.has(other) == are_foes(@feuds, id, other) }
 
-  @feuds.filter_map(feud => if feud.first == id {
-    feud.second
-  } else if feud.second == id {
-    feud.first
-  } else {
-    none
-  })
+  @feuds.filter_map(feud => feud.foe_of(id))
 }
 
 pub fn Plan.set_apart_cm(edit self, apart_cm: ApartCm) {

@@ -11,7 +11,7 @@ pub fn App.guest_here(self) -> GuestId? { @plan.occupant(try @chair_here()) }
 // Whether the selected guest would be too near somebody at the cursor.
 pub fn App.is_risky_here(self) -> Bool {
   id = @selected() else return false
-  keep_apart.is_risky(@plan.value, @plan.foes_of(id), @cursor)
+  keep_apart.is_risky(keep_apart.zones_for(@plan.value, id), @cursor)
 }
 
 // Seats the selected guest at the cursor. If they were unseated, the next who is gets selected.
