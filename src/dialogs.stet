@@ -2,7 +2,7 @@
 import extra/term_ui as ui
 import extra/tui { Style }
 import ./app { App }
-import ./grid { square_cm }
+import ./grid { Metres, square_cm, typed_metres }
 import ./guest { Details, GuestId }
 import ./hall { Side }
 import ./plan { ApartCm, Plan }
@@ -30,8 +30,6 @@ pub data Settings { width: Text, depth: Text, apart: Text, remark: Text }
 // The lines of each printout, in the order of `Printout.all`.
 pub data Preview { sheets: Frozen<List<List<Text>>>, tab: Size = 0 }
 
-type Metres = Decimal(2)
-
 const help_text: Str = embed "help.txt"
 
 pub fn Settings.new(party: Plan) -> Settings {
@@ -49,8 +47,6 @@ pub fn Preview.new(party: Plan) -> Preview {
   )
   Preview { sheets: Frozen.of(sheets) }
 }
-
-fn typed_metres(cm: Int) -> Text { Metres.units(cm).text().without_trailing_zeros() }
 
 // Either mark can be the decimal one, but with three digits after it, it may mean thousands.
 fn read_cm(typed: Str) -> Int? {

@@ -112,3 +112,10 @@ pub fn Area.nearest(self, square: Square) -> Square {
 pub fn metres(cm: Int) -> Text { "{cm / 100}.{cm / 10 % 10} m" }
 
 expect metres(3 * square_cm) == "1.8 m" and metres(299) == "2.9 m"
+
+pub type Metres = Decimal(2)
+
+// A length in metres as it would be typed, with nothing rounded away.
+pub fn typed_metres(cm: Int) -> Text { Metres.units(cm).text().without_trailing_zeros() }
+
+expect [600, 250, 361, 100_000].map(cm => typed_metres(cm)) == ["6", "2.5", "3.61", "1000"]

@@ -74,8 +74,8 @@ pub fn is_risky(zones: [Zone], square: Square) -> Bool {
   zones.any(zone => is_too_near(square, zone.middle, zone.apart_cm))
 }
 
-// Says how two seated guests are placed, as in "Ann Lee and Cat Moss: back to back, 0.6 m". The
-// names are shortened if that's wider than `columns`.
+// Says how two seated guests are placed, as in "Ann Lee and Cat Moss: back to back, 0.6 m", and
+// then their own distance, if any. The names are shortened if that's wider than `columns`.
 pub fn describe(party: Plan, feud: Feud, columns: Int) -> Text {
   (some(first), some(second)) = (party.place_of(feud.first), party.place_of(feud.second)) else {
     panic("a warning is about two seated guests")
@@ -91,10 +91,13 @@ pub fn describe(party: Plan, feud: Feud, columns: Int) -> Text {
     else => "at different tables"
   }
 
-  ending = ": {stance}, {grid.metres((squares_squared * square_cm * square_cm).isqrt())}"
-  room = columns - " and ".size - ending.size
+  keep: Text = if feud.own_cm is some(cm) { " (keep {grid.typed_metres(cm)} m)" } else { "" }
+  placing = ": {stance}, {grid.metres((squares_squared * square_cm * square_cm).isqrt())}"
+  room = columns - " and ".size - placing.size - keep.size
   (a, b) = shortened(party.guests[feud.first].name(), party.guests[feud.second].name(), room)
-  "{a} and {b}{ending}"
+
+  // On a screen that's too narrow even without the names, their own distance is the last to go.
+  unicode.truncate("{a} and {b}{placing}", columns - keep.size) + keep
 }
 
 // Fits two names in that many columns. The longer gives way first, and then they share the room.

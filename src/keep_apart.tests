@@ -97,6 +97,13 @@ test "a pair's own distance may be longer or shorter, and exactly that is far en
   expect warnings(party) == by_the_hall
 }
 
+test "a warning ends with the pair's own distance, even if that's the same as the hall's" {
+  (cm, shown) = each((300, "3"), (250, "2.5"), (361, "3.61"), (100_000, "1000"))
+  var party = feud_at([long(1, 1)], (1, 0), (2, 0))
+  party.set_own_cm(ann, cat, ApartCm.of(cm))
+  expect said(party) == "Ann Lee and Cat Moss: side by side, 0.6 m (keep {shown} m)"
+}
+
 test "a pair's own distance lasts until they're unticked, or one of them is removed" {
   var party = feud_at([long(1, 1)], (1, 0), (2, 0))
   party.set_own_cm(ann, cat, 300)

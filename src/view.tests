@@ -686,13 +686,14 @@ test "a warning follows a guest to their new chair at a smaller table" {
 }
 
 // Two guests who are kept apart sit back to back.
-fn back_to_back(first: Str, second: Str) -> User {
+fn back_to_back(first: Str, second: Str, own_cm: plan.ApartCm? = none) -> User {
   var party = plan.Plan(hall_of([round(3, 3), round(8, 3)]))
   samples.add_guest(edit party, first, "")
   samples.add_guest(edit party, second, "")
   seat_at(edit party, ann, 5, 2)
   seat_at(edit party, bob, 6, 2)
   party.set_feud(ann, bob, true)
+  party.set_own_cm(ann, bob, own_cm)
   User(party)
 }
 
@@ -710,6 +711,14 @@ test "two long names don't cut off the end of a warning" {
   expect user.warning_at(80)
     == "! Maria Fernanda Rodriguez … and Christopher Featherstoneh…: back to back, 0.6 m"
   expect user.warning_at(120) == "! {maria} and {christopher}: back to back, 0.6 m"
+}
+
+test "two long names don't cut off a pair's own distance" {
+  var user = back_to_back("a".repeat(50), "b".repeat(50), 99_999)
+  expect user.warning_at(80)
+    == "! {"a".repeat(17)}… and {"b".repeat(17)}…: back to back, 0.6 m (keep 999.99 m)"
+  expect user.warning_at(46) == "! … and …: back to back, 0.6 m (keep 999.99 m)"
+  expect user.warning_at(each(20..46)).ends_with(" (keep 999.99 m)")
 }
 
 type NameLength = Int where 1 <= it <= 90
