@@ -17,6 +17,7 @@ data Saved {
   guests: List<SavedGuest>,
   // Guests and pieces are referred to by their positions in the lists above.
   keep_apart: List<(Size, Size)>,
+  own_distances: List<SavedDistance> = [],
 }
 
 data SavedPiece {
@@ -30,6 +31,7 @@ data SavedPiece {
 
 data SavedGuest { details: Details, seat: SavedSeat? = none }
 data SavedSeat { piece: Size, slot: Size }
+data SavedDistance { pair: (Size, Size), apart_cm: ApartCm }
 
 Saved is Json { is_saved = true }
 
@@ -49,6 +51,10 @@ pub fn encode(party: Plan) -> Text {
         .map(chair => SavedSeat { piece: piece_position[chair.piece], slot: chair.slot }),
     }),
     keep_apart: party.feuds.map(feud => (guest_position[feud.first], guest_position[feud.second])),
+    own_distances: party.feuds.filter_map(feud => SavedDistance {
+      pair: (guest_position[feud.first], guest_position[feud.second]),
+      apart_cm: try feud.own_cm,
+    }),
   }
 
   json.pretty(json.encode(saved)) + "\n"
@@ -117,6 +123,14 @@ fn rebuild(saved: Saved) -> Plan {
     }
 
     party.set_feud(GuestId(a + 1), GuestId(b + 1), true)
+  }
+
+  for own in saved.own_distances {
+    (a, b) = (GuestId(own.pair.0 + 1), GuestId(own.pair.1 + 1))
+    feud = party.feud_between(a, b)
+      else fail Damaged { reason: "A distance is given for two who aren't kept apart." }
+    if feud.own_cm is not none { fail Damaged { reason: "A pair has two distances." } }
+    party.set_own_cm(a, b, own.apart_cm)
   }
 
   party

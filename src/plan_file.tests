@@ -8,6 +8,8 @@ fn sample() -> Plan {
   seat_at(edit party, ann, 0, 1)
   seat_at(edit party, cat, 4, 1)
   party.set_feud(ann, cat, true)
+  party.set_feud(bob, dan, true)
+  party.set_own_cm(bob, dan, 600)
   party.set_apart_cm(250)
   party
 }
@@ -25,6 +27,7 @@ test "everybody is back in their place, even after deletions" (
   }
 
   party.set_feud(bob, dan, true)
+  party.set_own_cm(bob, dan, 300)
   party.remove_guest(ann)
   party.set_hall(party.hall.without_pieces([PieceId(1)]))
 
@@ -33,6 +36,7 @@ test "everybody is back in their place, even after deletions" (
   expect reopened.guests.map((id, _) => reopened.place_of(id))
     == party.guests.map((id, _) => party.place_of(id))
   expect reopened.foes_of(GuestId(1)) == [GuestId(3)]
+  expect reopened.feud_between(GuestId(1), GuestId(3))?.own_cm == 300
   for printout in Printout.all {
     expect printouts.text(reopened, printout) == printouts.text(party, printout)
   }
@@ -56,6 +60,11 @@ test "a file that breaks a rule is refused" {
     (`"Bob"`, `"ann"`, "already on the list"),
     (`[0,2]`, `[2,2]`, "isn't two of the guests"),
     (`[0,2]`, `[0,4]`, "isn't two of the guests"),
+    (`"pair":[1,3]`, `"pair":[1,2]`, "two who aren't kept apart"),
+    (`"pair":[1,3]`, `"pair":[1,1]`, "two who aren't kept apart"),
+    (`"pair":[1,3]`, `"pair":[1,4]`, "two who aren't kept apart"),
+    (`600}`, `600},{"pair":[3,1],"apart_cm":700}`, "two distances"),
+    (`600}`, `99}`, "apart_cm"),
     (`"width":25`, `"width":0`, "width"),
     (`"width":25`, `"width":25,"band":true`, "known to this version"),
   )
