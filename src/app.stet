@@ -1,7 +1,7 @@
 // The state of the interface, and what the user can do to it. Nothing here knows about the screen.
 part arranging, inviting, seating
 
-import ./dialogs { Dialog }
+import ./dialogs { Dialog, Distances }
 import ./grid { Direction, Square }
 import ./hall { Hall }
 import ./keep_apart

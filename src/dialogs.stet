@@ -13,6 +13,7 @@ pub type Dialog =
   | guest_form(GuestForm)
   | find(Picker)
   | keep_apart(GuestId, Picker)
+  | distances(Distances)
   | table_name(Table, Text)
   | settings(Settings)
   | print(Preview)
@@ -24,6 +25,11 @@ pub data GuestForm { id: GuestId? = none, details: Details = Details {}, remark:
 
 pub data Picker { query: Text = "", row: Size = 0 }
 
+// A guest's foes, in the order of the printed list. `asking` is for the one in the chosen row.
+pub data Distances { id: GuestId, foes: List<GuestId>, row: Size = 0, asking: DistanceForm? = none }
+
+pub data DistanceForm { typed: Text = "", remark: Text = "Leave it blank for the hall's distance." }
+
 // Lengths in metres, as they're typed.
 pub data Settings { width: Text, depth: Text, apart: Text, remark: Text }
 
@@ -31,6 +37,9 @@ pub data Settings { width: Text, depth: Text, apart: Text, remark: Text }
 pub data Preview { sheets: Frozen<List<List<Text>>>, tab: Size = 0 }
 
 const help_text: Str = embed "help.txt"
+
+const distance_refusal: Str =
+  "The distance has to be from 1 to 1000 metres, with at most two decimals."
 
 pub fn Settings.new(party: Plan) -> Settings {
   Settings {
@@ -57,6 +66,8 @@ fn read_cm(typed: Str) -> Int? {
 
 fn read_side(typed: Str) -> Side? { Side.of((try read_cm(typed)) / square_cm) }
 
+fn read_apart(typed: Str) -> ApartCm? { ApartCm.of(try read_cm(typed)) }
+
 // Each box returns whether it stays open.
 pub fn show(edit state: App) {
   var open = state.dialog else return
@@ -64,6 +75,7 @@ pub fn show(edit state: App) {
     :guest_form(form) => guest_form(edit state, edit form)
     :find(picker) => find(edit state, edit picker)
     :keep_apart(id, picker) => choose_foes(edit state, id, edit picker)
+    :distances(box) => distances(edit state, edit box)
     :table_name(joined, name) => name_table(edit state, joined, edit name)
     :settings(typed) => settings(edit state, edit typed)
     :print(preview) => print(edit state, edit preview)
@@ -184,6 +196,49 @@ fn choose_foes(edit state: App, id: GuestId, edit picker: Picker) -> Bool {
   })
 }
 
+fn distances(edit state: App, edit box: Distances) -> Bool {
+  if edit box.asking is some(form) {
+    if not ask_distance(edit state, box.id, box.foes[box.row], edit form) { box.asking = none }
+    return true
+  }
+
+  boxed("Distances from {state.names([box.id])}", () => {
+    box.row = ui.list("foes", box.foes.size, box.row, height: :at_most(10), index => {
+      foe = box.foes[index]
+      ui.row(gap: 1, () => {
+        ui.label(state.names([foe]), width: :fill)
+        ui.label(distance_between(state.plan.value, box.id, foe))
+      })
+    })
+
+    if ui.is_pressed(:enter, help: "change") { box.asking = DistanceForm {} }
+    false
+  })
+}
+
+fn distance_between(party: Plan, a: GuestId, b: GuestId) -> Text {
+  feud = party.feud_between(a, b) else panic("the two are kept apart")
+  whose = if feud.own_cm is none { " (hall's)" } else { "" }
+  "{typed_metres(party.apart_cm_for(feud))} m{whose}"
+}
+
+fn ask_distance(edit state: App, a: GuestId, b: GuestId, edit form: DistanceForm) -> Bool {
+  boxed("{state.names([a, b])}, in metres", () => {
+    is_entered = field("Keep apart by", edit form.typed)
+    remark(form.remark)
+    if not is_entered { return false }
+
+    own_cm = read_apart(form.typed)
+    if own_cm is none and not form.typed.is_blank() {
+      form.remark = distance_refusal
+      return false
+    }
+
+    state.set_own_cm(a, b, own_cm)
+    true
+  })
+}
+
 fn name_table(edit state: App, joined: Table, edit name: Text) -> Bool {
   boxed("Table {joined.number}", () => {
     is_entered = field("Name", edit name)
@@ -212,12 +267,9 @@ fn apply_settings(edit state: App, typed: Settings) -> Text? {
   (some(width), some(depth)) = (read_side(typed.width), read_side(typed.depth))
     else return "A wall has to be from 0.6 to 600 metres, with at most two decimals."
 
-  if read_cm(typed.apart) is some(cm) and ApartCm.of(cm) is some(apart_cm) {
-    state.change_settings(width, depth, apart_cm) catch misfit { return misfit.message }
-    return none
-  }
-
-  "The distance has to be from 1 to 1000 metres, with at most two decimals."
+  apart_cm = read_apart(typed.apart) else return distance_refusal
+  state.change_settings(width, depth, apart_cm) catch misfit { return misfit.message }
+  none
 }
 
 fn print(edit state: App, edit preview: Preview) -> Bool {

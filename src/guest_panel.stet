@@ -50,6 +50,7 @@ fn keys(edit state: App, id: GuestId) {
   }
 
   if pressed('k', "keep apart") { state.dialog = :keep_apart(id, Picker {}) }
+  if pressed('d') { state.open_distances(id) }
   if pressed('u') { state.unseat(id) }
   if pressed('e', "edit") {
     state.dialog = :guest_form(GuestForm { id, details: state.plan.guests[id].details })

@@ -11,7 +11,7 @@ Moving a table (push long ones together to join them)
  t       turn it                      Esc     put it back
 In the guest list
  Enter   go to a chair for them       k       keep them apart from...
- e  x    edit or remove them          u       unseat them
+ e x u   edit, remove or unseat them  d       set a pair's own distance
 Anywhere
  f       seat the rest, by household and group, at tables not reserved
  Tab     hall or guest list           a  /    add or find a guest

@@ -91,6 +91,19 @@ pub fn App.toggle_feud(edit self, a: GuestId, b: GuestId) {
   @commit(next)
 }
 
+pub fn App.open_distances(edit self, id: GuestId) {
+  foes = Set.of(@plan.foes_of(id))
+  if foes.is_empty() { return @say("{@names([id])} isn't kept apart from anybody.") }
+  @dialog =
+    :distances(Distances { id, foes: @plan.alphabetical().filter(other => foes.has(other)) })
+}
+
+pub fn App.set_own_cm(edit self, a: GuestId, b: GuestId, own_cm: ApartCm?) {
+  var next = @plan.value
+  next.set_own_cm(a, b, own_cm)
+  @commit(next)
+}
+
 // The guests whose name or household has the query in it.
 pub fn App.search(self, query: Str) -> List<GuestId> {
   @listed.filter(id => {

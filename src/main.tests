@@ -502,3 +502,22 @@ test "a table is still reserved when the plan reopens, but only against f" with 
     }
   })
 }
+
+test "a pair's distance is there on reopening, and unticking forgets it until z" with scenarios {
+  scenarios.run(main, autostart: false, () => {
+    warning = "! Ann Lee and Dan Moss: at different tables, 3.6 m (keep 6 m)"
+    write_file("plan.json", samples.ann_and_two_foes)
+    first = start()
+    press(first, "/dan\r\td\r6\r", warning)
+    first.type_text("\x1bq")
+    expect first.wait_for_exit(1s) == 0
+
+    second = start()
+    press(second, "", warning)
+    press(second, "/dan\r\tkann\r", "[ ] Ann Lee")
+    press(second, "\r\x1bd", "3 m (hall's)")
+    expect not screen(second).contains("! Ann")
+    press(second, "\x1bzz", warning)
+    press(second, "d", "  6 m")
+  })
+}

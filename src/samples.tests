@@ -91,6 +91,37 @@ pub fn named(party: Plan, first_name: Str) -> GuestId {
     else panic("{first_name} isn't a guest")
 }
 
+// Ann is kept apart from Dan and from Fay, and Gus is unseated. It's as it was saved before a pair
+// could have a distance of their own.
+pub const ann_and_two_foes: Str = """
+  \{
+    "width": 25, "depth": 15, "apart_cm": 300,
+    "pieces": [
+      \{"shape": \{"round": 8}, "x": 3, "y": 3, "heading": "east", "name": "", "is_reserved": false},
+      \{"shape": \{"round": 8}, "x": 9, "y": 3, "heading": "east", "name": "", "is_reserved": false},
+      \{"shape": \{"round": 8}, "x": 15, "y": 3, "heading": "east", "name": "", "is_reserved": false}
+    ],
+    "guests": [
+      \{
+        "details": \{"first_name": "Ann", "last_name": "Lee", "household": "", "meal": "", "group": ""},
+        "seat": \{"piece": 0, "slot": 2}
+      },
+      \{
+        "details": \{"first_name": "Dan", "last_name": "Moss", "household": "", "meal": "", "group": ""},
+        "seat": \{"piece": 1, "slot": 2}
+      },
+      \{
+        "details": \{"first_name": "Fay", "last_name": "Dunn", "household": "", "meal": "", "group": ""},
+        "seat": \{"piece": 1, "slot": 3}
+      },
+      \{
+        "details": \{"first_name": "Gus", "last_name": "Orr", "household": "", "meal": "", "group": ""}
+      }
+    ],
+    "keep_apart": [[0, 1], [0, 2]]
+  }
+  """
+
 // Where everybody sits, in the order that they were added.
 pub fn squares_of(party: Plan) -> List<(Int, Int)?> {
   party.guests.keys().map(id => party.place_of(id).map(place => (place.square.x, place.square.y)))
