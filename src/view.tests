@@ -409,6 +409,22 @@ test "the help fits on the screen" {
   expect user.screen.contains(" d       set a pair's own distance")
 }
 
+// How far apart the two have to be, or none if they aren't kept apart.
+fn distance_by_hand(party: plan.Plan, a: guest.GuestId, b: guest.GuestId) -> Int? {
+  found = party.feuds.filter(feud => [feud.first, feud.second].sorted() == [a, b].sorted())
+  expect found.size <= 1
+  if (try found.first()).own_cm is some(cm) { cm } else { party.apart_cm }
+}
+
+fn is_risky_by_hand(state: App, square: Square) -> Bool {
+  id = state.selected() else return false
+  state.plan.seats.any((other, chair) => {
+    theirs = state.plan.hall.chairs[chair].square
+    cm = F64((square.x - theirs.x).pow(2) + (square.y - theirs.y).pow(2)).sqrt() * 60.0
+    distance_by_hand(state.plan.value, id, other) is some(far_enough) and cm < F64(far_enough)
+  })
+}
+
 // What the printouts and the warnings have to say, worked out slowly from the chairs.
 fn expect_consistent(state: App) {
   party = state.plan.value
@@ -426,7 +442,9 @@ fn expect_consistent(state: App) {
   for (a, from) in sitting {
     for (b, to) in sitting {
       cm = F64((from.x - to.x).pow(2) + (from.y - to.y).pow(2)).sqrt() * 60.0
-      if a < b and party.foes_of(a).has(b) and cm < F64(party.apart_cm) { _ = near.add((a, b)) }
+      if a < b and distance_by_hand(party, a, b) is some(far_enough) and cm < F64(far_enough) {
+        _ = near.add((a, b))
+      }
     }
   }
 
@@ -492,7 +510,8 @@ fn expect_chairs_shown(user: User) {
     if party.occupant(chair) is some(id) {
       expect mark == party.guests[id].initials()
     } else {
-      expect mark is "()" | "><"
+      is_marked = user.app.carry is none and is_risky_by_hand(user.app, place.square)
+      expect mark == if is_marked { "><" } else { "()" }
     }
   }
 
@@ -508,18 +527,18 @@ fn expect_reopens(party: plan.Plan) {
   expect guests_of(reopened) == guests_of(party)
 }
 
-fn guests_of(party: plan.Plan) -> List<(guest.Details, piece.Place?, List<Text>)> {
+fn guests_of(party: plan.Plan) -> List<(guest.Details, piece.Place?, List<(Text, plan.ApartCm?)>)> {
   party.guests.map(
     (id, person) => (
       person.details,
       party.place_of(id),
-      party.foes_of(id).map(foe => party.guests[foe].name()),
+      party.foes_of(id).map(foe => (party.guests[foe].name(), party.feud_between(id, foe)?.own_cm)),
     )
   )
 }
 
 // Whole gestures as well as single keys, so that a short run gets things done.
-const gestures: [Str; 36] = [
+const gestures: [Str; 39] = [
   up,
   down,
   left,
@@ -552,6 +571,9 @@ const gestures: [Str; 36] = [
   "Mt\r",
   "M-\r",
   "\tk\r\x1b\t",
+  "\td\r4.2\r\x1b\t",
+  "\td\x1b[B\r1.2\r\x1b\t",
+  "\td\r\r\x1b\t",
   "aJo\r\x1b",
   "s\x155\r\x1b",
   "/\r",
@@ -586,10 +608,48 @@ test "whatever is pressed, everything adds up, and can be undone" (choices: [u8;
   expect user.app.plan.value == crowded()
 }
 
+// Somebody sets the distance from one guest to another. At a `length` of 0 it's left blank.
+data DrawnEntry { guest: samples.Few, row: samples.Few, length: samples.Few }
+
+test "whichever distances are entered, each changes only its own pair" (entries: [DrawnEntry; 6]) {
+  set_time_limit(120s)
+  var party = crowded()
+  party.set_feud(ann, bob, true)
+  party.set_feud(ann, cat, true)
+  foes_by_row: [(guest.GuestId, List<guest.GuestId>); 4] = [
+    (ann, [dan, bob, cat]),
+    (bob, [ann, cat]),
+    (cat, [ann, bob]),
+    (dan, [ann]),
+  ]
+
+  var user = User(party), expected = party.feuds
+  user.press("\t")
+  for entry in entries {
+    (id, foes) = foes_by_row[entry.guest % 4]
+    row = entry.row % foes.size
+    own_cm = plan.ApartCm.of(if entry.length == 0 { 0 } else { 60 + 60 * entry.length })
+    typed: Text = if own_cm is some(cm) { "{cm / 100}.{cm / 10 % 10}" } else { "" }
+    user.app.select(id)
+    user.press("d{down.repeat(row)}\r{typed}\r{escape}")
+
+    for edit feud in expected {
+      if [feud.first, feud.second].sorted() == [id, foes[row]].sorted() { feud.own_cm = own_cm }
+    }
+
+    expect user.app.plan.feuds == expected and user.app.plan.seats == party.seats
+    expect_consistent(user.app)
+    expect_warnings_shown(user)
+    expect_chairs_shown(user)
+  }
+
+  expect_reopens(user.app.plan.value)
+}
+
 test "a screen of any size can be drawn" (columns: u8, rows: u8) {
   var user = User(crowded())
   user.session.resize((Int(columns), Int(rows % 64)))
-  for keys in ["", "m", "\x1b?", "\x1bp", "\x1b/", "\x1ba"] { user.press(keys) }
+  for keys in ["", "m", "\x1b?", "\x1bp", "\x1b/", "\x1ba", "\x1b\td", "\r"] { user.press(keys) }
 }
 
 test "a distance of 1,000 m isn't taken for 1 m" {
