@@ -35,6 +35,32 @@ def printed(*arguments, report_lines=0):
     return run.stdout
 
 
+def on_terminal(*arguments):
+    keyboard, terminal = pty.openpty()
+    fcntl.ioctl(terminal, termios.TIOCSWINSZ, struct.pack("4H", 50, 200, 0, 0))
+    program = subprocess.Popen([PROGRAM, "plan.json", *arguments], stdin=terminal, stdout=terminal)
+    os.close(terminal)
+    return program, keyboard
+
+
+def press(keyboard, keys, expected):
+    os.write(keyboard, keys)
+    screen = b""
+    while expected not in screen:
+        screen += os.read(keyboard, 65536)
+
+
+def finish(program, keyboard, keys):
+    os.write(keyboard, keys)
+    try:
+        while os.read(keyboard, 65536):
+            pass
+    except OSError:
+        pass  # On Linux, this is how a read says that the program has closed the terminal.
+
+    assert program.wait() == 0
+
+
 # 500 round tables of ten, and one table of 250 long pieces that runs the length of the hall.
 pieces = [piece({"round": 10}, 3 + n % 25 * 5, 3 + n // 25 * 5) for n in range(GUESTS // 10)]
 pieces += [piece({"long": 4}, n * 4, 998) for n in range(250)]
@@ -61,26 +87,31 @@ with open("list.csv") as file, open("capitals.csv", "w") as capitals:
 
 # On a terminal, go to the end of that list's report and undo it. Move the first table about and put
 # it back smaller, and then delete it.
-keyboard, terminal = pty.openpty()
-fcntl.ioctl(terminal, termios.TIOCSWINSZ, struct.pack("4H", 50, 200, 0, 0))
-program = subprocess.Popen([PROGRAM, "plan.json", "--guests", "capitals.csv"], stdin=terminal, stdout=terminal)
-os.close(terminal)
+program, keyboard = on_terminal("--guests", "capitals.csv")
 for keys, expected in [(b"", b"FAMILY0000: name"), (b"\x1b[F", b"1249"), (b"\rz", b"Undone.")]:
-    os.write(keyboard, keys)
-    screen = b""
-    while expected not in screen:
-        screen += os.read(keyboard, 65536)
+    press(keyboard, keys, expected)
 
 started = time.time()
-os.write(keyboard, b"m" + b"\x1b[C\x1b[D" * 10 + b"--\rxq")
-try:
-    while os.read(keyboard, 65536):
-        pass
-except OSError:
-    pass  # On Linux, this is how a read says that the program has closed the terminal.
-
-assert program.wait() == 0
+finish(program, keyboard, b"m" + b"\x1b[C\x1b[D" * 10 + b"--\rxq")
 print(f"26 keys took {time.time() - started:.2f} s")
 
 totals = printed("--print", "meals").split("\n\n")[1].splitlines()
 assert [int(line.split()[-1]) for line in totals] == [1247, 1247, 1248, 1248, 4990], totals
+
+# The first guest is kept apart from all the others, each at a distance of their own. Change the last.
+pairs = [[0, n] for n in range(1, GUESTS)]
+distances = [{"pair": pair, "apart_cm": 100 + pair[1] % 7} for pair in pairs]
+with open("plan.json", "w") as file:
+    hall = {"width": 1000, "depth": 1000, "apart_cm": 300, "pieces": pieces}
+    json.dump({**hall, "guests": guests, "keep_apart": pairs, "own_distances": distances}, file)
+
+started = time.time()
+program, keyboard = on_terminal()
+for keys, expected in [(b"", b"quit"), (b"\td", b"1.01 m"), (b"\x1b[F\r", b"blank"), (b"1000\r", b"1000 m")]:
+    press(keyboard, keys, expected)
+
+finish(program, keyboard, b"\x1bq")
+print(f"Changing one of {len(pairs)} distances took {time.time() - started:.2f} s")
+distances[-1]["apart_cm"] = 100_000
+with open("plan.json") as file:
+    assert json.load(file)["own_distances"] == distances
