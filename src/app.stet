@@ -5,7 +5,7 @@ import ./dialogs { Dialog, Distances }
 import ./grid { Direction, Square }
 import ./hall { Hall }
 import ./keep_apart
-import ./plan { ApartCm, Feud, Plan }
+import ./plan { ApartCm, Feud, Plan, sets_only_own_cm }
 
 pub type App {
   pub readonly plan: Frozen<Plan>,

@@ -99,6 +99,8 @@ pub fn App.open_distances(edit self, id: GuestId) {
 }
 
 pub fn App.set_own_cm(edit self, a: GuestId, b: GuestId, own_cm: ApartCm?) {
+  claim sets_only_own_cm((old @plan).value, @plan.value, a, b, own_cm)
+
   var next = @plan.value
   next.set_own_cm(a, b, own_cm)
   @commit(next)

@@ -453,6 +453,10 @@ pub fn Plan.remove_guest(edit self, id: GuestId) {
     }
   }
 
+  claim every feud: Feud {
+    @feuds.has(feud) == ((old @feuds).has(feud) and feud.first != id and feud.second != id)
+  }
+
   @unseat(id)
   @feuds.retain(feud => feud.first != id and feud.second != id)
   @guests.retain((other, _) => other != id)
@@ -470,6 +474,16 @@ pub fn Plan.set_feud(edit self, a: GuestId, b: GuestId, is_feuding: Bool) {
     }
   }
 
+  // Every other pair keeps its distance. So does this one if it stays, and if it's new it has none.
+  claim every feud: Feud {
+    feud.is_between(a, b) or @feuds.has(feud) == (old @feuds).has(feud)
+  }
+
+  claim if is_feuding and are_foes(old @feuds, a, b) { @feuds == old @feuds }
+  claim if not are_foes(old @feuds, a, b) {
+    every feud in @feuds { not feud.is_between(a, b) or feud.own_cm is none }
+  }
+
   if not is_feuding {
     @feuds.retain(feud => not feud.is_between(a, b))
   } else if @feud_between(a, b) is none {
@@ -478,13 +492,40 @@ pub fn Plan.set_feud(edit self, a: GuestId, b: GuestId, is_feuding: Bool) {
 }
 
 pub fn Plan.feud_between(self, a: GuestId, b: GuestId) -> Feud? {
+  claim (result is not none) == are_foes(@feuds, a, b)
+  claim every feud in @feuds { (result == feud) == are_foes([feud], a, b) }
+
   @feuds.first_where(feud => feud.is_between(a, b))
 }
 
 // Gives two who are kept apart a distance of their own, or with none puts them back on the hall's.
 pub fn Plan.set_own_cm(edit self, a: GuestId, b: GuestId, own_cm: ApartCm?) {
+  claim sets_only_own_cm(old self, self, a, b, own_cm)
+
   index = @feuds.find_where(feud => feud.is_between(a, b)) else panic("the two are kept apart")
   @feuds[index].own_cm = own_cm
+}
+
+// Whether the pair now has that distance, whichever is named first, and all else is as it was.
+pub spec fn sets_only_own_cm(
+  before: Plan,
+  after: Plan,
+  a: GuestId,
+  b: GuestId,
+  own_cm: ApartCm?,
+) -> Bool {
+  after.hall == before.hall
+    and after.guests == before.guests
+    and after.seats == before.seats
+    and after.apart_cm == before.apart_cm
+    and after.feuds.size == before.feuds.size
+    and every index, was in before.feuds {
+      now = after.feuds[index]
+      is_theirs = (was.first == a and was.second == b) or (was.first == b and was.second == a)
+      now.first == was.first
+        and now.second == was.second
+        and now.own_cm == if is_theirs { own_cm } else { was.own_cm }
+    }
 }
 
 pub fn Plan.apart_cm_for(self, feud: Feud) -> ApartCm { feud.own_cm else @apart_cm }

@@ -11,6 +11,8 @@ pub spec fn tells_all(before: Plan, after: Plan, changes: [Change]) -> Bool {
   identical(after.hall, before.hall)
     and identical(after.seats, before.seats)
     and after.apart_cm == before.apart_cm
+    and (every feud in before.feuds { after.feuds.has(feud) })
+    and (every feud in after.feuds { before.feuds.has(feud) or feud.own_cm is none })
     and (every id, _ in before.guests { after.guests.has(id) })
     and (every id: GuestId {
       changes.has(:added(id)) == (after.guests.has(id) and not before.guests.has(id))
