@@ -94,7 +94,7 @@ None.
   spaces alone are a blank. Enter saves it, Esc doesn't, and both go back to the same row of the box.
 - Each change is one step to undo. Entering what the pair already has is no change.
 - The pair's warning ends with it, as in "(keep 6 m)". It's shown as in the settings: 6, 2.5 or 3.61.
-  The printouts don't show it.
+  However narrow the screen, the rest of the line is cut first. The printouts don't show it.
 - A plan's file is refused if it gives a distance to two who aren't kept apart, or two to one pair.
 
 ### Seating the rest with `f`

@@ -26,11 +26,17 @@ of at least 80 by 24. `?` lists all the keys, and these are enough to begin:
 | `R` | Reserves a table, such as the top table, or frees it. The hall shades it. |
 | Space, then Enter or `h` | Goes to the next empty chair, and seats the selected guest or their household. |
 | `f` | Seats the rest by household and group, as a first draft, and reports anybody who is left. |
-| Tab | Goes to the guest list, where `k` says who to keep apart and `e` edits a guest. |
+| Tab | Goes to the guest list, where `k` says who to keep apart, `d` how far, and `e` edits a guest. |
 | `a`, `/`, `w` | Adds guests, finds one, or visits each warning. |
-| `s` | Sets the hall's size, and how far apart is far enough. |
+| `s` | Sets the hall's size, and how far apart is far enough for a pair with no distance of their own. |
 | `p` | Shows the three printouts, and writes them as text in printouts/, or the folder given by `--out`. |
 | `z`, `y`, `q` | Undoes, redoes or quits. |
+
+`d` lists everybody whom the selected guest is kept apart from. Enter gives that pair a distance of
+their own, longer or shorter than the hall's, and a blank puts them back on the hall's. Their warning,
+the `><` marks and `f` all go by it:
+
+    ! Ann Lee and Dan Moss: at different tables, 3.6 m (keep 6 m)
 
 `f` puts each household's unseated members at one table: with the rest of their household, or else
 with somebody of their group, such as "University", or else at the emptiest. It moves nobody, adds no
@@ -75,7 +81,8 @@ are handed to the screen and the printouts, and drawing those is only tested.
 **Seating the rest**
 - `f` moves and unseats nobody, and changes nothing in the plan but seats. Nobody gets a chair at a
   table that has a reserved piece.
-- Two guests who are kept apart are too near after `f` only if they already were.
+- Two guests who are kept apart are too near after `f` only if they already were. That goes by their
+  own distance, if they have one.
 - A household's unseated members all get chairs at one table, or none of them does. Those who are
   found for the report are exactly the guests who are still unseated.
 - Who is in a household, that a party is seated whenever the rules allow, and where, is only tested.
@@ -95,10 +102,17 @@ are handed to the screen and the printouts, and drawing those is only tested.
 
 **Warnings**
 - Two guests who are marked to be kept apart have one warning exactly when both are seated and their
-  chairs are nearer than the chosen distance, at whatever tables. The screen's warnings are always
-  those of the plan in hand. Their wording, and shortening it to fit, is only tested.
-- Marking or unmarking a pair changes that pair alone, whichever of the two is named first. Removing
-  a guest ends their own feuds, and changes nobody else's feuds or seat.
+  chairs are nearer than their own distance, or the hall's if they have none, at whatever tables. The
+  screen's warnings are always those of the plan in hand. Their wording, and shortening it to fit, is
+  only tested.
+- A square is found to be too near for a guest exactly when it's within that distance of a seated foe.
+  Drawing the `><` marks from that is only tested.
+- Setting a pair's distance gives them that one, whichever of the two is named first. It moves nobody,
+  and changes no other pair. Setting the hall's distance changes no pair's own. That the box of `d`
+  passes on the chosen pair and the typed distance is only tested.
+- Marking or unmarking a pair changes that pair alone, whichever of the two is named first, and a newly
+  marked pair has no distance of its own. Removing a guest ends their own feuds, and changes nobody
+  else's feuds, distances or seat.
 
 **Printouts**
 - Every seated guest is among those for one card, that of their own table, once. Nobody else is.
@@ -109,9 +123,9 @@ are handed to the screen and the printouts, and drawing those is only tested.
 
 **Reading a guest list**
 - The changes that are found for the report are exactly those that were made: each guest who was added,
-  each name, household, meal and group that differs, and each new pair. No seat, table, guest or feud is lost
-  or otherwise changed. Their wording and order, that each is given once, and that the report is shown
-  is only tested, and so is which lists are accepted and what is taken from them.
+  each name, household, meal and group that differs, and each new pair. No seat, table, guest, feud or
+  distance is lost or otherwise changed. Their wording and order, that each is given once, and that
+  the report is shown is only tested, and so is which lists are accepted and what is taken from them.
 
 **Keeping the work**
 - Undo and redo lose no version of the plan, and every change raises the revision that saving goes by.
@@ -122,9 +136,9 @@ are handed to the screen and the printouts, and drawing those is only tested.
   save, the printouts and the copy that's left when a save fails.
 
 ## What's checked as it runs
-- That a guest and a chair exist when one is put in the other, and that a feud is between two
-  different guests. A slip there would panic, and undo that key. A file or a guest list with such a
-  mistake is refused before that.
+- That a guest and a chair exist when one is put in the other, that a feud is between two different
+  guests, and that two who are given a distance are kept apart. A slip there would panic, and undo that
+  key. A file or a guest list with such a mistake is refused before that.
 
 ## What's only tested
 - Deciding that two spellings are the same name, household, meal or group, and what alphabetical order is.
@@ -135,7 +149,7 @@ are handed to the screen and the printouts, and drawing those is only tested.
 - The keys and the screen. Random sessions are checked against a slow model, and so are the list,
   the warnings and the chairs that they draw.
 - The printouts' text, which is compared line by line with a plain tally on generated plans.
-- A guest list's rows and headings, and the lengths that are typed in the settings.
+- A guest list's rows and headings, and the lengths that are typed in the settings or for a pair.
 - That a plan reopens as it was left, and that a save never overwrites somebody else's file. That
   includes a full disk, failures during a save and the retry after them, and two copies at once.
-- A banquet of 5,000 is run through the built program.
+- A banquet of 5,000 is run through the built program, and so is a guest with 4,999 distances.
