@@ -61,15 +61,19 @@ The report opens over the hall, and the arrows scroll it. Enter or Esc closes it
 the whole reading. With `--print` it goes to standard error.
 
 ## What's proved
-Each proof is about the calls that return, so none rules out a panic. They stop at the values that
-are handed to the screen and the printouts, and drawing those is only tested.
+The proofs cover the plan and what's worked out from it. That each key asks for the right change, and
+that the screen and the printouts show the result, is only tested. No proof rules out a panic.
 
 **Seats**
 - Every guest is in exactly one chair that's standing in the hall, or is on the unseated list once.
   No two share a chair. That holds after every change, and for a plan that's read from a file.
-- A change to the tables leaves everybody in their chair if it's still standing. Nobody is unseated
-  while their table has an empty chair on the square where they sat, and nobody is handed to a table
-  that wasn't joined to theirs before or after. Which of two such chairs they get is only tested.
+- A change to the tables leaves everybody in their chair if it's still standing. That's proved of a
+  chair's number at its piece, such as the third, and not of where it stands. Resizing a round table
+  renumbers its chairs, so guests can shift along. By a wall, adding a chair can even unseat somebody
+  (bug 1 in REVIEWS.md).
+- A change to the tables unseats nobody while their table has an empty chair on the square where they
+  sat. It hands nobody to another table, unless the two are joined before or after the change. Which
+  chair replaces a lost one is only tested.
 - Making a piece smaller unseats none of its guests while its table has an empty chair. Those who
   lost their chairs take nobody else's. Who chooses first, and which chair, is only tested.
 - Seating a guest affects only them and whoever was in that chair. Seating a household moves nobody
@@ -80,18 +84,18 @@ are handed to the screen and the printouts, and drawing those is only tested.
 
 **Seating the rest**
 - `f` moves and unseats nobody, and changes nothing in the plan but seats. Nobody gets a chair at a
-  table that has a reserved piece.
+  reserved table.
 - Two guests who are kept apart are too near after `f` only if they already were. That goes by their
   own distance, if they have one.
-- A household's unseated members all get chairs at one table, or none of them does. Those who are
-  found for the report are exactly the guests who are still unseated.
+- A household's unseated members all get chairs at one table, or none of them does. The report is
+  made from exactly the guests who are still unseated.
 - Who is in a household, that a party is seated whenever the rules allow, and where, is only tested.
   So are the report's reasons, order and wording, and the count on the status line.
 
 **Tables and chairs**
-- No piece stands outside the hall or on another, and a layout is refused for no other reason. A piece
-  that's brought in is distinct from all those in the hall. That nothing else changes while it's
-  carried is only tested.
+- No piece stands outside the hall or on another, and a layout is refused for no other reason. A new
+  piece never replaces one that's in the hall. That nothing else changes while it's carried is only
+  tested.
 - Two pieces are one table exactly when a chain of long pieces, each sharing an edge with the next,
   leads from one to the other. The tables are numbered from 1 with no gaps. Their order and their
   names are only tested.
@@ -103,10 +107,10 @@ are handed to the screen and the printouts, and drawing those is only tested.
 **Warnings**
 - Two guests who are marked to be kept apart have one warning exactly when both are seated and their
   chairs are nearer than their own distance, or the hall's if they have none, at whatever tables. The
-  screen's warnings are always those of the plan in hand. Their wording, and shortening it to fit, is
-  only tested.
-- A square is found to be too near for a guest exactly when it's within that distance of a seated foe.
-  Drawing the `><` marks from that is only tested.
+  warnings follow every change to the plan, but a table that's being carried doesn't count as moved until
+  it's put down. Their wording, and shortening it to fit, is only tested.
+- A chair is too near for a guest exactly when it's nearer to a seated foe than that pair's distance.
+  Marking it with `><` is only tested.
 - Setting a pair's distance gives them that one, whichever of the two is named first. It moves nobody,
   and changes no other pair. Setting the hall's distance changes no pair's own. That the box of `d`
   passes on the chosen pair and the typed distance is only tested.
@@ -115,25 +119,28 @@ are handed to the screen and the printouts, and drawing those is only tested.
   else's feuds, distances or seat.
 
 **Printouts**
-- Every seated guest is among those for one card, that of their own table, once. Nobody else is.
-- The guest list has every guest once, and the table that's looked up for them is their own.
+- Every seated guest is on their own table's card once, and on no other. Nobody else is on a card.
+- The guest list has every guest once, with their own table. What counts as alphabetical order is only
+  tested, and an invisible mark can upset it (bug 2 in REVIEWS.md).
 - The meal counts add up to the number seated, both in all and across the tables. Each meal that a
   seated guest chose has a line with its name and the number who chose it, in all and at their table.
   No two lines of one count have names that are taken as the same, and that includes "Not chosen".
 
 **Reading a guest list**
-- The changes that are found for the report are exactly those that were made: each guest who was added,
-  each name, household, meal and group that differs, and each new pair. No seat, table, guest, feud or
-  distance is lost or otherwise changed. Their wording and order, that each is given once, and that
-  the report is shown is only tested, and so is which lists are accepted and what is taken from them.
+- The report is made from exactly the changes to the plan: each guest who was added, each name,
+  household, meal and group that differs, and each new pair. If the plan had no guests, it lists none.
+- Nothing else changes, and no seat, table, guest, feud or distance is lost.
+- Which lists are accepted, and what is taken from them, is only tested. So are the report's wording
+  and order, that it gives each change once, and that it's shown.
 
 **Keeping the work**
-- Undo and redo lose no version of the plan, and every change raises the revision that saving goes by.
-- A plan opens only if its file is missing or the reader accepted it. Which files the reader refuses
-  is only tested.
-- A printout is written only after its file was found to be none of the inputs. That those are the
-  plan and the guest list is only tested. The compiler checks that files are written only by the
-  save, the printouts and the copy that's left when a save fails.
+- Undo and redo lose no version of the plan, though a new change drops those that could be redone.
+- Every change is marked for saving. That it's then saved is only tested.
+- A plan's file that can't be read, or is found to be damaged, isn't opened. Finding the damage is only
+  tested.
+- A printout is written only after a check that it won't replace a protected file. That the plan and
+  the guest list are the protected files is only tested.
+- Nothing writes a file but the save, the printouts and the copy that's left when a save fails.
 
 ## What's checked as it runs
 - That a guest and a chair exist when one is put in the other, that a feud is between two different
