@@ -107,8 +107,8 @@ that the screen and the printouts show the result, is only tested. No proof rule
 **Warnings**
 - Two guests who are marked to be kept apart have one warning exactly when both are seated and their
   chairs are nearer than their own distance, or the hall's if they have none, at whatever tables. The
-  warnings follow every change to the plan, but a table that's being carried doesn't count as moved until
-  it's put down. Their wording, and shortening it to fit, is only tested.
+  warnings follow every change to the plan, but a table that's being carried doesn't count as moved
+  until it's put down. Their wording, and shortening it to fit, is only tested.
 - A chair is too near for a guest exactly when it's nearer to a seated foe than that pair's distance.
   Marking it with `><` is only tested.
 - Setting a pair's distance gives them that one, whichever of the two is named first. It moves nobody,
@@ -128,10 +128,10 @@ that the screen and the printouts show the result, is only tested. No proof rule
 
 **Reading a guest list**
 - The report is made from exactly the changes to the plan: each guest who was added, each name,
-  household, meal and group that differs, and each new pair. If the plan had no guests, it lists none.
+  household, meal and group that differs, and each new pair.
 - Nothing else changes, and no seat, table, guest, feud or distance is lost.
 - Which lists are accepted, and what is taken from them, is only tested. So are the report's wording
-  and order, that it gives each change once, and that it's shown.
+  and order, that it gives each change once, and that it's shown unless the plan had no guests.
 
 **Keeping the work**
 - Undo and redo lose no version of the plan, though a new change drops those that could be redone.
