@@ -84,3 +84,57 @@ I saw each of these. They may be deliberate, or lie in a gap that README.md or N
   her only foe, it says so, though Enter unseats Dan and leaves no warning.
 - **Turkish capitals aren't taken as the same word.** Balık and BALIK get two lines in the meal counts,
   and Ali Işık and ALI IŞIK are two guests, though NOTES.md says that case is ignored.
+
+## 2027-01-07, second review, at a6d31c9
+The code is as it was in the review above, whose three bugs are still open. I read it, and tried what
+that review doesn't list, in the built program:
+- Guest lists with other separators, stray quotes, wrong row lengths, other encodings, a 200 KB name and
+  some 1,100 odd characters, and one from a pipe. The printed order in Latin, Cyrillic, Greek and Persian.
+- Plans that were edited by hand, with unknown or repeated fields and huge numbers. They're refused, and
+  left as they were.
+- The options in other orders, awkward `--out` folders, and a plan in a folder that doesn't exist.
+- The forms, pasting, searches, odd wall lengths, `w`, a report with wrapped lines, and Ctrl-Z.
+- `f` at L, U and E shapes, and at a long table against a wall.
+- 500 guests with 62,500 pairs. That plan takes 3 s to open and print, or 8 s if its list is read again.
+
+I saw no panic, no lost work, and no missed warning or wrong total. There's one new bug, a small one.
+
+### 4. Common Ukrainian, Serbian and Persian names are printed after the end of the alphabet
+**Input.** Start a new plan with `--guests` and this list, and use `--print guests`.
+
+    First name,Last name
+    Олег,Яковенко
+    Іван,Іваненко
+    Анна,Бондар
+    Петро,Коваль
+    Ольга,Євтушенко
+
+**Right answer.** Бондар, Євтушенко, Іваненко, Коваль, Яковенко. SPEC.md asks for an alphabetical list. In
+Ukrainian, Є and І come before К, and Я is the last letter.
+
+**What it did.** It printed Бондар, Коваль, Яковенко, Євтушенко, Іваненко, so two guests aren't where
+they'd look for their table. Serbian Јовановић, Ђорђевић and Ћирић likewise come after Шарић, and Persian
+پارسا after هاشمی. The Russian and Greek names that I tried were in order, and so were Ł, Ø and Đ.
+
+### For the owner to decide
+I saw each of these. They follow the rules as they're written, or no rule covers them.
+- **`f` can put a couple at opposite ends of a long table, with empty chairs beside both.** Read a list
+  of Ann and Bob Lee, of one household. Press `l`, Up three times, `+` nine times and Enter, which stands
+  a table along the top wall. Left and Enter seat Ann at its end, (2, 0). `f` then puts Bob at (15, 0),
+  7.8 m away, though (3, 1) is empty. A stretch of chairs "may wrap around", even where a wall has taken
+  the chairs between. The two tips of a U count as neighbors too: of 26 couples at an empty U, one was
+  seated 7.2 m apart, with no report. This is the one that I'd change first.
+- **Correcting a name on the screen makes two guests of one at the next reading.** Read a list with Jon
+  Lee, seat him, and change him to John with `e`. Start again with `--guests`, as in README.md's command.
+  The report says only "Added Jon Lee". After `f` he has two chairs, and two meals are counted.
+- **Enter twice on the form adds a guest who doesn't exist.** Press `a`, type Ann, Tab, Lee, and press
+  Enter twice. The last name stays on the form, so the second Enter adds a guest called Lee. It does say
+  "Added Lee."
+- **Turning a round table by a wall unseats guests, though every chair is where it was.** With bug 1's
+  six guests seated, `m`, `t`, Enter unseats Ann Lee and Fay Orr, and leaves two of the six chairs empty.
+  Guests "go along" with a turn, but rule 2 can be read as forbidding this.
+- **A stray space spoils a search.** `/` doesn't find Ann Lee if there's a space before or after her full
+  name, or two within it, though names are tidied when they're entered.
+- **A warning's words can mislead, though its distance is right.** Two guests along a long table, with a
+  third between them, are "side by side, 1.2 m". Two with a whole round table between them are "back to
+  back, 4.8 m (keep 6 m)".
