@@ -746,6 +746,57 @@ test "a warning follows a guest to their new chair at a smaller table" {
   expect user.screen.contains("! Ann Lee and Cat Lee: side by side, 1.2 m")
 }
 
+// The guests sit on these squares, in order. The cursor is on the middle of the piece.
+fn seated_around(top: piece.Piece, names: Str, squares: [(Int, Int)]) -> User {
+  var party = invited([top], names)
+  for index, (x, y) in squares { seat_at(edit party, guest.GuestId(index + 1), x, y) }
+  var user = User(party)
+  user.move_to(top.at.x, top.at.y)
+  user
+}
+
+fn User.move_to(edit self, x: Int, y: Int) {
+  (east, south) = (x - @app.cursor.x, y - @app.cursor.y)
+  @press((if east < 0 { left } else { right }).repeat(east.abs()))
+  @press((if south < 0 { up } else { down }).repeat(south.abs()))
+}
+
+// A round of eight stands against the top wall, and its six chairs are taken.
+fn six_by_the_wall() -> User {
+  seated_around(round(3, 1), "Ann Lee, Bob Lee, Cat Moss, Dan Moss, Eve Orr, Fay Orr", [
+    (1, 0),
+    (5, 0),
+    (5, 2),
+    (4, 3),
+    (2, 3),
+    (1, 2),
+  ])
+}
+
+test "a round table by a wall is made larger, and everybody stays where they were" {
+  var user = six_by_the_wall()
+  for key in ["m", "+", "\r"] {
+    user.press(key)
+    expect not user.screen.contains("Unseats") and not user.screen.contains("Unseated Bob")
+  }
+
+  expect user.app.plan.hall.pieces.values() == [round(3, 1, 9)]
+  expect squares_of(user.app.plan.value) == [(1, 0), (5, 0), (5, 2), (4, 3), (2, 3), (1, 2)]
+}
+
+test "a full round of eight is made seven, and only the two whose chairs go are affected" {
+  var user = seated_around(
+    round(3, 3),
+    "Ann Lee, Bob Lee, Cat Lee, Dan Lee, Eve Lee, Fay Lee, Gus Lee, Hal Lee",
+    [(2, 1), (4, 1), (5, 2), (5, 4), (4, 5), (2, 5), (1, 4), (1, 2)],
+  )
+  user.press("m-")
+  expect user.screen.contains("Makes one table with 7 chairs. Unseats Fay Lee.")
+  user.press("\r")
+  expect squares_of(user.app.plan.value)
+    == [(2, 1), (4, 1), (5, 2), (5, 4), (3, 5), none, (1, 4), (1, 2)]
+}
+
 // Two guests who are kept apart sit back to back.
 fn back_to_back(first: Str, second: Str, own_cm: plan.ApartCm? = none) -> User {
   var party = plan.Plan(hall_of([round(3, 3), round(8, 3)]))
