@@ -148,6 +148,17 @@ pub fn Plan.set_hall(edit self, take hall: Hall) {
     }
   }
 
+  // Resizing a round table where it stands moves nobody whose square still has one of its chairs.
+  claim every id, had in old @seats {
+    every chair, place in @hall.chairs {
+      if is_round_and_unmoved(old @hall, @hall, had.piece)
+          and chair.piece == had.piece
+          and place.square == (old @hall).chairs[had].square {
+        @seats.get(id) == chair
+      }
+    }
+  }
+
   // Making a piece smaller unseats none of its guests while its table has an empty chair.
   claim every id, had in old @seats {
     if is_made_smaller(old @hall, @hall, had.piece) {
@@ -314,6 +325,16 @@ spec fn are_stand_ins_taken(before: Hall, after: Hall, lost: ChairId, seats: Sea
       any _, taken in seats { taken == chair }
     }
   }
+}
+
+// It may have another number of chairs.
+spec fn is_round_and_unmoved(before: Hall, after: Hall, id: PieceId) -> Bool {
+  before.pieces.get(id) is some(was)
+    and after.pieces.get(id) is some(now)
+    and was.shape is :round(_)
+    and now.shape is :round(_)
+    and now.at == was.at
+    and now.heading == was.heading
 }
 
 spec fn is_made_smaller(before: Hall, after: Hall, id: PieceId) -> Bool {

@@ -178,6 +178,22 @@ fn filled(take hall: Hall, picks: [u8]) -> Plan {
   party
 }
 
+test "whatever the two sizes of a round table, a guest keeps their place if it has a chair" {
+  was = Piece { ..round(3, each(1, 3), each(4..13)), heading: each(grid.Direction.all) }
+  party = filled(hall_of([was]), [0])
+  for chairs in 4..13 {
+    for (east, south) in [(0, 0), (1, 0), (5, 2)] {
+      now = Piece { ..was, shape: :round(chairs) }.moved(:east, east).moved(:south, south)
+      var after = copy party
+      put(edit after, 1, now)
+      for id, had in party.seats {
+        square = party.hall.chairs[had].square.step(:east, east).step(:south, south)
+        if after.hall.chair_at(square) is some(chair) { expect after.occupant(chair) == id }
+      }
+    }
+  }
+}
+
 test "whichever piece is resized, moved or turned, everybody sits where the rules say" (
   sketches: [Sketch; 5],
   picks: [u8; 11],

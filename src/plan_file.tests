@@ -51,6 +51,39 @@ test "whatever was typed reads back the same" (typed: List<Details>, table_name:
   expect decode(encode(party)) == party
 }
 
+// The squares around a round piece at (3, 3) that heads east, going clockwise.
+const ring: [(Int, Int); 12] = [
+  (2, 1),
+  (3, 1),
+  (4, 1),
+  (5, 2),
+  (5, 3),
+  (5, 4),
+  (4, 5),
+  (3, 5),
+  (2, 5),
+  (1, 4),
+  (1, 3),
+  (1, 2),
+]
+
+test "a saved seat at a round piece counts its chairs clockwise, as it always has" {
+  (size, turns) = (each(4..13), each(0..4))
+  var top = round(3, 3, size), squares = ring.map(((x, y)) => Square { x, y })
+  for _ in 0..turns {
+    top = top.turned(top.at)
+    squares = squares.map(square => square.turned(top.at))
+  }
+
+  var party = plan_in(hall_of([top]))
+  for number, chair in squares.filter_map(square => party.hall.chair_at(square)) {
+    party.seat(ann, chair)
+    saved = encode(party)
+    expect saved.replace("\n", "").replace(" ", "").contains(`"slot":` + "{number}}")
+    expect decode(saved) == party
+  }
+}
+
 test "a file that breaks a rule is refused" {
   (before, after, reason) = each(
     (`"slot":1`, `"slot":0`, "Cat Moss is in a chair that's missing or taken"),
