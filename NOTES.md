@@ -23,6 +23,7 @@ None.
 11. `f` seats each party whole at one table, or else its report names every one of them, and nobody
     who is seated.
 12. Setting a pair's distance moves nobody, and changes no other pair.
+13. Resizing a round table, with no move or turn, moves nobody whose square still has one of its chairs.
 
 ## Other rules
 - The floor is a grid of 60 cm squares, and each chair stands on one, so the distance that's judged is
@@ -33,8 +34,9 @@ None.
 - A chair is left out where a wall or a table is in its way. If two want one square, the older
   table's stays, even if a guest of another table sat there. That guest is unseated, after the
   warning. Chairs come back, empty, when there's room again.
-- Guests go along with a table that's moved or turned. Making one smaller drops its last chairs.
-  The status line says who will be unseated before a table is put down.
+- Guests go along with a table that's moved or turned. When a round one is resized, each guest keeps
+  their place around it, if that still has a chair. Shortening a long one drops its last chairs. The
+  status line says who will be unseated before a table is put down.
 - The status line names one or two guests. It counts three or more without naming them, as in
   "Unseats 4 guests".
 - A guest whose chair is left out or dropped takes an empty chair of the same table, if there's one

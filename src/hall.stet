@@ -27,7 +27,8 @@ pub type Hall {
     every _, piece in @pieces { not piece.top().has(chair.square) }
   }
   claim are_apart(@chairs)
-  // Each chair is in the place that its id names, and every place with room has a chair on it.
+  // Each chair is in the place that its id names, and every place in use has a chair if there's
+  // room.
   claim are_in_place(@chairs, @pieces)
   claim every _, piece in @pieces {
     is_furnished(piece, @chairs, floor_of(@width, @depth), @pieces)
@@ -44,7 +45,9 @@ spec fn are_apart(chairs: Map<ChairId, Place>) -> Bool {
 
 spec fn are_in_place(chairs: Map<ChairId, Place>, pieces: Pieces) -> Bool {
   every id, chair in chairs {
-    pieces.get(id.piece) is some(piece) and piece.places().get(id.slot) == chair
+    pieces.get(id.piece) is some(piece)
+      and piece.uses(id.slot)
+      and piece.places().get(id.slot) == chair
   }
 }
 
@@ -54,8 +57,8 @@ spec fn is_furnished(
   floor: Area,
   pieces: Pieces,
 ) -> Bool {
-  every place in piece.places() {
-    if has_room(floor, pieces, place.square) {
+  every slot, place in piece.places() {
+    if piece.uses(slot) and has_room(floor, pieces, place.square) {
       any _, chair in chairs { chair.square == place.square }
     }
   }
@@ -105,8 +108,8 @@ fn floor_of(width: Side, depth: Side) -> Area {
   Area { left: 0, top: 0, right: width - 1, bottom: depth - 1 }
 }
 
-// Puts a chair in every place that has room for one. That leaves none where two pieces meet. If two
-// places are on one square, as in the inside corner of an L, the older piece gets the chair.
+// Puts a chair in every place that's in use and has room. That leaves none where two pieces meet.
+// If two places are on one square, as in the inside corner of an L, the older piece gets the chair.
 fn set_chairs(floor: Area, pieces: Pieces) -> Map<ChairId, Place> {
   claim every _, chair in result { floor.has(chair.square) }
   claim every _, chair in result {
@@ -123,8 +126,9 @@ fn set_chairs(floor: Area, pieces: Pieces) -> Map<ChairId, Place> {
     invariant are_squares_of(taken, chairs)
     invariant every chair, _ in chairs { not _rest.has(chair.piece) }
     invariant every done, earlier in pieces {
-      _rest.has(done) or every place in earlier.places() {
-        taken.has(place.square) or not has_room(floor, pieces, place.square)
+      _rest.has(done) or every slot, place in earlier.places() {
+        taken.has(place.square)
+          or not (earlier.uses(slot) and has_room(floor, pieces, place.square))
       }
     }
 
@@ -138,9 +142,11 @@ fn set_chairs(floor: Area, pieces: Pieces) -> Map<ChairId, Place> {
 
       invariant every square in taken_before { taken.has(square) }
       invariant every done in 0..slot {
-        taken.has(places[done].square) or not has_room(floor, pieces, places[done].square)
+        taken.has(places[done].square)
+          or not (piece.uses(done) and has_room(floor, pieces, places[done].square))
       }
 
+      if not piece.uses(slot) { continue }
       is_clear = floor.has(place.square) and not tops.any(top => top.has(place.square))
       if is_clear and taken.add(place.square) { chairs[ChairId { piece: id, slot }] = place }
     }

@@ -59,7 +59,8 @@ pub fn Piece.top(self) -> Area {
 }
 
 // A place's position in this list is its *slot*, which is what a guest is seated in. Moving or
-// turning a piece keeps every slot, and resizing it adds or drops only the last ones.
+// turning a piece keeps every slot, and resizing a long one adds or drops only the last ones. A
+// round one has the same twelve at any size, and its size says which of them it uses.
 pub fn Piece.places(self) -> List<Place> {
   // A long piece has a place on every square along its edges, and each place faces it.
   claim every square: Square {
@@ -75,7 +76,7 @@ pub fn Piece.places(self) -> List<Place> {
   }
 
   match @shape {
-    :round(chairs) => @round_places(chairs)
+    :round(_) => List.filled_by(12, slot => @round_place(slot))
     :long(length) => {
       places = List.filled_by(2 * length + 2, slot => @long_place(length, slot))
       prove every square: Square {
@@ -112,11 +113,23 @@ spec fn slot_on(piece: Piece, length: Int, square: Square) -> Int {
   }
 }
 
-pub fn Piece.place_count(self) -> Size {
-  claim result == @places().size
+// Whether that slot has a chair when there's room for one.
+pub fn Piece.uses(self, slot: Size) -> Bool {
+  claim if @shape is :long(_) { result == (slot < @places().size) }
 
   match @shape {
-    :round(chairs) => @round_places(chairs).size
+    :round(chairs) => ring(chairs).get(slot) == 'o'
+    :long(length) => slot < 2 * length + 2
+  }
+}
+
+pub fn Piece.used_slots(self) -> List<Size> {
+  List<Size>.filled_by(@places().size, slot => slot).filter(slot => @uses(slot))
+}
+
+pub fn Piece.place_count(self) -> Size {
+  match @shape {
+    :round(chairs) => chairs
     :long(length) => 2 * length + 2
   }
 }
@@ -126,24 +139,16 @@ pub fn Piece.place(self, slot: Size) -> Place? {
   claim result == @places().get(slot)
 
   match @shape {
-    :round(chairs) => @round_places(chairs).get(slot)
+    :round(_) => if slot < 12 { @round_place(slot) } else { none }
     :long(length) => if slot < 2 * length + 2 { @long_place(length, slot) } else { none }
   }
 }
 
-fn Piece.round_places(self, chairs: RoundChairs) -> List<Place> {
-  var places = List<Place>(), along = @heading
-  for side in ring(chairs).bytes.chunks(3) {
-    facing = along.turned()
-    for offset, mark in side {
-      square = @at.step(facing, -2).step(along, offset - 1)
-      if mark == 'o' { places.push(Place { square, facing }) }
-    }
-
-    along = facing
-  }
-
-  places
+// There are three places on each side, going clockwise.
+fn Piece.round_place(self, slot: Size) -> Place {
+  along = [@heading, @heading.turned(), @heading.opposite(), @heading.opposite().turned()][slot / 3]
+  facing = along.turned()
+  Place { square: @at.step(facing, -2).step(along, slot % 3 - 1), facing }
 }
 
 // The two ends come first, and then a pair of places for each square of the top.

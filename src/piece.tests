@@ -5,15 +5,15 @@ fn any_piece(size: Int, heading: Direction) -> Piece {
 
 test "a round piece has the chairs that were asked for" {
   chairs = each(4..13)
-  expect any_piece(chairs, each(Direction.all)).places().size == chairs
+  expect any_piece(chairs, each(Direction.all)).used_slots().size == chairs
 }
 
 test "a round piece's chairs are spread as evenly as the grid allows" {
   chairs = each(4..13)
   ring_places = any_piece(12, :east).places()
-  positions = any_piece(chairs, :east)
-    .places()
-    .map(place => ring_places.find(place) else panic("it's off the ring"))
+  piece = any_piece(chairs, :east)
+  expect piece.places() == ring_places
+  positions = piece.used_slots()
   for index, position in positions {
     gap = (positions[(index + 1) % chairs] - position).floor_mod(12)
     expect 12 / chairs <= gap <= 12.ceil_div(chairs)

@@ -340,7 +340,7 @@ spec fn is_round_and_unmoved(before: Hall, after: Hall, id: PieceId) -> Bool {
 spec fn is_made_smaller(before: Hall, after: Hall, id: PieceId) -> Bool {
   before.pieces.get(id) is some(was)
     and after.pieces.get(id) is some(now)
-    and now.places().size < was.places().size
+    and now.place_count() < was.place_count()
 }
 
 // Whether every chair is taken at the table that this chair's piece is part of.

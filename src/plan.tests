@@ -91,7 +91,6 @@ test "a guest isn't handed to another table whose chair takes their square" {
 test "a round table's last guest stays if a smaller one has an empty chair on their square" {
   var party = plan_in(hall_of([round(3, 3, 9)]))
   seat_at(edit party, ann, 1, 2)
-  expect party.seats[ann].slot == 8
   put(edit party, 1, round(3, 3, 8))
   expect party.place_of(ann)?.square == Square { x: 1, y: 2 }
 }

@@ -30,7 +30,10 @@ data SavedPiece {
 }
 
 data SavedGuest { details: Details, seat: SavedSeat? = none }
+
+// Here `slot` counts only the slots that the piece uses, so a round of eight has 0 to 7.
 data SavedSeat { piece: Size, slot: Size }
+
 data SavedDistance { pair: (Size, Size), apart_cm: ApartCm }
 
 Saved is Json { is_saved = true }
@@ -40,6 +43,7 @@ pub data Damaged { reason: Text }
 pub fn encode(party: Plan) -> Text {
   piece_position = positions(party.hall.pieces.keys())
   guest_position = positions(party.guests.keys())
+  slot_positions = party.hall.pieces.map((_, each_piece) => positions(each_piece.used_slots()))
   saved = Saved {
     width: party.hall.width,
     depth: party.hall.depth,
@@ -47,8 +51,10 @@ pub fn encode(party: Plan) -> Text {
     pieces: party.hall.pieces.map((_, each_piece) => saved_piece(each_piece)),
     guests: party.guests.map((id, person) => SavedGuest {
       details: person.details,
-      seat: party.seats.get(id)
-        .map(chair => SavedSeat { piece: piece_position[chair.piece], slot: chair.slot }),
+      seat: party.seats.get(id).map(chair => {
+        position = piece_position[chair.piece]
+        SavedSeat { piece: position, slot: slot_positions[position][chair.slot] }
+      }),
     }),
     keep_apart: party.feuds.map(feud => (guest_position[feud.first], guest_position[feud.second])),
     own_distances: party.feuds.filter_map(feud => SavedDistance {
@@ -105,16 +111,18 @@ fn rebuild(saved: Saved) -> Plan {
 
   var party = Plan(Hall(saved.width, saved.depth, pieces))
   party.set_apart_cm(saved.apart_cm)
+  used_slots = party.hall.pieces.map((_, each_piece) => each_piece.used_slots())
   for position, from in saved.guests {
     id = GuestId(position + 1)
     party.put_guest(id, Guest(told_apart(party, from.details, saved.guests[..position])))
     seat = from.seat else continue
-    chair = ChairId { piece: PieceId(seat.piece + 1), slot: seat.slot }
-    if not party.hall.chairs.has(chair) or party.occupant(chair) is not none {
+    used_slot = used_slots.get(seat.piece)?.get(seat.slot)
+    named = used_slot.map(slot => ChairId { piece: PieceId(seat.piece + 1), slot })
+    if named is some(chair) and party.hall.chairs.has(chair) and party.occupant(chair) is none {
+      party.seat(id, chair)
+    } else {
       fail Damaged { reason: "{party.guests[id].name()} is in a chair that's missing or taken." }
     }
-
-    party.seat(id, chair)
   }
 
   for (a, b) in saved.keep_apart {

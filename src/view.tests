@@ -731,11 +731,11 @@ test "a round of eight with three guests goes down to six, and unseats nobody" {
 test "a table that's too small unseats only those who come last on the printed list" {
   var user = User(lees_at([(2, 1), (1, 4), (1, 2), (4, 1), (5, 2)]))
   user.press("m----")
-  expect user.screen.contains("Makes one table with 4 chairs. Unseats Cat Lee.")
+  expect user.screen.contains("Makes one table with 4 chairs. Unseats Eve Lee.")
   expect_chairs_shown(user)
   user.press("\r")
-  expect user.screen.contains("Unseated Cat Lee.") and user.app.plan.unseated() == [cat]
-  expect squares_of(user.app.plan.value) == [(3, 1), (1, 3), none, (5, 3), (3, 5)]
+  expect user.screen.contains("Unseated Eve Lee.") and user.app.plan.unseated().size == 1
+  expect squares_of(user.app.plan.value) == [(3, 1), (1, 3), (3, 5), (5, 3), none]
 }
 
 test "a warning follows a guest to their new chair at a smaller table" {
