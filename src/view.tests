@@ -797,6 +797,35 @@ test "a full round of eight is made seven, and only the two whose chairs go are 
     == [(2, 1), (4, 1), (5, 2), (5, 4), (3, 5), none, (1, 4), (1, 2)]
 }
 
+test "a round table by a wall is turned, and those who'd be in the wall take the empty chairs" {
+  var user = six_by_the_wall()
+  user.press("mt")
+  expect not user.screen.contains("Unseats")
+  expect_chairs_shown(user)
+  user.press("\r")
+  expect squares_of(user.app.plan.value) == [(5, 0), (4, 3), (2, 3), (1, 2), (1, 0), (5, 2)]
+}
+
+test "a full round of ten is made eleven, and the guest whose chair goes takes a new one" {
+  squares = [(3, 5), (2, 1), (3, 1), (4, 1), (5, 2), (5, 4), (4, 5), (2, 5), (1, 4), (1, 2)]
+  names = "ABCDEFGHIJ".char_list().map(letter => "{letter} Lee").join(",")
+  var user = seated_around(round(3, 3, 10), names, squares)
+  before = squares_of(user.app.plan.value)
+  user.press("m+\r")
+  after = squares_of(user.app.plan.value)
+  expect after[0] == (1, 3) and after[1..] == before[1..]
+}
+
+test "a long table is lengthened up to a wall, and the guest at its end moves to its side" {
+  var user = seated_around(long(21, 2), "Ann Lee", [(24, 2)])
+  before = user.app.plan.value
+  user.press("m+\r")
+  expect user.app.plan.hall.pieces.values() == [long(21, 2, 4)]
+  expect squares_of(user.app.plan.value) == [(24, 1)]
+  user.press("z")
+  expect user.app.plan.value == before
+}
+
 // Two guests who are kept apart sit back to back.
 fn back_to_back(first: Str, second: Str, own_cm: plan.ApartCm? = none) -> User {
   var party = plan.Plan(hall_of([round(3, 3), round(8, 3)]))
