@@ -159,9 +159,9 @@ pub fn Plan.set_hall(edit self, take hall: Hall) {
     }
   }
 
-  // Making a piece smaller unseats none of its guests while its table has an empty chair.
+  // Resizing or turning a piece unseats none of its guests while its table has an empty chair.
   claim every id, had in old @seats {
-    if is_made_smaller(old @hall, @hall, had.piece) {
+    if is_resized_or_turned(old @hall, @hall, had.piece) {
       @seats.has(id) or is_table_full(@hall, had, @seats)
     }
   }
@@ -335,6 +335,12 @@ spec fn is_round_and_unmoved(before: Hall, after: Hall, id: PieceId) -> Bool {
     and now.shape is :round(_)
     and now.at == was.at
     and now.heading == was.heading
+}
+
+spec fn is_resized_or_turned(before: Hall, after: Hall, id: PieceId) -> Bool {
+  before.pieces.get(id) is some(was)
+    and after.pieces.get(id) is some(now)
+    and (now.shape != was.shape or now.heading != was.heading)
 }
 
 spec fn is_made_smaller(before: Hall, after: Hall, id: PieceId) -> Bool {

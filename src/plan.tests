@@ -123,8 +123,8 @@ test "a shorter piece's guest takes the nearest empty chair of the whole joined 
   expect party.place_of(ann)?.square == Square { x: 1, y: 0 }
 }
 
-// Where everybody sits after one piece is changed, worked out slowly from the rules.
-fn seats_by_hand(party: Plan, after: Hall, changed: PieceId, is_smaller: Bool) -> Seats {
+// Where everybody sits after a change, worked out slowly from the rules.
+fn seats_by_hand(party: Plan, after: Hall, resized_or_turned: [PieceId]) -> Seats {
   var seats = party.seats.filter((_, chair) => after.chairs.has(chair))
   for id, had in party.seats {
     for square in [after.square_for(had), party.hall.chairs[had].square] {
@@ -135,20 +135,20 @@ fn seats_by_hand(party: Plan, after: Hall, changed: PieceId, is_smaller: Bool) -
     }
   }
 
-  if not is_smaller { return seats }
+  if resized_or_turned.is_empty() { return seats }
   for line in printouts.text(party, :guests).lines()[2..] {
     id = party.guests.keys()
         .first_where(each_id => line.starts_with(party.guests[each_id].listed_name()))
       else panic("a stranger is on the list")
     had = party.seats.get(id) else continue
-    if had.piece != changed or seats.has(id) { continue }
+    if not resized_or_turned.has(had.piece) or seats.has(id) { continue }
 
     // Going over the floor like a page finds the upper of two chairs first, and then the left.
     var best: (Int, ChairId)? = none
     for y in 0..after.depth {
       for x in 0..after.width {
         chair = after.chair_at(Square { x, y }) else continue
-        if seats.values().has(chair) or not after.tables.are_joined(changed, chair.piece) {
+        if seats.values().has(chair) or not after.tables.are_joined(had.piece, chair.piece) {
           continue
         }
 
@@ -204,10 +204,32 @@ test "whichever piece is resized, moved or turned, everybody sits where the rule
   for id, was in party.hall.pieces {
     for change in [0, 1, -1, -2 - shrinking % 4] {
       resized = was.resized(change) else continue
-      for now in [resized, resized.moved(direction, 1), resized.turned(was.at)] {
+      turned = resized.turned(was.at)
+      for (now, is_turned) in [
+        (resized, false),
+        (resized.moved(direction, 1), false),
+        (turned, true),
+        (turned.turned(was.at), true),
+      ] {
         after = party.hall.with_pieces(Map.of_pairs([(id, now)])) catch _ { continue }
-        expect party.seats_in(after) == seats_by_hand(party, after, id, change < 0)
+        pieces: List<PieceId> = if change != 0 or is_turned { [id] } else { [] }
+        expect party.seats_in(after) == seats_by_hand(party, after, pieces)
       }
+    }
+  }
+}
+
+test "whichever joined table is turned as one, everybody sits where the rules say" (
+  sketches: [Sketch; 8],
+  picks: [u8; 11],
+) {
+  set_time_limit(120s)
+  party = filled(sketched_hall(sketches.map(sketch => Sketch { ..sketch, is_round: false })), picks)
+  for joined in party.hall.tables.all {
+    for pivot in joined.pieces.map(id => party.hall.pieces[id].at) {
+      turned = Map.of(joined.pieces, id => (id, party.hall.pieces[id].turned(pivot)))
+      after = party.hall.with_pieces(turned) catch _ { continue }
+      expect party.seats_in(after) == seats_by_hand(party, after, joined.pieces)
     }
   }
 }
