@@ -17,7 +17,7 @@ None.
    overwritten.
 7. Reading a list into a plan that has guests changes nothing that its report doesn't name, and
    reports no change that it didn't make.
-8. Making a piece smaller unseats none of its guests while its table still has an empty chair.
+8. Resizing or turning a piece unseats none of its guests while its table still has an empty chair.
 9. `f` never moves or unseats anybody, and seats nobody at a reserved table.
 10. `f` never adds a warning.
 11. `f` seats each party whole at one table, or else its report names every one of them, and nobody
@@ -42,10 +42,10 @@ None.
 - A guest whose chair is left out or dropped takes an empty chair of the same table, if there's one
   where theirs would have stood, or else where they sat. A table counts as the same if it was joined
   to theirs before the change, or is after it.
-- If a piece is put down smaller, each of its guests who still has no chair takes an empty one of the
-  table that it's now part of: the nearest to the square where they sat, and on a tie the upper, then
-  the left. They choose in the order of the printed list. The hall shows this before Enter, and the
-  warnings change once the piece is down.
+- If a piece is put down at another size or facing another way, each of its guests who still has no
+  chair takes an empty one of the table that it's now part of: the nearest to the square where they
+  sat, and on a tie the upper, then the left. They choose in the order of the printed list. The hall
+  shows this before Enter, and the warnings change once the piece is down. A move alone doesn't do this.
 - Tables are numbered from 1 with no gaps, oldest first, so a join or a deletion renumbers the later
   ones. A joined table has the name of its oldest named piece.
 - `R` reserves or frees all of a table's pieces, and each keeps that wherever it goes. A table is

@@ -127,13 +127,6 @@ pub fn Piece.used_slots(self) -> List<Size> {
   List<Size>.filled_by(@places().size, slot => slot).filter(slot => @uses(slot))
 }
 
-pub fn Piece.place_count(self) -> Size {
-  match @shape {
-    :round(chairs) => chairs
-    :long(length) => 2 * length + 2
-  }
-}
-
 // One of the places, without making the whole list for a long piece.
 pub fn Piece.place(self, slot: Size) -> Place? {
   claim result == @places().get(slot)

@@ -170,24 +170,23 @@ pub fn Plan.set_hall(edit self, take hall: Hall) {
   @hall = Frozen.of(hall)
 }
 
-// Who would sit where after a change to the furniture. If a piece was made smaller, its guests who
-// lost their seats choose among the table's empty chairs, in the order of the printed list.
+// Who would sit where after a change to the furniture. If a piece was resized or turned, its guests
+// who lost their seats choose among the table's empty chairs, in the order of the printed list.
 pub fn Plan.seats_in(self, changed: Hall) -> Seats {
   claim every id, chair in @seats_kept_in(changed) { result.get(id) == chair }
 
-  // Anybody else who has a seat is from a smaller piece, and is at its table. Nobody shares a
-  // chair.
+  // Anybody else who has a seat is from such a piece, and is at its table. Nobody shares a chair.
   claim every id, chair in result {
     @seats.get(id) is some(had)
       and changed.chairs.has(chair)
       and (@seats_kept_in(changed).has(id)
-        or (is_made_smaller(@hall, changed, had.piece)
+        or (is_resized_or_turned(@hall, changed, had.piece)
           and lists_both(changed.tables.all, had, chair)))
   }
 
   claim are_unshared(result)
   claim every id, had in @seats {
-    if is_made_smaller(@hall, changed, had.piece) {
+    if is_resized_or_turned(@hall, changed, had.piece) {
       result.has(id) or is_table_full(changed, had, result)
     }
   }
@@ -195,11 +194,12 @@ pub fn Plan.seats_in(self, changed: Hall) -> Seats {
   var seats = @seats_kept_in(changed)
   displaced = @seats.filter(
     (id, had) => not seats.has(id)
+      and @hall.pieces.get(had.piece) is some(was)
       and changed.pieces.get(had.piece) is some(now)
-      and now.place_count() < @hall.pieces[had.piece].place_count()
+      and (now.shape, now.heading) != (was.shape, was.heading)
   )
   prove every id, had in @seats {
-    if is_made_smaller(@hall, changed, had.piece) { seats.has(id) or displaced.get(id) == had }
+    if is_resized_or_turned(@hall, changed, had.piece) { seats.has(id) or displaced.get(id) == had }
   }
 
   if displaced.is_empty() { return seats }
@@ -341,12 +341,6 @@ spec fn is_resized_or_turned(before: Hall, after: Hall, id: PieceId) -> Bool {
   before.pieces.get(id) is some(was)
     and after.pieces.get(id) is some(now)
     and (now.shape != was.shape or now.heading != was.heading)
-}
-
-spec fn is_made_smaller(before: Hall, after: Hall, id: PieceId) -> Bool {
-  before.pieces.get(id) is some(was)
-    and after.pieces.get(id) is some(now)
-    and now.place_count() < was.place_count()
 }
 
 // Whether every chair is taken at the table that this chair's piece is part of.
