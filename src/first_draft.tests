@@ -57,6 +57,24 @@ test "a guest sits beside their household, even around the end of the table's or
   expect squares_after(before) == [(1, 2), (1, 4), (2, 1)]
 }
 
+test "at a long table along a wall, a guest sits near their household and not at the far end" {
+  var before = invited([long(3, 0, 12)], "Ann Lee, Bob Lee")
+  seat_at(edit before, ann, 2, 0)
+  expect squares_after(before) == [(2, 0), (3, 1)]
+
+  for (name, x) in [("Gus", 3), ("Hal", 4)] {
+    samples.add_guest(edit before, name, "Orr")
+    seat_at(edit before, named(before, name), x, 1)
+  }
+
+  expect squares_after(before) == [(2, 0), (5, 1), (3, 1), (4, 1)]
+}
+
+test "at a round table by a wall, a couple isn't put on opposite sides" {
+  expect squares_after(invited([round(3, 1)], "Ann Lee, Bob Lee")) == [(5, 0), (5, 2)]
+  expect squares_after(invited([round(3, 3)], "Ann Lee, Bob Lee")) == [(1, 2), (2, 1)]
+}
+
 test "a foe at a reserved table is still kept apart from" {
   var before =
     invited([Piece { ..round(3, 3), is_reserved: true }, round(8, 3)], "Ann Lee, Dan Moss")
