@@ -146,6 +146,29 @@ fn stretch_by_hand(draft: Plan, around: [ChairId], id: GuestId) -> Int {
   shortest
 }
 
+// How far it is between two chairs. All distances up to 1.5 m count as equal.
+fn metres_between(draft: Plan, a: ChairId, b: ChairId) -> F64 {
+  (from, to) = (draft.hall.chairs[a].square, draft.hall.chairs[b].square)
+  max(1.5, 0.6 * F64((from.x - to.x).pow(2) + (from.y - to.y).pow(2)).sqrt())
+}
+
+// The farthest that one of the guest's household at this table is from the nearest other.
+fn gap_by_hand(draft: Plan, joined: Table, id: GuestId) -> F64 {
+  chairs = sitters(draft, joined)
+    .filter(other => are_kin(draft, id, other))
+    .map(other => draft.seats[other])
+  var greatest = 1.5
+  for chair in chairs {
+    nearest = chairs
+        .filter(other => other != chair)
+        .min_by(other => metres_between(draft, chair, other))
+      else continue
+    greatest = max(greatest, metres_between(draft, chair, nearest))
+  }
+
+  greatest
+}
+
 // The plan with the party at this table, from the best start.
 fn seated_by_hand(draft: Plan, joined: Table, party: [GuestId]) -> Plan? {
   around = draft.hall.chairs_around(joined)
@@ -163,7 +186,9 @@ fn seated_by_hand(draft: Plan, joined: Table, party: [GuestId]) -> Plan? {
     if keep_apart.warnings(trial) == keep_apart.warnings(draft) { trials.push(trial) }
   }
 
-  trials.min_by(trial => stretch_by_hand(trial, around, party[0]))
+  trials.min_by(
+    trial => (gap_by_hand(trial, joined, party[0]), stretch_by_hand(trial, around, party[0]))
+  )
 }
 
 // Seats the party, or says why it can't.
@@ -250,4 +275,33 @@ test "whatever the hall and the guests, everybody sits where the rules say" (
   set_time_limit(120s)
   before = drawn_plan(sketches, reserved, guests[..each(8, 20)], distance)
   expect seat_the_rest(before) == draft_by_hand(before)
+}
+
+test "whatever the table's shape, nobody is put far from their partner if a nearer chair is empty" (
+  sketches: [Sketch; 6],
+  picks: [Few; 7],
+) {
+  set_time_limit(120s)
+  var others = Plan(samples.sketched_hall(sketches))
+  for name in ["Ann", "Bob"] { samples.add_guest(edit others, name, "Lee", "Lees") }
+  var empty = List<ChairId>()
+  for index, chair in others.hall.chairs.keys() {
+    if picks[index % picks.size] % 2 == 0 {
+      empty.push(chair)
+    } else {
+      id = others.unused_guest_id()
+      samples.add_guest(edit others, "G{index}", "Orr")
+      others.seat(id, chair)
+    }
+  }
+
+  for hers in empty {
+    var before = copy others
+    before.seat(ann, hers)
+    after = seat_the_rest(before).seated
+    for chair in empty {
+      if chair == hers or not before.hall.tables.are_joined(hers.piece, chair.piece) { continue }
+      expect metres_between(after, hers, after.seats[bob]) <= metres_between(after, hers, chair)
+    }
+  }
 }
