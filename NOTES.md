@@ -108,8 +108,11 @@ others back. They still count for warnings.
   table go first. Then the larger go first, and ties go by their first guests in the printed list.
 - At a table, a party takes successive empty chairs in the order that Space visits them, wrapping
   around. Any empty chair can be the start, if they all fit and none would get a warning, even about
-  another of the party. The best start puts all of the household at that table in the shortest stretch
-  of chairs, which may wrap around too. On a tie it's the earliest.
+  another of the party.
+- Each member of the household at that table would be some distance from the nearest other member
+  there. The best start makes the greatest of those distances least. All up to 1.5 m count as equal,
+  and so does having no other member there. On a tie it's the one that puts them all in the shortest
+  stretch of chairs, which may wrap around too, and then the earliest.
 - A party with some of its household at tables may use only those. Among the tables with a start, it
   prefers one where somebody of its group sits, then the most empty chairs, then the lowest number. A
   seated guest counts by their own group, and having no group matches nobody.

@@ -2,7 +2,7 @@
 // Throughout, a table is one that isn't reserved, and is given as its chairs in the order that
 // Space visits them.
 import ./counting
-import ./grid { Square }
+import ./grid { Square, square_cm }
 import ./guest { Guest, GuestId }
 import ./hall { ChairId, Hall }
 import ./keep_apart { are_too_near }
@@ -289,7 +289,9 @@ fn best_chairs(
       and every feud in feuds { not would_warn(draft, party, chairs, feud) }
   }
 
-  var best: List<ChairId>? = none, shortest = around.size + 1
+  // The best start has the least gap, and then the shortest stretch.
+  var best: List<ChairId>? = none, best_rank = (Int.max_value(), 0)
+  squares = around.map(chair => draft.hall.chairs[chair].square)
   for start in 0..prospect.empty.size {
     invariant if best is some(chairs) {
       can_take(draft, party, chairs)
@@ -297,14 +299,18 @@ fn best_chairs(
     }
 
     positions = successive(prospect.empty, start, party.size)
-    length = stretch(copy prospect.household + positions, around.size)
-    if length >= shortest { continue }
+    var members = copy prospect.household + positions
+    members.sort()
+    length = stretch(members, around.size)
+    if (least_gap, length) >= best_rank { continue }  // This spares working out the gap.
+    rank = (widest_gap(members.map(position => squares[position])), length)
+    if rank >= best_rank { continue }
 
     chairs = positions.map(position => around[position])
     proof counting.picks_once(around, positions, chairs)
     prove can_take(draft, party, chairs)
     if feuds.any(feud => would_warn(draft, party, chairs, feud)) { continue }
-    (best, shortest) = (chairs, length)
+    (best, best_rank) = (chairs, rank)
   }
 
   best
@@ -324,10 +330,35 @@ fn successive(positions: [Size], start: Size, count: Size) -> List<Size> {
   }
 }
 
-// The fewest successive chairs that take in all these positions, which is the whole table but for
-// the widest gap between them.
-fn stretch(take positions: List<Size>, chair_count: Size) -> Int {
-  positions.sort()
+// A gap is a `distance_squared`. All distances up to 1.5 m count as equal.
+const least_gap = 150 * 150 / (square_cm * square_cm)
+
+// The farthest that one of these squares is from the nearest other, and never less than
+// `least_gap`.
+fn widest_gap(squares: [Square]) -> Int {
+  if squares.size < 2 { return least_gap }
+
+  var widest = least_gap
+  for index, square in squares {
+    // The squares go around a table, so a search outward from this one can nearly always stop soon.
+    var nearest = Int.max_value()
+    for step in 1..squares.size {
+      for other in [squares.get(index - step), squares.get(index + step)] {
+        nearest = min(nearest, square.distance_squared(other else continue))
+      }
+
+      if nearest <= widest { break }
+    }
+
+    widest = max(widest, nearest)
+  }
+
+  widest
+}
+
+// The fewest successive chairs that take in all these sorted positions, which is the whole table
+// but for the widest step between them.
+fn stretch(positions: [Size], chair_count: Size) -> Int {
   var widest_step = positions[0] + chair_count - positions[positions.size - 1]
   for index in 1..positions.size {
     widest_step = max(widest_step, positions[index] - positions[index - 1])

@@ -34,6 +34,11 @@ def guests(count, household_size):
     ]
 
 
+def scattered(guests, count):
+    """Seats the first of them along one side of the longest table, too far apart to be neighbors."""
+    return [{**guest, "seat": {"piece": 0, "slot": 2 + 8 * n}} for n, guest in enumerate(guests[:count])] + guests[count:]
+
+
 def read_until(keyboard, expected):
     screen = b""
     while expected not in screen:
@@ -72,6 +77,7 @@ def press_f(title, pieces, guests, feuds, seated, apart_cm=300):
 
 
 longest = [piece({"long": 1000}, 0, 1)]
+long_u = [piece({"long": 998}, 1, 1), piece({"long": 998}, 1, 7)] + [piece({"long": 1}, 1, y) for y in range(2, 7)]
 pairs = [(n, (n + 7 * step) % 500) for n in range(500) for step in range(1, 5)]
 against_one = [(0, n) for n in range(1, 500)]
 for case in [
@@ -81,6 +87,9 @@ for case in [
     ("500 singles who are too near anywhere", rounds(200), guests(500, 1), against_one, 1, 100_000),
     ("one household of 500", longest, guests(500, 500), pairs, 500, 100),
     ("one household of 500 with no start", longest, guests(500, 500), pairs[::4] + [(498, 499)], 0, 130),
+    ("250 couples at the longest U", long_u, guests(500, 2), pairs[1::4], 500),
+    ("one household of 500 with no start at that U", long_u, guests(500, 500), [(498, 499)], 0, 100_000),
+    ("one household of 500, half of it scattered", longest, scattered(guests(500, 500), 250), [], 500),
 ]:
     assert press_f(*case) < 1
 
