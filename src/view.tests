@@ -887,6 +887,48 @@ test "whatever the names and the width, a warning ends whole, and the longer nam
   }
 }
 
+fn User.status_at(edit self, columns: Size) -> Text {
+  @session.resize((columns, 24))
+  @press("")
+  @screen.lines()[22].trim()
+}
+
+// The guest is selected, and the cursor is on an empty chair of table 2 that's too near their foe.
+fn near_a_foe(name: Str, table_name: Str) -> User {
+  var party = plan.Plan(hall_of([round(3, 3), piece.Piece { ..round(9, 3), name: table_name }]))
+  samples.add_guest(edit party, name, "")
+  samples.add_guest(edit party, "Dan", "Moss")
+  seat_at(edit party, bob, 7, 2)
+  party.set_feud(ann, bob, true)
+  var user = User(party)
+  user.move_to(7, 4)
+  user
+}
+
+// One long table is carried up to another, with two guests in the way.
+fn before_a_join(first: Str, second: Str) -> User {
+  var party = plan.Plan(hall_of([long(3, 3), long(8, 3)]))
+  for name in [first, second] { samples.add_guest(edit party, name, "") }
+  seat_at(edit party, ann, 6, 3)
+  seat_at(edit party, bob, 7, 3)
+  var user = User(party)
+  user.move_to(8, 3)
+  user.press("m" + left + left)
+  user
+}
+
+test "a table's long name doesn't cut off the caution on the status line" {
+  var user = near_a_foe("Ann Lee", "University friends")
+  expect user.status_at(80)
+    == "Table 2: University friends, empty… Enter seats Ann Lee here, too near somebody."
+}
+
+test "the status line names both of those whom a join will unseat" {
+  var user = before_a_join("Christopher Featherstonehaugh", "Margaret Thompson")
+  expect user.status_at(80)
+    == "Joins into one tab… Unseats Christopher Featherstonehaugh and Margaret Thompson."
+}
+
 fn User.report(self) -> List<Text> {
   some(:report(_, lines)) = @app.dialog else return []
   for line in lines.value { expect @screen.contains(line) }
