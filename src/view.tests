@@ -887,10 +887,12 @@ test "whatever the names and the width, a warning ends whole, and the longer nam
   }
 }
 
+// With no warnings, it's just below the hall.
 fn User.status_at(edit self, columns: Size) -> Text {
   @session.resize((columns, 24))
   @press("")
-  @screen.lines()[22].trim()
+  lines = @screen.lines()
+  lines[1 + (lines.find_where(line => line.starts_with("╰")) else panic("there's no hall"))].trim()
 }
 
 // The guest is selected, and the cursor is on an empty chair of table 2 that's too near their foe.
@@ -927,6 +929,48 @@ test "the status line names both of those whom a join will unseat" {
   var user = before_a_join("Christopher Featherstonehaugh", "Margaret Thompson")
   expect user.status_at(80)
     == "Joins into one tab… Unseats Christopher Featherstonehaugh and Margaret Thompson."
+}
+
+test "whatever the names and the width, the status line ends with what Enter would do" (
+  lengths: [NameLength; 2],
+  extra_columns: samples.Few,
+) {
+  set_time_limit(120s)
+  columns = each(44, 80, 120) + extra_columns
+  (letter, slack) = each(("b", 0), ("李", 1))
+  (first, second) = (letter.repeat(lengths[0]), "a".repeat(lengths[1]))
+  is_join = each(true, false)
+  var user = if is_join { before_a_join(first, second) } else { near_a_foe(first, second) }
+  (lead, opening, ending): (Text, Str, Str) = if is_join {
+    ("Joins into one table with 14 chairs.", "Unseats ", ".")
+  } else {
+    ("Table 2: {second}, empty chair.", "Enter seats ", " here, too near somebody.")
+  }
+
+  names: List<Text> = if is_join { [first, second] } else { [first] }
+  sentence = "{opening}{names.join(" and ")}{ending}"
+  line = user.status_at(columns)
+  spare = columns - unicode.display_width(sentence)
+  if spare > lead.size {
+    expect line == "{lead} {sentence}"
+  } else if spare >= 3 {
+    expect line == "{lead[..spare - 2]}… {sentence}"
+  } else if spare >= 0 {
+    expect line == sentence
+  } else {
+    listed = line.strip_prefix(opening)?.strip_suffix(ending) else panic("{line} is cut")
+    shown = listed.split_text(" and ").map(name => Text(name))
+    expect shown.size == names.size and unicode.display_width(line) >= columns - slack
+    for index, name in names {
+      if shown[index] == name { continue }
+      start = shown[index].strip_suffix("…") else panic("{line} isn't marked as cut")
+      expect not start.is_empty() and name.starts_with(start)
+
+      // The longer name gives way first.
+      width = unicode.display_width(shown[index])
+      expect shown.all(other => width + 1 + 2 * slack >= unicode.display_width(other))
+    }
+  }
 }
 
 fn User.report(self) -> List<Text> {
