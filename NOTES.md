@@ -39,6 +39,9 @@ None.
   status line says who will be unseated before a table is put down.
 - The status line names one or two guests. It counts three or more without naming them, as in
   "Unseats 4 guests".
+- If the status line is too wide, the sentence that begins "Enter seats" or "Unseats" is kept whole.
+  What comes before it is shortened with …, or left out if there's no room for a letter of it. If that
+  sentence alone is too wide, its names are shortened as in a warning.
 - A guest whose chair is left out or dropped takes an empty chair of the same table, if there's one
   where theirs would have stood, or else where they sat. A table counts as the same if it was joined
   to theirs before the change, or is after it.

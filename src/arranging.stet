@@ -1,10 +1,11 @@
 // Placing, moving and deleting tables.
 part of app
 
+import unicode
 import ./guest { GuestId }
 import ./hall { Pieces, Side }
 
-import ./words { tidy }
+import ./words { shortened, tidy }
 import ./piece { Piece, Shape }
 import ./tables { Table }
 
@@ -126,4 +127,16 @@ pub fn App.unseated_by(self, changed: Hall) -> List<GuestId> {
 pub fn App.names(self, ids: [GuestId]) -> Text {
   if ids.size > 2 { return "{ids.size} guests" }
   ids.map(id => @plan.guests[id].name()).join(" and ")
+}
+
+// The same, with the names shortened if they're wider than that.
+pub fn App.names_within(self, ids: [GuestId], columns: Int) -> Text {
+  match ids {
+    [id] => unicode.truncate(@names([id]), columns)
+    [first, second] => {
+      (a, b) = shortened(@names([first]), @names([second]), columns - " and ".size)
+      "{a} and {b}"
+    }
+    else => @names(ids)
+  }
 }

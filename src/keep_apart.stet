@@ -5,6 +5,7 @@ import ./grid { Square, square_cm }
 import ./guest { GuestId }
 import ./piece { Place }
 import ./plan { ApartCm, Feud, Plan }
+import ./words { shortened }
 
 pub fn is_too_near(a: Square, b: Square, apart_cm: Int) -> Bool {
   // By Pythagoras, from the middle of one chair to the middle of the other.
@@ -98,15 +99,6 @@ pub fn describe(party: Plan, feud: Feud, columns: Int) -> Text {
 
   // On a screen that's too narrow even without the names, their own distance is the last to go.
   unicode.truncate("{a} and {b}{placing}", columns - keep.size) + keep
-}
-
-// Fits two names in that many columns. The longer gives way first, and then they share the room.
-fn shortened(a: Str, b: Str, columns: Int) -> (Text, Text) {
-  is_a_shorter = unicode.display_width(a) <= unicode.display_width(b)
-  shorter = unicode.truncate(if is_a_shorter { a } else { b }, columns.ceil_div(2))
-  longer =
-    unicode.truncate(if is_a_shorter { b } else { a }, columns - unicode.display_width(shorter))
-  if is_a_shorter { (shorter, longer) } else { (longer, shorter) }
 }
 
 type Bearing = ahead | behind | aside

@@ -1,4 +1,5 @@
 // What the screen shows, and what each key does.
+import unicode
 import extra/term_ui as ui
 import extra/tui { Key, Style }
 import ./app { App }
@@ -129,16 +130,24 @@ fn status_line(state: App) {
     })
   }
 
-  if not state.notice.is_empty() {
-    return ui.label(state.notice, style: Style { color: :yellow })
-  }
-
-  ui.label(
-    if state.carry is some(carry) { carry_status(state, carry) } else { cursor_status(state) }
-  )
+  ui.with_size(height: :fixed(1), (columns, _) => {
+    if not state.notice.is_empty() {
+      ui.label(state.notice, style: Style { color: :yellow })
+    } else if state.carry is some(carry) {
+      ui.label(carry_status(state, carry, columns))
+    } else {
+      ui.label(cursor_status(state, columns))
+    }
+  })
 }
 
-fn cursor_status(state: App) -> Text {
+// The sentence about what Enter would do matters most, so what comes before it gives way.
+fn ending_with(sentence: Str, lead: Str, columns: Int) -> Text {
+  start = unicode.truncate(lead, columns - unicode.display_width(sentence) - " ".size)
+  if start is "" | "…" { sentence } else { "{start} {sentence}" }
+}
+
+fn cursor_status(state: App, columns: Int) -> Text {
   if state.plan.hall.pieces.is_empty() { return "Press r for a round table, or l for a long one." }
   joined = state.table_here()
     else return "{state.plan.seats.size} of {state.plan.guests.size} guests are seated, and there are {state.plan.hall.chairs.size} chairs."
@@ -151,23 +160,24 @@ fn cursor_status(state: App) -> Text {
 
   occupant = state.guest_here()
   who: Text = if occupant is some(id) { state.names([id]) } else { "empty chair" }
-  offer: Text = if state.selected() is some(id) and id != occupant {
+  lead = "{title}, {who}."
+  if state.selected() is some(id) and id != occupant {
     caution = if state.is_risky_here() { ", too near somebody" } else { "" }
-    " Enter seats {state.names([id])} here{caution}."
-  } else {
-    ""
+    name = state.names_within([id], columns - "Enter seats  here{caution}.".size)
+    return ending_with("Enter seats {name} here{caution}.", lead, columns)
   }
 
-  "{title}, {who}.{offer}"
+  lead
 }
 
 // Says what putting the pieces down would do.
-fn carry_status(state: App, carry: app.Carry) -> Text {
+fn carry_status(state: App, carry: app.Carry, columns: Int) -> Text {
   preview = state.plan.hall.with_pieces(carry.pieces) catch misfit { return misfit.message }
   joined = preview.tables.with_piece(carry.pieces.keys()[0])
   chairs = preview.chairs_around(joined).size.with_noun("chair", "chairs")
   verb = if joined.pieces.size > carry.pieces.size { "Joins into" } else { "Makes" }
+  lead = "{verb} one table with {chairs}."
   losers = state.unseated_by(preview)
-  warning = if losers.is_empty() { "" } else { " Unseats {state.names(losers)}." }
-  "{verb} one table with {chairs}.{warning}"
+  if losers.is_empty() { return lead }
+  ending_with("Unseats {state.names_within(losers, columns - "Unseats .".size)}.", lead, columns)
 }
