@@ -702,6 +702,27 @@ test "any apostrophe stands for any other, in a name, a household, a feud and a 
   expect state.search("o{theirs}neil") == [ann] and state.search("nana{ours}s") == [ann, bob]
 }
 
+fn with_mark_before_baker(mark: Str) -> User {
+  var state = App(plan.Plan(hall_of([])))
+  state.read_list("First name,Last name\nAnn,Adams\nBob,{mark}Baker\nCy,Cole\nZoe,Young\n")
+  User(state.plan.value)
+}
+
+test "an invisible mark doesn't put Baker after Young" {
+  user = with_mark_before_baker(each("\u{200b}", "\u{feff}"))
+  lines = printouts.text(user.app.plan.value, :guests).lines()[2..]
+  for index, name in ["Adams, Ann", "Baker, Bob", "Cole, Cy", "Young, Zoe"] {
+    expect lines[index].contains(name)
+  }
+}
+
+test "neither an invisible mark nor a stray space hides a guest from /" {
+  (typed, id) = each(("Bob Baker", bob), ("Cy Cole ", cat), (" Cy Cole", cat), ("Cy  Cole", cat))
+  var user = with_mark_before_baker(each("\u{200b}", "\u{feff}"))
+  user.press("/{typed}\r")
+  expect user.app.selected() == id and user.app.dialog is none
+}
+
 const lees: [Str; 5] = ["Ann", "Bob", "Cat", "Dan", "Eve"]
 
 // The Lees sit on these squares of a round of eight, and the cursor is on the table.
