@@ -723,6 +723,39 @@ test "neither an invisible mark nor a stray space hides a guest from /" {
   expect user.app.selected() == id and user.app.dialog is none
 }
 
+// The text with that put in at each place in turn.
+fn with_each_insertion(text: Str, extra: Str) -> List<Text> {
+  List.filled_by(text.size + 1, at => "{text[..at]}{extra}{text[at..]}")
+}
+
+test "wherever an invisible mark is, a guest is filed, found and drawn as they are without it" {
+  mark = each("\u{ad}", "\u{200b}", "\u{200c}", "\u{200d}", "\u{2060}", "\u{fe0f}", "\u{feff}")
+  others = invited([], "Zoe Young, Boz Baker, Boa Baker, Bob Bakers, Bob Bake, Ann Adams")
+  for row in with_each_insertion("Bob,Baker,Old Mill", mark) {
+    [first, last, household] = row.split(',').list() else panic("it has three cells")
+    var party = copy others
+    id = party.unused_guest_id()
+    samples.add_guest(edit party, first, last, household)
+    expect party.alphabetical().find(id) == 3
+    state = App(party)
+    for typed in ["Bob Baker", "Old Mill"] { expect state.search(typed).has(id) }
+    expect party.guests[id].initials().replace(mark, "") == "BB"
+  }
+}
+
+test "a search finds the same guests, whatever invisible marks and spare spaces are typed" {
+  state = App(invited([], "Ann Lee, Joann Leeson, Ann Moss, Lee Ann Orr, Cy Cole"))
+  (plain, count) = each(("Ann Lee", 2), ("Lee", 3), ("Cy Cole", 1), ("AnnLee", 0), ("", 5))
+  found = state.search(plain)
+  expect found.size == count
+
+  space = each(" ", "  ", "\u{a0}", " \u{200b} ")
+  spaced = [space + plain, plain + space, plain.replace(" ", space)]
+  for typed in spaced + with_each_insertion(plain, each("\u{ad}", "\u{200b}", "\u{feff}")) {
+    expect state.search(typed) == found
+  }
+}
+
 const lees: [Str; 5] = ["Ann", "Bob", "Cat", "Dan", "Eve"]
 
 // The Lees sit on these squares of a round of eight, and the cursor is on the table.
