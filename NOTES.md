@@ -64,6 +64,8 @@ None.
   list. A household is seated at one table, all or none, and those already seated stay where they are.
 - No two guests may have the same name. Case and invisible marks are ignored in names, households,
   meals and groups. There and in searches, the apostrophes ', ‘ and ’ are one.
+- The printed order, searches and a chair's initials ignore invisible marks too. A search also ignores
+  spaces at its ends, and takes several as one.
 - A guest may have a group, which stays on the form for the next guest. The printouts don't show it,
   and a search doesn't look at it. A plan from before there were groups and reservations opens with none.
 - If only such a mark or an apostrophe sets a saved guest's name apart, they open as, say, Ann Lee (3).

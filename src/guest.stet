@@ -1,7 +1,7 @@
 // One person on the guest list.
 import text_search
 import unicode
-import ./words { key_of, tidy }
+import ./words { key_of, tidy, visible }
 
 pub type GuestId = distinct Int
 
@@ -64,11 +64,11 @@ pub fn Guest.new(typed: Details) -> Guest {
   }
 }
 
-// Alphabetical order ignores case, accents, spaces and punctuation.
+// Alphabetical order ignores case, accents, spaces, punctuation and invisible marks.
 fn letters(name: Str) -> Text {
   unicode
     .split_where(
-      text_search.fold(name),
+      text_search.fold(visible(name)),
       char => char == ' ' or unicode.is_punctuation_or_symbol(char),
     )
     .join("")
@@ -80,9 +80,9 @@ pub fn Guest.name(self) -> Text { @details.name() }
 
 // As much of the initials as fits on a chair.
 pub fn Guest.initials(self) -> Text {
-  (first, last) = (@details.first_name, @details.last_name)
+  (first, last) = (visible(@details.first_name), visible(@details.last_name))
   short = if first.is_empty() or last.is_empty() {
-    @name()
+    first + last
   } else {
     unicode.first_graphemes(first, 1) + last
   }

@@ -4,6 +4,7 @@ part of app
 import text_search
 import ./guest { Details, Guest }
 import ./guest_csv
+import ./words { visible }
 
 // The unseated come first. Within each part, a household stays together.
 fn list_order(party: Plan) -> List<GuestId> {
@@ -106,11 +107,13 @@ pub fn App.set_own_cm(edit self, a: GuestId, b: GuestId, own_cm: ApartCm?) {
   @commit(next)
 }
 
-// The guests whose name or household has the query in it.
+// The guests whose name or household has the query in it, ignoring invisible marks and spare
+// spaces.
 pub fn App.search(self, query: Str) -> List<GuestId> {
+  wanted = visible(tidy(query))
   @listed.filter(id => {
     person = @plan.guests[id]
-    text_search.contains(person.name(), query)
-      or text_search.contains(person.details.household, query)
+    text_search.contains(visible(person.name()), wanted)
+      or text_search.contains(visible(person.details.household), wanted)
   })
 }

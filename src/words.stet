@@ -21,7 +21,8 @@ pub fn key_of(text: Str) -> Text {
   unicode.name_key(visible(tidy(text))).replace("‘", "'").replace("’", "'")
 }
 
-fn visible(text: Str) -> Text { without(text, char => unicode.is_default_ignorable(char)) }
+// The text without its invisible marks.
+pub fn visible(text: Str) -> Text { without(text, char => unicode.is_default_ignorable(char)) }
 
 fn without(text: Str, is_unwanted: fn(Char) -> Bool) -> Text {
   unicode.split_where(text, is_unwanted).join("")
