@@ -29,6 +29,18 @@ test "a warning says how the two are placed" {
     .ends_with("at different tables, 1.8 m")
 }
 
+test "two are back to back only up to 1.8 m" {
+  expect said(feud_at([round(3, 3), round(10, 3)], (5, 2), (8, 2)))
+    .ends_with(": back to back, 1.8 m")
+  expect said(feud_at([round(3, 3), round(11, 3)], (5, 2), (9, 2)))
+    .ends_with(": at different tables, 2.4 m")
+}
+
+test "two are side by side only if there's no chair between them" {
+  expect said(feud_at([round(3, 3)], (2, 1), (4, 1))).ends_with(": side by side, 1.2 m")
+  expect said(feud_at([long(3, 3, 6)], (3, 2), (5, 2))).ends_with(": at the same table, 1.2 m")
+}
+
 test "two who share a table's corner are side by side" {
   expect said(feud_at([long(1, 1)], (1, 0), (0, 1))).ends_with("side by side, 0.8 m")
 }
