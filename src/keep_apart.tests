@@ -1,5 +1,5 @@
 import ./piece { Piece, PieceId }
-import ./samples { ann, bob, cat, hall_of, long, plan_in, round, seat_at }
+import ./samples { Sketch, ann, bob, cat, hall_of, long, plan_in, round, seat_at, sketched_hall }
 
 // Ann and Cat feud, and sit on these squares.
 fn feud_at(pieces: [Piece], first: (Int, Int), second: (Int, Int)) -> Plan {
@@ -43,6 +43,45 @@ test "two are side by side only if there's no chair between them" {
 
 test "two who share a table's corner are side by side" {
   expect said(feud_at([long(1, 1)], (1, 0), (0, 1))).ends_with("side by side, 0.8 m")
+}
+
+fn metres_between(a: Square, b: Square) -> F64 { 0.6 * F64(a.distance_squared(b)).sqrt() }
+
+test "wherever two sit, what's said of them is true of the floor" (sketches: [Sketch; 4]) {
+  set_time_limit(120s)
+  var party = plan_in(sketched_hall(sketches))
+  party.set_feud(ann, cat, true)
+  room = party.hall
+  for ours, first in room.chairs {
+    for theirs, second in room.chairs {
+      if ours == theirs { continue }
+      party.seat(ann, ours)
+      party.seat(cat, theirs)
+      (a, b) = (first.square, second.square)
+      metres = metres_between(a, b)
+      shares_table = room.tables.are_joined(ours.piece, theirs.piece)
+      has_chair_between = room.chairs.any((_, other) => {
+        other.square != a
+          and other.square != b
+          and metres_between(a, other.square) + metres_between(other.square, b) < metres + 0.001
+      })
+
+      are_neighbors = shares_table and metres < 1.201 and not has_chair_between
+      is_straight_behind = (b == a.step(first.facing, -1) or b == a.step(first.facing, -3))
+        and first.facing == second.facing.opposite()
+
+      stance = describe(party, party.feuds[0], 78).cut(':').1?.cut(',').0 else panic("no colon")
+      if is_straight_behind { expect stance == " back to back" }
+      expect match stance {
+        " back to back" => metres < 1.801
+        " face to face" => shares_table and first.facing == second.facing.opposite()
+        " side by side" => are_neighbors
+        " at the same table" => shares_table and not are_neighbors
+        " at different tables" => not shares_table
+        else => false
+      }
+    }
+  }
 }
 
 test "the two ends of one long table are far enough apart" {
