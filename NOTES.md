@@ -57,6 +57,10 @@ None.
 - Distance is from the middle of one chair to the middle of the other. Exactly the chosen distance is
   far enough. The hall's starts at 3 m, and any can be from 1 to 1,000 m. A warning never stops anybody
   being seated.
+- A warning says "back to back" only up to 1.8 m. That goes by the exact distance, so a pair at 1.897 m
+  isn't, though it's shown as 1.8 m. It says "side by side" only up to 1.2 m, and only if no chair, even
+  an empty one, stands on the square between the two. Otherwise those pairs are "at the same table" or
+  "at different tables".
 - If a warning is too wide for the screen, its names are shortened with …, the longer first, so that
   all from the colon on is whole.
 - A length is typed with a point or a comma and at most two decimals, so 1,000 is refused.

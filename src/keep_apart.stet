@@ -3,6 +3,7 @@
 import unicode
 import ./grid { Square, square_cm }
 import ./guest { GuestId }
+import ./hall { Hall }
 import ./piece { Place }
 import ./plan { ApartCm, Feud, Plan }
 import ./words { shortened }
@@ -85,9 +86,9 @@ pub fn describe(party: Plan, feud: Feud, columns: Int) -> Text {
   squares_squared = first.square.distance_squared(second.square)
   shares_table = party.table_of(feud.first)?.number == party.table_of(feud.second)?.number
   stance = match (bearing(first, second.square), bearing(second, first.square)) {
-    (:behind, :behind) => "back to back"
+    (:behind, :behind) if squares_squared <= 9 => "back to back"
     (:ahead, :ahead) if shares_table and first.facing == second.facing.opposite() => "face to face"
-    _ if shares_table and squares_squared <= 4 => "side by side"
+    _ if shares_table and are_neighbors(party.hall, first.square, second.square) => "side by side"
     _ if shares_table => "at the same table"
     else => "at different tables"
   }
@@ -99,6 +100,16 @@ pub fn describe(party: Plan, feud: Feud, columns: Int) -> Text {
 
   // On a screen that's too narrow even without the names, their own distance is the last to go.
   unicode.truncate("{a} and {b}{placing}", columns - keep.size) + keep
+}
+
+// Whether two chairs touch, if only at a corner, or have one square between them with no chair on
+// it.
+fn are_neighbors(room: Hall, a: Square, b: Square) -> Bool {
+  match a.distance_squared(b) {
+    1 | 2 => true
+    4 => room.chair_at(Square { x: (a.x + b.x) / 2, y: (a.y + b.y) / 2 }) is none
+    else => false
+  }
 }
 
 type Bearing = ahead | behind | aside
