@@ -115,3 +115,26 @@ print(f"Changing one of {len(pairs)} distances took {time.time() - started:.2f} 
 distances[-1]["apart_cm"] = 100_000
 with open("plan.json") as file:
     assert json.load(file)["own_distances"] == distances
+
+# A table of 999 stands along the top wall. Look for its first guest among all 5,000, and then turn it
+# to the left wall, which puts everybody's place in that wall.
+top = [piece({"long": 999}, 0, 0)]
+guests = [{"details": details(n)} for n in range(GUESTS)]
+for n in range(999):
+    guests[n]["seat"] = {"piece": 0, "slot": 3 + 2 * n}
+
+with open("plan.json", "w") as file:
+    json.dump({**hall, "pieces": top, "guests": guests, "keep_apart": []}, file)
+
+program, keyboard = on_terminal()
+press(keyboard, b"", b"quit")
+started = time.time()
+press(keyboard, b"/ Guest0000  Family0000 \r", b"Table 1, Guest0000")
+print(f"Typing a search took {time.time() - started:.2f} s")
+started = time.time()
+finish(program, keyboard, b"\x1b[Amt\rq")
+print(f"Turning a table of 999 took {time.time() - started:.2f} s")
+with open("plan.json") as file:
+    plan = json.load(file)
+assert plan["pieces"][0]["heading"] == "south"
+assert sum(guest.get("seat") is not None for guest in plan["guests"]) == 999
