@@ -336,15 +336,35 @@ const least_gap = 150 * 150 / (square_cm * square_cm)
 // The farthest that one of these squares is from the nearest other, and never less than
 // `least_gap`.
 fn widest_gap(squares: [Square]) -> Int {
+  // Everybody has another that near, and unless it's the least, somebody has none nearer.
+  claim result >= least_gap
+  claim every index in 0..squares.size {
+    squares.size == 1 or has_other_within(squares, index, result)
+  }
+
+  claim result == least_gap
+    or any index in 0..squares.size { not has_other_within(squares, index, result - 1) }
+
   if squares.size < 2 { return least_gap }
 
   var widest = least_gap
   for index, square in squares {
+    invariant widest == least_gap
+      or any done in 0..index { not has_other_within(squares, done, widest - 1) }
+
     // The squares go around a table, so a search outward from this one can nearly always stop soon.
     var nearest = Int.max_value()
     for step in 1..squares.size {
-      for other in [squares.get(index - step), squares.get(index + step)] {
-        nearest = min(nearest, square.distance_squared(other else continue))
+      invariant every other in 0..squares.size {
+        if 0 < (other - index).abs() < step { nearest <= square.distance_squared(squares[other]) }
+      }
+
+      if squares.get(index - step) is some(other) {
+        nearest = min(nearest, square.distance_squared(other))
+      }
+
+      if squares.get(index + step) is some(other) {
+        nearest = min(nearest, square.distance_squared(other))
       }
 
       if nearest <= widest { break }
@@ -354,6 +374,12 @@ fn widest_gap(squares: [Square]) -> Int {
   }
 
   widest
+}
+
+spec fn has_other_within(squares: [Square], index: Int, gap: Int) -> Bool {
+  any other in 0..squares.size {
+    other != index and squares[index].distance_squared(squares[other]) <= gap
+  }
 }
 
 // The fewest successive chairs that take in all these sorted positions, which is the whole table

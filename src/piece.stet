@@ -75,6 +75,11 @@ pub fn Piece.places(self) -> List<Place> {
     }
   }
 
+  // A round piece's slots go by their squares, and not by its size.
+  claim if @shape is :round(_) {
+    every slot, place in result { slot_around(self, place.square) == slot }
+  }
+
   match @shape {
     :round(_) => List.filled_by(12, slot => @round_place(slot))
     :long(length) => {
@@ -92,16 +97,30 @@ spec fn is_beside(piece: Piece, square: Square) -> Bool {
   not covers(piece, square) and any top: Square { covers(piece, top) and are_adjacent(top, square) }
 }
 
-// Which slot of a long piece is on a square beside it.
-spec fn slot_on(piece: Piece, length: Int, square: Square) -> Int {
+// How far a square is from `at`, along the heading and then to the right of it.
+spec fn offset_of(piece: Piece, square: Square) -> (Int, Int) {
   (east, south) = (square.x - piece.at.x, square.y - piece.at.y)
-  (along, across) = match piece.heading {
+  match piece.heading {
     :north => (-south, east)
     :east => (east, south)
     :south => (south, -east)
     :west => (-east, -south)
   }
+}
 
+// Which slot of a round piece is on a square beside it.
+spec fn slot_around(piece: Piece, square: Square) -> Int {
+  match offset_of(piece, square) {
+    (along, -2) => 1 + along
+    (2, across) => 4 + across
+    (along, 2) => 7 - along
+    (_, across) => 10 - across
+  }
+}
+
+// Which slot of a long piece is on a square beside it.
+spec fn slot_on(piece: Piece, length: Int, square: Square) -> Int {
+  (along, across) = offset_of(piece, square)
   if along < 0 {
     0
   } else if along >= length {
@@ -139,7 +158,13 @@ pub fn Piece.place(self, slot: Size) -> Place? {
 
 // There are three places on each side, going clockwise.
 fn Piece.round_place(self, slot: Size) -> Place {
-  along = [@heading, @heading.turned(), @heading.opposite(), @heading.opposite().turned()][slot / 3]
+  along = match slot {
+    0..=2 => @heading
+    3..=5 => @heading.turned()
+    6..=8 => @heading.opposite()
+    else => @heading.opposite().turned()
+  }
+
   facing = along.turned()
   Place { square: @at.step(facing, -2).step(along, slot % 3 - 1), facing }
 }

@@ -139,14 +139,7 @@ pub fn Plan.set_hall(edit self, take hall: Hall) {
   claim every id, _ in @seats { (old @seats).has(id) }
 
   // Going by the floor, nobody is unseated while their table has an empty chair where they sat.
-  claim every id, had in old @seats {
-    every chair, place in @hall.chairs {
-      if place.square == (old @hall).chairs[had].square
-          and is_same_table(old @hall, @hall, had, chair) {
-        @seats.has(id) or any _, taken in @seats { taken == chair }
-      }
-    }
-  }
+  claim leaves_no_own_chair_empty(old @hall, @hall, old @seats, @seats)
 
   // Resizing a round table where it stands moves nobody whose square still has one of its chairs.
   claim every id, had in old @seats {
@@ -174,6 +167,11 @@ pub fn Plan.set_hall(edit self, take hall: Hall) {
 // who lost their seats choose among the table's empty chairs, in the order of the printed list.
 pub fn Plan.seats_in(self, changed: Hall) -> Seats {
   claim every id, chair in @seats_kept_in(changed) { result.get(id) == chair }
+  claim every id, had in @seats {
+    if changed.chairs.has(had) { result.get(id) == had }
+  }
+
+  claim leaves_no_own_chair_empty(@hall, changed, @seats, result)
 
   // Anybody else who has a seat is from such a piece, and is at its table. Nobody shares a chair.
   claim every id, chair in result {
@@ -323,6 +321,17 @@ spec fn are_stand_ins_taken(before: Hall, after: Hall, lost: ChairId, seats: Sea
   every chair, _ in after.chairs {
     if stands_in(before, after, lost, chair) {
       any _, taken in seats { taken == chair }
+    }
+  }
+}
+
+// Whether nobody has lost their seat while their table has an empty chair where they sat.
+spec fn leaves_no_own_chair_empty(before: Hall, after: Hall, were: Seats, seats: Seats) -> Bool {
+  every id, had in were {
+    every chair, place in after.chairs {
+      if place.square == before.chairs[had].square and is_same_table(before, after, had, chair) {
+        seats.has(id) or any _, taken in seats { taken == chair }
+      }
     }
   }
 }
