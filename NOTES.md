@@ -32,8 +32,9 @@ None.
   with a chair at each end and every 0.6 m along both sides. A wall is from 0.6 to 600 m long.
 - Long tables join along any shared edge, but not at a corner. Round ones never join.
 - A chair is left out where a wall or a table is in its way. If two want one square, the older
-  table's stays, even if a guest of another table sat there. That guest is unseated, after the
-  warning. Chairs come back, empty, when there's room again.
+  piece's stays, whichever table is older, and even if a guest of another table sat there. That guest
+  loses the chair, and the status line warns if they'll be unseated. Chairs come back, empty, when
+  there's room again.
 - Guests go along with a table that's moved or turned. When a round one is resized, each guest keeps
   their place around it, if that still has a chair. Shortening a long one drops its last chairs. The
   status line says who will be unseated before a table is put down.

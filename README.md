@@ -39,8 +39,9 @@ the `><` marks and `f` all go by it:
     ! Ann Lee and Dan Moss: at different tables, 3.6 m (keep 6 m)
 
 `f` puts each household's unseated members at one table: with the rest of their household, or else
-with somebody of their group, such as "University", or else at the emptiest. It moves nobody, adds no
-warning and leaves reserved tables alone, and one `z` undoes it. NOTES.md has the exact rules.
+with somebody of their group, such as "University", or else at the emptiest. There it picks the run of
+empty chairs that keeps each of them nearest to another. It moves nobody, adds no warning and leaves
+reserved tables alone, and one `z` undoes it. NOTES.md has the exact rules.
 
 To print one sheet without opening the screen, ask for `cards`, `guests` or `meals`:
 
@@ -60,6 +61,15 @@ What the list says replaces changes that were made on the screen, and a report n
 The report opens over the hall, and the arrows scroll it. Enter or Esc closes it, and `z` then undoes
 the whole reading. With `--print` it goes to standard error.
 
+## Limits
+- A guest list's column with no heading is dropped, and isn't reported.
+- A name that's corrected on the screen becomes a second guest if the old list is read again.
+- The last name stays on the guest form, so a second Enter adds a guest with only that name.
+- "Too near somebody" counts a foe whom Enter would replace.
+- Turkish capitals aren't matched, so Balık and BALIK are two meals, and Işık and IŞIK two names.
+- Some Ukrainian, Serbian and Persian letters, such as І, Ј and پ, are printed after the end of their
+  alphabets.
+
 ## What's proved
 The proofs cover the plan and what's worked out from it. That each key asks for the right change, and
 that the screen and the printouts show the result, is only tested. No proof rules out a panic.
@@ -67,14 +77,13 @@ that the screen and the printouts show the result, is only tested. No proof rule
 **Seats**
 - Every guest is in exactly one chair that's standing in the hall, or is on the unseated list once.
   No two share a chair. That holds after every change, and for a plan that's read from a file.
-- A change to the tables leaves everybody in their chair if it's still standing. That's proved of a
-  chair's number at its piece, such as the third, and not of where it stands. Resizing a round table
-  renumbers its chairs, so guests can shift along. By a wall, adding a chair can even unseat somebody
-  (bug 1 in REVIEWS.md).
+- A change to the tables leaves everybody in their chair if it's still standing. That goes by a chair's
+  place at its piece. That the place goes along with a move or a turn is only tested.
+- Resizing a round table, with no move or turn, moves nobody whose square still has one of its chairs.
 - A change to the tables unseats nobody while their table has an empty chair on the square where they
   sat. It hands nobody to another table, unless the two are joined before or after the change. Which
   chair replaces a lost one is only tested.
-- Making a piece smaller unseats none of its guests while its table has an empty chair. Those who
+- Resizing or turning a piece unseats none of its guests while its table has an empty chair. Those who
   lost their chairs take nobody else's. Who chooses first, and which chair, is only tested.
 - Seating a guest affects only them and whoever was in that chair. Seating a household moves nobody
   who was already seated, and seats either all the rest of that household or nobody. Who is in a
@@ -90,7 +99,9 @@ that the screen and the printouts show the result, is only tested. No proof rule
 - A household's unseated members all get chairs at one table, or none of them does. The report is
   made from exactly the guests who are still unseated.
 - Who is in a household, that a party is seated whenever the rules allow, and where, is only tested.
-  So are the report's reasons, order and wording, and the count on the status line.
+  So are the report's reasons, order and wording, and the count on the status line. Of choosing the
+  chairs, only the measuring is proved: it finds the farthest that one of some chairs is from the
+  nearest other.
 
 **Tables and chairs**
 - No piece stands outside the hall or on another, and a layout is refused for no other reason. A new
@@ -121,7 +132,7 @@ that the screen and the printouts show the result, is only tested. No proof rule
 **Printouts**
 - Every seated guest is on their own table's card once, and on no other. Nobody else is on a card.
 - The guest list has every guest once, with their own table. What counts as alphabetical order is only
-  tested, and an invisible mark can upset it (bug 2 in REVIEWS.md).
+  tested.
 - The meal counts add up to the number seated, both in all and across the tables. Each meal that a
   seated guest chose has a line with its name and the number who chose it, in all and at their table.
   No two lines of one count have names that are taken as the same, and that includes "Not chosen".
@@ -148,15 +159,19 @@ that the screen and the printouts show the result, is only tested. No proof rule
   key. A file or a guest list with such a mistake is refused before that.
 
 ## What's only tested
-- Deciding that two spellings are the same name, household, meal or group, and what alphabetical order is.
+- Deciding that two spellings are the same name, household, meal or group, what alphabetical order
+  is, and what a search finds.
 - Moving, turning and resizing a piece. Where its guests then sit is checked against a slow model.
 - The turns, tables, chairs and reasons of `f`, which are checked against a slow model on generated
   plans. It's timed in the built program, on several plans of 500 guests and one of 5,000.
 - That `R` sets every piece of a table, and that a piece keeps its reservation.
 - The keys and the screen. Random sessions are checked against a slow model, and so are the list,
   the warnings and the chairs that they draw.
+- That a warning's words are true of the floor, for every two chairs of generated halls, and that the
+  status line keeps its warning whole.
 - The printouts' text, which is compared line by line with a plain tally on generated plans.
 - A guest list's rows and headings, and the lengths that are typed in the settings or for a pair.
 - That a plan reopens as it was left, and that a save never overwrites somebody else's file. That
   includes a full disk, failures during a save and the retry after them, and two copies at once.
+- That an older plan opens with everybody on the same squares.
 - A banquet of 5,000 is run through the built program, and so is a guest with 4,999 distances.
