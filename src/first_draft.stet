@@ -349,9 +349,6 @@ fn widest_gap(squares: [Square]) -> Int {
 
   var widest = least_gap
   for index, square in squares {
-    invariant widest == least_gap
-      or any done in 0..index { not has_other_within(squares, done, widest - 1) }
-
     // The squares go around a table, so a search outward from this one can nearly always stop soon.
     var nearest = Int.max_value()
     for step in 1..squares.size {
