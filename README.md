@@ -79,7 +79,8 @@ that the screen and the printouts show the result, is only tested. No proof rule
   No two share a chair. That holds after every change, and for a plan that's read from a file.
 - A change to the tables leaves everybody in their chair if it's still standing. That goes by a chair's
   place at its piece. That the place goes along with a move or a turn is only tested.
-- Resizing a round table, with no move or turn, moves nobody whose square still has one of its chairs.
+- Resizing a round table, with no move or turn, moves none of its guests whose square still has one of
+  its chairs.
 - A change to the tables unseats nobody while their table has an empty chair on the square where they
   sat. It hands nobody to another table, unless the two are joined before or after the change. Which
   chair replaces a lost one is only tested.
