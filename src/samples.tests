@@ -126,3 +126,13 @@ pub const ann_and_two_foes: Str = """
 pub fn squares_of(party: Plan) -> List<(Int, Int)?> {
   party.guests.keys().map(id => party.place_of(id).map(place => (place.square.x, place.square.y)))
 }
+
+// Ann and Cat feud, and sit back to back. Bob is beside Ann, and Dan has no chair.
+pub fn cousins() -> Plan {
+  var party = plan_in(hall_of([long(2, 2), long(2, 5)]))
+  seat_at(edit party, ann, 2, 3)
+  seat_at(edit party, bob, 4, 3)
+  seat_at(edit party, cat, 2, 4)
+  party.set_feud(ann, cat, true)
+  party
+}

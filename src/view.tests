@@ -8,28 +8,10 @@ import ./printouts
 import ./plan
 import ./plan_file
 import ./samples {
-  ann, bob, cat, dan, hall_of, invited, long, named, plan_in, round, seat_at, squares_of,
+  ann, bob, cat, cousins, dan, hall_of, invited, long, named, plan_in, round, seat_at, squares_of,
 }
-
-const up = "\x1b[A"
-const down = "\x1b[B"
-const right = "\x1b[C"
-const left = "\x1b[D"
-const escape = "\x1b"
-
-// Somebody at an 80 by 24 terminal, and what they see.
-type User { app: App, session: ui.Session, screen: Text = "" }
-
-fn User.new(take party: plan.Plan = app.empty_plan()) -> User {
-  var user = User { app: App(party), session: ui.Session.new((80, 24)) }
-  user.press("")
-  user
-}
-
-fn User.press(edit self, keys: Str) {
-  @session.send_keys(keys, uses_alt: false)
-  @screen =
-    @session.render((edit provider) => with ui.View = edit provider { show(edit @app) }).text()
+import ./screen/user {
+  User, at_round_table, beside_ann, down, escape, left, right, seated_around, up,
 }
 
 test "the arrows move the cursor, and the walls stop it" {
@@ -64,14 +46,6 @@ test "a table that doesn't fit can't be put down" {
   expect user.screen.contains("One table would be on top of another.")
   user.press(escape)
   expect user.app.carry is none and user.app.plan.hall.pieces.size == 1
-}
-
-// The cursor starts on the second of two long tables. Ann is at the near end of the first.
-fn beside_ann() -> User {
-  var party = plan_in(hall_of([long(8, 3), long(3, 3)]))
-  seat_at(edit party, ann, 7, 3)
-  seat_at(edit party, bob, 3, 2)
-  User(party)
 }
 
 test "a join says whom it will unseat, and can be undone" {
@@ -179,10 +153,6 @@ test "a guest can be removed, and brought back" {
   expect user.app.plan.value == beside_ann().app.plan.value
 }
 
-fn at_round_table(chairs: piece.RoundChairs = 8) -> User {
-  User(plan_in(hall_of([round(3, 3, chairs)])))
-}
-
 test "Space and Enter seat the list, around the table" {
   var user = at_round_table()
   user.press(" ")
@@ -251,16 +221,6 @@ test "cousins who are marked to be kept apart are noticed back to back" {
   expect user.screen.contains("! Ann Lee and Cat Moss: back to back, 0.6 m")
   user.press("m" + down.repeat(4) + "\r")
   expect not user.screen.contains("! Ann")
-}
-
-// Ann and Cat feud, and sit back to back. Bob is beside Ann, and Dan has no chair.
-fn cousins() -> plan.Plan {
-  var party = plan_in(hall_of([long(2, 2), long(2, 5)]))
-  seat_at(edit party, ann, 2, 3)
-  seat_at(edit party, bob, 4, 3)
-  seat_at(edit party, cat, 2, 4)
-  party.set_feud(ann, cat, true)
-  party
 }
 
 test "the chairs of two who are too near are red, and nobody else's is" {
@@ -485,14 +445,12 @@ fn expect_list_shown(user: User) {
 
 // The warnings as they're drawn, for as many as there's room.
 fn expect_warnings_shown(user: User) {
-  lines =
-    user.screen.lines().filter(line => line.starts_with("! ")).map(line => Text(line[2..].trim()))
-  all = user.app.warnings.map(feud => keep_apart.describe(user.app.plan.value, feud, 78))
-  expect lines
+  all = user.app.warnings.map(feud => "! {keep_apart.describe(user.app.plan.value, feud, 78)}")
+  expect user.warnings()
     == if all.size <= 3 {
       all
     } else {
-      all[..2] + ["and {all.size - 2} more. Press w to visit each."]
+      all[..2] + ["! and {all.size - 2} more. Press w to visit each."]
     }
 }
 
@@ -503,10 +461,8 @@ fn expect_chairs_shown(user: User) {
   if settled.carry is not none { return }
 
   party = settled.plan.value
-  rows = user.screen.lines().map(line => line.char_list())
   for chair, place in party.hall.chairs {
-    (row, column) = (1 + place.square.y, 1 + 2 * place.square.x)
-    mark = "{rows[row][column]}{rows[row][column + 1]}"
+    mark = user.mark_at(place.square.x, place.square.y)
     if party.occupant(chair) is some(id) {
       expect mark == party.guests[id].initials()
     } else {
@@ -756,22 +712,13 @@ test "a search finds the same guests, whatever invisible marks and spare spaces 
   }
 }
 
-const lees: [Str; 5] = ["Ann", "Bob", "Cat", "Dan", "Eve"]
-
-// The Lees sit on these squares of a round of eight, and the cursor is on the table.
-fn lees_at(squares: [(Int, Int)]) -> plan.Plan {
-  var party = plan.Plan(hall_of([round(3, 3)]))
-  for index, (x, y) in squares {
-    samples.add_guest(edit party, lees[index], "Lee")
-    seat_at(edit party, guest.GuestId(index + 1), x, y)
-  }
-
-  party
+fn three_lees() -> User {
+  seated_around(round(3, 3), "Ann Lee, Bob Lee, Cat Lee", [(2, 1), (1, 4), (1, 2)])
 }
 
 test "a round of eight with three guests goes down to six, and unseats nobody" {
-  party = lees_at([(2, 1), (1, 4), (1, 2)])
-  var user = User(party)
+  var user = three_lees()
+  before = user.app.plan.value
   user.press("m--")
   expect user.screen.contains("Makes one table with 6 chairs.")
     and not user.screen.contains("Unseats")
@@ -779,11 +726,17 @@ test "a round of eight with three guests goes down to six, and unseats nobody" {
   user.press("\r")
   expect squares_of(user.app.plan.value) == [(2, 1), (1, 3), (4, 1)]
   user.press("z")
-  expect user.app.plan.value == party
+  expect user.app.plan.value == before
 }
 
 test "a table that's too small unseats only those who come last on the printed list" {
-  var user = User(lees_at([(2, 1), (1, 4), (1, 2), (4, 1), (5, 2)]))
+  var user = seated_around(round(3, 3), "Ann Lee, Bob Lee, Cat Lee, Dan Lee, Eve Lee", [
+    (2, 1),
+    (1, 4),
+    (1, 2),
+    (4, 1),
+    (5, 2),
+  ])
   user.press("m----")
   expect user.screen.contains("Makes one table with 4 chairs. Unseats Eve Lee.")
   expect_chairs_shown(user)
@@ -793,26 +746,10 @@ test "a table that's too small unseats only those who come last on the printed l
 }
 
 test "a warning follows a guest to their new chair at a smaller table" {
-  var party = lees_at([(2, 1), (1, 4), (1, 2)])
-  party.set_feud(ann, cat, true)
-  var user = User(party)
+  var user = three_lees()
+  user.app.toggle_feud(ann, cat)
   user.press("m--\r")
   expect user.screen.contains("! Ann Lee and Cat Lee: side by side, 1.2 m")
-}
-
-// The guests sit on these squares, in order. The cursor is on the middle of the piece.
-fn seated_around(top: piece.Piece, names: Str, squares: [(Int, Int)]) -> User {
-  var party = invited([top], names)
-  for index, (x, y) in squares { seat_at(edit party, guest.GuestId(index + 1), x, y) }
-  var user = User(party)
-  user.move_to(top.at.x, top.at.y)
-  user
-}
-
-fn User.move_to(edit self, x: Int, y: Int) {
-  (east, south) = (x - @app.cursor.x, y - @app.cursor.y)
-  @press((if east < 0 { left } else { right }).repeat(east.abs()))
-  @press((if south < 0 { up } else { down }).repeat(south.abs()))
 }
 
 // A round of eight stands against the top wall, and its six chairs are taken.
@@ -893,10 +830,8 @@ fn back_to_back(first: Str, second: Str, own_cm: plan.ApartCm? = none) -> User {
 }
 
 fn User.warning_at(edit self, columns: Size) -> Text {
-  @session.resize((columns, 24))
-  @press("")
-  @screen.lines().first_where(line => line.starts_with("! "))?.trim()
-    else panic("there's no warning")
+  @set_columns(columns)
+  @warnings().first() else panic("there's no warning")
 }
 
 test "two long names don't cut off the end of a warning" {
@@ -941,21 +876,15 @@ test "whatever the names and the width, a warning ends whole, and the longer nam
   }
 }
 
-// With no warnings, it's just below the hall.
-fn User.status_at(edit self, columns: Size) -> Text {
-  @session.resize((columns, 24))
-  @press("")
-  lines = @screen.lines()
-  lines[1 + (lines.find_where(line => line.starts_with("╰")) else panic("there's no hall"))].trim()
-}
-
 // The guest is selected, and the cursor is on an empty chair of table 2 that's too near their foe.
 fn near_a_foe(name: Str, table_name: Str) -> User {
   var party = plan.Plan(hall_of([round(3, 3), piece.Piece { ..round(9, 3), name: table_name }]))
+  selected = party.unused_guest_id()
   samples.add_guest(edit party, name, "")
   samples.add_guest(edit party, "Dan", "Moss")
-  seat_at(edit party, bob, 7, 2)
-  party.set_feud(ann, bob, true)
+  foe = named(party, "Dan")
+  seat_at(edit party, foe, 7, 2)
+  party.set_feud(selected, foe, true)
   var user = User(party)
   user.move_to(7, 4)
   user
@@ -974,14 +903,14 @@ fn before_a_join(first: Str, second: Str) -> User {
 }
 
 test "a table's long name doesn't cut off the caution on the status line" {
-  var user = near_a_foe("Ann Lee", "University friends")
-  expect user.status_at(80)
+  user = near_a_foe("Ann Lee", "University friends")
+  expect user.status()
     == "Table 2: University friends, empty… Enter seats Ann Lee here, too near somebody."
 }
 
 test "the status line names both of those whom a join will unseat" {
-  var user = before_a_join("Christopher Featherstonehaugh", "Margaret Thompson")
-  expect user.status_at(80)
+  user = before_a_join("Christopher Featherstonehaugh", "Margaret Thompson")
+  expect user.status()
     == "Joins into one tab… Unseats Christopher Featherstonehaugh and Margaret Thompson."
 }
 
@@ -1003,7 +932,8 @@ test "whatever the names and the width, the status line ends with what Enter wou
 
   names: List<Text> = if is_join { [first, second] } else { [first] }
   sentence = "{opening}{names.join(" and ")}{ending}"
-  line = user.status_at(columns)
+  user.set_columns(columns)
+  line = user.status()
   spare = columns - unicode.display_width(sentence)
   if spare > lead.size {
     expect line == "{lead} {sentence}"
@@ -1103,15 +1033,6 @@ fn with_two_foes() -> User {
   user
 }
 
-fn User.select(edit self, first_name: Str) {
-  @app.select(named(@app.plan.value, first_name))
-  @press("")
-}
-
-fn User.warnings(self) -> List<Text> {
-  @screen.lines().filter(line => line.starts_with("! ")).map(line => Text(line.trim()))
-}
-
 // The rows of the open box of distances, as they're drawn, with single spaces.
 fn User.distance_rows(self) -> List<Text> {
   expect @screen.contains("Distances from")
@@ -1184,11 +1105,6 @@ test "a pair's distance stays when the hall's changes, even if the two were equa
   user.press("s\t\t\x155\r")
   expect user.warnings() == ["! Ann Lee and Fay Dunn: at different tables, 3.7 m"]
   expect user.distances_from("Ann") == ["Fay Dunn 5 m (hall's)", "Dan Moss 3 m"]
-}
-
-fn User.mark_at(self, x: Int, y: Int) -> Text {
-  row = @screen.lines()[1 + y].char_list()
-  "{row[1 + 2 * x]}{row[2 + 2 * x]}"
 }
 
 test "the chairs are marked by the selected guest's own distances" {
