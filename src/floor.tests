@@ -1,7 +1,7 @@
 import ./grid { Direction }
 import ./hall { Pieces }
 import ./plan { Plan }
-import ./samples { long, round }
+import ./samples { cousins, long, round }
 
 // The digits on the screen when that piece is the table with this number. The others are out of
 // sight.
@@ -35,4 +35,11 @@ test "a reserved table is shaded, even if it's a single square" {
   var frame = Frame.new((50, 15))
   draw(edit frame, App(Plan(samples.hall_of([Piece { ..shown, is_reserved }]))))
   expect frame.text().contains("▒1") == is_reserved
+}
+
+test "the chairs of two who are too near are red, and nobody else's is" {
+  var frame = Frame.new((50, 15))
+  draw(edit frame, App(cousins()))
+  runs = frame.runs().flat_map(row => row)
+  expect runs.filter(run => run.style.color is :red).map(run => run.text) == ["AL", "CM"]
 }

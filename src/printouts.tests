@@ -1,6 +1,7 @@
+import ./guest { Details, Guest }
 import ./piece { Piece }
 import ./samples {
-  Sketch, add_guest, ann, bob, cat, hall_of, long, plan_in, round, seat_at, sketched_hall,
+  Sketch, add_guest, ann, bob, cat, cousins, hall_of, long, plan_in, round, seat_at, sketched_hall,
 }
 
 fn sample() -> Plan {
@@ -69,6 +70,14 @@ test "alphabetical order ignores case, accents, spaces and punctuation" {
     == ["Dean", "de Vries", "Éluard", "Evans", "Nana", "Oates", "Ødegaard", "O'Neil", "Zorn"]
 }
 
+test "an invisible mark doesn't put Baker after Young" {
+  party = samples.with_mark_before_baker(each("\u{200b}", "\u{feff}"))
+  lines = text(party, :guests).lines()[2..]
+  for index, name in ["Adams, Ann", "Baker, Bob", "Cole, Cy", "Young, Zoe"] {
+    expect lines[index].contains(name)
+  }
+}
+
 test "guests with one last name are listed by their first" {
   var party = Plan(hall_of([]))
   for name in ["Zoe", "Émile", "Al"] { add_guest(edit party, name, "Lee") }
@@ -94,6 +103,13 @@ test "the meal counts are given in all and for each table" {
       Fish ............................................... 1
 
     """
+}
+
+test "the printouts don't show a group" {
+  var party = cousins()
+  party.put_guest(ann, Guest(Details { ..party.guests[ann].details, group: "Choir" }))
+  printout = each(Printout.all)
+  expect text(party, printout) == text(cousins(), printout)
 }
 
 // What a sheet should say of one guest.

@@ -1,6 +1,7 @@
 // Furniture and guests for the tests.
 import ./grid { Direction, Square }
 import ./guest { Details, Guest, GuestId }
+import ./guest_csv
 import ./plan { Plan }
 import ./hall { ChairId, Hall, Pieces }
 import ./piece { Length, Piece, PieceId, RoundChairs }
@@ -89,6 +90,12 @@ pub fn invited(pieces: [Piece], names: Str) -> Plan {
 pub fn named(party: Plan, first_name: Str) -> GuestId {
   party.guests.keys().first_where(id => party.guests[id].details.first_name == first_name)
     else panic("{first_name} isn't a guest")
+}
+
+// The guests are read from a list, in which that mark comes before Bob's last name.
+pub fn with_mark_before_baker(mark: Str) -> Plan {
+  list = "First name,Last name\nAnn,Adams\nBob,{mark}Baker\nCy,Cole\nZoe,Young\n"
+  guest_csv.merge(Plan(hall_of([])), list).party
 }
 
 // Ann is kept apart from Dan and from Fay, and Gus is unseated. It's as it was saved before a pair

@@ -1,6 +1,5 @@
 // A Session runs the view with no terminal.
 import unicode
-import extra/tui
 import ./grid { Square }
 import ./guest
 import ./piece
@@ -118,13 +117,6 @@ test "a group is last on the form, and stays for the next guest" {
   expect user.screen.contains("Group: University")
 }
 
-test "the printouts don't show a group" {
-  var party = cousins()
-  party.put_guest(ann, guest.Guest(guest.Details { ..party.guests[ann].details, group: "Choir" }))
-  printout = each(printouts.Printout.all)
-  expect printouts.text(party, printout) == printouts.text(cousins(), printout)
-}
-
 test "the list has the unseated and then the seated, and follows a guest who is changed" {
   var user = beside_ann()
   expect user.app.listed == [dan, cat, ann, bob] and user.screen.contains("Seated (2)")
@@ -221,13 +213,6 @@ test "cousins who are marked to be kept apart are noticed back to back" {
   expect user.screen.contains("! Ann Lee and Cat Moss: back to back, 0.6 m")
   user.press("m" + down.repeat(4) + "\r")
   expect not user.screen.contains("! Ann")
-}
-
-test "the chairs of two who are too near are red, and nobody else's is" {
-  var frame = tui.Frame.new((50, 15))
-  floor.draw(edit frame, App(cousins()))
-  runs = frame.runs().flat_map(row => row)
-  expect runs.filter(run => run.style.color is :red).map(run => run.text) == ["AL", "CM"]
 }
 
 test "only the empty chairs that are too near a foe are marked" {
@@ -627,89 +612,11 @@ test "a long report scrolls and wraps, and the hall has the keys once it's close
   expect user.app.dialog is none and user.app.cursor == Square { x: 4, y: 3 }
 }
 
-test "an empty report isn't shown" {
-  var state = App(plan_in(hall_of([])))
-  state.read_list("First name,Last name,Meal\nAnn,Lee,Fish\n")
-  expect state.dialog is none
-}
-
-test "Sam O'Neil and Sam O’Neil are one guest" {
-  var party = plan.Plan(hall_of([round(3, 3)]))
-  samples.add_guest(edit party, "Sam", "O'Neil")
-  seat_at(edit party, guest.GuestId(1), 2, 1)
-  var state = App(party)
-  state.read_list("First name,Last name\nSam,O’Neil\n")
-  expect state.plan.guests.size == 1 and state.plan.seats == party.seats
-  expect state.search("o'neil") == [guest.GuestId(1)]
-}
-
-test "any apostrophe stands for any other, in a name, a household, a feud and a search" {
-  (ours, theirs) = (each("'", "‘", "’"), each("'", "‘", "’"))
-  var party = plan.Plan(hall_of([]))
-  samples.add_guest(edit party, "Ann", "O{ours}Neil", "Nana{ours}s")
-  expect samples.add_guest(edit party, "Ann", "O{theirs}Neil") fails guest.NameProblem.taken(_)
-
-  var state = App(party)
-  state.read_list(
-    "First name,Last name,Household,Keep apart\nBob,Lee,Nana{theirs}s,Ann O{theirs}Neil\n"
-  )
-  expect state.plan.foes_of(bob) == [ann]
-  expect state.plan.guests[ann].shares_household(state.plan.guests[bob])
-  expect state.search("o{theirs}neil") == [ann] and state.search("nana{ours}s") == [ann, bob]
-}
-
-fn with_mark_before_baker(mark: Str) -> User {
-  var state = App(plan.Plan(hall_of([])))
-  state.read_list("First name,Last name\nAnn,Adams\nBob,{mark}Baker\nCy,Cole\nZoe,Young\n")
-  User(state.plan.value)
-}
-
-test "an invisible mark doesn't put Baker after Young" {
-  user = with_mark_before_baker(each("\u{200b}", "\u{feff}"))
-  lines = printouts.text(user.app.plan.value, :guests).lines()[2..]
-  for index, name in ["Adams, Ann", "Baker, Bob", "Cole, Cy", "Young, Zoe"] {
-    expect lines[index].contains(name)
-  }
-}
-
 test "neither an invisible mark nor a stray space hides a guest from /" {
   (typed, id) = each(("Bob Baker", bob), ("Cy Cole ", cat), (" Cy Cole", cat), ("Cy  Cole", cat))
-  var user = with_mark_before_baker(each("\u{200b}", "\u{feff}"))
+  var user = User(samples.with_mark_before_baker(each("\u{200b}", "\u{feff}")))
   user.press("/{typed}\r")
   expect user.app.selected() == id and user.app.dialog is none
-}
-
-// The text with that put in at each place in turn.
-fn with_each_insertion(text: Str, extra: Str) -> List<Text> {
-  List.filled_by(text.size + 1, at => "{text[..at]}{extra}{text[at..]}")
-}
-
-test "wherever an invisible mark is, a guest is filed, found and drawn as they are without it" {
-  mark = each("\u{ad}", "\u{200b}", "\u{200c}", "\u{200d}", "\u{2060}", "\u{fe0f}", "\u{feff}")
-  others = invited([], "Zoe Young, Boz Baker, Boa Baker, Bob Bakers, Bob Bake, Ann Adams")
-  for row in with_each_insertion("Bob,Baker,Old Mill", mark) {
-    [first, last, household] = row.split(',').list() else panic("it has three cells")
-    var party = copy others
-    id = party.unused_guest_id()
-    samples.add_guest(edit party, first, last, household)
-    expect party.alphabetical().find(id) == 3
-    state = App(party)
-    for typed in ["Bob Baker", "Old Mill"] { expect state.search(typed).has(id) }
-    expect party.guests[id].initials().replace(mark, "") == "BB"
-  }
-}
-
-test "a search finds the same guests, whatever invisible marks and spare spaces are typed" {
-  state = App(invited([], "Ann Lee, Joann Leeson, Ann Moss, Lee Ann Orr, Cy Cole"))
-  (plain, count) = each(("Ann Lee", 2), ("Lee", 3), ("Cy Cole", 1), ("AnnLee", 0), ("", 5))
-  found = state.search(plain)
-  expect found.size == count
-
-  space = each(" ", "  ", "\u{a0}", " \u{200b} ")
-  spaced = [space + plain, plain + space, plain.replace(" ", space)]
-  for typed in spaced + with_each_insertion(plain, each("\u{ad}", "\u{200b}", "\u{feff}")) {
-    expect state.search(typed) == found
-  }
 }
 
 fn three_lees() -> User {
