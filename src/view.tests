@@ -1,13 +1,15 @@
 // A Session runs the view with no terminal.
 import unicode
 import ./grid { Square }
-import ./guest
 import ./piece
 import ./printouts
 import ./plan
 import ./plan_file
 import ./samples {
   ann, bob, cat, cousins, dan, hall_of, invited, long, named, plan_in, round, seat_at, squares_of,
+}
+import ./screen/checks {
+  expect_chairs_shown, expect_list_shown, expect_reopens, expect_warnings_shown,
 }
 import ./screen/user {
   User, at_round_table, beside_ann, down, escape, left, right, seated_around, up,
@@ -352,245 +354,6 @@ test "the help fits on the screen" {
   for line in help_text.lines() { expect user.screen.contains(line) }
   expect user.screen.contains(" R       reserve") and user.screen.contains(" f       seat the rest")
   expect user.screen.contains(" d       set a pair's own distance")
-}
-
-// How far apart the two have to be, or none if they aren't kept apart.
-fn distance_by_hand(party: plan.Plan, a: guest.GuestId, b: guest.GuestId) -> Int? {
-  found = party.feuds.filter(feud => [feud.first, feud.second].sorted() == [a, b].sorted())
-  expect found.size <= 1
-  if (try found.first()).own_cm is some(cm) { cm } else { party.apart_cm }
-}
-
-fn is_risky_by_hand(state: App, square: Square) -> Bool {
-  id = state.selected() else return false
-  state.plan.seats.any((other, chair) => {
-    theirs = state.plan.hall.chairs[chair].square
-    cm = F64((square.x - theirs.x).pow(2) + (square.y - theirs.y).pow(2)).sqrt() * 60.0
-    distance_by_hand(state.plan.value, id, other) is some(far_enough) and cm < F64(far_enough)
-  })
-}
-
-// What the printouts and the warnings have to say, worked out slowly from the chairs.
-fn expect_consistent(state: App) {
-  party = state.plan.value
-  var sitting = List<(guest.GuestId, Square)>()
-  for chair, place in party.hall.chairs {
-    here = party.seats.keys().filter(id => party.seats[id] == chair)
-    expect here.size <= 1
-    for id in here { sitting.push((id, place.square)) }
-  }
-
-  expect (sitting.map(((id, _)) => id) + party.unseated()).sorted() == party.guests.keys().sorted()
-  expect state.listed.sorted() == party.guests.keys().sorted()
-
-  var near = Set<(guest.GuestId, guest.GuestId)>()
-  for (a, from) in sitting {
-    for (b, to) in sitting {
-      cm = F64((from.x - to.x).pow(2) + (from.y - to.y).pow(2)).sqrt() * 60.0
-      if a < b and distance_by_hand(party, a, b) is some(far_enough) and cm < F64(far_enough) {
-        _ = near.add((a, b))
-      }
-    }
-  }
-
-  expect Set.of(state.warnings.map(feud => (feud.first, feud.second))) == near
-
-  cards = printouts.text(party, :cards)
-  for id, person in party.guests {
-    if person.details.last_name is "Moss" | "Abara" and person.details.first_name.size == 3 {
-      expect cards.contains(person.name()) == sitting.any(((other, _)) => other == id)
-    }
-  }
-
-  totals = printouts.text(party, :meals).cut_text("Total seated").0.lines()[2..]
-  expect totals.sum(line => line.words().last()?.to_int() else panic("no count")) == sitting.size
-}
-
-// The guest list as it's drawn: each heading, and under it the names with their table numbers.
-fn expect_list_shown(user: User) {
-  party = user.app.plan.value
-  if party.guests.is_empty() { return }
-
-  var expected = List<Text>()
-  for (heading, is_seated) in [("Unseated", false), ("Seated", true)] {
-    ids = user.app.listed.filter(id => party.seats.has(id) == is_seated)
-    if not ids.is_empty() { expected.push("{heading} ({ids.size})") }
-    for id in ids {
-      name = party.guests[id].name()
-      expected.push(
-        if party.table_of(id) is some(joined) { "{name} {joined.number}" } else { name }
-      )
-    }
-  }
-
-  rows = user.screen.lines()[1..=expected.size]
-  expect rows.map(row => (row.cut_text("││").1 else "").replace("│", "").words().list().join(" "))
-    == expected
-}
-
-// The warnings as they're drawn, for as many as there's room.
-fn expect_warnings_shown(user: User) {
-  all = user.app.warnings.map(feud => "! {keep_apart.describe(user.app.plan.value, feud, 78)}")
-  expect user.warnings()
-    == if all.size <= 3 {
-      all
-    } else {
-      all[..2] + ["! and {all.size - 2} more. Press w to visit each."]
-    }
-}
-
-// The chairs as they're drawn. While a table is carried, they're those that Enter would leave.
-fn expect_chairs_shown(user: User) {
-  var settled = user.app
-  settled.put_down()
-  if settled.carry is not none { return }
-
-  party = settled.plan.value
-  for chair, place in party.hall.chairs {
-    mark = user.mark_at(place.square.x, place.square.y)
-    if party.occupant(chair) is some(id) {
-      expect mark == party.guests[id].initials()
-    } else {
-      is_marked = user.app.carry is none and is_risky_by_hand(user.app, place.square)
-      expect mark == if is_marked { "><" } else { "()" }
-    }
-  }
-
-  floor = user.screen.lines()[1..=party.hall.depth].join("")
-  expect floor.count("()") + floor.count("><") == party.hall.chairs.size - party.seats.size
-}
-
-// Ids aren't saved, so this compares everything else.
-fn expect_reopens(party: plan.Plan) {
-  reopened = plan_file.decode(plan_file.encode(party))
-  expect reopened.hall.floor() == party.hall.floor() and reopened.apart_cm == party.apart_cm
-  expect reopened.hall.pieces.values() == party.hall.pieces.values()
-  expect guests_of(reopened) == guests_of(party)
-}
-
-fn guests_of(party: plan.Plan) -> List<(guest.Details, piece.Place?, List<(Text, plan.ApartCm?)>)> {
-  party.guests.map(
-    (id, person) => (
-      person.details,
-      party.place_of(id),
-      party.foes_of(id).map(foe => (party.guests[foe].name(), party.feud_between(id, foe)?.own_cm)),
-    )
-  )
-}
-
-// Whole gestures as well as single keys, so that a short run gets things done.
-const gestures: [Str; 39] = [
-  up,
-  down,
-  left,
-  right,
-  "\r",
-  "\t",
-  escape,
-  " ",
-  " \r",
-  " h",
-  "g",
-  "u",
-  "x",
-  "z",
-  "y",
-  "w",
-  "m",
-  "M",
-  "R",
-  "f",
-  "t",
-  "+",
-  "-",
-  "r",
-  "l",
-  "l\r",
-  "m\x1b[C\r",
-  "m\x1b[D\r",
-  "M\x1b[A\r",
-  "Mt\r",
-  "M-\r",
-  "\tk\r\x1b\t",
-  "\td\r4.2\r\x1b\t",
-  "\td\x1b[B\r1.2\r\x1b\t",
-  "\td\r\r\x1b\t",
-  "aJo\r\x1b",
-  "s\x155\r\x1b",
-  "/\r",
-  "p\x1b",
-]
-
-fn crowded() -> plan.Plan {
-  var party = plan_in(hall_of([long(3, 3, 2), long(6, 3, 2), round(4, 7)]))
-  seat_at(edit party, ann, 5, 3)
-  seat_at(edit party, bob, 3, 4)
-  seat_at(edit party, cat, 3, 5)
-  party.set_feud(bob, cat, true)
-  party.set_feud(ann, dan, true)
-  party
-}
-
-test "whatever is pressed, everything adds up, and can be undone" (choices: [u8; 25]) {
-  set_time_limit(120s)
-  var user = User(crowded())
-  for choice in choices {
-    user.press(gestures[Int(choice) % gestures.size])
-    expect_consistent(user.app)
-    if user.app.dialog is none {
-      expect_list_shown(user)
-      expect_warnings_shown(user)
-      expect_chairs_shown(user)
-    }
-  }
-
-  expect_reopens(user.app.plan.value)
-  user.press(escape + escape + "z".repeat(2 * choices.size))
-  expect user.app.plan.value == crowded()
-}
-
-// Somebody sets the distance from one guest to another. At a `length` of 0 it's left blank.
-data DrawnEntry { guest: samples.Few, row: samples.Few, length: samples.Few }
-
-test "whichever distances are entered, each changes only its own pair" (entries: [DrawnEntry; 6]) {
-  set_time_limit(120s)
-  var party = crowded()
-  party.set_feud(ann, bob, true)
-  party.set_feud(ann, cat, true)
-  foes_by_row: [(guest.GuestId, List<guest.GuestId>); 4] = [
-    (ann, [dan, bob, cat]),
-    (bob, [ann, cat]),
-    (cat, [ann, bob]),
-    (dan, [ann]),
-  ]
-
-  var user = User(party), expected = party.feuds
-  user.press("\t")
-  for entry in entries {
-    (id, foes) = foes_by_row[entry.guest % 4]
-    row = entry.row % foes.size
-    own_cm = plan.ApartCm.of(if entry.length == 0 { 0 } else { 60 + 60 * entry.length })
-    typed: Text = if own_cm is some(cm) { "{cm / 100}.{cm / 10 % 10}" } else { "" }
-    user.app.select(id)
-    user.press("d{down.repeat(row)}\r{typed}\r{escape}")
-
-    for edit feud in expected {
-      if [feud.first, feud.second].sorted() == [id, foes[row]].sorted() { feud.own_cm = own_cm }
-    }
-
-    expect user.app.plan.feuds == expected and user.app.plan.seats == party.seats
-    expect_consistent(user.app)
-    expect_warnings_shown(user)
-    expect_chairs_shown(user)
-  }
-
-  expect_reopens(user.app.plan.value)
-}
-
-test "a screen of any size can be drawn" (columns: u8, rows: u8) {
-  var user = User(crowded())
-  user.session.resize((Int(columns), Int(rows % 64)))
-  for keys in ["", "m", "\x1b?", "\x1bp", "\x1b/", "\x1ba", "\x1b\td", "\r"] { user.press(keys) }
 }
 
 test "a distance of 1,000 m isn't taken for 1 m" {
