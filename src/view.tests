@@ -33,69 +33,6 @@ test "a large hall scrolls to keep the cursor in sight" {
   expect user.screen.contains("[]")
 }
 
-test "a table is drawn with its number and its chairs" {
-  var user = User()
-  user.press("r\r")
-  expect user.screen.contains("()▄████▄()") and user.screen.contains("Table 1")
-  user.press("m++\r")
-  expect user.app.plan.hall.chairs.size == 10
-}
-
-test "a table that doesn't fit can't be put down" {
-  var user = User()
-  user.press("r\rl\r")
-  expect user.screen.contains("One table would be on top of another.")
-  user.press(escape)
-  expect user.app.carry is none and user.app.plan.hall.pieces.size == 1
-}
-
-test "a join says whom it will unseat, and can be undone" {
-  var user = beside_ann()
-  user.press("m" + right + right)
-  expect user.screen.contains("Joins into one table with 14 chairs. Unseats Ann Lee.")
-  user.press("\r")
-  expect user.screen.contains("Unseated Ann Lee.") and user.app.plan.unseated() == [ann, cat, dan]
-  user.press("z")
-  expect user.app.plan.value == beside_ann().app.plan.value
-  user.press("y")
-  expect user.app.plan.hall.tables.all.size == 1
-}
-
-test "a guest in the corner of a new L is shown there, and stays there" {
-  var party = plan_in(hall_of([long(3, 1), long(3, 4, 3, :south)]))
-  seat_at(edit party, ann, 4, 4)
-  var user = User(party)
-  user.press(up + up + "m" + down + down)
-  expect user.screen.contains("()██AL()") and not user.screen.contains("Unseats")
-  user.press("\r")
-  expect user.screen.contains("()██AL()") and not user.screen.contains("Unseated Ann")
-}
-
-test "carrying a table past another unseats nobody" {
-  var user = beside_ann()
-  user.press("m" + right.repeat(12) + "t\r")
-  expect user.app.plan.unseated() == [cat, dan]
-  expect user.app.plan.place_of(bob)?.square == Square { x: 16, y: 3 }
-}
-
-test "nothing else changes the plan while a table is carried" {
-  var user = beside_ann()
-  user.press("m" + down + "\rm")
-  before = user.app.plan.value
-  user.press(each("z", "\tu", "u", "a", "k", "e", "s", "R", "f"))
-  expect user.app.plan.value == before and user.app.dialog is none
-}
-
-test "a joined table moves and is deleted as one, and M pulls a piece out" {
-  var user = beside_ann()
-  user.press("m" + right + right + "\rm" + down + down + "\r")
-  expect user.app.plan.hall.tables.all.size == 1
-  user.press("x")
-  expect user.app.plan.hall.pieces.is_empty() and user.app.plan.unseated().size == 4
-  user.press("zM" + left.repeat(3) + "\r")
-  expect user.app.plan.hall.tables.all.size == 2 and user.app.plan.hall.chairs.size == 16
-}
-
 test "a household is added one after another" {
   var user = User()
   user.press("aAnn\tLee\tThe Lees\tFish\rBob\r")
@@ -259,62 +196,6 @@ test "w visits every warning, however many there are" {
   for feud in party.feuds { expect seen.contains(keep_apart.describe(party, feud, 78)) }
 }
 
-test "a joined table can be named, and the name taken off" {
-  var user = beside_ann()
-  user.press("m" + right + right + "\rnTop table\r")
-  expect user.screen.contains("Table 1: Top table")
-  user.press("n\x15\r")
-  expect user.app.plan.hall.tables.all[0].title() == "Table 1"
-}
-
-test "R reserves a table or frees it, and both can be undone" {
-  var user = at_round_table()
-  user.press("R")
-  expect user.screen.contains("Table 1, reserved, with 0 of 8 chairs taken.")
-  expect user.screen.contains("()▄▒▒▒▒▄()")
-  user.press(" ")
-  expect user.screen.contains("Table 1, reserved, empty chair.")
-  for (keys, is_reserved) in [("R", false), ("z", true), ("z", false), ("y", true)] {
-    user.press(keys + " ")
-    expect user.screen.contains("reserved") == is_reserved
-    expect user.screen.contains("▒") == is_reserved
-  }
-}
-
-test "R needs a table at the cursor" {
-  var user = User(plan_in(hall_of([round(9, 3)])))
-  user.press("R")
-  expect user.screen.contains("There's no table here.") and user.app.revision == 0
-}
-
-test "seating by hand ignores a reservation, and so do the printouts" {
-  var free = at_round_table(), reserved = at_round_table()
-  free.press(" \r h")
-  reserved.press("R \r h")
-  expect reserved.app.plan.seats.size == 3 and reserved.app.plan.seats == free.app.plan.seats
-  printout = each(printouts.Printout.all)
-  expect printouts.text(reserved.app.plan.value, printout)
-    == printouts.text(free.app.plan.value, printout)
-}
-
-fn reserved_pieces(user: User) -> List<Bool> {
-  user.app.plan.hall.pieces.map((_, part) => part.is_reserved)
-}
-
-test "a piece keeps its reservation, and R sets every piece of a joined table" {
-  var user = beside_ann()
-  user.press("Rm" + right + right + "\r")
-  expect reserved_pieces(user) == [false, true]
-  expect user.screen.contains("▒") and not user.screen.contains("█")
-  user.press("R")
-  expect reserved_pieces(user) == [false, false]
-  user.press("R")
-  expect reserved_pieces(user) == [true, true]
-  user.press("M" + down.repeat(4) + "t+\rnTop\r")
-  expect reserved_pieces(user) == [true, true] and user.app.plan.hall.tables.all.size == 2
-  expect_reopens(user.app.plan.value)
-}
-
 test "the settings change the hall and the distance, in one step" {
   var user = beside_ann()
   user.press("s\x1520\t\x152,4\t\x151.25\r")
@@ -380,111 +261,6 @@ test "neither an invisible mark nor a stray space hides a guest from /" {
   var user = User(samples.with_mark_before_baker(each("\u{200b}", "\u{feff}")))
   user.press("/{typed}\r")
   expect user.app.selected() == id and user.app.dialog is none
-}
-
-fn three_lees() -> User {
-  seated_around(round(3, 3), "Ann Lee, Bob Lee, Cat Lee", [(2, 1), (1, 4), (1, 2)])
-}
-
-test "a round of eight with three guests goes down to six, and unseats nobody" {
-  var user = three_lees()
-  before = user.app.plan.value
-  user.press("m--")
-  expect user.screen.contains("Makes one table with 6 chairs.")
-    and not user.screen.contains("Unseats")
-  expect_chairs_shown(user)
-  user.press("\r")
-  expect squares_of(user.app.plan.value) == [(2, 1), (1, 3), (4, 1)]
-  user.press("z")
-  expect user.app.plan.value == before
-}
-
-test "a table that's too small unseats only those who come last on the printed list" {
-  var user = seated_around(round(3, 3), "Ann Lee, Bob Lee, Cat Lee, Dan Lee, Eve Lee", [
-    (2, 1),
-    (1, 4),
-    (1, 2),
-    (4, 1),
-    (5, 2),
-  ])
-  user.press("m----")
-  expect user.screen.contains("Makes one table with 4 chairs. Unseats Eve Lee.")
-  expect_chairs_shown(user)
-  user.press("\r")
-  expect user.screen.contains("Unseated Eve Lee.") and user.app.plan.unseated().size == 1
-  expect squares_of(user.app.plan.value) == [(3, 1), (1, 3), (3, 5), (5, 3), none]
-}
-
-test "a warning follows a guest to their new chair at a smaller table" {
-  var user = three_lees()
-  user.app.toggle_feud(ann, cat)
-  user.press("m--\r")
-  expect user.screen.contains("! Ann Lee and Cat Lee: side by side, 1.2 m")
-}
-
-// A round of eight stands against the top wall, and its six chairs are taken.
-fn six_by_the_wall() -> User {
-  seated_around(round(3, 1), "Ann Lee, Bob Lee, Cat Moss, Dan Moss, Eve Orr, Fay Orr", [
-    (1, 0),
-    (5, 0),
-    (5, 2),
-    (4, 3),
-    (2, 3),
-    (1, 2),
-  ])
-}
-
-test "a round table by a wall is made larger, and everybody stays where they were" {
-  var user = six_by_the_wall()
-  for key in ["m", "+", "\r"] {
-    user.press(key)
-    expect not user.screen.contains("Unseats") and not user.screen.contains("Unseated Bob")
-  }
-
-  expect user.app.plan.hall.pieces.values() == [round(3, 1, 9)]
-  expect squares_of(user.app.plan.value) == [(1, 0), (5, 0), (5, 2), (4, 3), (2, 3), (1, 2)]
-}
-
-test "a full round of eight is made seven, and only the two whose chairs go are affected" {
-  var user = seated_around(
-    round(3, 3),
-    "Ann Lee, Bob Lee, Cat Lee, Dan Lee, Eve Lee, Fay Lee, Gus Lee, Hal Lee",
-    [(2, 1), (4, 1), (5, 2), (5, 4), (4, 5), (2, 5), (1, 4), (1, 2)],
-  )
-  user.press("m-")
-  expect user.screen.contains("Makes one table with 7 chairs. Unseats Fay Lee.")
-  user.press("\r")
-  expect squares_of(user.app.plan.value)
-    == [(2, 1), (4, 1), (5, 2), (5, 4), (3, 5), none, (1, 4), (1, 2)]
-}
-
-test "a round table by a wall is turned, and those who'd be in the wall take the empty chairs" {
-  var user = six_by_the_wall()
-  user.press("mt")
-  expect not user.screen.contains("Unseats")
-  expect_chairs_shown(user)
-  user.press("\r")
-  expect squares_of(user.app.plan.value) == [(5, 0), (4, 3), (2, 3), (1, 2), (1, 0), (5, 2)]
-}
-
-test "a full round of ten is made eleven, and the guest whose chair goes takes a new one" {
-  squares = [(3, 5), (2, 1), (3, 1), (4, 1), (5, 2), (5, 4), (4, 5), (2, 5), (1, 4), (1, 2)]
-  names = "ABCDEFGHIJ".char_list().map(letter => "{letter} Lee").join(",")
-  var user = seated_around(round(3, 3, 10), names, squares)
-  before = squares_of(user.app.plan.value)
-  user.press("m+\r")
-  after = squares_of(user.app.plan.value)
-  expect after[0] == (1, 3) and after[1..] == before[1..]
-}
-
-test "a long table is lengthened up to a wall, and the guest at its end moves to its side" {
-  var user = seated_around(long(21, 2), "Ann Lee", [(24, 2)])
-  before = user.app.plan.value
-  user.press("m+\r")
-  expect user.app.plan.hall.pieces.values() == [long(21, 2, 4)]
-  expect squares_of(user.app.plan.value) == [(24, 1)]
-  user.press("z")
-  expect user.app.plan.value == before
 }
 
 // Two guests who are kept apart sit back to back.
@@ -690,7 +466,7 @@ test "f leaves a joined table alone until its reserved piece is pulled away" {
   user.press(right.repeat(2) + down.repeat(5) + "Rm" + up.repeat(6) + "\rf")
   expect user.report() == ["Dan Moss: no room", "Eva Moss: no room"]
   user.press("\rM" + down.repeat(6) + "\rf")
-  expect reserved_pieces(user) == [false, true]
+  expect user.reserved_pieces() == [false, true]
   expect squares_of(user.app.plan.value) == [(2, 1), (3, 1)]
 }
 

@@ -82,3 +82,7 @@ pub fn seated_around(top: Piece, names: Str, squares: [(Int, Int)]) -> User {
   user.move_to(top.at.x, top.at.y)
   user
 }
+
+pub fn User.reserved_pieces(self) -> List<Bool> {
+  @app.plan.hall.pieces.map((_, part) => part.is_reserved)
+}
