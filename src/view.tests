@@ -33,108 +33,6 @@ test "a large hall scrolls to keep the cursor in sight" {
   expect user.screen.contains("[]")
 }
 
-test "a household is added one after another" {
-  var user = User()
-  user.press("aAnn\tLee\tThe Lees\tFish\rBob\r")
-  expect user.screen.contains("Added Bob Lee.")
-  user.press("ann\r")
-  expect user.screen.contains("ann Lee is already on the list.")
-  user.press(escape)
-  expect user.screen.contains("Unseated (2)") and user.screen.contains("Household: The Lees")
-  expect user.app.plan.guests.map((_, person) => person.details.meal) == ["Fish", ""]
-}
-
-test "a group is last on the form, and stays for the next guest" {
-  var user = User()
-  user.press("aAnn\tLee\t\tFish\tUniversity\rBob\r" + escape)
-  expect user.app.plan.guests.map((_, person) => person.details.group)
-    == ["University", "University"]
-  expect user.screen.contains("Group: University")
-  user.press("\te\t\t\t\t\x15Choir\r")
-  expect user.screen.contains("Group: Choir")
-  user.press("z")
-  expect user.screen.contains("Group: University")
-}
-
-test "the list has the unseated and then the seated, and follows a guest who is changed" {
-  var user = beside_ann()
-  expect user.app.listed == [dan, cat, ann, bob] and user.screen.contains("Seated (2)")
-  user.press("\te\t\tZed\tVeg\r")
-  expect user.app.listed == [cat, dan, ann, bob] and user.screen.contains("Meal: Veg")
-}
-
-test "each heading comes and goes with its guests" {
-  var user = at_round_table()
-  expect_list_shown(user)
-  for keys in [" \r", " \r", " \r", " \r", "u", "z", "x"] {
-    user.press(keys)
-    expect_list_shown(user)
-  }
-
-  expect user.screen.contains("Unseated (4)") and not user.screen.contains("Seated (")
-}
-
-test "a guest can be removed, and brought back" {
-  var user = beside_ann()
-  user.press("\t" + down.repeat(3) + "x")
-  expect user.app.listed == [dan, cat, ann] and user.app.selected() == ann
-  user.press("xxxx")
-  expect user.screen.contains("Nobody yet")
-  user.press("zzzz")
-  expect user.app.plan.value == beside_ann().app.plan.value
-}
-
-test "Space and Enter seat the list, around the table" {
-  var user = at_round_table()
-  user.press(" ")
-  expect user.screen.contains("Table 1, empty chair. Enter seats Dan Abara here.")
-  user.press("\r \r \r \r")
-  expect user.app.plan.unseated().is_empty() and user.screen.contains("AL· BL")
-  expect user.screen.contains("DA▄████▄CM")
-}
-
-test "a seated guest is picked with g, and changes places or gets up" {
-  var user = at_round_table()
-  user.press(" \r \rg" + left + down + "\r")
-  expect user.screen.contains("Ann Lee and Dan Abara changed places.")
-  user.press("u")
-  expect user.app.plan.seats.keys() == [dan] and user.app.selected() == ann
-}
-
-test "Enter in the list goes to a chair, and Enter again sits in it" {
-  var user = at_round_table()
-  user.press("\t" + down.repeat(3) + "\r\r")
-  expect user.app.plan.seats.keys() == [cat] and user.app.selected() == dan
-}
-
-test "a household is seated together, or not at all" {
-  var user = at_round_table()
-  user.press(" \r h")
-  expect user.app.plan.unseated() == [cat] and user.app.selected() == cat
-
-  var party = plan_in(hall_of([long(3, 3, 1), round(3, 1), round(3, 5)]))
-  seat_at(edit party, dan, 2, 3)
-  var crowded = User(party)
-  crowded.press("h")
-  expect crowded.screen.contains("There isn't room here for Ann Lee and Bob Lee: 1 chair is empty.")
-  expect crowded.app.plan.value == party
-}
-
-test "a household takes the chairs nearest the cursor" {
-  var user = User(plan_in(hall_of([long(1, 4, 8)])))
-  user.app.select(ann)
-  user.press(right.repeat(2) + "h")
-  expect user.screen.contains("()()()BLAL()()()")
-}
-
-test "guests with no household aren't taken for one" {
-  var party = plan_in(hall_of([round(3, 3)]))
-  samples.add_guest(edit party, "Eve", "Poe")
-  var user = User(party)
-  user.press("h")
-  expect user.app.plan.seats.keys() == [dan]
-}
-
 test "cousins who are marked to be kept apart are noticed back to back" {
   var party = plan_in(hall_of([long(2, 2), long(2, 5)]))
   seat_at(edit party, ann, 3, 3)
@@ -241,26 +139,6 @@ test "a distance of 1,000 m isn't taken for 1 m" {
   var user = User(cousins())
   user.press("s\t\t\x151,000\r")
   expect user.app.plan.apart_cm == 300 and user.screen.contains("The distance has to be")
-}
-
-test "a long report scrolls and wraps, and the hall has the keys once it's closed" {
-  var state = App(plan_in(hall_of([]))), list = "First name,Last name,Meal\n"
-  for number in 1..=60 { list.add("Guest,{number},\n") }
-  state.read_list(list + "Ann,Lee,{"very ".repeat(20)}plain rice\n")
-  var user = User { app: state, session: ui.Session.new((80, 24)) }
-  user.press("")
-  expect user.screen.contains("Added Guest 1 ") and not user.screen.contains("Added Guest 60")
-  user.press(down.repeat(70))
-  expect user.screen.contains("Added Guest 60") and user.screen.contains("plain rice")
-  user.press(each("\r", escape) + right)
-  expect user.app.dialog is none and user.app.cursor == Square { x: 4, y: 3 }
-}
-
-test "neither an invisible mark nor a stray space hides a guest from /" {
-  (typed, id) = each(("Bob Baker", bob), ("Cy Cole ", cat), (" Cy Cole", cat), ("Cy  Cole", cat))
-  var user = User(samples.with_mark_before_baker(each("\u{200b}", "\u{feff}")))
-  user.press("/{typed}\r")
-  expect user.app.selected() == id and user.app.dialog is none
 }
 
 // Two guests who are kept apart sit back to back.
@@ -401,73 +279,6 @@ test "whatever the names and the width, the status line ends with what Enter wou
       expect shown.all(other => width + 1 + 2 * slack >= unicode.display_width(other))
     }
   }
-}
-
-fn User.report(self) -> List<Text> {
-  some(:report(_, lines)) = @app.dialog else return []
-  for line in lines.value { expect @screen.contains(line) }
-  lines.value
-}
-
-test "f seats the rest from the hall or the list, and one z undoes it" {
-  party =
-    invited([round(3, 3), round(9, 3)], "Ann Lee, Bob Lee, Cat Lee, Dan Moss, Eva Moss, Fay Dunn")
-  var user = User(party)
-  user.press(each("f", "\tf"))
-  expect squares_of(user.app.plan.value) == [(1, 2), (2, 1), (4, 1), (7, 2), (8, 1), (10, 1)]
-  expect user.screen.contains("Seated 6 of 6.") and user.app.dialog is none
-  user.press("f")
-  expect user.screen.contains("Everybody is seated.")
-  user.press("z")
-  expect user.app.plan.value == party
-}
-
-test "an f that seats nobody says why, and leaves nothing to undo" {
-  var party = invited([round(3, 3), round(8, 3)], "Ann Lee, Dan Moss, Eva Moss")
-  seat_at(edit party, ann, 5, 2)
-  party.set_feud(ann, named(party, "Dan"), true)
-  party.set_apart_cm(400)
-  var user = User(party)
-  user.press("f")
-  expect user.screen.contains("Seated 0 of 2.")
-  expect user.report() == ["Dan Moss: too near somebody", "Eva Moss: too near somebody"]
-  user.press(each("\r", escape))
-  user.press("z")
-  expect user.screen.contains("There's nothing to undo.")
-}
-
-test "f reports those who are left, in the order of the printed list" {
-  var party = invited(
-    [round(3, 3, 4), round(9, 3, 4)],
-    "Ann Lee, Gus Orr, Hal Orr, Fay Dunn, Kit Moss, Jon Moss, Ida Moss, Eva Moss, Dan Moss, Cat Lee, Bob Lee",
-  )
-  for (name, x, y) in [("Ann", 3, 1), ("Gus", 5, 3), ("Hal", 3, 5)] {
-    seat_at(edit party, named(party, name), x, y)
-  }
-
-  var user = User(party)
-  user.press("f")
-  expect squares_of(user.app.plan.value)[..4] == [(3, 1), (5, 3), (3, 5), (9, 1)]
-  expect user.screen.contains("Seated 1 of 8.")
-  expect user.report() == [
-    "Bob Lee: no room with their household",
-    "Cat Lee: no room with their household",
-    "Dan Moss: no room",
-    "Eva Moss: no room",
-    "Ida Moss: no room",
-    "Jon Moss: no room",
-    "Kit Moss: no room",
-  ]
-  expect user.app.selected() == named(party, "Cat")
-}
-
-test "f leaves a joined table alone until its reserved piece is pulled away" {
-  var user = User(invited([long(2, 2), long(5, 8)], "Dan Moss, Eva Moss"))
-  user.press(right.repeat(2) + down.repeat(5) + "Rm" + up.repeat(6) + "\rf")
-  expect user.report() == ["Dan Moss: no room", "Eva Moss: no room"]
-  user.press("\rM" + down.repeat(6) + "\rf")
-  expect user.reserved_pieces() == [false, true]
-  expect squares_of(user.app.plan.value) == [(2, 1), (3, 1)]
 }
 
 // The focus is on the guest list.

@@ -1,0 +1,54 @@
+// Seating guests and households by hand.
+import ../samples { add_guest, ann, cat, dan, hall_of, long, plan_in, round, seat_at }
+import ./user { User, at_round_table, down, left, right }
+
+test "Space and Enter seat the list, around the table" {
+  var user = at_round_table()
+  user.press(" ")
+  expect user.screen.contains("Table 1, empty chair. Enter seats Dan Abara here.")
+  user.press("\r \r \r \r")
+  expect user.app.plan.unseated().is_empty() and user.screen.contains("AL· BL")
+  expect user.screen.contains("DA▄████▄CM")
+}
+
+test "a seated guest is picked with g, and changes places or gets up" {
+  var user = at_round_table()
+  user.press(" \r \rg" + left + down + "\r")
+  expect user.screen.contains("Ann Lee and Dan Abara changed places.")
+  user.press("u")
+  expect user.app.plan.seats.keys() == [dan] and user.app.selected() == ann
+}
+
+test "Enter in the list goes to a chair, and Enter again sits in it" {
+  var user = at_round_table()
+  user.press("\t" + down.repeat(3) + "\r\r")
+  expect user.app.plan.seats.keys() == [cat] and user.app.selected() == dan
+}
+
+test "a household is seated together, or not at all" {
+  var user = at_round_table()
+  user.press(" \r h")
+  expect user.app.plan.unseated() == [cat] and user.app.selected() == cat
+
+  var party = plan_in(hall_of([long(3, 3, 1), round(3, 1), round(3, 5)]))
+  seat_at(edit party, dan, 2, 3)
+  var crowded = User(party)
+  crowded.press("h")
+  expect crowded.screen.contains("There isn't room here for Ann Lee and Bob Lee: 1 chair is empty.")
+  expect crowded.app.plan.value == party
+}
+
+test "a household takes the chairs nearest the cursor" {
+  var user = User(plan_in(hall_of([long(1, 4, 8)])))
+  user.app.select(ann)
+  user.press(right.repeat(2) + "h")
+  expect user.screen.contains("()()()BLAL()()()")
+}
+
+test "guests with no household aren't taken for one" {
+  var party = plan_in(hall_of([round(3, 3)]))
+  add_guest(edit party, "Eve", "Poe")
+  var user = User(party)
+  user.press("h")
+  expect user.app.plan.seats.keys() == [dan]
+}
