@@ -1,0 +1,66 @@
+// Keeping guests apart: the warnings, and the marks on the chairs.
+import ../keep_apart
+import ../samples { ann, bob, cat, cousins, dan, hall_of, long, plan_in, seat_at }
+import ./checks { expect_warnings_shown }
+import ./user { User, down, escape }
+
+test "cousins who are marked to be kept apart are noticed back to back" {
+  var party = plan_in(hall_of([long(2, 2), long(2, 5)]))
+  seat_at(edit party, ann, 3, 3)
+  var user = User(party)
+  user.press("/moss\r\tkann\r")
+  expect user.screen.contains("Keep Cat Moss apart from") and user.screen.contains("[x] Ann Lee")
+  user.press(escape)
+  expect user.screen.contains("Apart from: Ann Lee") and user.screen.contains("><AL><")
+
+  user.press("\tw")
+  expect user.screen.contains("Nobody is sitting too near.")
+  user.press("/ann\r" + down + "/cat\r")
+  expect user.screen.contains("Enter seats Cat Moss here, too near somebody.")
+  user.press("\r")
+  expect user.screen.contains("! Ann Lee and Cat Moss: back to back, 0.6 m")
+  user.press("m" + down.repeat(4) + "\r")
+  expect not user.screen.contains("! Ann")
+}
+
+test "only the empty chairs that are too near a foe are marked" {
+  var party = plan_in(hall_of([long(2, 1, 8)]))
+  seat_at(edit party, ann, 2, 0)
+  party.set_feud(ann, dan, true)
+  expect User(party).screen.contains("· AL><><><><()()()· ")
+}
+
+test "unticking a guest ends the feud and its warning" {
+  var user = User(cousins())
+  user.press("/moss\r\tkann\r")
+  expect user.screen.contains("[ ] Ann Lee") and user.app.warnings.is_empty()
+}
+
+test "the print preview says so if there's still a warning" {
+  var party = cousins()
+  is_feuding = each(true, false)
+  party.set_feud(ann, cat, is_feuding)
+  var user = User(party)
+  user.press("p")
+  expect user.screen.contains("are still too near") == is_feuding
+}
+
+test "w visits every warning, however many there are" {
+  var party = plan_in(hall_of([long(2, 2, 4)]))
+  everybody = [ann, bob, cat, dan]
+  for index, id in everybody {
+    seat_at(edit party, id, 2 + index, 1)
+    for other in everybody[..index] { party.set_feud(id, other, true) }
+  }
+
+  var user = User(party)
+  expect user.screen.contains("! and 4 more.")
+  var seen = ""
+  for _ in 0..6 {
+    user.press("w")
+    seen.add(user.screen)
+  }
+
+  expect_warnings_shown(user)
+  for feud in party.feuds { expect seen.contains(keep_apart.describe(party, feud, 78)) }
+}
