@@ -1,50 +1,15 @@
-// A Session runs the view with no terminal.
+// How a warning and the status line are shortened to fit the screen.
 import unicode
-import ./grid { Square }
-import ./piece
-import ./plan
-import ./samples {
-  ann, bob, cat, cousins, dan, hall_of, invited, long, named, plan_in, round, seat_at, squares_of,
-}
-import ./screen/user {
-  User, at_round_table, beside_ann, down, escape, left, right, seated_around, up,
-}
-
-test "the arrows move the cursor, and the walls stop it" {
-  var user = User()
-  expect user.screen.contains("Hall, 15.0 m by 9.0 m")
-  user.press(right + down + down)
-  expect user.app.cursor == Square { x: 4, y: 5 }
-  user.press(up.repeat(9) + left.repeat(9))
-  expect user.app.cursor == Square { x: 0, y: 0 }
-  user.press("\x1b[1;2C".repeat(9))
-  expect user.app.cursor == Square { x: 24, y: 0 }
-}
-
-test "a large hall scrolls to keep the cursor in sight" {
-  var user = User()
-  user.session.resize((30, 12))
-  user.press(right.repeat(30) + down.repeat(30))
-  expect user.screen.contains("[]")
-}
-
-const help_text: Str = embed "help.txt"
-
-test "the help fits on the screen" {
-  var user = User()
-  user.press("?")
-  expect user.screen.contains("In the hall") and user.screen.contains("escape close")
-  expect not user.screen.contains("…")
-  for line in help_text.lines() { expect user.screen.contains(line) }
-  expect user.screen.contains(" R       reserve") and user.screen.contains(" f       seat the rest")
-  expect user.screen.contains(" d       set a pair's own distance")
-}
+import ../piece { Piece }
+import ../plan { ApartCm, Plan }
+import ../samples { Few, add_guest, ann, bob, hall_of, long, named, round, seat_at }
+import ./user { User, left }
 
 // Two guests who are kept apart sit back to back.
-fn back_to_back(first: Str, second: Str, own_cm: plan.ApartCm? = none) -> User {
-  var party = plan.Plan(hall_of([round(3, 3), round(8, 3)]))
-  samples.add_guest(edit party, first, "")
-  samples.add_guest(edit party, second, "")
+fn back_to_back(first: Str, second: Str, own_cm: ApartCm? = none) -> User {
+  var party = Plan(hall_of([round(3, 3), round(8, 3)]))
+  add_guest(edit party, first, "")
+  add_guest(edit party, second, "")
   seat_at(edit party, ann, 5, 2)
   seat_at(edit party, bob, 6, 2)
   party.set_feud(ann, bob, true)
@@ -78,7 +43,7 @@ type NameLength = Int where 1 <= it <= 90
 
 test "whatever the names and the width, a warning ends whole, and the longer name gives way first" (
   lengths: [NameLength; 2],
-  extra_columns: samples.Few,
+  extra_columns: Few,
 ) {
   columns = each(40, 80, 120) + extra_columns
   (letter, slack) = each(("b", 0), ("李", 1))  // Half of a wide letter can't be shown.
@@ -101,10 +66,10 @@ test "whatever the names and the width, a warning ends whole, and the longer nam
 
 // The guest is selected, and the cursor is on an empty chair of table 2 that's too near their foe.
 fn near_a_foe(name: Str, table_name: Str) -> User {
-  var party = plan.Plan(hall_of([round(3, 3), piece.Piece { ..round(9, 3), name: table_name }]))
+  var party = Plan(hall_of([round(3, 3), Piece { ..round(9, 3), name: table_name }]))
   selected = party.unused_guest_id()
-  samples.add_guest(edit party, name, "")
-  samples.add_guest(edit party, "Dan", "Moss")
+  add_guest(edit party, name, "")
+  add_guest(edit party, "Dan", "Moss")
   foe = named(party, "Dan")
   seat_at(edit party, foe, 7, 2)
   party.set_feud(selected, foe, true)
@@ -115,8 +80,8 @@ fn near_a_foe(name: Str, table_name: Str) -> User {
 
 // One long table is carried up to another, with two guests in the way.
 fn before_a_join(first: Str, second: Str) -> User {
-  var party = plan.Plan(hall_of([long(3, 3), long(8, 3)]))
-  for name in [first, second] { samples.add_guest(edit party, name, "") }
+  var party = Plan(hall_of([long(3, 3), long(8, 3)]))
+  for name in [first, second] { add_guest(edit party, name, "") }
   seat_at(edit party, ann, 6, 3)
   seat_at(edit party, bob, 7, 3)
   var user = User(party)
@@ -139,7 +104,7 @@ test "the status line names both of those whom a join will unseat" {
 
 test "whatever the names and the width, the status line ends with what Enter would do" (
   lengths: [NameLength; 2],
-  extra_columns: samples.Few,
+  extra_columns: Few,
 ) {
   set_time_limit(120s)
   columns = each(44, 80, 120) + extra_columns
