@@ -50,15 +50,21 @@ pub fn expect_consistent(state: App) {
 
   expect Set.of(state.warnings.map(feud => (feud.first, feud.second))) == near
 
-  cards = printouts.text(party, :cards)
-  for id, person in party.guests {
-    if person.details.last_name is "Moss" | "Abara" and person.details.first_name.size == 3 {
-      expect cards.contains(person.name()) == sitting.any(((other, _)) => other == id)
-    }
-  }
+  expect names_on_cards(party).sorted()
+    == sitting.map(((id, _)) => party.guests[id].name()).sorted()
 
   totals = printouts.text(party, :meals).cut_text("Total seated").0.lines()[2..]
   expect totals.sum(line => line.words().last()?.to_int() else panic("no count")) == sitting.size
+}
+
+// On each card the guests are below the ~, with their meals in brackets.
+fn names_on_cards(party: Plan) -> List<Text> {
+  printouts.text(party, :cards)
+    .split_text("~")
+    .list()[1..]
+    .flat_map(card => card.cut_text("╰").0.replace("│", "").lines().map(line => Text(line)))
+    .map(line => Text(line.cut('(').0.trim()))
+    .filter(name => not name.is_empty())
 }
 
 // The guest list as it's drawn: each heading, and under it the names with their table numbers.
