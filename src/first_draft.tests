@@ -1,7 +1,9 @@
 import ./guest { Details }
 import ./piece { Piece }
-import ./printouts
-import ./samples { Few, Sketch, ann, bob, cat, invited, long, named, round, seat_at, squares_of }
+import ./samples {
+  Few, Sketch, ann, bob, cat, invited, long, metres_between, named, printed_order, round, seat_at,
+  squares_of,
+}
 import ./tables { Table }
 
 fn two_rounds(names: Str) -> Plan { invited([round(3, 3), round(9, 3)], names) }
@@ -107,13 +109,6 @@ test "with no tables there's no room" {
 
 // The rest of this file is a slow model, which follows the rules a sentence at a time.
 
-fn printed_order(draft: Plan) -> List<GuestId> {
-  printouts.text(draft, :guests).lines()[2..].map(line => {
-    draft.guests.keys().first_where(id => line.starts_with("{draft.guests[id].listed_name()} "))
-      else panic("a stranger is on the list")
-  })
-}
-
 fn are_kin(draft: Plan, a: GuestId, b: GuestId) -> Bool {
   (ours, theirs) = (draft.guests[a].details.household, draft.guests[b].details.household)
   a == b or (not ours.is_empty() and ours.equals_no_case_ascii(theirs))
@@ -146,10 +141,9 @@ fn stretch_by_hand(draft: Plan, around: [ChairId], id: GuestId) -> Int {
   shortest
 }
 
-// How far it is between two chairs. All distances up to 1.5 m count as equal.
-fn metres_between(draft: Plan, a: ChairId, b: ChairId) -> F64 {
-  (from, to) = (draft.hall.chairs[a].square, draft.hall.chairs[b].square)
-  max(1.5, 0.6 * F64((from.x - to.x).pow(2) + (from.y - to.y).pow(2)).sqrt())
+// The metres between two chairs as f counts them, where all up to 1.5 are equal.
+fn counted_gap(draft: Plan, a: ChairId, b: ChairId) -> F64 {
+  max(1.5, metres_between(draft.hall.chairs[a].square, draft.hall.chairs[b].square))
 }
 
 // The farthest that one of the guest's household at this table is from the nearest other.
@@ -161,9 +155,9 @@ fn gap_by_hand(draft: Plan, joined: Table, id: GuestId) -> F64 {
   for chair in chairs {
     nearest = chairs
         .filter(other => other != chair)
-        .min_by(other => metres_between(draft, chair, other))
+        .min_by(other => counted_gap(draft, chair, other))
       else continue
-    greatest = max(greatest, metres_between(draft, chair, nearest))
+    greatest = max(greatest, counted_gap(draft, chair, nearest))
   }
 
   greatest
@@ -301,7 +295,7 @@ test "whatever the table's shape, nobody is put far from their partner if a near
     after = seat_the_rest(before).seated
     for chair in empty {
       if chair == hers or not before.hall.tables.are_joined(hers.piece, chair.piece) { continue }
-      expect metres_between(after, hers, after.seats[bob]) <= metres_between(after, hers, chair)
+      expect counted_gap(after, hers, after.seats[bob]) <= counted_gap(after, hers, chair)
     }
   }
 }

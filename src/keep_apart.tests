@@ -1,5 +1,7 @@
 import ./piece { Piece, PieceId }
-import ./samples { Sketch, ann, bob, cat, hall_of, long, plan_in, round, seat_at, sketched_hall }
+import ./samples {
+  Sketch, ann, bob, cat, hall_of, long, metres_between, plan_in, round, seat_at, sketched_hall,
+}
 
 // Ann and Cat feud, and sit on these squares.
 fn feud_at(pieces: [Piece], first: (Int, Int), second: (Int, Int)) -> Plan {
@@ -44,8 +46,6 @@ test "two are side by side only if there's no chair between them" {
 test "two who share a table's corner are side by side" {
   expect said(feud_at([long(1, 1)], (1, 0), (0, 1))).ends_with("side by side, 0.8 m")
 }
-
-fn metres_between(a: Square, b: Square) -> F64 { 0.6 * F64(a.distance_squared(b)).sqrt() }
 
 test "wherever two sit, what's said of them is true of the floor" (sketches: [Sketch; 4]) {
   set_time_limit(120s)

@@ -1,9 +1,8 @@
 import ./grid { Square }
 import ./piece { Piece }
-import ./printouts
 import ./samples {
   Few, Sketch, sketched_hall, add_guest, ann, bob, cat, chair_at, dan, hall_of, long, plan_in,
-  round, seat_at,
+  printed_order, round, seat_at,
 }
 
 // Ann is at the east end of one long table, Bob is at its side, and Cat is at another.
@@ -136,10 +135,7 @@ fn seats_by_hand(party: Plan, after: Hall, resized_or_turned: [PieceId]) -> Seat
   }
 
   if resized_or_turned.is_empty() { return seats }
-  for line in printouts.text(party, :guests).lines()[2..] {
-    id = party.guests.keys()
-        .first_where(each_id => line.starts_with(party.guests[each_id].listed_name()))
-      else panic("a stranger is on the list")
+  for id in printed_order(party) {
     had = party.seats.get(id) else continue
     if not resized_or_turned.has(had.piece) or seats.has(id) { continue }
 

@@ -1,10 +1,11 @@
-// Furniture and guests for the tests.
+// Furniture and guests for the tests, and the measures that their slow models share.
 import ./grid { Direction, Square }
 import ./guest { Details, Guest, GuestId }
 import ./guest_csv
 import ./plan { Plan }
 import ./hall { ChairId, Hall, Pieces }
 import ./piece { Length, Piece, PieceId, RoundChairs }
+import ./printouts
 
 pub fn round(x: Int, y: Int, chairs: RoundChairs = 8) -> Piece {
   Piece { shape: :round(chairs), at: Square { x, y } }
@@ -142,4 +143,16 @@ pub fn cousins() -> Plan {
   seat_at(edit party, cat, 2, 4)
   party.set_feud(ann, cat, true)
   party
+}
+
+// The guests in the order that they're read off the printed list.
+pub fn printed_order(party: Plan) -> List<GuestId> {
+  printouts.text(party, :guests).lines()[2..].map(line => {
+    party.guests.keys().first_where(id => line.starts_with("{party.guests[id].listed_name()} "))
+      else panic("a stranger is on the list")
+  })
+}
+
+pub fn metres_between(a: Square, b: Square) -> F64 {
+  0.6 * F64((a.x - b.x).pow(2) + (a.y - b.y).pow(2)).sqrt()
 }
