@@ -1,9 +1,11 @@
 // Placing, moving, joining, naming, reserving and deleting tables.
 import ../grid { Square }
 import ../printouts
-import ../samples { ann, bob, cat, dan, hall_of, long, plan_in, round, seat_at }
+import ../samples {
+  ann, bob, cat, dan, hall_of, invited, long, plan_in, round, seat_at, squares_of,
+}
 import ./checks { expect_reopens }
-import ./user { User, at_round_table, beside_ann, down, escape, left, right, up }
+import ./user { User, at_round_table, beside_ann, down, escape, left, right, seated_around, up }
 
 test "a table is drawn with its number and its chairs" {
   var user = User()
@@ -66,6 +68,33 @@ test "a joined table moves and is deleted as one, and M pulls a piece out" {
   expect user.app.plan.hall.pieces.is_empty() and user.app.plan.unseated().size == 4
   user.press("zM" + left.repeat(3) + "\r")
   expect user.app.plan.hall.tables.all.size == 2 and user.app.plan.hall.chairs.size == 16
+}
+
+test "a joined table can't be resized as one, and x deletes just the piece that M pulled out" {
+  var party = invited([long(3, 3), long(6, 3)], "Ann Lee, Bob Lee")
+  seat_at(edit party, ann, 3, 2)
+  seat_at(edit party, bob, 7, 2)
+  var user = User(party)
+  user.press("m+")
+  expect user.status() == "Resize one piece at a time. Press Esc, and then M."
+  user.press(escape)
+  user.press("Mx")
+  expect user.status() == "Unseated Ann Lee. Press z to undo."
+  expect user.app.plan.hall.pieces.values() == [long(6, 3)]
+  expect squares_of(user.app.plan.value) == [none, (7, 2)]
+}
+
+test "three who are unseated by a move to the wall are counted, and not named" {
+  var user = seated_around(long(3, 3), "Ann Lee, Bob Lee, Cat Lee", [(3, 4), (4, 4), (5, 4)])
+  for (keys, status, unseated) in [
+    ("m" + down.repeat(11), "Makes one table with 5 chairs. Unseats 3 guests.", 0),
+    ("\r", "Unseated 3 guests. Press z to undo.", 3),
+    ("z", "Undone.", 0),
+    ("y", "Redone.", 3),
+  ] {
+    user.press(keys)
+    expect user.status() == status and user.app.plan.unseated().size == unseated
+  }
 }
 
 test "a joined table can be named, and the name taken off" {

@@ -1,5 +1,8 @@
 // Seating the rest with f. Its choice of chairs is tested in ../first_draft.tests.
-import ../samples { ann, invited, long, named, round, seat_at, squares_of }
+import unicode
+import ../plan { Plan }
+import ../printouts
+import ../samples { ann, hall_of, invited, long, named, round, seat_at, squares_of }
 import ./user { User, down, escape, right, up }
 
 fn User.report(self) -> List<Text> {
@@ -67,4 +70,19 @@ test "f leaves a joined table alone until its reserved piece is pulled away" {
   user.press("\rM" + down.repeat(6) + "\rf")
   expect user.reserved_pieces() == [false, true]
   expect squares_of(user.app.plan.value) == [(2, 1), (3, 1)]
+}
+
+test "f seats a guest with one name, and one whose name widens the table's card" {
+  var user = User(Plan(hall_of([round(3, 3)])))
+  user.press("aNana\r" + escape)
+  user.press("f")
+  expect squares_of(user.app.plan.value) == [(1, 2)] and user.mark_at(1, 2) == "Na"
+
+  (first, last) = ("a".repeat(30), "b".repeat(29))
+  user.press("a{first}\t{last}\r" + escape)
+  user.press("f")
+  expect squares_of(user.app.plan.value) == [(1, 2), (2, 1)]
+  card = printouts.text(user.app.plan.value, :cards)
+  expect card.trim().lines().all(line => unicode.display_width(line) == 66)
+  expect card.contains("│  {first} {last}  │")
 }

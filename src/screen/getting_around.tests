@@ -1,6 +1,19 @@
-// The cursor, scrolling and the page of keys.
+// A new plan, the cursor, scrolling and the page of keys.
 import ../grid { Square }
 import ./user { User, down, left, right, up }
+
+test "a new plan says how to begin, and why each key does nothing yet" {
+  var user = User()
+  expect user.status() == "Press r for a round table, or l for a long one."
+  for (key, notice) in [
+    ("y", "There's nothing to redo."),
+    (" ", "There are no empty chairs."),
+    ("\r", "There's nobody to seat. Press a to add a guest."),
+  ] {
+    user.press(key)
+    expect user.status() == notice
+  }
+}
 
 test "the arrows move the cursor, and the walls stop it" {
   var user = User()

@@ -1,7 +1,17 @@
-// Where the guests sit after their piece is resized or turned.
+// Resizing and turning a piece, and where its guests then sit.
 import ../samples { ann, cat, long, round, squares_of }
 import ./checks { expect_chairs_shown }
 import ./user { User, seated_around }
+
+test "a round table goes up to twelve chairs, and no further" {
+  var user = User()
+  user.press("r====")
+  expect user.status() == "Makes one table with 12 chairs."
+  user.press("=")
+  expect user.status() == "It doesn't come in that size."
+  user.press("\r")
+  expect user.app.plan.hall.pieces.values() == [round(3, 3, 12)]
+}
 
 fn three_lees() -> User {
   seated_around(round(3, 3), "Ann Lee, Bob Lee, Cat Lee", [(2, 1), (1, 4), (1, 2)])

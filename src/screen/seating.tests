@@ -1,5 +1,9 @@
 // Seating guests and households by hand.
-import ../samples { add_guest, ann, cat, dan, hall_of, long, plan_in, round, seat_at }
+import ../grid { Square }
+import ../plan { Plan }
+import ../samples {
+  add_guest, ann, bob, cat, dan, hall_of, long, plan_in, round, seat_at, squares_of,
+}
 import ./user { User, at_round_table, down, left, right }
 
 test "Space and Enter seat the list, around the table" {
@@ -51,4 +55,36 @@ test "guests with no household aren't taken for one" {
   var user = User(party)
   user.press("h")
   expect user.app.plan.seats.keys() == [dan]
+}
+
+// Ann and Bob are at table 2, and Cy is unseated.
+fn with_the_mill_seated() -> User {
+  var party = Plan(hall_of([round(3, 3), round(9, 3)]))
+  add_guest(edit party, "Ann", "Lee", "Mill")
+  add_guest(edit party, "Bob", "Lee", "Mill")
+  add_guest(edit party, "Cy", "Cole")
+  seat_at(edit party, ann, 7, 2)
+  seat_at(edit party, bob, 8, 1)
+  User(party)
+}
+
+test "Enter needs a chair, and Space finds one at the cursor's table before any other" {
+  var user = with_the_mill_seated()
+  user.move_to(0, 0)
+  expect user.status() == "2 of 3 guests are seated, and there are 16 chairs."
+  user.press("\r")
+  expect user.status() == "There's no chair here. Space goes to an empty one."
+  user.move_to(9, 3)
+  user.press(" \r")
+  expect squares_of(user.app.plan.value) == [(7, 2), (8, 1), (10, 1)]
+}
+
+test "a guest who is found by their household is the one that h and x go by" {
+  var user = with_the_mill_seated()
+  user.press("/mill{down}\r")
+  expect user.app.cursor == Square { x: 8, y: 1 } and user.status() == "Table 2, Bob Lee."
+  user.press("h")
+  expect user.status() == "All of Bob Lee's household are seated."
+  user.press("\tx")
+  expect user.status() == "Removed Bob Lee. Press z to undo."
 }

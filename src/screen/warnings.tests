@@ -1,6 +1,8 @@
 // Keeping guests apart: the warnings, and the marks on the chairs.
 import ../keep_apart
-import ../samples { ann, bob, cat, cousins, dan, hall_of, long, plan_in, seat_at }
+import ../samples {
+  ann, bob, cat, cousins, dan, hall_of, invited, long, named, plan_in, round, seat_at, squares_of,
+}
 import ./checks { expect_warnings_shown }
 import ./user { User, down, escape }
 
@@ -28,6 +30,19 @@ test "only the empty chairs that are too near a foe are marked" {
   seat_at(edit party, ann, 2, 0)
   party.set_feud(ann, dan, true)
   expect User(party).screen.contains("· AL><><><><()()()· ")
+}
+
+test "a foe's own chair counts as too near, though taking it leaves no warning" {
+  var party = invited([round(3, 3)], "Ann Lee, Dan Moss")
+  foe = named(party, "Dan")
+  seat_at(edit party, foe, 2, 1)
+  party.set_feud(ann, foe, true)
+  var user = User(party)
+  user.move_to(2, 1)
+  expect user.status() == "Table 1, Dan Moss. Enter seats Ann Lee here, too near somebody."
+  user.press("\r")
+  expect user.status() == "Unseated Dan Moss." and user.warnings().is_empty()
+  expect squares_of(user.app.plan.value) == [(2, 1), none]
 }
 
 test "unticking a guest ends the feud and its warning" {
