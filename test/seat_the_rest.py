@@ -1,23 +1,6 @@
 #!/usr/bin/env python3
 """Presses f in the built program, on large and awkward plans, and times it."""
-import fcntl
-import json
-import os
-import pty
-import struct
-import subprocess
-import termios
-import time
-
-PROGRAM = os.environ["PROGRAM"]
-
-
-def piece(shape, x, y):
-    return {"shape": shape, "x": x, "y": y, "heading": "east", "name": ""}
-
-
-def rounds(count):
-    return [piece({"round": 10}, 3 + n % 25 * 5, 3 + n // 25 * 5) for n in range(count)]
+from driver import Terminal, Timer, count_seated, piece, read_plan, rounds_of_ten, write_plan
 
 
 def guests(count, household_size):
@@ -39,41 +22,17 @@ def scattered(guests, count):
     return [{**guest, "seat": {"piece": 0, "slot": 2 + 8 * n}} for n, guest in enumerate(guests[:count])] + guests[count:]
 
 
-def read_until(keyboard, expected):
-    screen = b""
-    while expected not in screen:
-        screen += os.read(keyboard, 65536)
-
-
 def press_f(title, pieces, guests, feuds, seated, apart_cm=300):
     """Checks how many are seated, and returns how long that took to reach the screen."""
-    plan = {"width": 1000, "depth": 1000, "apart_cm": apart_cm, "pieces": pieces, "guests": guests}
-    with open("draft.json", "w") as file:
-        json.dump({**plan, "keep_apart": feuds}, file)
+    write_plan(pieces, guests, keep_apart=feuds, apart_cm=apart_cm)
+    terminal = Terminal(80, 24)
+    with Timer(title) as timer:
+        terminal.press(b"f", b"Seated")
 
-    keyboard, terminal = pty.openpty()
-    fcntl.ioctl(terminal, termios.TIOCSWINSZ, struct.pack("4H", 24, 80, 0, 0))
-    program = subprocess.Popen([PROGRAM, "draft.json"], stdin=terminal, stdout=terminal)
-    os.close(terminal)
-    read_until(keyboard, b"quit")
-    started = time.time()
-    os.write(keyboard, b"f")
-    read_until(keyboard, b"Seated")
-    seconds = time.time() - started
-    print(f"{title} took {seconds:.2f} s")
-
-    os.write(keyboard, b"q" if seated == len(guests) else b"\rq")
-    try:
-        while os.read(keyboard, 65536):
-            pass
-    except OSError:
-        pass  # On Linux, this is how a read says that the program has closed the terminal.
-
-    assert program.wait() == 0
-    with open("draft.json") as file:
-        count = sum(guest.get("seat") is not None for guest in json.load(file)["guests"])
+    terminal.finish(b"q" if seated == len(guests) else b"\rq")
+    count = count_seated(read_plan())
     assert count == seated, count
-    return seconds
+    return timer.seconds
 
 
 longest = [piece({"long": 1000}, 0, 1)]
@@ -81,10 +40,10 @@ long_u = [piece({"long": 998}, 1, 1), piece({"long": 998}, 1, 7)] + [piece({"lon
 pairs = [(n, (n + 7 * step) % 500) for n in range(500) for step in range(1, 5)]
 against_one = [(0, n) for n in range(1, 500)]
 for case in [
-    ("500 in fours", rounds(70), guests(500, 4), pairs[::4], 500),
-    ("500 singles in a hall for 5,000", rounds(500), guests(500, 1), pairs, 500),
+    ("500 in fours", rounds_of_ten(70), guests(500, 4), pairs[::4], 500),
+    ("500 singles in a hall for 5,000", rounds_of_ten(500), guests(500, 1), pairs, 500),
     ("500 singles at the longest table", longest, guests(500, 1), pairs, 500),
-    ("500 singles who are too near anywhere", rounds(200), guests(500, 1), against_one, 1, 100_000),
+    ("500 singles who are too near anywhere", rounds_of_ten(200), guests(500, 1), against_one, 1, 100_000),
     ("one household of 500", longest, guests(500, 500), pairs, 500, 100),
     ("one household of 500 with no start", longest, guests(500, 500), pairs[::4] + [(498, 499)], 0, 130),
     ("250 couples at the longest U", long_u, guests(500, 2), pairs[1::4], 500),
@@ -93,4 +52,4 @@ for case in [
 ]:
     assert press_f(*case) < 1
 
-press_f("5,000 singles", rounds(500), guests(5000, 1), [(n, n + 1) for n in range(0, 5000, 10)], 5000)
+press_f("5,000 singles", rounds_of_ten(500), guests(5000, 1), [(n, n + 1) for n in range(0, 5000, 10)], 5000)
