@@ -38,12 +38,12 @@ pub type App {
 // A new hall fits an 80 by 24 terminal.
 pub fn empty_plan() -> Plan { Plan(Hall.empty(25, 15)) }
 
-pub fn App.new(take party: Plan) -> App {
+pub fn App.new(take plan: Plan) -> App {
   App {
-    cursor: party.hall.floor().nearest(Square { x: 3, y: 3 }),
-    listed: list_order(party),
-    warnings: keep_apart.warnings(party),
-    plan: Frozen.of(party),
+    cursor: plan.hall.floor().nearest(Square { x: 3, y: 3 }),
+    listed: list_order(plan),
+    warnings: keep_apart.warnings(plan),
+    plan: Frozen.of(plan),
   }
 }
 
@@ -70,9 +70,9 @@ fn App.commit(edit self, take changed: Plan) {
   @show_plan(Frozen.of(changed))
 }
 
-fn App.show_plan(edit self, take party: Frozen<Plan>) {
+fn App.show_plan(edit self, take plan: Frozen<Plan>) {
   was_selected = @selected()
-  @plan = party
+  @plan = plan
   @revision += 1
   @warnings = keep_apart.warnings(@plan.value)
   @listed = list_order(@plan.value)

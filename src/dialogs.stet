@@ -41,18 +41,18 @@ const help_text: Str = embed "help.txt"
 const distance_refusal: Str =
   "The distance has to be from 1 to 1000 metres, with at most two decimals."
 
-pub fn Settings.new(party: Plan) -> Settings {
+pub fn Settings.new(plan: Plan) -> Settings {
   Settings {
-    width: typed_metres(party.hall.width * square_cm),
-    depth: typed_metres(party.hall.depth * square_cm),
-    apart: typed_metres(party.apart_cm),
+    width: typed_metres(plan.hall.width * square_cm),
+    depth: typed_metres(plan.hall.depth * square_cm),
+    apart: typed_metres(plan.apart_cm),
     remark: "Walls are rounded down to whole squares of 0.6 m.",
   }
 }
 
-pub fn Preview.new(party: Plan) -> Preview {
+pub fn Preview.new(plan: Plan) -> Preview {
   sheets = Printout.all.map(
-    printout => printouts.text(party, printout).replace("\x0c", "").lines().map(line => Text(line))
+    printout => printouts.text(plan, printout).replace("\x0c", "").lines().map(line => Text(line))
   )
   Preview { sheets: Frozen.of(sheets) }
 }
@@ -216,10 +216,10 @@ fn distances(edit state: App, edit box: Distances) -> Bool {
   })
 }
 
-fn distance_between(party: Plan, a: GuestId, b: GuestId) -> Text {
-  feud = party.feud_between(a, b) else panic("the two are kept apart")
+fn distance_between(plan: Plan, a: GuestId, b: GuestId) -> Text {
+  feud = plan.feud_between(a, b) else panic("the two are kept apart")
   whose = if feud.own_cm is none { " (hall's)" } else { "" }
-  "{typed_metres(party.apart_cm_for(feud))} m{whose}"
+  "{typed_metres(plan.apart_cm_for(feud))} m{whose}"
 }
 
 fn ask_distance(edit state: App, a: GuestId, b: GuestId, edit form: DistanceForm) -> Bool {

@@ -9,7 +9,7 @@ import ./words { key_of, tidy }
 pub data Unreadable { reason: Text }
 
 // The plan with a list's guests in it. The changes go by the list's rows, with the new feuds last.
-pub data Reading { party: Plan, ignored_headings: List<Text>, changes: List<Change> }
+pub data Reading { plan: Plan, ignored_headings: List<Text>, changes: List<Change> }
 
 data Row { line: Int, details: Details, foes: List<Text> }
 
@@ -61,27 +61,27 @@ fn read_rows(text: Str) -> (List<Text>, List<Row>) {
 
 // Nothing is taken away, so a list can be read again as the replies come in.
 pub fn merge(before: Plan, text: Str) -> Reading {
-  claim if succeeds { report.tells_all(before, result.party, result.changes) }
+  claim if succeeds { report.tells_all(before, result.plan, result.changes) }
 
   (ignored_headings, rows) = read_rows(text) catch csv.ParseError(e) {
     fail Unreadable { reason: "{e}" }
   }
 
-  var party = before, ids = List<GuestId>()
+  var plan = before, ids = List<GuestId>()
   for row in rows {
-    invariant differ_only_in_guests(before, party)
-    invariant every id in ids { party.guests.has(id) }
-    invariant every id: GuestId { ids.has(id) or party.guests.get(id) == before.guests.get(id) }
+    invariant differ_only_in_guests(before, plan)
+    invariant every id in ids { plan.guests.has(id) }
+    invariant every id: GuestId { ids.has(id) or plan.guests.get(id) == before.guests.get(id) }
 
-    id = enter(edit party, row.details) catch e { fail problem(row, e.message()) }
+    id = enter(edit plan, row.details) catch e { fail problem(row, e.message()) }
     if ids.has(id) {
-      fail problem(row, guest.NameProblem.taken(party.guests[id].name()).message())
+      fail problem(row, guest.NameProblem.taken(plan.guests[id].name()).message())
     }
 
     ids.push(id)
   }
 
-  var changes = ids.flat_map(id => report.changes_to(before, id, party.guests[id]))
+  var changes = ids.flat_map(id => report.changes_to(before, id, plan.guests[id]))
   prove every a: GuestId {
     every b: GuestId { not changes.has(:kept_apart(a, b)) }
   }
@@ -89,51 +89,51 @@ pub fn merge(before: Plan, text: Str) -> Reading {
   prove every id: GuestId {
     every field: report.Field {
       changes.has(:edited(id, field))
-        == (ids.has(id) and report.changes_to(before, id, party.guests[id]).has(:edited(id, field)))
+        == (ids.has(id) and report.changes_to(before, id, plan.guests[id]).has(:edited(id, field)))
     }
   }
 
   // A foe may be in a later row.
   for index, row in rows {
-    invariant report.tells_all(before, party, changes)
+    invariant report.tells_all(before, plan, changes)
 
     for name in row.foes {
-      invariant report.tells_all(before, party, changes)
+      invariant report.tells_all(before, plan, changes)
 
-      foe = party.find_guest(key_of(name)) else fail problem(row, "{name} isn't on the list.")
+      foe = plan.find_guest(key_of(name)) else fail problem(row, "{name} isn't on the list.")
       if foe == ids[index] {
         fail problem(row, "Nobody can be kept apart from themselves.")
       }
 
-      if party.foes_of(ids[index]).has(foe) { continue }
-      party.set_feud(ids[index], foe, true)
+      if plan.foes_of(ids[index]).has(foe) { continue }
+      plan.set_feud(ids[index], foe, true)
       changes.push(:kept_apart(ids[index], foe))
     }
   }
 
-  Reading { party, ignored_headings, changes }
+  Reading { plan, ignored_headings, changes }
 }
 
 // What the couple are told. If the plan had no guests, everything is new, so none of it is listed.
 pub fn Reading.report_lines(self, before: Plan) -> List<Text> {
   ignored = @ignored_headings.map(heading => "Ignored column: {heading}")
   if before.guests.is_empty() { return ignored }
-  ignored + @changes.map(change => change.line(before, @party))
+  ignored + @changes.map(change => change.line(before, @plan))
 }
 
 // A guest who is already in the plan keeps their seat, and whatever the row leaves blank.
-fn enter(edit party: Plan, details: Details) -> GuestId {
-  claim differ_only_in_guests(old party, party)
+fn enter(edit plan: Plan, details: Details) -> GuestId {
+  claim differ_only_in_guests(old plan, plan)
   claim if succeeds {
-    party.guests.has(result) and every other: GuestId {
-      other == result or party.guests.get(other) == (old party).guests.get(other)
+    plan.guests.has(result) and every other: GuestId {
+      other == result or plan.guests.get(other) == (old plan).guests.get(other)
     }
   }
 
   person = Guest(details)
   var merged = person.details
-  id = party.find_guest(person.name_key) else party.unused_guest_id()
-  if party.guests.get(id) is some(known) {
+  id = plan.find_guest(person.name_key) else plan.unused_guest_id()
+  if plan.guests.get(id) is some(known) {
     if merged.first_name.is_empty() or merged.last_name.is_empty() {
       merged.first_name = known.details.first_name
       merged.last_name = known.details.last_name
@@ -144,6 +144,6 @@ fn enter(edit party: Plan, details: Details) -> GuestId {
     if merged.group.is_empty() { merged.group = known.details.group }
   }
 
-  party.put_guest(id, Guest(merged))
+  plan.put_guest(id, Guest(merged))
   id
 }

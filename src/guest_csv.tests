@@ -2,7 +2,7 @@ import ./samples { ann, bob, cat, hall_of, long, plan_in, seat_at }
 
 const heading = "First name,Last name,Household,Meal,Keep apart\n"
 
-fn merged(party: Plan, text: Str) -> Plan { merge(party, text).party }
+fn merged(party: Plan, text: Str) -> Plan { merge(party, text).plan }
 
 test "a list has households, meals and feuds" {
   party = merged(
@@ -38,7 +38,7 @@ test "a list that names a pair again leaves their own distance" {
   before.set_feud(ann, cat, true)
   before.set_own_cm(ann, cat, 600)
   reading = merge(before, heading + "Cat,Moss,,,Ann Lee\n")
-  expect reading.party == before and reading.changes.is_empty()
+  expect reading.plan == before and reading.changes.is_empty()
 }
 
 test "a mistake is reported with its line" {

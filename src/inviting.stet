@@ -7,26 +7,26 @@ import ./guest_csv
 import ./words { visible }
 
 // The unseated come first. Within each part, a household stays together.
-fn list_order(party: Plan) -> List<GuestId> {
-  claim is_list_of(party, result)
+fn list_order(plan: Plan) -> List<GuestId> {
+  claim is_list_of(plan, result)
 
-  party.guests.keys().sorted_by(id => {
-    person = party.guests[id]
+  plan.guests.keys().sorted_by(id => {
+    person = plan.guests[id]
     group = if person.household_key.is_empty() {
       person.name_key[..]
     } else {
       person.household_key[..]
     }
 
-    (party.seats.has(id), group)
+    (plan.seats.has(id), group)
   })
 }
 
 // Whether every guest is listed once, with all the unseated above all the seated.
-spec fn is_list_of(party: Plan, ids: [GuestId]) -> Bool {
-  is_permutation(ids, party.guests.keys()) and every below in 0..ids.size {
+spec fn is_list_of(plan: Plan, ids: [GuestId]) -> Bool {
+  is_permutation(ids, plan.guests.keys()) and every below in 0..ids.size {
     every above in 0..below {
-      if party.seats.has(ids[above]) { party.seats.has(ids[below]) }
+      if plan.seats.has(ids[above]) { plan.seats.has(ids[below]) }
     }
   }
 }
@@ -73,9 +73,9 @@ pub fn App.read_list(edit self, csv_text: Str) {
   reading = guest_csv.merge(@plan.value, csv_text)
   lines = reading.report_lines(@plan.value)
   if not lines.is_empty() { @dialog = :report("Read the guest list", Frozen.of(lines)) }
-  added = reading.party.guests.size - @plan.guests.size
+  added = reading.plan.guests.size - @plan.guests.size
   @say("Read the list, which had {added.with_noun("new guest", "new guests")}.")
-  @commit(reading.party)
+  @commit(reading.plan)
 }
 
 pub fn App.remove_selected(edit self) {

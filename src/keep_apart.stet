@@ -16,33 +16,33 @@ pub fn is_too_near(a: Square, b: Square, apart_cm: Int) -> Bool {
 }
 
 // The feuds that need a warning.
-pub fn warnings(party: Plan) -> List<Feud> {
-  claim every feud in result { party.feuds.has(feud) }
-  claim every feud in party.feuds { result.has(feud) == are_too_near(party, feud) }
+pub fn warnings(plan: Plan) -> List<Feud> {
+  claim every feud in result { plan.feuds.has(feud) }
+  claim every feud in plan.feuds { result.has(feud) == are_too_near(plan, feud) }
 
   claim every feud in result { result.count_of(feud) == 1 }
 
   // Whatever distance the couple chose, two who feud never sit on neighboring squares unnoticed.
-  claim every feud in party.feuds {
-    if are_within(party, feud, 90) { result.has(feud) }
+  claim every feud in plan.feuds {
+    if are_within(plan, feud, 90) { result.has(feud) }
   }
 
-  party.feuds.filter(feud => {
-    party.place_of(feud.first) is some(first)
-      and party.place_of(feud.second) is some(second)
-      and is_too_near(first.square, second.square, party.apart_cm_for(feud))
+  plan.feuds.filter(feud => {
+    plan.place_of(feud.first) is some(first)
+      and plan.place_of(feud.second) is some(second)
+      and is_too_near(first.square, second.square, plan.apart_cm_for(feud))
   })
 }
 
 // Whether both are seated, and nearer than their own distance, or the hall's if they have none.
-pub spec fn are_too_near(party: Plan, feud: Feud) -> Bool {
-  are_within(party, feud, feud.own_cm else party.apart_cm)
+pub spec fn are_too_near(plan: Plan, feud: Feud) -> Bool {
+  are_within(plan, feud, feud.own_cm else plan.apart_cm)
 }
 
-spec fn are_within(party: Plan, feud: Feud, cm: Int) -> Bool {
-  first_chair = party.seats.get(feud.first) else return false
-  second_chair = party.seats.get(feud.second) else return false
-  is_within(party.hall.chairs[first_chair].square, party.hall.chairs[second_chair].square, cm)
+spec fn are_within(plan: Plan, feud: Feud, cm: Int) -> Bool {
+  first_chair = plan.seats.get(feud.first) else return false
+  second_chair = plan.seats.get(feud.second) else return false
+  is_within(plan.hall.chairs[first_chair].square, plan.hall.chairs[second_chair].square, cm)
 }
 
 spec fn is_within(a: Square, b: Square, cm: Int) -> Bool {
@@ -54,19 +54,19 @@ spec fn is_within(a: Square, b: Square, cm: Int) -> Bool {
 pub data Zone { middle: Square, apart_cm: ApartCm }
 
 // Where a guest shouldn't sit.
-pub fn zones_for(party: Plan, id: GuestId) -> List<Zone> {
+pub fn zones_for(plan: Plan, id: GuestId) -> List<Zone> {
   claim every square: Square {
     (any zone in result { is_within(zone.middle, square, zone.apart_cm) })
-      == any feud in party.feuds {
+      == any feud in plan.feuds {
         feud.foe_of(id) is some(foe)
-          and party.seats.get(foe) is some(chair)
-          and is_within(party.hall.chairs[chair].square, square, feud.own_cm else party.apart_cm)
+          and plan.seats.get(foe) is some(chair)
+          and is_within(plan.hall.chairs[chair].square, square, feud.own_cm else plan.apart_cm)
       }
   }
 
-  party.feuds.filter_map(feud => {
-    place = try party.place_of(try feud.foe_of(id))
-    Zone { middle: place.square, apart_cm: party.apart_cm_for(feud) }
+  plan.feuds.filter_map(feud => {
+    place = try plan.place_of(try feud.foe_of(id))
+    Zone { middle: place.square, apart_cm: plan.apart_cm_for(feud) }
   })
 }
 
@@ -78,17 +78,17 @@ pub fn is_risky(zones: [Zone], square: Square) -> Bool {
 
 // Says how two seated guests are placed, as in "Ann Lee and Cat Moss: back to back, 0.6 m", and
 // then their own distance, if any. The names are shortened if that's wider than `columns`.
-pub fn describe(party: Plan, feud: Feud, columns: Int) -> Text {
-  (some(first), some(second)) = (party.place_of(feud.first), party.place_of(feud.second)) else {
+pub fn describe(plan: Plan, feud: Feud, columns: Int) -> Text {
+  (some(first), some(second)) = (plan.place_of(feud.first), plan.place_of(feud.second)) else {
     panic("a warning is about two seated guests")
   }
 
   squares_squared = first.square.distance_squared(second.square)
-  shares_table = party.table_of(feud.first)?.number == party.table_of(feud.second)?.number
+  shares_table = plan.table_of(feud.first)?.number == plan.table_of(feud.second)?.number
   stance = match (bearing(first, second.square), bearing(second, first.square)) {
     (:behind, :behind) if squares_squared <= 9 => "back to back"
     (:ahead, :ahead) if shares_table and first.facing == second.facing.opposite() => "face to face"
-    _ if shares_table and are_neighbors(party.hall, first.square, second.square) => "side by side"
+    _ if shares_table and are_neighbors(plan.hall, first.square, second.square) => "side by side"
     _ if shares_table => "at the same table"
     else => "at different tables"
   }
@@ -96,7 +96,7 @@ pub fn describe(party: Plan, feud: Feud, columns: Int) -> Text {
   keep: Text = if feud.own_cm is some(cm) { " (keep {grid.typed_metres(cm)} m)" } else { "" }
   placing = ": {stance}, {grid.metres((squares_squared * square_cm * square_cm).isqrt())}"
   room = columns - " and ".size - placing.size - keep.size
-  (a, b) = shortened(party.guests[feud.first].name(), party.guests[feud.second].name(), room)
+  (a, b) = shortened(plan.guests[feud.first].name(), plan.guests[feud.second].name(), room)
 
   // On a screen that's too narrow even without the names, their own distance is the last to go.
   unicode.truncate("{a} and {b}{placing}", columns - keep.size) + keep

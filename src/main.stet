@@ -62,7 +62,7 @@ WouldReplace is Shown {
   }
 }
 
-fn write_printouts(folder: Path, inputs: [Path], party: Plan) {
+fn write_printouts(folder: Path, inputs: [Path], plan: Plan) {
   // No printout replaces one of the couple's own files, whatever name or link leads to it.
   claim before io.save(target) {
     every input in inputs { io.is_same_file(target, input) returned false }
@@ -82,7 +82,7 @@ fn write_printouts(folder: Path, inputs: [Path], party: Plan) {
   }
 
   io.make_folders(folder)
-  for (path, printout) in sheets { io.save(path, printouts.text(party, printout)) }
+  for (path, printout) in sheets { io.save(path, printouts.text(plan, printout)) }
 }
 
 fn print_if_asked(edit state: State) {
@@ -95,7 +95,7 @@ fn print_if_asked(edit state: State) {
 }
 
 fn open(options: Options) -> State {
-  (opened, party) = storage.open(options.file.path()) catch e {
+  (opened, plan) = storage.open(options.file.path()) catch e {
     fail Failure {
       message: match e {
         io.Error(problem) => "can't read the plan: {problem}"
@@ -107,7 +107,7 @@ fn open(options: Options) -> State {
 
   var inputs: List<Path> = [options.file.path()]
   if options.guests is some(list) { inputs.push(list.path()) }
-  State { app: App(party), storage: opened, inputs, out: options.out?.path() else "printouts" }
+  State { app: App(plan), storage: opened, inputs, out: options.out?.path() else "printouts" }
 }
 
 fn read_list(edit state: State, path: Path) {

@@ -446,7 +446,7 @@ test "a list changes all that its report says, and nothing else" (
   later: List<DrawnRow>,
 ) with scenarios {
   scenarios.run(main, autostart: false, () => {
-    var party = guest_csv.merge(Plan(hall_of([round(3, 3)])), list_of(one_row_each(earlier))).party
+    var party = guest_csv.merge(Plan(hall_of([round(3, 3)])), list_of(one_row_each(earlier))).plan
     samples.seat_at(edit party, samples.ann, 2, 1)
     write_file("plan.json", plan_file.encode(party))
     rows = one_row_each(later)

@@ -40,24 +40,24 @@ Saved is Json { is_saved = true }
 
 pub data Damaged { reason: Text }
 
-pub fn encode(party: Plan) -> Text {
-  piece_position = positions(party.hall.pieces.keys())
-  guest_position = positions(party.guests.keys())
-  slot_positions = party.hall.pieces.map((_, each_piece) => positions(each_piece.used_slots()))
+pub fn encode(plan: Plan) -> Text {
+  piece_position = positions(plan.hall.pieces.keys())
+  guest_position = positions(plan.guests.keys())
+  slot_positions = plan.hall.pieces.map((_, each_piece) => positions(each_piece.used_slots()))
   saved = Saved {
-    width: party.hall.width,
-    depth: party.hall.depth,
-    apart_cm: party.apart_cm,
-    pieces: party.hall.pieces.map((_, each_piece) => saved_piece(each_piece)),
-    guests: party.guests.map((id, person) => SavedGuest {
+    width: plan.hall.width,
+    depth: plan.hall.depth,
+    apart_cm: plan.apart_cm,
+    pieces: plan.hall.pieces.map((_, each_piece) => saved_piece(each_piece)),
+    guests: plan.guests.map((id, person) => SavedGuest {
       details: person.details,
-      seat: party.seats.get(id).map(chair => {
+      seat: plan.seats.get(id).map(chair => {
         position = piece_position[chair.piece]
         SavedSeat { piece: position, slot: slot_positions[position][chair.slot] }
       }),
     }),
-    keep_apart: party.feuds.map(feud => (guest_position[feud.first], guest_position[feud.second])),
-    own_distances: party.feuds.filter_map(feud => SavedDistance {
+    keep_apart: plan.feuds.map(feud => (guest_position[feud.first], guest_position[feud.second])),
+    own_distances: plan.feuds.filter_map(feud => SavedDistance {
       pair: (guest_position[feud.first], guest_position[feud.second]),
       apart_cm: try feud.own_cm,
     }),
@@ -109,19 +109,19 @@ fn rebuild(saved: Saved) -> Plan {
     }
   }
 
-  var party = Plan(Hall(saved.width, saved.depth, pieces))
-  party.set_apart_cm(saved.apart_cm)
-  used_slots = party.hall.pieces.map((_, each_piece) => each_piece.used_slots())
+  var plan = Plan(Hall(saved.width, saved.depth, pieces))
+  plan.set_apart_cm(saved.apart_cm)
+  used_slots = plan.hall.pieces.map((_, each_piece) => each_piece.used_slots())
   for position, from in saved.guests {
     id = GuestId(position + 1)
-    party.put_guest(id, Guest(told_apart(party, from.details, saved.guests[..position])))
+    plan.put_guest(id, Guest(told_apart(plan, from.details, saved.guests[..position])))
     seat = from.seat else continue
     used_slot = used_slots.get(seat.piece)?.get(seat.slot)
     named = used_slot.map(slot => ChairId { piece: PieceId(seat.piece + 1), slot })
-    if named is some(chair) and party.hall.chairs.has(chair) and party.occupant(chair) is none {
-      party.seat(id, chair)
+    if named is some(chair) and plan.hall.chairs.has(chair) and plan.occupant(chair) is none {
+      plan.seat(id, chair)
     } else {
-      fail Damaged { reason: "{party.guests[id].name()} is in a chair that's missing or taken." }
+      fail Damaged { reason: "{plan.guests[id].name()} is in a chair that's missing or taken." }
     }
   }
 
@@ -130,26 +130,26 @@ fn rebuild(saved: Saved) -> Plan {
       fail Damaged { reason: "A pair to keep apart isn't two of the guests." }
     }
 
-    party.set_feud(GuestId(a + 1), GuestId(b + 1), true)
+    plan.set_feud(GuestId(a + 1), GuestId(b + 1), true)
   }
 
   for own in saved.own_distances {
     (a, b) = (GuestId(own.pair.0 + 1), GuestId(own.pair.1 + 1))
-    feud = party.feud_between(a, b)
+    feud = plan.feud_between(a, b)
       else fail Damaged { reason: "A distance is given for two who aren't kept apart." }
     if feud.own_cm is not none { fail Damaged { reason: "A pair has two distances." } }
-    party.set_own_cm(a, b, own.apart_cm)
+    plan.set_own_cm(a, b, own.apart_cm)
   }
 
-  party
+  plan
 }
 
 // An older plan may have a name that only invisible marks or an apostrophe set apart from another,
 // or from no name at all. It still has to open, so that guest gets their number on the list after
 // their name, or the next number if somebody has that name already.
-fn told_apart(party: Plan, details: Details, earlier: [SavedGuest]) -> Details {
+fn told_apart(plan: Plan, details: Details, earlier: [SavedGuest]) -> Details {
   key = key_of(details.name())
-  if not key.is_empty() and party.find_guest(key) is none { return details }
+  if not key.is_empty() and plan.find_guest(key) is none { return details }
 
   spelling = unicode.name_key(details.name())
   is_mistake =
@@ -157,6 +157,6 @@ fn told_apart(party: Plan, details: Details, earlier: [SavedGuest]) -> Details {
   if is_mistake { return details }
 
   var number = earlier.size + 1
-  while party.find_guest(key_of("{details.name()} ({number})")) is not none { number += 1 }
+  while plan.find_guest(key_of("{details.name()} ({number})")) is not none { number += 1 }
   Details { ..details, last_name: "{details.last_name} ({number})" }
 }

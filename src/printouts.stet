@@ -17,46 +17,46 @@ pub table Printout | title: Str    | file_name: Str {
 const columns = 56
 const lines_per_page = 60
 
-pub fn text(party: Plan, printout: Printout) -> Text {
+pub fn text(plan: Plan, printout: Printout) -> Text {
   match printout {
-    :cards => table_cards(party)
-    :guests => guest_list(party)
-    :meals => meal_counts(party)
+    :cards => table_cards(plan)
+    :guests => guest_list(plan)
+    :meals => meal_counts(plan)
   }
 }
 
 // The guests at each table, in the order that they sit around it.
-fn guests_by_table(party: Plan) -> List<List<GuestId>> {
-  claim result.size == party.hall.tables.all.size
-  claim every index, joined in party.hall.tables.all { are_guests_at(party, joined, result[index]) }
+fn guests_by_table(plan: Plan) -> List<List<GuestId>> {
+  claim result.size == plan.hall.tables.all.size
+  claim every index, joined in plan.hall.tables.all { are_guests_at(plan, joined, result[index]) }
 
   // Every seated guest is there once, and nobody else is there at all.
   claim every id: GuestId {
-    result.sum(seated => seated.count_of(id)) == if party.seats.has(id) { 1 } else { 0 }
+    result.sum(seated => seated.count_of(id)) == if plan.seats.has(id) { 1 } else { 0 }
   }
 
-  claim result.sum(seated => seated.size) == party.seats.size
+  claim result.sum(seated => seated.size) == plan.seats.size
 
-  occupants = party.occupants()
-  by_table = party.hall.tables.all.map(joined => guests_at(party, occupants, joined))
+  occupants = plan.occupants()
+  by_table = plan.hall.tables.all.map(joined => guests_at(plan, occupants, joined))
   prove every id: GuestId {
-    by_table.sum(seated => seated.count_of(id)) == if party.seats.has(id) { 1 } else { 0 }
+    by_table.sum(seated => seated.count_of(id)) == if plan.seats.has(id) { 1 } else { 0 }
   }
 
-  proof counting.sizes_add_up(by_table, party.seats.keys())
+  proof counting.sizes_add_up(by_table, plan.seats.keys())
   by_table
 }
 
-fn guests_at(party: Plan, occupants: Map<ChairId, GuestId>, joined: Table) -> List<GuestId> {
-  proved require party.has_occupants(occupants)
-  claim are_guests_at(party, joined, result)
+fn guests_at(plan: Plan, occupants: Map<ChairId, GuestId>, joined: Table) -> List<GuestId> {
+  proved require plan.has_occupants(occupants)
+  claim are_guests_at(plan, joined, result)
 
-  chairs = party.hall.chairs_around(joined)
+  chairs = plan.hall.chairs_around(joined)
   var seated = List<GuestId>()
   for index, chair in chairs {
     invariant every id: GuestId {
       seated.count_of(id)
-        == if party.seats.get(id) is some(taken) { chairs[..index].count_of(taken) } else { 0 }
+        == if plan.seats.get(id) is some(taken) { chairs[..index].count_of(taken) } else { 0 }
     }
 
     if occupants.get(chair) is some(id) { seated.push(id) }
@@ -65,9 +65,9 @@ fn guests_at(party: Plan, occupants: Map<ChairId, GuestId>, joined: Table) -> Li
   seated
 }
 
-spec fn are_guests_at(party: Plan, joined: Table, ids: [GuestId]) -> Bool {
+spec fn are_guests_at(plan: Plan, joined: Table, ids: [GuestId]) -> Bool {
   every id: GuestId {
-    ids.count_of(id) == if party.sits_at(id, joined) { 1 } else { 0 }
+    ids.count_of(id) == if plan.sits_at(id, joined) { 1 } else { 0 }
   }
 }
 
@@ -78,10 +78,10 @@ fn with_leader(left: Str, right: Str, width: Int) -> Text {
 }
 
 // A form feed goes before a card that would otherwise be cut by the end of a page.
-fn table_cards(party: Plan) -> Text {
+fn table_cards(plan: Plan) -> Text {
   var sheets = "", lines_used = 0
-  for index, seated in guests_by_table(party) {
-    lines = card(party, party.hall.tables.all[index], seated)
+  for index, seated in guests_by_table(plan) {
+    lines = card(plan, plan.hall.tables.all[index], seated)
     if lines_used > 0 and lines_used + lines.size > lines_per_page {
       sheets.add("\x0c")
       lines_used = 0
@@ -94,12 +94,12 @@ fn table_cards(party: Plan) -> Text {
   sheets
 }
 
-fn card(party: Plan, joined: Table, seated: [GuestId]) -> List<Text> {
+fn card(plan: Plan, joined: Table, seated: [GuestId]) -> List<Text> {
   var lines: List<Text> = ["", "T A B L E   {joined.number}"]
   if not joined.name.is_empty() { lines.push(joined.name) }
   lines.push("~")
   for id in seated {
-    person = party.guests[id]
+    person = plan.guests[id]
     meal = person.details.meal
     lines.push(if meal.is_empty() { person.name() } else { "{person.name()} ({meal})" })
   }
@@ -113,11 +113,11 @@ fn card(party: Plan, joined: Table, seated: [GuestId]) -> List<Text> {
   boxed
 }
 
-fn guest_list(party: Plan) -> Text {
+fn guest_list(plan: Plan) -> Text {
   var sheet = "GUEST LIST\n\n"
-  for id in party.alphabetical() {
-    place = if party.table_of(id) is some(joined) { joined.title() } else { "Not seated" }
-    sheet.add(with_leader(party.guests[id].listed_name(), place, columns) + "\n")
+  for id in plan.alphabetical() {
+    place = if plan.table_of(id) is some(joined) { joined.title() } else { "Not seated" }
+    sheet.add(with_leader(plan.guests[id].listed_name(), place, columns) + "\n")
   }
 
   sheet
@@ -125,36 +125,36 @@ fn guest_list(party: Plan) -> Text {
 
 data MealSheet { in_all: meals.Lines, by_table: List<meals.Lines> }
 
-fn meal_sheet(party: Plan) -> MealSheet {
-  claim meals.are_lines_for(party, party.seats.keys(), result.in_all)
-  claim result.by_table.size == party.hall.tables.all.size
-  claim every index, seated in guests_by_table(party) {
-    meals.are_lines_for(party, seated, result.by_table[index])
+fn meal_sheet(plan: Plan) -> MealSheet {
+  claim meals.are_lines_for(plan, plan.seats.keys(), result.in_all)
+  claim result.by_table.size == plan.hall.tables.all.size
+  claim every index, seated in guests_by_table(plan) {
+    meals.are_lines_for(plan, seated, result.by_table[index])
   }
 
   // The tables' counts add up to the number seated too.
-  claim result.by_table.sum(lines => lines.sum(line => line.1)) == party.seats.size
+  claim result.by_table.sum(lines => lines.sum(line => line.1)) == plan.seats.size
 
   MealSheet {
-    in_all: meals.lines_for(party, party.seats.keys()),
-    by_table: guests_by_table(party).map(seated => meals.lines_for(party, seated)),
+    in_all: meals.lines_for(plan, plan.seats.keys()),
+    by_table: guests_by_table(plan).map(seated => meals.lines_for(plan, seated)),
   }
 }
 
-fn meal_counts(party: Plan) -> Text {
-  counts = meal_sheet(party)
+fn meal_counts(plan: Plan) -> Text {
+  counts = meal_sheet(plan)
   var sheet = "MEAL COUNTS\n\n"
   for (meal, count) in counts.in_all { sheet.add(with_leader(meal, "{count}", columns) + "\n") }
 
-  sheet.add(with_leader("Total seated", "{party.seats.size}", columns) + "\n")
-  unseated = party.unseated().size
+  sheet.add(with_leader("Total seated", "{plan.seats.size}", columns) + "\n")
+  unseated = plan.unseated().size
   if unseated > 0 {
     sheet.add("\nThis leaves out {unseated.with_noun("unseated guest", "unseated guests")}.\n")
   }
 
   for index, lines in counts.by_table {
     if lines.is_empty() { continue }
-    sheet.add("\n{party.hall.tables.all[index].title()}\n")
+    sheet.add("\n{plan.hall.tables.all[index].title()}\n")
     for (meal, count) in lines {
       sheet.add(with_leader("  {meal}", "{count}", columns) + "\n")
     }

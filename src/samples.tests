@@ -96,7 +96,7 @@ pub fn named(party: Plan, first_name: Str) -> GuestId {
 // The guests are read from a list, in which that mark comes before Bob's last name.
 pub fn with_mark_before_baker(mark: Str) -> Plan {
   list = "First name,Last name\nAnn,Adams\nBob,{mark}Baker\nCy,Cole\nZoe,Young\n"
-  guest_csv.merge(Plan(hall_of([])), list).party
+  guest_csv.merge(Plan(hall_of([])), list).plan
 }
 
 // Ann is kept apart from Dan and from Fay, and Gus is unseated. It's as it was saved before a pair

@@ -29,14 +29,14 @@ pub fn open(path: Path) -> (Storage, Plan) {
     return (Storage { path, ours: [] }, app.empty_plan())
   }
 
-  party = plan_file.decode(bytes)
-  (Storage { path, ours: [bytes] }, party)
+  plan = plan_file.decode(bytes)
+  (Storage { path, ours: [bytes] }, plan)
 }
 
 pub fn Storage.has_file(self) -> Bool { not @ours.is_empty() }
 
-pub fn Storage.save(edit self, party: Plan) {
-  bytes = plan_file.encode(party).into_bytes()
+pub fn Storage.save(edit self, plan: Plan) {
+  bytes = plan_file.encode(plan).into_bytes()
   path = @path
   io.update(path, wait: 2s, found => {
     if found is some(current) and not @ours.any(known => known == current) {
