@@ -2,24 +2,24 @@ import ./samples { ann, bob, cat, hall_of, long, plan_in, seat_at }
 
 const heading = "First name,Last name,Household,Meal,Keep apart\n"
 
-fn merged(party: Plan, text: Str) -> Plan { merge(party, text).plan }
+fn merged(plan: Plan, text: Str) -> Plan { merge(plan, text).plan }
 
 test "a list has households, meals and feuds" {
-  party = merged(
+  plan = merged(
     Plan(hall_of([])),
     heading + "Ann,Lee,Lees,Fish,cat moss; Bob Lee\nBob,Lee,Lees,,\n,,,,\nCat,Moss,,Beef,Ann Lee\n",
   )
-  expect party.guests.size == 3 and party.foes_of(ann) == [cat, bob]
-  expect party.guests[ann].details
+  expect plan.guests.size == 3 and plan.foes_of(ann) == [cat, bob]
+  expect plan.guests[ann].details
     == Details { first_name: "Ann", last_name: "Lee", household: "Lees", meal: "Fish" }
 }
 
 test "a spreadsheet's own habits are put up with" {
-  party = merged(
+  plan = merged(
     Plan(hall_of([])),
     "\u{feff}LAST NAME ;Phone;first name\r\nØdegaard;555;\"Ann\nMarie\"\r\n\r\n",
   )
-  expect party.guests.map((_, person) => person.name()) == ["Ann Marie Ødegaard"]
+  expect plan.guests.map((_, person) => person.name()) == ["Ann Marie Ødegaard"]
 }
 
 test "reading a list again keeps the seats, and fills in the replies" {
@@ -61,8 +61,8 @@ test "a mistake is reported with its line" {
 }
 
 test "a row with the whole name in one cell doesn't wipe the guest's last name" {
-  party = merged(plan_in(hall_of([])), heading + "Ann Lee,,,Veg,\n")
-  expect party.guests[ann].listed_name() == "Lee, Ann" and party.guests[ann].details.meal == "Veg"
+  plan = merged(plan_in(hall_of([])), heading + "Ann Lee,,,Veg,\n")
+  expect plan.guests[ann].listed_name() == "Lee, Ann" and plan.guests[ann].details.meal == "Veg"
 }
 
 // A name of three words can be split between the two cells in four ways.
@@ -88,8 +88,8 @@ test "whichever cells are blank, reading a list again takes nothing away" {
 
 // Text that's pasted from a phone or a web page often has these marks in it.
 test "an invisible mark doesn't make a second guest or a second meal" {
-  party = merged(plan_in(hall_of([])), heading + "\u{202a}Ann,Lee\u{200b},,Beef\u{200e},\n")
-  expect party.guests.size == 4 and party.guests[ann].meal_key == party.guests[bob].meal_key
+  plan = merged(plan_in(hall_of([])), heading + "\u{202a}Ann,Lee\u{200b},,Beef\u{200e},\n")
+  expect plan.guests.size == 4 and plan.guests[ann].meal_key == plan.guests[bob].meal_key
 }
 
 const invisible: Str =
@@ -99,16 +99,16 @@ test "a list that looks the same means the same, wherever an invisible mark is" 
   list = heading + "Ann,Lee,Lee,Beef,Cat Moss\nBob,Lee,,,\n,,,,\n"
   for mark in invisible.chars {
     for at in 0..list.size {
-      party = merged(plan_in(hall_of([])), "{list[..at]}{mark}{list[at..]}")
-      expect party.guests.size == 4 and party.foes_of(ann) == [cat]
-      expect party.guests[ann].shares_household(party.guests[bob])
-      expect party.guests[ann].meal_key == party.guests[bob].meal_key
-      expect not party.guests[ann].name().char_list().any(char => char.is_unsafe_to_print())
+      plan = merged(plan_in(hall_of([])), "{list[..at]}{mark}{list[at..]}")
+      expect plan.guests.size == 4 and plan.foes_of(ann) == [cat]
+      expect plan.guests[ann].shares_household(plan.guests[bob])
+      expect plan.guests[ann].meal_key == plan.guests[bob].meal_key
+      expect not plan.guests[ann].name().char_list().any(char => char.is_unsafe_to_print())
     }
   }
 }
 
-fn reported(party: Plan, text: Str) -> List<Text> { merge(party, text).report_lines(party) }
+fn reported(plan: Plan, text: Str) -> List<Text> { merge(plan, text).report_lines(plan) }
 
 test "a respelled name and a new household are reported like a meal" {
   expect reported(plan_in(hall_of([])), heading + "Dan,ABARA,Abaras,Veg,\nBob,Lee,Poe,,\n") == [
@@ -120,18 +120,18 @@ test "a respelled name and a new household are reported like a meal" {
 }
 
 test "a group is matched like a household" {
-  party = merged(
+  plan = merged(
     Plan(hall_of([])),
     "First name,Last name,GROUP\nAnn,Lee, St  Mary's\nBob,Lee,st mary’s\u{200b}\nCat,Moss,St Marys\n",
   )
-  expect party.guests[ann].details.group == "St Mary's"
-  expect party.guests[ann].group_key == party.guests[bob].group_key
-  expect party.guests[ann].group_key != party.guests[cat].group_key
+  expect plan.guests[ann].details.group == "St Mary's"
+  expect plan.guests[ann].group_key == plan.guests[bob].group_key
+  expect plan.guests[ann].group_key != plan.guests[cat].group_key
 }
 
 test "a name that's only split another way is reported as the printed list has it" {
-  party = merged(Plan(hall_of([])), heading + "Mary Ann,Lee,,,\n")
-  expect reported(party, heading + "Mary,Ann Lee,,,\n")
+  plan = merged(Plan(hall_of([])), heading + "Mary Ann,Lee,,,\n")
+  expect reported(plan, heading + "Mary,Ann Lee,,,\n")
     == ["Mary Ann Lee: name Lee, Mary Ann -> Ann Lee, Mary"]
 }
 
@@ -185,10 +185,10 @@ test "every column is read, reported or has no heading" (drawn: [DrawnHeading; 4
     if drawn.any(column => column.words == words) { expected.push(line) }
   }
 
-  party = plan_in(hall_of([]))
+  plan = plan_in(hall_of([]))
   if is_doubled {
-    expect merge(party, list) fails Unreadable { .. }
+    expect merge(plan, list) fails Unreadable { .. }
   } else {
-    expect reported(party, list) == expected
+    expect reported(plan, list) == expected
   }
 }

@@ -7,22 +7,22 @@ test "an empty report isn't shown" {
 }
 
 test "Sam O'Neil and Sam O’Neil are one guest" {
-  var party = Plan(hall_of([round(3, 3)]))
-  add_guest(edit party, "Sam", "O'Neil")
-  seat_at(edit party, GuestId(1), 2, 1)
-  var state = App(party)
+  var plan = Plan(hall_of([round(3, 3)]))
+  add_guest(edit plan, "Sam", "O'Neil")
+  seat_at(edit plan, GuestId(1), 2, 1)
+  var state = App(plan)
   state.read_list("First name,Last name\nSam,O’Neil\n")
-  expect state.plan.guests.size == 1 and state.plan.seats == party.seats
+  expect state.plan.guests.size == 1 and state.plan.seats == plan.seats
   expect state.search("o'neil") == [GuestId(1)]
 }
 
 test "any apostrophe stands for any other, in a name, a household, a feud and a search" {
   (ours, theirs) = (each("'", "‘", "’"), each("'", "‘", "’"))
-  var party = Plan(hall_of([]))
-  add_guest(edit party, "Ann", "O{ours}Neil", "Nana{ours}s")
-  expect add_guest(edit party, "Ann", "O{theirs}Neil") fails guest.NameProblem.taken(_)
+  var plan = Plan(hall_of([]))
+  add_guest(edit plan, "Ann", "O{ours}Neil", "Nana{ours}s")
+  expect add_guest(edit plan, "Ann", "O{theirs}Neil") fails guest.NameProblem.taken(_)
 
-  var state = App(party)
+  var state = App(plan)
   state.read_list(
     "First name,Last name,Household,Keep apart\nBob,Lee,Nana{theirs}s,Ann O{theirs}Neil\n"
   )
@@ -41,13 +41,13 @@ test "wherever an invisible mark is, a guest is filed, found and drawn as they a
   others = invited([], "Zoe Young, Boz Baker, Boa Baker, Bob Bakers, Bob Bake, Ann Adams")
   for row in with_each_insertion("Bob,Baker,Old Mill", mark) {
     [first, last, household] = row.split(',').list() else panic("it has three cells")
-    var party = copy others
-    id = party.unused_guest_id()
-    add_guest(edit party, first, last, household)
-    expect party.alphabetical().find(id) == 3
-    state = App(party)
+    var plan = copy others
+    id = plan.unused_guest_id()
+    add_guest(edit plan, first, last, household)
+    expect plan.alphabetical().find(id) == 3
+    state = App(plan)
     for typed in ["Bob Baker", "Old Mill"] { expect state.search(typed).has(id) }
-    expect party.guests[id].initials().replace(mark, "") == "BB"
+    expect plan.guests[id].initials().replace(mark, "") == "BB"
   }
 }
 

@@ -5,15 +5,15 @@ import ./samples {
 
 // Ann and Cat feud, and sit on these squares.
 fn feud_at(pieces: [Piece], first: (Int, Int), second: (Int, Int)) -> Plan {
-  var party = plan_in(hall_of(pieces))
-  party.set_feud(cat, ann, true)
-  seat_at(edit party, ann, first.0, first.1)
-  seat_at(edit party, cat, second.0, second.1)
-  party
+  var plan = plan_in(hall_of(pieces))
+  plan.set_feud(cat, ann, true)
+  seat_at(edit plan, ann, first.0, first.1)
+  seat_at(edit plan, cat, second.0, second.1)
+  plan
 }
 
-fn said(party: Plan) -> Text {
-  warnings(party).map(feud => describe(party, feud, 78)).join("\n")
+fn said(plan: Plan) -> Text {
+  warnings(plan).map(feud => describe(plan, feud, 78)).join("\n")
 }
 
 test "cousins at different tables are noticed back to back" {
@@ -49,14 +49,14 @@ test "two who share a table's corner are side by side" {
 
 test "wherever two sit, what's said of them is true of the floor" (sketches: [Sketch; 4]) {
   set_time_limit(120s)
-  var party = plan_in(sketched_hall(sketches))
-  party.set_feud(ann, cat, true)
-  room = party.hall
+  var plan = plan_in(sketched_hall(sketches))
+  plan.set_feud(ann, cat, true)
+  room = plan.hall
   for ours, first in room.chairs {
     for theirs, second in room.chairs {
       if ours == theirs { continue }
-      party.seat(ann, ours)
-      party.seat(cat, theirs)
+      plan.seat(ann, ours)
+      plan.seat(cat, theirs)
       (a, b) = (first.square, second.square)
       metres = metres_between(a, b)
       shares_table = room.tables.are_joined(ours.piece, theirs.piece)
@@ -70,7 +70,7 @@ test "wherever two sit, what's said of them is true of the floor" (sketches: [Sk
       is_straight_behind = (b == a.step(first.facing, -1) or b == a.step(first.facing, -3))
         and first.facing == second.facing.opposite()
 
-      stance = describe(party, party.feuds[0], 78).cut(':').1?.cut(',').0 else panic("no colon")
+      stance = describe(plan, plan.feuds[0], 78).cut(':').1?.cut(',').0 else panic("no colon")
       if is_straight_behind { expect stance == " back to back" }
       expect match stance {
         " back to back" => metres < 1.801
@@ -89,87 +89,87 @@ test "the two ends of one long table are far enough apart" {
 }
 
 test "exactly the chosen distance is far enough" {
-  var party = feud_at([long(1, 1, 8)], (1, 0), (6, 0))
-  expect said(party) == ""
-  party.set_apart_cm(301)
-  expect said(party).ends_with("3.0 m")
+  var plan = feud_at([long(1, 1, 8)], (1, 0), (6, 0))
+  expect said(plan) == ""
+  plan.set_apart_cm(301)
+  expect said(plan).ends_with("3.0 m")
 }
 
 test "a warning goes when a table is moved away, a guest gets up or the feud ends" {
-  var party = feud_at([long(1, 1), long(1, 4)], (2, 2), (2, 3))
+  var plan = feud_at([long(1, 1), long(1, 4)], (2, 2), (2, 3))
   match each(0..4) {
-    0 => party.set_hall(party.hall.with_pieces(Map.of_pairs([(PieceId(2), long(1, 9))])))
-    1 => party.unseat(cat)
-    2 => party.remove_guest(cat)
-    else => party.set_feud(ann, cat, false)
+    0 => plan.set_hall(plan.hall.with_pieces(Map.of_pairs([(PieceId(2), long(1, 9))])))
+    1 => plan.unseat(cat)
+    2 => plan.remove_guest(cat)
+    else => plan.set_feud(ann, cat, false)
   }
 
-  expect said(party) == ""
+  expect said(plan) == ""
 }
 
 test "a feud is the same from either side, and ends when a guest is removed" {
-  var party = feud_at([long(1, 1)], (1, 0), (2, 0))
-  party.set_feud(ann, cat, true)
-  party.set_feud(ann, bob, true)
-  expect party.foes_of(ann) == [cat, bob] and party.foes_of(cat) == [ann]
-  party.remove_guest(ann)
-  expect party.feuds.is_empty()
+  var plan = feud_at([long(1, 1)], (1, 0), (2, 0))
+  plan.set_feud(ann, cat, true)
+  plan.set_feud(ann, bob, true)
+  expect plan.foes_of(ann) == [cat, bob] and plan.foes_of(cat) == [ann]
+  plan.remove_guest(ann)
+  expect plan.feuds.is_empty()
 }
 
 test "ending one feud, or removing a guest, leaves the other feuds" {
-  var party = feud_at([long(1, 1)], (1, 0), (2, 0))
-  party.set_feud(bob, cat, true)
-  party.set_feud(ann, bob, true)
-  party.set_feud(bob, ann, false)
-  expect party.foes_of(cat) == [ann, bob] and party.foes_of(bob) == [cat]
-  party.remove_guest(bob)
-  expect said(party) == "Ann Lee and Cat Moss: side by side, 0.6 m"
+  var plan = feud_at([long(1, 1)], (1, 0), (2, 0))
+  plan.set_feud(bob, cat, true)
+  plan.set_feud(ann, bob, true)
+  plan.set_feud(bob, ann, false)
+  expect plan.foes_of(cat) == [ann, bob] and plan.foes_of(bob) == [cat]
+  plan.remove_guest(bob)
+  expect said(plan) == "Ann Lee and Cat Moss: side by side, 0.6 m"
 }
 
 test "a chair is risky if it's too near a foe who is seated" {
-  var party = feud_at([long(1, 1, 8)], (1, 0), (8, 0))
-  expect is_risky(zones_for(party, ann), Square { x: 4, y: 0 })
-  party.set_feud(ann, bob, true)
-  expect not is_risky(zones_for(party, ann), Square { x: 3, y: 0 })
+  var plan = feud_at([long(1, 1, 8)], (1, 0), (8, 0))
+  expect is_risky(zones_for(plan, ann), Square { x: 4, y: 0 })
+  plan.set_feud(ann, bob, true)
+  expect not is_risky(zones_for(plan, ann), Square { x: 3, y: 0 })
 }
 
 test "a pair's own distance may be longer or shorter, and exactly that is far enough" {
   (x, cm) = each((3, 120), (8, 420))
   (a, b) = each((ann, cat), (cat, ann))
-  var party = feud_at([long(1, 1, 8)], (1, 0), (x, 0))
-  by_the_hall = warnings(party)
+  var plan = feud_at([long(1, 1, 8)], (1, 0), (x, 0))
+  by_the_hall = warnings(plan)
   for (own_cm, is_warned) in [(cm, false), (cm + 1, true)] {
-    party.set_own_cm(a, b, ApartCm.of(own_cm))
-    expect warnings(party).size == if is_warned { 1 } else { 0 }
-    expect is_risky(zones_for(party, cat), Square { x, y: 0 }) == is_warned
+    plan.set_own_cm(a, b, ApartCm.of(own_cm))
+    expect warnings(plan).size == if is_warned { 1 } else { 0 }
+    expect is_risky(zones_for(plan, cat), Square { x, y: 0 }) == is_warned
   }
 
-  party.set_own_cm(b, a, none)
-  expect warnings(party) == by_the_hall
+  plan.set_own_cm(b, a, none)
+  expect warnings(plan) == by_the_hall
 }
 
 test "a warning ends with the pair's own distance, even if that's the same as the hall's" {
   (cm, shown) = each((300, "3"), (250, "2.5"), (361, "3.61"), (100_000, "1000"))
-  var party = feud_at([long(1, 1)], (1, 0), (2, 0))
-  party.set_own_cm(ann, cat, ApartCm.of(cm))
-  expect said(party) == "Ann Lee and Cat Moss: side by side, 0.6 m (keep {shown} m)"
+  var plan = feud_at([long(1, 1)], (1, 0), (2, 0))
+  plan.set_own_cm(ann, cat, ApartCm.of(cm))
+  expect said(plan) == "Ann Lee and Cat Moss: side by side, 0.6 m (keep {shown} m)"
 }
 
 test "a pair's own distance lasts until they're unticked, or one of them is removed" {
-  var party = feud_at([long(1, 1)], (1, 0), (2, 0))
-  party.set_own_cm(ann, cat, 300)
-  party.set_apart_cm(500)
-  party.set_feud(cat, ann, true)
-  expect party.feuds == [Feud { first: ann, second: cat, own_cm: 300 }]
+  var plan = feud_at([long(1, 1)], (1, 0), (2, 0))
+  plan.set_own_cm(ann, cat, 300)
+  plan.set_apart_cm(500)
+  plan.set_feud(cat, ann, true)
+  expect plan.feuds == [Feud { first: ann, second: cat, own_cm: 300 }]
 
   if each(true, false) {
-    party.set_feud(cat, ann, false)
+    plan.set_feud(cat, ann, false)
   } else {
-    person = party.guests[cat]
-    party.remove_guest(cat)
-    party.put_guest(cat, person)
+    person = plan.guests[cat]
+    plan.remove_guest(cat)
+    plan.put_guest(cat, person)
   }
 
-  party.set_feud(ann, cat, true)
-  expect party.feuds == [Feud { first: ann, second: cat }]
+  plan.set_feud(ann, cat, true)
+  expect plan.feuds == [Feud { first: ann, second: cat }]
 }

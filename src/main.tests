@@ -242,10 +242,10 @@ const example_list: Str = embed "../example-guests.csv"
 // `stet test --thorough` also runs this with each file damaged.
 test "the example list goes into a saved plan, and is printed" with scenarios {
   scenarios.run(main, autostart: false, () => {
-    var party = plan_in(hall_of([round(3, 3), samples.long(8, 3)]))
-    samples.seat_at(edit party, samples.ann, 7, 3)
-    party.set_feud(samples.ann, samples.cat, true)
-    write_file("plan.json", plan_file.encode(party))
+    var plan = plan_in(hall_of([round(3, 3), samples.long(8, 3)]))
+    samples.seat_at(edit plan, samples.ann, 7, 3)
+    plan.set_feud(samples.ann, samples.cat, true)
+    write_file("plan.json", plan_file.encode(plan))
     write_file("list.csv", example_list)
     printed = run_command("plan.json --guests list.csv --print guests").stdout
     expect printed.count("Not seated") == 21 and printed.count("Table 2") == 1
@@ -255,11 +255,11 @@ test "the example list goes into a saved plan, and is printed" with scenarios {
 
 // Ann is seated, and her meal was changed on the screen after the list was written.
 fn write_plan_and_older_list() {
-  var party = Plan(hall_of([round(3, 3)]))
-  samples.add_guest(edit party, "Ann", "Lee", meal: "Nut-free")
-  samples.add_guest(edit party, "Bob", "Lee")
-  samples.seat_at(edit party, samples.ann, 2, 1)
-  write_file("plan.json", plan_file.encode(party))
+  var plan = Plan(hall_of([round(3, 3)]))
+  samples.add_guest(edit plan, "Ann", "Lee", meal: "Nut-free")
+  samples.add_guest(edit plan, "Bob", "Lee")
+  samples.seat_at(edit plan, samples.ann, 2, 1)
+  write_file("plan.json", plan_file.encode(plan))
   write_file(
     "list.csv",
     """
@@ -383,26 +383,26 @@ fn listed_foes(rows: [DrawnRow], row: DrawnRow) -> List<Pick> {
   row.foes.filter(foe => foe != row.person and rows.any(other => other.person == foe))
 }
 
-fn id_of(party: Plan, person: Pick) -> guest.GuestId {
-  party.guests.keys().first_where(id => party.guests[id].name().starts_with(people[person]))
+fn id_of(plan: Plan, person: Pick) -> guest.GuestId {
+  plan.guests.keys().first_where(id => plan.guests[id].name().starts_with(people[person]))
     else panic("they aren't in the plan")
 }
 
 // Carries out a report by hand, and expects each of its lines to change something. The order that
 // the lines have to come in is that of the rows.
-fn follow_report(edit party: Plan, after: Plan, rows: [DrawnRow], report: Str) {
+fn follow_report(edit plan: Plan, after: Plan, rows: [DrawnRow], report: Str) {
   var lines = report.lines().reversed()
   for row in rows {
     id = id_of(after, row.person)
     person = after.guests[id]
     if lines.last() == "Added {person.name()}" {
-      expect not party.guests.has(id)
-      party.put_guest(id, person)
+      expect not plan.guests.has(id)
+      plan.put_guest(id, person)
       _ = lines.pop()
     }
 
     while lines.last()?.strip_prefix("{person.name()}: ") is some(change) {
-      party.put_guest(id, guest.Guest(followed(party.guests[id], person, change)))
+      plan.put_guest(id, guest.Guest(followed(plan.guests[id], person, change)))
       _ = lines.pop()
     }
   }
@@ -410,9 +410,9 @@ fn follow_report(edit party: Plan, after: Plan, rows: [DrawnRow], report: Str) {
   for row in rows {
     for foe in listed_foes(rows, row) {
       (a, b) = (id_of(after, row.person), id_of(after, foe))
-      if party.foes_of(a).has(b) { continue }
+      if plan.foes_of(a).has(b) { continue }
       expect lines.pop() == "Keep apart: {after.guests[a].name()} and {after.guests[b].name()}"
-      party.set_feud(a, b, true)
+      plan.set_feud(a, b, true)
     }
   }
 
@@ -446,15 +446,15 @@ test "a list changes all that its report says, and nothing else" (
   later: List<DrawnRow>,
 ) with scenarios {
   scenarios.run(main, autostart: false, () => {
-    var party = guest_csv.merge(Plan(hall_of([round(3, 3)])), list_of(one_row_each(earlier))).plan
-    samples.seat_at(edit party, samples.ann, 2, 1)
-    write_file("plan.json", plan_file.encode(party))
+    var plan = guest_csv.merge(Plan(hall_of([round(3, 3)])), list_of(one_row_each(earlier))).plan
+    samples.seat_at(edit plan, samples.ann, 2, 1)
+    write_file("plan.json", plan_file.encode(plan))
     rows = one_row_each(later)
     write_file("list.csv", list_of(rows))
     outcome = run_command("plan.json --guests list.csv --print guests")
     expect outcome.exit_code == 0
-    follow_report(edit party, saved(), rows, outcome.stderr)
-    expect party == saved()
+    follow_report(edit plan, saved(), rows, outcome.stderr)
+    expect plan == saved()
   })
 }
 
@@ -485,10 +485,10 @@ test "a list with both Keep apart and Keep-apart is refused" with scenarios {
 
 test "a table is still reserved when the plan reopens, but only against f" with scenarios {
   scenarios.run(main, autostart: false, () => {
-    var party = samples.invited([round(3, 3), round(9, 3)], "Ann Lee, Bob Lee, Gus Orr")
-    samples.seat_at(edit party, samples.ann, 1, 2)
-    samples.seat_at(edit party, samples.named(party, "Gus"), 2, 1)
-    write_file("plan.json", plan_file.encode(party))
+    var plan = samples.invited([round(3, 3), round(9, 3)], "Ann Lee, Bob Lee, Gus Orr")
+    samples.seat_at(edit plan, samples.ann, 1, 2)
+    samples.seat_at(edit plan, samples.named(plan, "Gus"), 2, 1)
+    write_file("plan.json", plan_file.encode(plan))
     first = start()
     press(first, "R", "reserved")
     first.type_text("q")

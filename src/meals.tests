@@ -2,30 +2,30 @@ import ./piece { PieceId }
 import ./printouts
 import ./samples { ann, bob, cat, dan, hall_of, long, plan_in, seat_at }
 
-fn counted(party: Plan) -> List<(Text, Int)> { lines_for(party, party.seats.keys()) }
+fn counted(plan: Plan) -> List<(Text, Int)> { lines_for(plan, plan.seats.keys()) }
 
 test "meals are counted for the seated, however they're spelled" {
-  var party = plan_in(hall_of([long(1, 1), long(8, 1)]))
-  expect counted(party) == []
+  var plan = plan_in(hall_of([long(1, 1), long(8, 1)]))
+  expect counted(plan) == []
 
-  seat_at(edit party, dan, 1, 0)
-  seat_at(edit party, cat, 2, 0)
-  seat_at(edit party, ann, 8, 0)
-  seat_at(edit party, bob, 9, 0)
-  expect counted(party) == [("Beef", 1), ("Fish", 2), ("Not chosen", 1)]
+  seat_at(edit plan, dan, 1, 0)
+  seat_at(edit plan, cat, 2, 0)
+  seat_at(edit plan, ann, 8, 0)
+  seat_at(edit plan, bob, 9, 0)
+  expect counted(plan) == [("Beef", 1), ("Fish", 2), ("Not chosen", 1)]
 
-  party.set_hall(party.hall.without_pieces([PieceId(2)]))
-  expect counted(party) == [("Fish", 1), ("Not chosen", 1)]
+  plan.set_hall(plan.hall.without_pieces([PieceId(2)]))
+  expect counted(plan) == [("Fish", 1), ("Not chosen", 1)]
 }
 
 test "an apostrophe or a typed \"not chosen\" doesn't give a meal a second line" {
-  var party = Plan(hall_of([long(1, 1, 4)]))
+  var plan = Plan(hall_of([long(1, 1, 4)]))
   for index, meal in ["Child's plate", "Child’s plate", "not chosen", ""] {
-    samples.add_guest(edit party, "Guest", "{index}", meal: meal)
-    seat_at(edit party, GuestId(index + 1), index + 1, 0)
+    samples.add_guest(edit plan, "Guest", "{index}", meal: meal)
+    seat_at(edit plan, GuestId(index + 1), index + 1, 0)
   }
 
-  expect printouts.text(party, :meals) == """
+  expect printouts.text(plan, :meals) == """
     MEAL COUNTS
 
     Child's plate ........................................ 2
@@ -52,10 +52,10 @@ fn Order.typed(self) -> Text {
 }
 
 test "however it's typed, a meal has one line, with all who chose it" (drawn: [Order; 8]) {
-  var party = Plan(hall_of([long(1, 1, 8)]))
+  var plan = Plan(hall_of([long(1, 1, 8)]))
   for index, order in drawn {
-    samples.add_guest(edit party, "Guest", "{index}", meal: order.typed())
-    if order.is_seated { seat_at(edit party, GuestId(index + 1), index + 1, 0) }
+    samples.add_guest(edit plan, "Guest", "{index}", meal: order.typed())
+    if order.is_seated { seat_at(edit plan, GuestId(index + 1), index + 1, 0) }
   }
 
   var expected = Lines()
@@ -65,5 +65,5 @@ test "however it's typed, a meal has one line, with all who chose it" (drawn: [O
   }
 
   expected.push(("Not chosen", drawn.count(order => order.is_seated and order.meal >= 3)))
-  expect counted(party) == expected.filter(line => line.1 > 0)
+  expect counted(plan) == expected.filter(line => line.1 > 0)
 }

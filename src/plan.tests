@@ -7,30 +7,30 @@ import ./samples {
 
 // Ann is at the east end of one long table, Bob is at its side, and Cat is at another.
 fn two_tables() -> Plan {
-  var party = plan_in(hall_of([long(1, 1), long(8, 1)]))
-  seat_at(edit party, ann, 4, 1)
-  seat_at(edit party, bob, 2, 0)
-  seat_at(edit party, cat, 9, 2)
-  party
+  var plan = plan_in(hall_of([long(1, 1), long(8, 1)]))
+  seat_at(edit plan, ann, 4, 1)
+  seat_at(edit plan, bob, 2, 0)
+  seat_at(edit plan, cat, 9, 2)
+  plan
 }
 
 test "joining tables unseats only the guest at the join" {
-  var party = two_tables()
-  party.set_hall(party.hall.with_pieces(Map.of_pairs([(PieceId(2), long(4, 1))])))
-  expect party.unseated() == [ann, dan]
-  expect party.occupant(chair_at(party.hall, 2, 0)) == bob
-  expect party.occupant(chair_at(party.hall, 5, 2)) == cat
+  var plan = two_tables()
+  plan.set_hall(plan.hall.with_pieces(Map.of_pairs([(PieceId(2), long(4, 1))])))
+  expect plan.unseated() == [ann, dan]
+  expect plan.occupant(chair_at(plan.hall, 2, 0)) == bob
+  expect plan.occupant(chair_at(plan.hall, 5, 2)) == cat
 }
 
 test "deleting a table unseats its guests, and a new one in its place is empty" {
-  var party = two_tables()
-  party.set_hall(party.hall.without_pieces([PieceId(2)]))
-  party.set_hall(party.hall.with_pieces(Map.of_pairs([(party.hall.unused_id(), round(9, 3))])))
-  expect party.unseated() == [cat, dan]
+  var plan = two_tables()
+  plan.set_hall(plan.hall.without_pieces([PieceId(2)]))
+  plan.set_hall(plan.hall.with_pieces(Map.of_pairs([(plan.hall.unused_id(), round(9, 3))])))
+  expect plan.unseated() == [cat, dan]
 }
 
-fn put(edit party: Plan, id: Int, piece: Piece) {
-  party.set_hall(party.hall.with_pieces(Map.of_pairs([(PieceId(id), piece)])))
+fn put(edit plan: Plan, id: Int, piece: Piece) {
+  plan.set_hall(plan.hall.with_pieces(Map.of_pairs([(PieceId(id), piece)])))
 }
 
 // Two long pieces make an L, and each has a place on this square.
@@ -38,105 +38,105 @@ const corner = Square { x: 4, y: 4 }
 
 test "a guest stays in the inside corner of an L, whichever piece is moved to make it" {
   (older, newer) = (long(3, 3), long(3, 4, 3, :south))
-  var party = plan_in(hall_of([long(12, 3), newer]))
-  seat_at(edit party, ann, 4, 4)
-  put(edit party, 1, older)
-  expect party.place_of(ann)?.square == corner
+  var plan = plan_in(hall_of([long(12, 3), newer]))
+  seat_at(edit plan, ann, 4, 4)
+  put(edit plan, 1, older)
+  expect plan.place_of(ann)?.square == corner
 
-  party = plan_in(hall_of([older, long(13, 4, 3, :south)]))
-  seat_at(edit party, ann, 14, 4)
-  put(edit party, 2, newer)
-  expect party.place_of(ann)?.square == corner
+  plan = plan_in(hall_of([older, long(13, 4, 3, :south)]))
+  seat_at(edit plan, ann, 14, 4)
+  put(edit plan, 2, newer)
+  expect plan.place_of(ann)?.square == corner
 }
 
 test "a guest goes along with their piece to the corner, and isn't left where they sat" {
-  var party = plan_in(hall_of([long(3, 3), long(3, 5, 3, :south)]))
-  seat_at(edit party, ann, 4, 5)
-  put(edit party, 2, long(3, 4, 3, :south))
-  expect party.place_of(ann)?.square == corner
+  var plan = plan_in(hall_of([long(3, 3), long(3, 5, 3, :south)]))
+  seat_at(edit plan, ann, 4, 5)
+  put(edit plan, 2, long(3, 4, 3, :south))
+  expect plan.place_of(ann)?.square == corner
 }
 
 test "a guest stays in the corner when the other piece of the L is deleted or shortened" {
-  var party = plan_in(hall_of([long(3, 3), long(3, 4, 3, :south)]))
-  seat_at(edit party, ann, 4, 4)
+  var plan = plan_in(hall_of([long(3, 3), long(3, 4, 3, :south)]))
+  seat_at(edit plan, ann, 4, 4)
   if each(true, false) {
-    party.set_hall(party.hall.without_pieces([PieceId(1)]))
+    plan.set_hall(plan.hall.without_pieces([PieceId(1)]))
   } else {
-    put(edit party, 1, long(3, 3, 1))
+    put(edit plan, 1, long(3, 3, 1))
   }
 
-  expect party.place_of(ann)?.square == corner
+  expect plan.place_of(ann)?.square == corner
 }
 
 test "if two guests come to one corner, the older piece's has it" {
-  var party = plan_in(hall_of([long(12, 3), long(3, 4, 3, :south)]))
-  seat_at(edit party, ann, 4, 4)
-  seat_at(edit party, bob, 13, 4)
-  put(edit party, 1, long(3, 3))
-  expect party.place_of(bob)?.square == corner and party.unseated() == [ann, cat, dan]
+  var plan = plan_in(hall_of([long(12, 3), long(3, 4, 3, :south)]))
+  seat_at(edit plan, ann, 4, 4)
+  seat_at(edit plan, bob, 13, 4)
+  put(edit plan, 1, long(3, 3))
+  expect plan.place_of(bob)?.square == corner and plan.unseated() == [ann, cat, dan]
 }
 
 test "a guest isn't handed to another table whose chair takes their square" {
-  var party = plan_in(hall_of([long(12, 3), long(3, 5)]))
-  seat_at(edit party, ann, 4, 4)
-  put(edit party, 1, long(3, 3))
-  expect party.seats.is_empty()
+  var plan = plan_in(hall_of([long(12, 3), long(3, 5)]))
+  seat_at(edit plan, ann, 4, 4)
+  put(edit plan, 1, long(3, 3))
+  expect plan.seats.is_empty()
 
-  seat_at(edit party, ann, 4, 4)
-  party.set_hall(party.hall.without_pieces([PieceId(1)]))
-  expect party.seats.is_empty()
+  seat_at(edit plan, ann, 4, 4)
+  plan.set_hall(plan.hall.without_pieces([PieceId(1)]))
+  expect plan.seats.is_empty()
 }
 
 test "a round table's last guest stays if a smaller one has an empty chair on their square" {
-  var party = plan_in(hall_of([round(3, 3, 9)]))
-  seat_at(edit party, ann, 1, 2)
-  put(edit party, 1, round(3, 3, 8))
-  expect party.place_of(ann)?.square == Square { x: 1, y: 2 }
+  var plan = plan_in(hall_of([round(3, 3, 9)]))
+  seat_at(edit plan, ann, 1, 2)
+  put(edit plan, 1, round(3, 3, 8))
+  expect plan.place_of(ann)?.square == Square { x: 1, y: 2 }
 }
 
 test "taking somebody's chair changes places with them" {
-  var party = two_tables()
-  seat_at(edit party, ann, 2, 0)
-  expect party.occupant(chair_at(party.hall, 4, 1)) == bob
-  seat_at(edit party, dan, 2, 0)
-  expect party.unseated() == [ann]
+  var plan = two_tables()
+  seat_at(edit plan, ann, 2, 0)
+  expect plan.occupant(chair_at(plan.hall, 4, 1)) == bob
+  seat_at(edit plan, dan, 2, 0)
+  expect plan.unseated() == [ann]
 }
 
 test "a guest who is removed leaves an empty chair" {
-  var party = two_tables()
-  party.remove_guest(ann)
-  expect party.occupant(chair_at(party.hall, 4, 1)) is none and party.unseated() == [dan]
+  var plan = two_tables()
+  plan.remove_guest(ann)
+  expect plan.occupant(chair_at(plan.hall, 4, 1)) is none and plan.unseated() == [dan]
 }
 
 test "two guests can't have the same name" {
-  var party = two_tables()
-  expect add_guest(edit party, "ANN ", "lee") fails NameProblem.taken("ANN lee")
-  party.put_guest(ann, party.guests[ann])
-  expect party == two_tables()
+  var plan = two_tables()
+  expect add_guest(edit plan, "ANN ", "lee") fails NameProblem.taken("ANN lee")
+  plan.put_guest(ann, plan.guests[ann])
+  expect plan == two_tables()
 }
 
 test "a shorter piece's guest takes the nearest empty chair of the whole joined table" {
-  var party = plan_in(hall_of([long(1, 1, 1), long(2, 1, 2)]))
-  for (id, x, y) in [(ann, 3, 0), (bob, 2, 0), (cat, 4, 1)] { seat_at(edit party, id, x, y) }
-  put(edit party, 2, long(2, 1, 1))
-  expect party.place_of(ann)?.square == Square { x: 1, y: 0 }
+  var plan = plan_in(hall_of([long(1, 1, 1), long(2, 1, 2)]))
+  for (id, x, y) in [(ann, 3, 0), (bob, 2, 0), (cat, 4, 1)] { seat_at(edit plan, id, x, y) }
+  put(edit plan, 2, long(2, 1, 1))
+  expect plan.place_of(ann)?.square == Square { x: 1, y: 0 }
 }
 
 // Where everybody sits after a change, worked out slowly from the rules.
-fn seats_by_hand(party: Plan, after: Hall, resized_or_turned: [PieceId]) -> Seats {
-  var seats = party.seats.filter((_, chair) => after.chairs.has(chair))
-  for id, had in party.seats {
-    for square in [after.square_for(had), party.hall.chairs[had].square] {
+fn seats_by_hand(plan: Plan, after: Hall, resized_or_turned: [PieceId]) -> Seats {
+  var seats = plan.seats.filter((_, chair) => after.chairs.has(chair))
+  for id, had in plan.seats {
+    for square in [after.square_for(had), plan.hall.chairs[had].square] {
       chair = after.chair_at(square else continue) else continue
-      is_theirs = party.hall.tables.are_joined(had.piece, chair.piece)
+      is_theirs = plan.hall.tables.are_joined(had.piece, chair.piece)
         or after.tables.are_joined(had.piece, chair.piece)
       if is_theirs and not seats.has(id) and not seats.values().has(chair) { seats[id] = chair }
     }
   }
 
   if resized_or_turned.is_empty() { return seats }
-  for id in printed_order(party) {
-    had = party.seats.get(id) else continue
+  for id in printed_order(plan) {
+    had = plan.seats.get(id) else continue
     if not resized_or_turned.has(had.piece) or seats.has(id) { continue }
 
     // Going over the floor like a page finds the upper of two chairs first, and then the left.
@@ -148,7 +148,7 @@ fn seats_by_hand(party: Plan, after: Hall, resized_or_turned: [PieceId]) -> Seat
           continue
         }
 
-        distance = party.hall.chairs[had].square.distance_squared(Square { x, y })
+        distance = plan.hall.chairs[had].square.distance_squared(Square { x, y })
         if distance < (best?.0 else 999) { best = (distance, chair) }
       }
     }
@@ -161,28 +161,28 @@ fn seats_by_hand(party: Plan, after: Hall, resized_or_turned: [PieceId]) -> Seat
 
 // Seats a guest in each chair that's picked. The printed list isn't in the order they're added in.
 fn filled(take hall: Hall, picks: [u8]) -> Plan {
-  var party = Plan(hall)
-  for index, chair in party.hall.chairs.keys() {
+  var plan = Plan(hall)
+  for index, chair in plan.hall.chairs.keys() {
     pick = picks[index % picks.size]
     if pick % 3 == 2 { continue }
-    id = party.unused_guest_id()
-    add_guest(edit party, "G{index.zero_pad(3)}", "Lee{(pick + index * 7) % 5}")
-    party.seat(id, chair)
+    id = plan.unused_guest_id()
+    add_guest(edit plan, "G{index.zero_pad(3)}", "Lee{(pick + index * 7) % 5}")
+    plan.seat(id, chair)
   }
 
-  party
+  plan
 }
 
 test "whatever the two sizes of a round table, a guest keeps their place if it has a chair" {
   was = Piece { ..round(3, each(1, 3), each(4..13)), heading: each(grid.Direction.all) }
-  party = filled(hall_of([was]), [0])
+  plan = filled(hall_of([was]), [0])
   for chairs in 4..13 {
     for (east, south) in [(0, 0), (1, 0), (5, 2)] {
       now = Piece { ..was, shape: :round(chairs) }.moved(:east, east).moved(:south, south)
-      var after = copy party
+      var after = copy plan
       put(edit after, 1, now)
-      for id, had in party.seats {
-        square = party.hall.chairs[had].square.step(:east, east).step(:south, south)
+      for id, had in plan.seats {
+        square = plan.hall.chairs[had].square.step(:east, east).step(:south, south)
         if after.hall.chair_at(square) is some(chair) { expect after.occupant(chair) == id }
       }
     }
@@ -196,8 +196,8 @@ test "whichever piece is resized, moved or turned, everybody sits where the rule
   direction: grid.Direction,
 ) {
   set_time_limit(120s)
-  party = filled(sketched_hall(sketches), picks)
-  for id, was in party.hall.pieces {
+  plan = filled(sketched_hall(sketches), picks)
+  for id, was in plan.hall.pieces {
     for change in [0, 1, -1, -2 - shrinking % 4] {
       resized = was.resized(change) else continue
       turned = resized.turned(was.at)
@@ -207,9 +207,9 @@ test "whichever piece is resized, moved or turned, everybody sits where the rule
         (turned, true),
         (turned.turned(was.at), true),
       ] {
-        after = party.hall.with_pieces(Map.of_pairs([(id, now)])) catch _ { continue }
+        after = plan.hall.with_pieces(Map.of_pairs([(id, now)])) catch _ { continue }
         pieces: List<PieceId> = if change != 0 or is_turned { [id] } else { [] }
-        expect party.seats_in(after) == seats_by_hand(party, after, pieces)
+        expect plan.seats_in(after) == seats_by_hand(plan, after, pieces)
       }
     }
   }
@@ -220,12 +220,12 @@ test "whichever joined table is turned as one, everybody sits where the rules sa
   picks: [u8; 11],
 ) {
   set_time_limit(120s)
-  party = filled(sketched_hall(sketches.map(sketch => Sketch { ..sketch, is_round: false })), picks)
-  for joined in party.hall.tables.all {
-    for pivot in joined.pieces.map(id => party.hall.pieces[id].at) {
-      turned = Map.of(joined.pieces, id => (id, party.hall.pieces[id].turned(pivot)))
-      after = party.hall.with_pieces(turned) catch _ { continue }
-      expect party.seats_in(after) == seats_by_hand(party, after, joined.pieces)
+  plan = filled(sketched_hall(sketches.map(sketch => Sketch { ..sketch, is_round: false })), picks)
+  for joined in plan.hall.tables.all {
+    for pivot in joined.pieces.map(id => plan.hall.pieces[id].at) {
+      turned = Map.of(joined.pieces, id => (id, plan.hall.pieces[id].turned(pivot)))
+      after = plan.hall.with_pieces(turned) catch _ { continue }
+      expect plan.seats_in(after) == seats_by_hand(plan, after, joined.pieces)
     }
   }
 }

@@ -4,14 +4,14 @@ import ./samples {
 }
 
 fn sample() -> Plan {
-  var party = plan_in(hall_of([Piece { ..long(1, 1), name: "Top" }, round(12, 3)]))
-  seat_at(edit party, ann, 0, 1)
-  seat_at(edit party, cat, 4, 1)
-  party.set_feud(ann, cat, true)
-  party.set_feud(bob, dan, true)
-  party.set_own_cm(bob, dan, 600)
-  party.set_apart_cm(250)
-  party
+  var plan = plan_in(hall_of([Piece { ..long(1, 1), name: "Top" }, round(12, 3)]))
+  seat_at(edit plan, ann, 0, 1)
+  seat_at(edit plan, cat, 4, 1)
+  plan.set_feud(ann, cat, true)
+  plan.set_feud(bob, dan, true)
+  plan.set_own_cm(bob, dan, 600)
+  plan.set_apart_cm(250)
+  plan
 }
 
 test "a plan reads back as it was" { expect decode(encode(sample())) == sample() }
@@ -20,35 +20,35 @@ test "everybody is back in their place, even after deletions" (
   sketches: List<Sketch>,
   picks: [u8; 4],
 ) {
-  var party = plan_in(sketched_hall(sketches))
-  chairs = party.hall.chairs.keys()
+  var plan = plan_in(sketched_hall(sketches))
+  chairs = plan.hall.chairs.keys()
   for index, id in [ann, bob, cat, dan] {
-    if chairs.get(Int(picks[index]) % (chairs.size + 1)) is some(chair) { party.seat(id, chair) }
+    if chairs.get(Int(picks[index]) % (chairs.size + 1)) is some(chair) { plan.seat(id, chair) }
   }
 
-  party.set_feud(bob, dan, true)
-  party.set_own_cm(bob, dan, 300)
-  party.remove_guest(ann)
-  party.set_hall(party.hall.without_pieces([PieceId(1)]))
+  plan.set_feud(bob, dan, true)
+  plan.set_own_cm(bob, dan, 300)
+  plan.remove_guest(ann)
+  plan.set_hall(plan.hall.without_pieces([PieceId(1)]))
 
-  reopened = decode(encode(party))
-  expect reopened.hall.pieces.values() == party.hall.pieces.values()
+  reopened = decode(encode(plan))
+  expect reopened.hall.pieces.values() == plan.hall.pieces.values()
   expect reopened.guests.map((id, _) => reopened.place_of(id))
-    == party.guests.map((id, _) => party.place_of(id))
+    == plan.guests.map((id, _) => plan.place_of(id))
   expect reopened.foes_of(GuestId(1)) == [GuestId(3)]
   expect reopened.feud_between(GuestId(1), GuestId(3))?.own_cm == 300
   for printout in Printout.all {
-    expect printouts.text(reopened, printout) == printouts.text(party, printout)
+    expect printouts.text(reopened, printout) == printouts.text(plan, printout)
   }
 }
 
 test "whatever was typed reads back the same" (typed: List<Details>, table_name: Text) {
-  var party = Plan(hall_of([Piece { ..long(1, 1), name: tidy(table_name) }]))
+  var plan = Plan(hall_of([Piece { ..long(1, 1), name: tidy(table_name) }]))
   for details in typed {
-    party.put_guest(party.unused_guest_id(), Guest(details)) catch _ { continue }
+    plan.put_guest(plan.unused_guest_id(), Guest(details)) catch _ { continue }
   }
 
-  expect decode(encode(party)) == party
+  expect decode(encode(plan)) == plan
 }
 
 // The squares around a round piece at (3, 3) that heads east, going clockwise.
@@ -75,12 +75,12 @@ test "a saved seat at a round piece counts its chairs clockwise, as it always ha
     squares = squares.map(square => square.turned(top.at))
   }
 
-  var party = plan_in(hall_of([top]))
-  for number, chair in squares.filter_map(square => party.hall.chair_at(square)) {
-    party.seat(ann, chair)
-    saved = encode(party)
+  var plan = plan_in(hall_of([top]))
+  for number, chair in squares.filter_map(square => plan.hall.chair_at(square)) {
+    plan.seat(ann, chair)
+    saved = encode(plan)
     expect saved.replace("\n", "").replace(" ", "").contains(`"slot":` + "{number}}")
-    expect decode(saved) == party
+    expect decode(saved) == plan
   }
 }
 
@@ -112,22 +112,22 @@ test "a file that breaks a rule is refused" {
 
 test "a plan still opens if only an invisible mark sets a name apart" {
   (first, last, name) = each(("Ann", "Lee\u{200b}", "Ann Lee\u{200b} (3)"), ("\u{200e}", "", "(3)"))
-  party = decode(encode(sample()).replace("Cat", first).replace("Moss", last))
-  expect party.guests[cat].name() == name and party.guests[ann].name() == "Ann Lee"
-  expect party.seats == sample().seats and party.feuds == sample().feuds
+  plan = decode(encode(sample()).replace("Cat", first).replace("Moss", last))
+  expect plan.guests[cat].name() == name and plan.guests[ann].name() == "Ann Lee"
+  expect plan.seats == sample().seats and plan.feuds == sample().feuds
 }
 
 // The plan that would be saved if its guests, who are all seated, could have these last names. The
 // first two are kept apart.
 fn saved_sams(last_names: [Str]) -> Text {
-  var party = Plan(hall_of([long(1, 1, 4)]))
+  var plan = Plan(hall_of([long(1, 1, 4)]))
   for index, _ in last_names {
-    samples.add_guest(edit party, "Sam", "#{index}")
-    seat_at(edit party, GuestId(index + 1), index + 1, 0)
+    samples.add_guest(edit plan, "Sam", "#{index}")
+    seat_at(edit plan, GuestId(index + 1), index + 1, 0)
   }
 
-  party.set_feud(GuestId(1), GuestId(2), true)
-  var text = encode(party)
+  plan.set_feud(GuestId(1), GuestId(2), true)
+  var text = encode(plan)
   for index, name in last_names { text = text.replace("#{index}", name) }
   text
 }
@@ -141,10 +141,10 @@ test "a plan opens with its seats and feuds, whichever names an apostrophe once 
   last_names = [names[each(0..5)], names[each(0..5)], names[each(0..5)]]
   if Set.of(last_names.map(name => Text(name))).size < 3 { return }
 
-  party = decode(saved_sams(last_names))
-  expect party.foes_of(GuestId(1)) == [GuestId(2)]
+  plan = decode(saved_sams(last_names))
+  expect plan.foes_of(GuestId(1)) == [GuestId(2)]
   for index, name in last_names {
-    expect party.guests[GuestId(index + 1)].name().starts_with("Sam {name}")
-    expect party.place_of(GuestId(index + 1))?.square == Square { x: index + 1, y: 0 }
+    expect plan.guests[GuestId(index + 1)].name().starts_with("Sam {name}")
+    expect plan.place_of(GuestId(index + 1))?.square == Square { x: index + 1, y: 0 }
   }
 }

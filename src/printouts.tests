@@ -5,11 +5,11 @@ import ./samples {
 }
 
 fn sample() -> Plan {
-  var party = plan_in(hall_of([Piece { ..long(1, 1), name: "Top" }, round(12, 3), long(4, 1)]))
-  seat_at(edit party, ann, 2, 2)
-  seat_at(edit party, bob, 5, 0)
-  seat_at(edit party, cat, 11, 1)
-  party
+  var plan = plan_in(hall_of([Piece { ..long(1, 1), name: "Top" }, round(12, 3), long(4, 1)]))
+  seat_at(edit plan, ann, 2, 2)
+  seat_at(edit plan, bob, 5, 0)
+  seat_at(edit plan, cat, 11, 1)
+  plan
 }
 
 test "a joined table has one card, with its guests in clockwise order" {
@@ -28,7 +28,7 @@ test "a joined table has one card, with its guests in clockwise order" {
 }
 
 test "no card is cut by the end of a page" {
-  party = plan_in(hall_of([
+  plan = plan_in(hall_of([
     round(2, 2),
     round(6, 2),
     round(10, 2),
@@ -42,7 +42,7 @@ test "no card is cut by the end of a page" {
   ]))
 
   // An empty card takes 7 of the 60 lines on a page.
-  expect text(party, :cards).split('\x0c').map(page => page.count("╰")) == [8, 2]
+  expect text(plan, :cards).split('\x0c').map(page => page.count("╰")) == [8, 2]
 }
 
 test "the guest list has everybody, with their table" {
@@ -58,30 +58,30 @@ test "the guest list has everybody, with their table" {
 }
 
 test "alphabetical order ignores case, accents, spaces and punctuation" {
-  var party = Plan(hall_of([]))
+  var plan = Plan(hall_of([]))
   for name in ["Zorn", "O'Neil", "Ødegaard", "Oates", "de Vries", "Éluard", "Dean", "Evans"] {
-    add_guest(edit party, "Jo", name)
+    add_guest(edit plan, "Jo", name)
   }
 
-  add_guest(edit party, "Nana", "")
+  add_guest(edit plan, "Nana", "")
   names =
-    text(party, :guests).lines()[2..].map(line => line.cut_text(" ..").0.trim_suffix(", Jo") + "")
+    text(plan, :guests).lines()[2..].map(line => line.cut_text(" ..").0.trim_suffix(", Jo") + "")
   expect names
     == ["Dean", "de Vries", "Éluard", "Evans", "Nana", "Oates", "Ødegaard", "O'Neil", "Zorn"]
 }
 
 test "an invisible mark doesn't put Baker after Young" {
-  party = samples.with_mark_before_baker(each("\u{200b}", "\u{feff}"))
-  lines = text(party, :guests).lines()[2..]
+  plan = samples.with_mark_before_baker(each("\u{200b}", "\u{feff}"))
+  lines = text(plan, :guests).lines()[2..]
   for index, name in ["Adams, Ann", "Baker, Bob", "Cole, Cy", "Young, Zoe"] {
     expect lines[index].contains(name)
   }
 }
 
 test "guests with one last name are listed by their first" {
-  var party = Plan(hall_of([]))
-  for name in ["Zoe", "Émile", "Al"] { add_guest(edit party, name, "Lee") }
-  expect wording(text(party, :guests))[1..]
+  var plan = Plan(hall_of([]))
+  for name in ["Zoe", "Émile", "Al"] { add_guest(edit plan, name, "Lee") }
+  expect wording(text(plan, :guests))[1..]
     == ["Lee, Al Not seated", "Lee, Émile Not seated", "Lee, Zoe Not seated"]
 }
 
@@ -106,10 +106,10 @@ test "the meal counts are given in all and for each table" {
 }
 
 test "the printouts don't show a group" {
-  var party = cousins()
-  party.put_guest(ann, Guest(Details { ..party.guests[ann].details, group: "Choir" }))
+  var plan = cousins()
+  plan.put_guest(ann, Guest(Details { ..plan.guests[ann].details, group: "Choir" }))
   printout = each(Printout.all)
-  expect text(party, printout) == text(cousins(), printout)
+  expect text(plan, printout) == text(cousins(), printout)
 }
 
 // What a sheet should say of one guest.
@@ -117,8 +117,8 @@ data Entry { first_name: Text, meal: Text, table_number: Int? }
 
 // Seats a guest in each chair that's picked, unless it's taken.
 fn banquet(sketches: [Sketch], picks: [u8]) -> (Plan, List<Entry>) {
-  var party = Plan(sketched_hall(sketches)), entries = List<Entry>()
-  chairs = party.hall.chairs.keys()
+  var plan = Plan(sketched_hall(sketches)), entries = List<Entry>()
+  chairs = plan.hall.chairs.keys()
   for index, pick in picks {
     var entry = Entry {
       first_name: "G{index.zero_pad(2)}",
@@ -126,19 +126,19 @@ fn banquet(sketches: [Sketch], picks: [u8]) -> (Plan, List<Entry>) {
       table_number: none,
     }
 
-    id = party.unused_guest_id()
-    add_guest(edit party, entry.first_name, "Lee", meal: entry.meal)
+    id = plan.unused_guest_id()
+    add_guest(edit plan, entry.first_name, "Lee", meal: entry.meal)
     if chairs.get((Int(pick) + 5 * index) % (chairs.size + 1)) is some(chair)
-        and party.occupant(chair) is none {
-      party.seat(id, chair)
+        and plan.occupant(chair) is none {
+      plan.seat(id, chair)
       entry.table_number =
-        party.hall.tables.all.first_where(joined => joined.pieces.has(chair.piece))?.number
+        plan.hall.tables.all.first_where(joined => joined.pieces.has(chair.piece))?.number
     }
 
     entries.push(entry)
   }
 
-  (party, entries)
+  (plan, entries)
 }
 
 // A sheet's lines, without the frames, dots and blanks.
@@ -162,9 +162,9 @@ test "each card has the guests of its table, and nobody else" (
   sketches: List<Sketch>,
   picks: [u8; 12],
 ) {
-  (party, entries) = banquet(sketches, picks)
-  cards = text(party, :cards).split_text("╭").map(card => wording(card))[1..]
-  expect cards.size == party.hall.tables.all.size
+  (plan, entries) = banquet(sketches, picks)
+  cards = text(plan, :cards).split_text("╭").map(card => wording(card))[1..]
+  expect cards.size == plan.hall.tables.all.size
   for index, lines in cards {
     expect lines[0] == "T A B L E {index + 1}"
     expect lines[1..].sorted()
@@ -179,8 +179,8 @@ test "each card has the guests of its table, and nobody else" (
 }
 
 test "the guest list sends everybody to their own table" (sketches: List<Sketch>, picks: [u8; 12]) {
-  (party, entries) = banquet(sketches, picks)
-  expect wording(text(party, :guests))[1..] == entries.map(entry => match entry.table_number {
+  (plan, entries) = banquet(sketches, picks)
+  expect wording(text(plan, :guests))[1..] == entries.map(entry => match entry.table_number {
     some(number) => "Lee, {entry.first_name} Table {number}"
     none => "Lee, {entry.first_name} Not seated"
   })
@@ -190,7 +190,7 @@ test "the printed meal counts are those of a plain tally" (
   sketches: List<Sketch>,
   picks: [u8; 12],
 ) {
-  (party, entries) = banquet(sketches, picks)
+  (plan, entries) = banquet(sketches, picks)
   seated = entries.filter(entry => entry.table_number is not none)
   var expected = tally(seated)
   expected.push("Total seated {seated.size}")
@@ -199,12 +199,12 @@ test "the printed meal counts are those of a plain tally" (
     expected.push("This leaves out {left_out.with_noun("unseated guest", "unseated guests")}")
   }
 
-  for number in 1..=party.hall.tables.all.size {
+  for number in 1..=plan.hall.tables.all.size {
     lines = tally(seated.filter(entry => entry.table_number == number))
     if lines.is_empty() { continue }
     expected.push("Table {number}")
     expected.append(lines)
   }
 
-  expect wording(text(party, :meals))[1..] == expected
+  expect wording(text(plan, :meals))[1..] == expected
 }

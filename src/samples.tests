@@ -50,46 +50,46 @@ pub const cat = GuestId(3)
 pub const dan = GuestId(4)
 
 pub fn add_guest(
-  edit party: Plan,
+  edit plan: Plan,
   first_name: Str,
   last_name: Str,
   household: Str = "",
   meal: Str = "",
   group: Str = "",
 ) {
-  party.put_guest(
-    party.unused_guest_id(),
+  plan.put_guest(
+    plan.unused_guest_id(),
     Guest(Details { first_name, last_name, household, meal, group }),
   )
 }
 
 // Four guests, who are all unseated.
 pub fn plan_in(take hall: Hall) -> Plan {
-  var party = Plan(hall)
-  add_guest(edit party, "Ann", "Lee", "Lee", "Fish")
-  add_guest(edit party, "Bob", "Lee", "Lee", "Beef")
-  add_guest(edit party, "Cat", "Moss", "Moss", "fish")
-  add_guest(edit party, "Dan", "Abara")
-  party
+  var plan = Plan(hall)
+  add_guest(edit plan, "Ann", "Lee", "Lee", "Fish")
+  add_guest(edit plan, "Bob", "Lee", "Lee", "Beef")
+  add_guest(edit plan, "Cat", "Moss", "Moss", "fish")
+  add_guest(edit plan, "Dan", "Abara")
+  plan
 }
 
-pub fn seat_at(edit party: Plan, id: GuestId, x: Int, y: Int) {
-  party.seat(id, chair_at(party.hall, x, y))
+pub fn seat_at(edit plan: Plan, id: GuestId, x: Int, y: Int) {
+  plan.seat(id, chair_at(plan.hall, x, y))
 }
 
 // Guests with one last name are one household, except that the Dunns and the Orrs have none.
 pub fn invited(pieces: [Piece], names: Str) -> Plan {
-  var party = Plan(hall_of(pieces))
+  var plan = Plan(hall_of(pieces))
   for name in names.split(',') {
     (first, some(last)) = name.trim().cut(' ') else panic("{name} has no last name")
-    add_guest(edit party, first, last, if last is "Dunn" | "Orr" { "" } else { last })
+    add_guest(edit plan, first, last, if last is "Dunn" | "Orr" { "" } else { last })
   }
 
-  party
+  plan
 }
 
-pub fn named(party: Plan, first_name: Str) -> GuestId {
-  party.guests.keys().first_where(id => party.guests[id].details.first_name == first_name)
+pub fn named(plan: Plan, first_name: Str) -> GuestId {
+  plan.guests.keys().first_where(id => plan.guests[id].details.first_name == first_name)
     else panic("{first_name} isn't a guest")
 }
 
@@ -131,24 +131,24 @@ pub const ann_and_two_foes: Str = """
   """
 
 // Where everybody sits, in the order that they were added.
-pub fn squares_of(party: Plan) -> List<(Int, Int)?> {
-  party.guests.keys().map(id => party.place_of(id).map(place => (place.square.x, place.square.y)))
+pub fn squares_of(plan: Plan) -> List<(Int, Int)?> {
+  plan.guests.keys().map(id => plan.place_of(id).map(place => (place.square.x, place.square.y)))
 }
 
 // Ann and Cat feud, and sit back to back. Bob is beside Ann, and Dan has no chair.
 pub fn cousins() -> Plan {
-  var party = plan_in(hall_of([long(2, 2), long(2, 5)]))
-  seat_at(edit party, ann, 2, 3)
-  seat_at(edit party, bob, 4, 3)
-  seat_at(edit party, cat, 2, 4)
-  party.set_feud(ann, cat, true)
-  party
+  var plan = plan_in(hall_of([long(2, 2), long(2, 5)]))
+  seat_at(edit plan, ann, 2, 3)
+  seat_at(edit plan, bob, 4, 3)
+  seat_at(edit plan, cat, 2, 4)
+  plan.set_feud(ann, cat, true)
+  plan
 }
 
 // The guests in the order that they're read off the printed list.
-pub fn printed_order(party: Plan) -> List<GuestId> {
-  printouts.text(party, :guests).lines()[2..].map(line => {
-    party.guests.keys().first_where(id => line.starts_with("{party.guests[id].listed_name()} "))
+pub fn printed_order(plan: Plan) -> List<GuestId> {
+  printouts.text(plan, :guests).lines()[2..].map(line => {
+    plan.guests.keys().first_where(id => line.starts_with("{plan.guests[id].listed_name()} "))
       else panic("a stranger is on the list")
   })
 }
