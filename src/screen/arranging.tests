@@ -36,9 +36,9 @@ test "a join says whom it will unseat, and can be undone" {
 }
 
 test "a guest in the corner of a new L is shown there, and stays there" {
-  var party = plan_in(hall_of([long(3, 1), long(3, 4, 3, :south)]))
-  seat_at(edit party, ann, 4, 4)
-  var user = User(party)
+  var plan = plan_in(hall_of([long(3, 1), long(3, 4, 3, :south)]))
+  seat_at(edit plan, ann, 4, 4)
+  var user = User(plan)
   user.press(up + up + "m" + down + down)
   expect user.screen.contains("()██AL()") and not user.screen.contains("Unseats")
   user.press("\r")
@@ -71,10 +71,10 @@ test "a joined table moves and is deleted as one, and M pulls a piece out" {
 }
 
 test "a joined table can't be resized as one, and x deletes just the piece that M pulled out" {
-  var party = invited([long(3, 3), long(6, 3)], "Ann Lee, Bob Lee")
-  seat_at(edit party, ann, 3, 2)
-  seat_at(edit party, bob, 7, 2)
-  var user = User(party)
+  var plan = invited([long(3, 3), long(6, 3)], "Ann Lee, Bob Lee")
+  seat_at(edit plan, ann, 3, 2)
+  seat_at(edit plan, bob, 7, 2)
+  var user = User(plan)
   user.press("m+")
   expect user.status() == "Resize one piece at a time. Press Esc, and then M."
   user.press(escape)

@@ -10,10 +10,10 @@ import ../printouts
 import ./user { User }
 
 // How far apart the two have to be, or none if they aren't kept apart.
-fn distance_by_hand(party: Plan, a: GuestId, b: GuestId) -> Int? {
-  found = party.feuds.filter(feud => [feud.first, feud.second].sorted() == [a, b].sorted())
+fn distance_by_hand(plan: Plan, a: GuestId, b: GuestId) -> Int? {
+  found = plan.feuds.filter(feud => [feud.first, feud.second].sorted() == [a, b].sorted())
   expect found.size <= 1
-  if (try found.first()).own_cm is some(cm) { cm } else { party.apart_cm }
+  if (try found.first()).own_cm is some(cm) { cm } else { plan.apart_cm }
 }
 
 fn is_risky_by_hand(state: App, square: Square) -> Bool {
@@ -27,22 +27,22 @@ fn is_risky_by_hand(state: App, square: Square) -> Bool {
 
 // What the printouts and the warnings have to say, worked out slowly from the chairs.
 pub fn expect_consistent(state: App) {
-  party = state.plan.value
+  plan = state.plan.value
   var sitting = List<(GuestId, Square)>()
-  for chair, place in party.hall.chairs {
-    here = party.seats.keys().filter(id => party.seats[id] == chair)
+  for chair, place in plan.hall.chairs {
+    here = plan.seats.keys().filter(id => plan.seats[id] == chair)
     expect here.size <= 1
     for id in here { sitting.push((id, place.square)) }
   }
 
-  expect (sitting.map(((id, _)) => id) + party.unseated()).sorted() == party.guests.keys().sorted()
-  expect state.listed.sorted() == party.guests.keys().sorted()
+  expect (sitting.map(((id, _)) => id) + plan.unseated()).sorted() == plan.guests.keys().sorted()
+  expect state.listed.sorted() == plan.guests.keys().sorted()
 
   var near = Set<(GuestId, GuestId)>()
   for (a, from) in sitting {
     for (b, to) in sitting {
       cm = F64((from.x - to.x).pow(2) + (from.y - to.y).pow(2)).sqrt() * 60.0
-      if a < b and distance_by_hand(party, a, b) is some(far_enough) and cm < F64(far_enough) {
+      if a < b and distance_by_hand(plan, a, b) is some(far_enough) and cm < F64(far_enough) {
         _ = near.add((a, b))
       }
     }
@@ -50,16 +50,15 @@ pub fn expect_consistent(state: App) {
 
   expect Set.of(state.warnings.map(feud => (feud.first, feud.second))) == near
 
-  expect names_on_cards(party).sorted()
-    == sitting.map(((id, _)) => party.guests[id].name()).sorted()
+  expect names_on_cards(plan).sorted() == sitting.map(((id, _)) => plan.guests[id].name()).sorted()
 
-  totals = printouts.text(party, :meals).cut_text("Total seated").0.lines()[2..]
+  totals = printouts.text(plan, :meals).cut_text("Total seated").0.lines()[2..]
   expect totals.sum(line => line.words().last()?.to_int() else panic("no count")) == sitting.size
 }
 
 // On each card the guests are below the ~, with their meals in brackets.
-fn names_on_cards(party: Plan) -> List<Text> {
-  printouts.text(party, :cards)
+fn names_on_cards(plan: Plan) -> List<Text> {
+  printouts.text(plan, :cards)
     .split_text("~")
     .list()[1..]
     .flat_map(card => card.cut_text("╰").0.replace("│", "").lines().map(line => Text(line)))
@@ -69,18 +68,16 @@ fn names_on_cards(party: Plan) -> List<Text> {
 
 // The guest list as it's drawn: each heading, and under it the names with their table numbers.
 pub fn expect_list_shown(user: User) {
-  party = user.app.plan.value
-  if party.guests.is_empty() { return }
+  plan = user.app.plan.value
+  if plan.guests.is_empty() { return }
 
   var expected = List<Text>()
   for (heading, is_seated) in [("Unseated", false), ("Seated", true)] {
-    ids = user.app.listed.filter(id => party.seats.has(id) == is_seated)
+    ids = user.app.listed.filter(id => plan.seats.has(id) == is_seated)
     if not ids.is_empty() { expected.push("{heading} ({ids.size})") }
     for id in ids {
-      name = party.guests[id].name()
-      expected.push(
-        if party.table_of(id) is some(joined) { "{name} {joined.number}" } else { name }
-      )
+      name = plan.guests[id].name()
+      expected.push(if plan.table_of(id) is some(joined) { "{name} {joined.number}" } else { name })
     }
   }
 
@@ -106,35 +103,35 @@ pub fn expect_chairs_shown(user: User) {
   settled.put_down()
   if settled.carry is not none { return }
 
-  party = settled.plan.value
-  for chair, place in party.hall.chairs {
+  plan = settled.plan.value
+  for chair, place in plan.hall.chairs {
     mark = user.mark_at(place.square.x, place.square.y)
-    if party.occupant(chair) is some(id) {
-      expect mark == party.guests[id].initials()
+    if plan.occupant(chair) is some(id) {
+      expect mark == plan.guests[id].initials()
     } else {
       is_marked = user.app.carry is none and is_risky_by_hand(user.app, place.square)
       expect mark == if is_marked { "><" } else { "()" }
     }
   }
 
-  floor = user.screen.lines()[1..=party.hall.depth].join("")
-  expect floor.count("()") + floor.count("><") == party.hall.chairs.size - party.seats.size
+  floor = user.screen.lines()[1..=plan.hall.depth].join("")
+  expect floor.count("()") + floor.count("><") == plan.hall.chairs.size - plan.seats.size
 }
 
 // Ids aren't saved, so this compares everything else.
-pub fn expect_reopens(party: Plan) {
-  reopened = plan_file.decode(plan_file.encode(party))
-  expect reopened.hall.floor() == party.hall.floor() and reopened.apart_cm == party.apart_cm
-  expect reopened.hall.pieces.values() == party.hall.pieces.values()
-  expect guests_of(reopened) == guests_of(party)
+pub fn expect_reopens(plan: Plan) {
+  reopened = plan_file.decode(plan_file.encode(plan))
+  expect reopened.hall.floor() == plan.hall.floor() and reopened.apart_cm == plan.apart_cm
+  expect reopened.hall.pieces.values() == plan.hall.pieces.values()
+  expect guests_of(reopened) == guests_of(plan)
 }
 
-fn guests_of(party: Plan) -> List<(Details, Place?, List<(Text, ApartCm?)>)> {
-  party.guests.map(
+fn guests_of(plan: Plan) -> List<(Details, Place?, List<(Text, ApartCm?)>)> {
+  plan.guests.map(
     (id, person) => (
       person.details,
-      party.place_of(id),
-      party.foes_of(id).map(foe => (party.guests[foe].name(), party.feud_between(id, foe)?.own_cm)),
+      plan.place_of(id),
+      plan.foes_of(id).map(foe => (plan.guests[foe].name(), plan.feud_between(id, foe)?.own_cm)),
     )
   )
 }

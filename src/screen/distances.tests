@@ -67,16 +67,16 @@ test "a pair's distance is typed, limited and refused as in the settings" {
 }
 
 test "a shorter distance ends a warning, and a blank brings it back" {
-  var party = plan_file.decode(samples.ann_and_two_foes)
-  seat_at(edit party, named(party, "Dan"), 7, 2)
-  var user = User(party)
+  var plan = plan_file.decode(samples.ann_and_two_foes)
+  seat_at(edit plan, named(plan, "Dan"), 7, 2)
+  var user = User(plan)
   user.press("\t")
   expect user.warnings() == ["! Ann Lee and Dan Moss: back to back, 1.2 m"]
   user.give_ann_and_dan("1.2")
   expect user.warnings().is_empty()
   user.give_ann_and_dan(each("", "  "))
   expect user.warnings() == ["! Ann Lee and Dan Moss: back to back, 1.2 m"]
-  expect user.app.plan.value == party
+  expect user.app.plan.value == plan
 }
 
 test "a pair's distance stays when the hall's changes, even if the two were equal" {
@@ -115,14 +115,14 @@ test "Esc goes back to the same row with no change, and each change is one step 
 }
 
 test "many foes scroll, and a long name doesn't cut off a distance" {
-  var party = plan_in(hall_of([]))
+  var plan = plan_in(hall_of([]))
   for number in 10..40 {
-    id = party.unused_guest_id()
-    add_guest(edit party, "G{number}", "Long".repeat(20))
-    party.set_feud(ann, id, true)
+    id = plan.unused_guest_id()
+    add_guest(edit plan, "G{number}", "Long".repeat(20))
+    plan.set_feud(ann, id, true)
   }
 
-  var user = User(party)
+  var user = User(plan)
   user.select("Ann")
   user.press("\td" + down.repeat(30) + "\r2.5\r")
   rows = user.distance_rows()

@@ -12,24 +12,24 @@ fn User.report(self) -> List<Text> {
 }
 
 test "f seats the rest from the hall or the list, and one z undoes it" {
-  party =
+  plan =
     invited([round(3, 3), round(9, 3)], "Ann Lee, Bob Lee, Cat Lee, Dan Moss, Eva Moss, Fay Dunn")
-  var user = User(party)
+  var user = User(plan)
   user.press(each("f", "\tf"))
   expect squares_of(user.app.plan.value) == [(1, 2), (2, 1), (4, 1), (7, 2), (8, 1), (10, 1)]
   expect user.screen.contains("Seated 6 of 6.") and user.app.dialog is none
   user.press("f")
   expect user.screen.contains("Everybody is seated.")
   user.press("z")
-  expect user.app.plan.value == party
+  expect user.app.plan.value == plan
 }
 
 test "an f that seats nobody says why, and leaves nothing to undo" {
-  var party = invited([round(3, 3), round(8, 3)], "Ann Lee, Dan Moss, Eva Moss")
-  seat_at(edit party, ann, 5, 2)
-  party.set_feud(ann, named(party, "Dan"), true)
-  party.set_apart_cm(400)
-  var user = User(party)
+  var plan = invited([round(3, 3), round(8, 3)], "Ann Lee, Dan Moss, Eva Moss")
+  seat_at(edit plan, ann, 5, 2)
+  plan.set_feud(ann, named(plan, "Dan"), true)
+  plan.set_apart_cm(400)
+  var user = User(plan)
   user.press("f")
   expect user.screen.contains("Seated 0 of 2.")
   expect user.report() == ["Dan Moss: too near somebody", "Eva Moss: too near somebody"]
@@ -39,15 +39,15 @@ test "an f that seats nobody says why, and leaves nothing to undo" {
 }
 
 test "f reports those who are left, in the order of the printed list" {
-  var party = invited(
+  var plan = invited(
     [round(3, 3, 4), round(9, 3, 4)],
     "Ann Lee, Gus Orr, Hal Orr, Fay Dunn, Kit Moss, Jon Moss, Ida Moss, Eva Moss, Dan Moss, Cat Lee, Bob Lee",
   )
   for (name, x, y) in [("Ann", 3, 1), ("Gus", 5, 3), ("Hal", 3, 5)] {
-    seat_at(edit party, named(party, name), x, y)
+    seat_at(edit plan, named(plan, name), x, y)
   }
 
-  var user = User(party)
+  var user = User(plan)
   user.press("f")
   expect squares_of(user.app.plan.value)[..4] == [(3, 1), (5, 3), (3, 5), (9, 1)]
   expect user.screen.contains("Seated 1 of 8.")
@@ -60,7 +60,7 @@ test "f reports those who are left, in the order of the printed list" {
     "Jon Moss: no room",
     "Kit Moss: no room",
   ]
-  expect user.app.selected() == named(party, "Cat")
+  expect user.app.selected() == named(plan, "Cat")
 }
 
 test "f leaves a joined table alone until its reserved piece is pulled away" {

@@ -7,14 +7,14 @@ import ./user { User, left }
 
 // Two guests who are kept apart sit back to back.
 fn back_to_back(first: Str, second: Str, own_cm: ApartCm? = none) -> User {
-  var party = Plan(hall_of([round(3, 3), round(8, 3)]))
-  add_guest(edit party, first, "")
-  add_guest(edit party, second, "")
-  seat_at(edit party, ann, 5, 2)
-  seat_at(edit party, bob, 6, 2)
-  party.set_feud(ann, bob, true)
-  party.set_own_cm(ann, bob, own_cm)
-  User(party)
+  var plan = Plan(hall_of([round(3, 3), round(8, 3)]))
+  add_guest(edit plan, first, "")
+  add_guest(edit plan, second, "")
+  seat_at(edit plan, ann, 5, 2)
+  seat_at(edit plan, bob, 6, 2)
+  plan.set_feud(ann, bob, true)
+  plan.set_own_cm(ann, bob, own_cm)
+  User(plan)
 }
 
 fn User.warning_at(edit self, columns: Size) -> Text {
@@ -66,25 +66,25 @@ test "whatever the names and the width, a warning ends whole, and the longer nam
 
 // The guest is selected, and the cursor is on an empty chair of table 2 that's too near their foe.
 fn near_a_foe(name: Str, table_name: Str) -> User {
-  var party = Plan(hall_of([round(3, 3), Piece { ..round(9, 3), name: table_name }]))
-  selected = party.unused_guest_id()
-  add_guest(edit party, name, "")
-  add_guest(edit party, "Dan", "Moss")
-  foe = named(party, "Dan")
-  seat_at(edit party, foe, 7, 2)
-  party.set_feud(selected, foe, true)
-  var user = User(party)
+  var plan = Plan(hall_of([round(3, 3), Piece { ..round(9, 3), name: table_name }]))
+  selected = plan.unused_guest_id()
+  add_guest(edit plan, name, "")
+  add_guest(edit plan, "Dan", "Moss")
+  foe = named(plan, "Dan")
+  seat_at(edit plan, foe, 7, 2)
+  plan.set_feud(selected, foe, true)
+  var user = User(plan)
   user.move_to(7, 4)
   user
 }
 
 // One long table is carried up to another, with two guests in the way.
 fn before_a_join(first: Str, second: Str) -> User {
-  var party = Plan(hall_of([long(3, 3), long(8, 3)]))
-  for name in [first, second] { add_guest(edit party, name, "") }
-  seat_at(edit party, ann, 6, 3)
-  seat_at(edit party, bob, 7, 3)
-  var user = User(party)
+  var plan = Plan(hall_of([long(3, 3), long(8, 3)]))
+  for name in [first, second] { add_guest(edit plan, name, "") }
+  seat_at(edit plan, ann, 6, 3)
+  seat_at(edit plan, bob, 7, 3)
+  var user = User(plan)
   user.move_to(8, 3)
   user.press("m" + left + left)
   user

@@ -51,13 +51,13 @@ const gestures: [Str; 39] = [
 ]
 
 fn crowded() -> Plan {
-  var party = plan_in(hall_of([long(3, 3, 2), long(6, 3, 2), round(4, 7)]))
-  seat_at(edit party, ann, 5, 3)
-  seat_at(edit party, bob, 3, 4)
-  seat_at(edit party, cat, 3, 5)
-  party.set_feud(bob, cat, true)
-  party.set_feud(ann, dan, true)
-  party
+  var plan = plan_in(hall_of([long(3, 3, 2), long(6, 3, 2), round(4, 7)]))
+  seat_at(edit plan, ann, 5, 3)
+  seat_at(edit plan, bob, 3, 4)
+  seat_at(edit plan, cat, 3, 5)
+  plan.set_feud(bob, cat, true)
+  plan.set_feud(ann, dan, true)
+  plan
 }
 
 test "whatever is pressed, everything adds up, and can be undone" (choices: [u8; 25]) {
@@ -83,9 +83,9 @@ data DrawnEntry { guest: Few, row: Few, length: Few }
 
 test "whichever distances are entered, each changes only its own pair" (entries: [DrawnEntry; 6]) {
   set_time_limit(120s)
-  var party = crowded()
-  party.set_feud(ann, bob, true)
-  party.set_feud(ann, cat, true)
+  var plan = crowded()
+  plan.set_feud(ann, bob, true)
+  plan.set_feud(ann, cat, true)
   foes_by_row: [(GuestId, List<GuestId>); 4] = [
     (ann, [dan, bob, cat]),
     (bob, [ann, cat]),
@@ -93,7 +93,7 @@ test "whichever distances are entered, each changes only its own pair" (entries:
     (dan, [ann]),
   ]
 
-  var user = User(party), expected = party.feuds
+  var user = User(plan), expected = plan.feuds
   user.press("\t")
   for entry in entries {
     (id, foes) = foes_by_row[entry.guest % 4]
@@ -107,7 +107,7 @@ test "whichever distances are entered, each changes only its own pair" (entries:
       if [feud.first, feud.second].sorted() == [id, foes[row]].sorted() { feud.own_cm = own_cm }
     }
 
-    expect user.app.plan.feuds == expected and user.app.plan.seats == party.seats
+    expect user.app.plan.feuds == expected and user.app.plan.seats == plan.seats
     expect_consistent(user.app)
     expect_warnings_shown(user)
     expect_chairs_shown(user)

@@ -34,12 +34,12 @@ test "a household is seated together, or not at all" {
   user.press(" \r h")
   expect user.app.plan.unseated() == [cat] and user.app.selected() == cat
 
-  var party = plan_in(hall_of([long(3, 3, 1), round(3, 1), round(3, 5)]))
-  seat_at(edit party, dan, 2, 3)
-  var crowded = User(party)
+  var plan = plan_in(hall_of([long(3, 3, 1), round(3, 1), round(3, 5)]))
+  seat_at(edit plan, dan, 2, 3)
+  var crowded = User(plan)
   crowded.press("h")
   expect crowded.screen.contains("There isn't room here for Ann Lee and Bob Lee: 1 chair is empty.")
-  expect crowded.app.plan.value == party
+  expect crowded.app.plan.value == plan
 }
 
 test "a household takes the chairs nearest the cursor" {
@@ -50,22 +50,22 @@ test "a household takes the chairs nearest the cursor" {
 }
 
 test "guests with no household aren't taken for one" {
-  var party = plan_in(hall_of([round(3, 3)]))
-  add_guest(edit party, "Eve", "Poe")
-  var user = User(party)
+  var plan = plan_in(hall_of([round(3, 3)]))
+  add_guest(edit plan, "Eve", "Poe")
+  var user = User(plan)
   user.press("h")
   expect user.app.plan.seats.keys() == [dan]
 }
 
 // Ann and Bob are at table 2, and Cy is unseated.
 fn with_the_mill_seated() -> User {
-  var party = Plan(hall_of([round(3, 3), round(9, 3)]))
-  add_guest(edit party, "Ann", "Lee", "Mill")
-  add_guest(edit party, "Bob", "Lee", "Mill")
-  add_guest(edit party, "Cy", "Cole")
-  seat_at(edit party, ann, 7, 2)
-  seat_at(edit party, bob, 8, 1)
-  User(party)
+  var plan = Plan(hall_of([round(3, 3), round(9, 3)]))
+  add_guest(edit plan, "Ann", "Lee", "Mill")
+  add_guest(edit plan, "Bob", "Lee", "Mill")
+  add_guest(edit plan, "Cy", "Cole")
+  seat_at(edit plan, ann, 7, 2)
+  seat_at(edit plan, bob, 8, 1)
+  User(plan)
 }
 
 test "Enter needs a chair, and Space finds one at the cursor's table before any other" {

@@ -17,8 +17,8 @@ pub const escape = "\x1b"
 // Somebody at an 80 by 24 terminal, and what they see.
 pub data User { app: App, session: ui.Session, screen: Text = "" }
 
-pub fn User.new(take party: Plan = empty_plan()) -> User {
-  var user = User { app: App(party), session: ui.Session.new((80, 24)) }
+pub fn User.new(take plan: Plan = empty_plan()) -> User {
+  var user = User { app: App(plan), session: ui.Session.new((80, 24)) }
   user.press("")
   user
 }
@@ -68,17 +68,17 @@ pub fn at_round_table(chairs: RoundChairs = 8) -> User {
 
 // The cursor starts on the second of two long tables. Ann is at the near end of the first.
 pub fn beside_ann() -> User {
-  var party = plan_in(hall_of([long(8, 3), long(3, 3)]))
-  seat_at(edit party, ann, 7, 3)
-  seat_at(edit party, bob, 3, 2)
-  User(party)
+  var plan = plan_in(hall_of([long(8, 3), long(3, 3)]))
+  seat_at(edit plan, ann, 7, 3)
+  seat_at(edit plan, bob, 3, 2)
+  User(plan)
 }
 
 // The guests sit on these squares, in order. The cursor is on the middle of the
 pub fn seated_around(top: Piece, names: Str, squares: [(Int, Int)]) -> User {
-  var party = invited([top], names)
-  for index, (x, y) in squares { seat_at(edit party, GuestId(index + 1), x, y) }
-  var user = User(party)
+  var plan = invited([top], names)
+  for index, (x, y) in squares { seat_at(edit plan, GuestId(index + 1), x, y) }
+  var user = User(plan)
   user.move_to(top.at.x, top.at.y)
   user
 }

@@ -7,9 +7,9 @@ import ./checks { expect_warnings_shown }
 import ./user { User, down, escape }
 
 test "cousins who are marked to be kept apart are noticed back to back" {
-  var party = plan_in(hall_of([long(2, 2), long(2, 5)]))
-  seat_at(edit party, ann, 3, 3)
-  var user = User(party)
+  var plan = plan_in(hall_of([long(2, 2), long(2, 5)]))
+  seat_at(edit plan, ann, 3, 3)
+  var user = User(plan)
   user.press("/moss\r\tkann\r")
   expect user.screen.contains("Keep Cat Moss apart from") and user.screen.contains("[x] Ann Lee")
   user.press(escape)
@@ -26,18 +26,18 @@ test "cousins who are marked to be kept apart are noticed back to back" {
 }
 
 test "only the empty chairs that are too near a foe are marked" {
-  var party = plan_in(hall_of([long(2, 1, 8)]))
-  seat_at(edit party, ann, 2, 0)
-  party.set_feud(ann, dan, true)
-  expect User(party).screen.contains("· AL><><><><()()()· ")
+  var plan = plan_in(hall_of([long(2, 1, 8)]))
+  seat_at(edit plan, ann, 2, 0)
+  plan.set_feud(ann, dan, true)
+  expect User(plan).screen.contains("· AL><><><><()()()· ")
 }
 
 test "a foe's own chair counts as too near, though taking it leaves no warning" {
-  var party = invited([round(3, 3)], "Ann Lee, Dan Moss")
-  foe = named(party, "Dan")
-  seat_at(edit party, foe, 2, 1)
-  party.set_feud(ann, foe, true)
-  var user = User(party)
+  var plan = invited([round(3, 3)], "Ann Lee, Dan Moss")
+  foe = named(plan, "Dan")
+  seat_at(edit plan, foe, 2, 1)
+  plan.set_feud(ann, foe, true)
+  var user = User(plan)
   user.move_to(2, 1)
   expect user.status() == "Table 1, Dan Moss. Enter seats Ann Lee here, too near somebody."
   user.press("\r")
@@ -52,23 +52,23 @@ test "unticking a guest ends the feud and its warning" {
 }
 
 test "the print preview says so if there's still a warning" {
-  var party = cousins()
+  var plan = cousins()
   is_feuding = each(true, false)
-  party.set_feud(ann, cat, is_feuding)
-  var user = User(party)
+  plan.set_feud(ann, cat, is_feuding)
+  var user = User(plan)
   user.press("p")
   expect user.screen.contains("are still too near") == is_feuding
 }
 
 test "w visits every warning, however many there are" {
-  var party = plan_in(hall_of([long(2, 2, 4)]))
+  var plan = plan_in(hall_of([long(2, 2, 4)]))
   everybody = [ann, bob, cat, dan]
   for index, id in everybody {
-    seat_at(edit party, id, 2 + index, 1)
-    for other in everybody[..index] { party.set_feud(id, other, true) }
+    seat_at(edit plan, id, 2 + index, 1)
+    for other in everybody[..index] { plan.set_feud(id, other, true) }
   }
 
-  var user = User(party)
+  var user = User(plan)
   expect user.screen.contains("! and 4 more.")
   var seen = ""
   for _ in 0..6 {
@@ -77,5 +77,5 @@ test "w visits every warning, however many there are" {
   }
 
   expect_warnings_shown(user)
-  for feud in party.feuds { expect seen.contains(keep_apart.describe(party, feud, 78)) }
+  for feud in plan.feuds { expect seen.contains(keep_apart.describe(plan, feud, 78)) }
 }
