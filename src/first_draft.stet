@@ -27,33 +27,33 @@ pub fn seat_the_rest(before: Plan) -> Draft {
       == (before.guests.has(id) and not result.seated.seats.has(id))
   }
 
-  room = before.hall
-  tables = room.tables.all
-    .filter(joined => not room.is_reserved(joined))
-    .map(joined => room.chairs_around(joined))
+  hall = before.hall
+  tables = hall.tables.all
+    .filter(joined => not hall.is_reserved(joined))
+    .map(joined => hall.chairs_around(joined))
 
-  prove every around in tables { is_open_table(room, around) }
+  prove every around in tables { is_open_table(hall, around) }
 
-  var draft = before, obstacles = Map<GuestId, Obstacle>()
+  var plan = before, obstacles = Map<GuestId, Obstacle>()
   turns = parties_by_turn(before)
   for turn, party in turns {
-    invariant only_fills_chairs(before, draft)
-    invariant adds_no_warning(before, draft)
-    invariant keeps_parties_whole(before, draft)
+    invariant only_fills_chairs(before, plan)
+    invariant adds_no_warning(before, plan)
+    invariant keeps_parties_whole(before, plan)
     invariant every later in turn..turns.size {
-      every id in turns[later] { not draft.seats.has(id) }
+      every id in turns[later] { not plan.seats.has(id) }
     }
 
-    chairs = choose_chairs(draft, tables, party) catch obstacle {
+    chairs = choose_chairs(plan, tables, party) catch obstacle {
       for id in party { obstacles[id] = obstacle }
       continue
     }
 
-    draft.seat_each(party, chairs)
+    plan.seat_each(party, chairs)
   }
 
-  unseated = draft.alphabetical().filter(id => not draft.seats.has(id))
-  Draft { left_over: unseated.map(id => (id, obstacles[id])), seated: draft }
+  unseated = plan.alphabetical().filter(id => not plan.seats.has(id))
+  Draft { left_over: unseated.map(id => (id, obstacles[id])), seated: plan }
 }
 
 // Nobody is moved or unseated, no new seat is at a reserved table, and only the seats change.
@@ -67,9 +67,9 @@ pub spec fn only_fills_chairs(before: Plan, after: Plan) -> Bool {
 }
 
 // Whether no piece of that chair's table is reserved.
-spec fn is_open(room: Hall, chair: ChairId) -> Bool {
-  every id, part in room.pieces {
-    not (part.is_reserved and room.tables.are_joined(id, chair.piece))
+spec fn is_open(hall: Hall, chair: ChairId) -> Bool {
+  every id, part in hall.pieces {
+    not (part.is_reserved and hall.tables.are_joined(id, chair.piece))
   }
 }
 
@@ -94,12 +94,12 @@ pub spec fn keeps_parties_whole(before: Plan, after: Plan) -> Bool {
 }
 
 // Whether these are different chairs of one table that isn't reserved.
-spec fn is_open_table(room: Hall, chairs: [ChairId]) -> Bool {
+spec fn is_open_table(hall: Hall, chairs: [ChairId]) -> Bool {
   every chair in chairs {
-    room.chairs.has(chair)
+    hall.chairs.has(chair)
       and chairs.count_of(chair) == 1
-      and is_open(room, chair)
-      and every other in chairs { room.tables.are_joined(chair.piece, other.piece) }
+      and is_open(hall, chair)
+      and every other in chairs { hall.tables.are_joined(chair.piece, other.piece) }
   }
 }
 
@@ -111,33 +111,33 @@ fn party_key(id: GuestId, person: Guest) -> PartyKey {
 }
 
 // The parties, and the guests within each, in the order of the printed list.
-fn parties(draft: Plan) -> List<List<GuestId>> {
-  claim every party in result { is_party(draft, party) }
+fn parties(plan: Plan) -> List<List<GuestId>> {
+  claim every party in result { is_party(plan, party) }
   claim are_disjoint(result)
 
-  order = draft.alphabetical()
-  prove every id: GuestId { order.count_of(id) == draft.guests.keys().count_of(id) }
+  order = plan.alphabetical()
+  prove every id: GuestId { order.count_of(id) == plan.guests.keys().count_of(id) }
   prove every id: GuestId {
-    order.count_of(id) == if draft.guests.has(id) { 1 } else { 0 }
+    order.count_of(id) == if plan.guests.has(id) { 1 } else { 0 }
   }
 
-  waiting = order.filter(id => not draft.seats.has(id))
+  waiting = order.filter(id => not plan.seats.has(id))
   prove every id: GuestId {
-    waiting.count_of(id) == if draft.seats.has(id) { 0 } else { order.count_of(id) }
+    waiting.count_of(id) == if plan.seats.has(id) { 0 } else { order.count_of(id) }
   }
 
   prove every id: GuestId {
-    waiting.count_of(id) == if draft.guests.has(id) and not draft.seats.has(id) { 1 } else { 0 }
+    waiting.count_of(id) == if plan.guests.has(id) and not plan.seats.has(id) { 1 } else { 0 }
   }
 
-  by_key = waiting.group_by(id => party_key(id, draft.guests[id]))
+  by_key = waiting.group_by(id => party_key(id, plan.guests[id]))
   prove every key, party in by_key {
-    every id in party { waiting.has(id) and party_key(id, draft.guests[id]) == key }
+    every id in party { waiting.has(id) and party_key(id, plan.guests[id]) == key }
   }
 
   prove every key, party in by_key {
     every id in waiting {
-      if party_key(id, draft.guests[id]) == key { party.has(id) }
+      if party_key(id, plan.guests[id]) == key { party.has(id) }
     }
   }
 
@@ -160,19 +160,19 @@ fn parties(draft: Plan) -> List<List<GuestId>> {
 }
 
 // The sort is stable, so a tie goes by the parties' first guests.
-fn parties_by_turn(draft: Plan) -> List<List<GuestId>> {
-  claim every party in result { is_party(draft, party) }
+fn parties_by_turn(plan: Plan) -> List<List<GuestId>> {
+  claim every party in result { is_party(plan, party) }
   claim are_disjoint(result)
 
   var at_tables = Set<PartyKey>()
-  for id, person in draft.guests {
-    if draft.table_of(id) is some(joined) and not draft.hall.is_reserved(joined) {
+  for id, person in plan.guests {
+    if plan.table_of(id) is some(joined) and not plan.hall.is_reserved(joined) {
       _ = at_tables.add(party_key(id, person))
     }
   }
 
-  parties(draft).sorted_by(
-    party => (not at_tables.has(party_key(party[0], draft.guests[party[0]])), -party.size)
+  parties(plan).sorted_by(
+    party => (not at_tables.has(party_key(party[0], plan.guests[party[0]])), -party.size)
   )
 }
 
@@ -185,13 +185,13 @@ spec fn are_disjoint(lists: [List<GuestId>]) -> Bool {
 }
 
 // Whether these are unseated guests, each given once, with all the unseated of their households.
-spec fn is_party(draft: Plan, party: [GuestId]) -> Bool {
+spec fn is_party(plan: Plan, party: [GuestId]) -> Bool {
   every id in party {
     party.count_of(id) == 1
-      and not draft.seats.has(id)
-      and draft.guests.get(id) is some(person)
-      and every other, member in draft.guests {
-        if person.shares_household(member) and not draft.seats.has(other) { party.has(other) }
+      and not plan.seats.has(id)
+      and plan.guests.get(id) is some(person)
+      and every other, member in plan.guests {
+        if person.shares_household(member) and not plan.seats.has(other) { party.has(other) }
       }
   }
 }
@@ -199,21 +199,21 @@ spec fn is_party(draft: Plan, party: [GuestId]) -> Bool {
 // A table as a party finds it at its turn. The lists hold positions among the table's chairs.
 data Prospect { index: Size, empty: List<Size>, household: List<Size>, has_group: Bool }
 
-fn prospects(draft: Plan, tables: [List<ChairId>], party: [GuestId]) -> List<Prospect> {
+fn prospects(plan: Plan, tables: [List<ChairId>], party: [GuestId]) -> List<Prospect> {
   claim every prospect in result {
-    prospect.index < tables.size and are_empty(draft, tables[prospect.index], prospect.empty)
+    prospect.index < tables.size and are_empty(plan, tables[prospect.index], prospect.empty)
   }
 
-  first = draft.guests[party[0]]
-  group = party.map(id => draft.guests[id].group_key).first_where(key => not key.is_empty())
-  occupants = draft.occupants()
+  first = plan.guests[party[0]]
+  group = party.map(id => plan.guests[id].group_key).first_where(key => not key.is_empty())
+  occupants = plan.occupants()
   List.filled_by(tables.size, index => {
     var prospect = Prospect { index, empty: [], household: [], has_group: false }
     for position, chair in tables[index] {
-      invariant prospect.index == index and are_empty(draft, tables[index], prospect.empty)
+      invariant prospect.index == index and are_empty(plan, tables[index], prospect.empty)
 
       if occupants.get(chair) is some(id) {
-        person = draft.guests[id]
+        person = plan.guests[id]
         if first.shares_household(person) { prospect.household.push(position) }
         if group == person.group_key { prospect.has_group = true }
       } else {
@@ -225,48 +225,48 @@ fn prospects(draft: Plan, tables: [List<ChairId>], party: [GuestId]) -> List<Pro
   })
 }
 
-spec fn are_empty(draft: Plan, around: [ChairId], positions: [Size]) -> Bool {
+spec fn are_empty(plan: Plan, around: [ChairId], positions: [Size]) -> Bool {
   every position in positions {
     positions.count_of(position) == 1
       and position < around.size
-      and every _, taken in draft.seats { taken != around[position] }
+      and every _, taken in plan.seats { taken != around[position] }
   }
 }
 
 // Whether the party can have these chairs: they're empty and at one table, and add no warning.
-spec fn can_take(draft: Plan, party: [GuestId], chairs: [ChairId]) -> Bool {
+spec fn can_take(plan: Plan, party: [GuestId], chairs: [ChairId]) -> Bool {
   chairs.size == party.size
-    and is_open_table(draft.hall, chairs)
+    and is_open_table(plan.hall, chairs)
     and (every chair in chairs {
-      every _, taken in draft.seats { taken != chair }
+      every _, taken in plan.seats { taken != chair }
     })
 }
 
 // Returns a chair for each of the party, or fails with the Obstacle.
-fn choose_chairs(draft: Plan, tables: [List<ChairId>], party: [GuestId]) -> List<ChairId> {
-  proved require every around in tables { is_open_table(draft.hall, around) }
-  claim if succeeds { can_take(draft, party, result) }
+fn choose_chairs(plan: Plan, tables: [List<ChairId>], party: [GuestId]) -> List<ChairId> {
+  proved require every around in tables { is_open_table(plan.hall, around) }
+  claim if succeeds { can_take(plan, party, result) }
   claim if succeeds {
-    every feud in draft.feuds {
+    every feud in plan.feuds {
       if party.has(feud.first) or party.has(feud.second) {
-        not would_warn(draft, party, result, feud)
+        not would_warn(plan, party, result, feud)
       }
     }
   }
 
-  all = prospects(draft, tables, party)
-  is_tied = all.any(prospect => not prospect.household.is_empty())
+  all = prospects(plan, tables, party)
+  has_household_table = all.any(prospect => not prospect.household.is_empty())
   roomy = all
     .filter(prospect => prospect.empty.size >= party.size)
-    .filter(prospect => not (is_tied and prospect.household.is_empty()))
+    .filter(prospect => not (has_household_table and prospect.household.is_empty()))
     .sorted_by(prospect => (not prospect.has_group, -prospect.empty.size, prospect.index))
   if roomy.is_empty() {
-    fail if is_tied { Obstacle.no_room_with_household } else { Obstacle.no_room }
+    fail if has_household_table { Obstacle.no_room_with_household } else { Obstacle.no_room }
   }
 
-  feuds = draft.feuds.filter(feud => party.has(feud.first) or party.has(feud.second))
+  feuds = plan.feuds.filter(feud => party.has(feud.first) or party.has(feud.second))
   for prospect in roomy {
-    if best_chairs(draft, tables[prospect.index], prospect, party, feuds) is some(chairs) {
+    if best_chairs(plan, tables[prospect.index], prospect, party, feuds) is some(chairs) {
       return chairs
     }
   }
@@ -276,26 +276,26 @@ fn choose_chairs(draft: Plan, tables: [List<ChairId>], party: [GuestId]) -> List
 
 // The party's chairs from the best start at this table, or none if every start would add a warning.
 fn best_chairs(
-  draft: Plan,
+  plan: Plan,
   around: [ChairId],
   prospect: Prospect,
   party: [GuestId],
   feuds: [Feud],
 ) -> List<ChairId>? {
   require party.size <= prospect.empty.size
-  proved require is_open_table(draft.hall, around) and are_empty(draft, around, prospect.empty)
+  proved require is_open_table(plan.hall, around) and are_empty(plan, around, prospect.empty)
   claim if result is some(chairs) {
-    can_take(draft, party, chairs)
-      and every feud in feuds { not would_warn(draft, party, chairs, feud) }
+    can_take(plan, party, chairs)
+      and every feud in feuds { not would_warn(plan, party, chairs, feud) }
   }
 
   // The best start has the least gap, and then the shortest stretch.
   var best: List<ChairId>? = none, best_rank = (Int.max_value(), 0)
-  squares = around.map(chair => draft.hall.chairs[chair].square)
+  squares = around.map(chair => plan.hall.chairs[chair].square)
   for start in 0..prospect.empty.size {
     invariant if best is some(chairs) {
-      can_take(draft, party, chairs)
-        and every feud in feuds { not would_warn(draft, party, chairs, feud) }
+      can_take(plan, party, chairs)
+        and every feud in feuds { not would_warn(plan, party, chairs, feud) }
     }
 
     positions = successive(prospect.empty, start, party.size)
@@ -308,8 +308,8 @@ fn best_chairs(
 
     chairs = positions.map(position => around[position])
     proof counting.picks_once(around, positions, chairs)
-    prove can_take(draft, party, chairs)
-    if feuds.any(feud => would_warn(draft, party, chairs, feud)) { continue }
+    prove can_take(plan, party, chairs)
+    if feuds.any(feud => would_warn(plan, party, chairs, feud)) { continue }
     (best, best_rank) = (chairs, rank)
   }
 
@@ -391,13 +391,13 @@ fn stretch(positions: [Size], chair_count: Size) -> Int {
 }
 
 // Whether the two would be too near with the party in those chairs. Both may be of the party.
-fn would_warn(draft: Plan, party: [GuestId], chairs: [ChairId], feud: Feud) -> Bool {
-  square_of(draft, party, chairs, feud.first) is some(first)
-    and square_of(draft, party, chairs, feud.second) is some(second)
-    and keep_apart.is_too_near(first, second, draft.apart_cm_for(feud))
+fn would_warn(plan: Plan, party: [GuestId], chairs: [ChairId], feud: Feud) -> Bool {
+  square_of(plan, party, chairs, feud.first) is some(first)
+    and square_of(plan, party, chairs, feud.second) is some(second)
+    and keep_apart.is_too_near(first, second, plan.apart_cm_for(feud))
 }
 
-fn square_of(draft: Plan, party: [GuestId], chairs: [ChairId], id: GuestId) -> Square? {
-  chair = if party.find(id) is some(index) { chairs[index] } else { try draft.seats.get(id) }
-  draft.hall.chairs[chair].square
+fn square_of(plan: Plan, party: [GuestId], chairs: [ChairId], id: GuestId) -> Square? {
+  chair = if party.find(id) is some(index) { chairs[index] } else { try plan.seats.get(id) }
+  plan.hall.chairs[chair].square
 }

@@ -8,9 +8,9 @@ import ./tables { Table }
 
 fn two_rounds(names: Str) -> Plan { invited([round(3, 3), round(9, 3)], names) }
 
-fn set_group(edit draft: Plan, first_name: Str, group: Str) {
-  id = named(draft, first_name)
-  draft.put_guest(id, Guest(Details { ..draft.guests[id].details, group }))
+fn set_group(edit plan: Plan, first_name: Str, group: Str) {
+  id = named(plan, first_name)
+  plan.put_guest(id, Guest(Details { ..plan.guests[id].details, group }))
 }
 
 fn squares_after(before: Plan) -> List<(Int, Int)?> { squares_of(seat_the_rest(before).seated) }
@@ -109,29 +109,28 @@ test "with no tables there's no room" {
 
 // The rest of this file is a slow model, which follows the rules a sentence at a time.
 
-fn are_kin(draft: Plan, a: GuestId, b: GuestId) -> Bool {
-  (ours, theirs) = (draft.guests[a].details.household, draft.guests[b].details.household)
+fn are_kin(plan: Plan, a: GuestId, b: GuestId) -> Bool {
+  (ours, theirs) = (plan.guests[a].details.household, plan.guests[b].details.household)
   a == b or (not ours.is_empty() and ours.equals_no_case_ascii(theirs))
 }
 
-fn sitters(draft: Plan, joined: Table) -> List<GuestId> {
-  draft.seats.keys().filter(id => joined.pieces.has(draft.seats[id].piece))
+fn sitters(plan: Plan, joined: Table) -> List<GuestId> {
+  plan.seats.keys().filter(id => joined.pieces.has(plan.seats[id].piece))
 }
 
-fn open_tables(draft: Plan) -> List<Table> {
-  draft.hall.tables.all.filter(
-    joined => joined.pieces.all(id => not draft.hall.pieces[id].is_reserved)
+fn open_tables(plan: Plan) -> List<Table> {
+  plan.hall.tables.all.filter(
+    joined => joined.pieces.all(id => not plan.hall.pieces[id].is_reserved)
   )
 }
 
-fn household_tables(draft: Plan, id: GuestId) -> List<Table> {
-  open_tables(draft)
-    .filter(joined => sitters(draft, joined).any(other => are_kin(draft, id, other)))
+fn household_tables(plan: Plan, id: GuestId) -> List<Table> {
+  open_tables(plan).filter(joined => sitters(plan, joined).any(other => are_kin(plan, id, other)))
 }
 
 // Walks around the table from each chair, until it has passed all of the guest's household.
-fn stretch_by_hand(draft: Plan, around: [ChairId], id: GuestId) -> Int {
-  is_kin = around.map(chair => draft.occupant(chair) is some(other) and are_kin(draft, id, other))
+fn stretch_by_hand(plan: Plan, around: [ChairId], id: GuestId) -> Int {
+  is_kin = around.map(chair => plan.occupant(chair) is some(other) and are_kin(plan, id, other))
   var shortest = around.size
   for from in 0..around.size {
     walk = is_kin[from..] + is_kin[..from]
@@ -142,42 +141,41 @@ fn stretch_by_hand(draft: Plan, around: [ChairId], id: GuestId) -> Int {
 }
 
 // The metres between two chairs as f counts them, where all up to 1.5 are equal.
-fn counted_gap(draft: Plan, a: ChairId, b: ChairId) -> F64 {
-  max(1.5, metres_between(draft.hall.chairs[a].square, draft.hall.chairs[b].square))
+fn counted_gap(plan: Plan, a: ChairId, b: ChairId) -> F64 {
+  max(1.5, metres_between(plan.hall.chairs[a].square, plan.hall.chairs[b].square))
 }
 
 // The farthest that one of the guest's household at this table is from the nearest other.
-fn gap_by_hand(draft: Plan, joined: Table, id: GuestId) -> F64 {
-  chairs = sitters(draft, joined)
-    .filter(other => are_kin(draft, id, other))
-    .map(other => draft.seats[other])
+fn gap_by_hand(plan: Plan, joined: Table, id: GuestId) -> F64 {
+  chairs =
+    sitters(plan, joined).filter(other => are_kin(plan, id, other)).map(other => plan.seats[other])
   var greatest = 1.5
   for chair in chairs {
     nearest = chairs
         .filter(other => other != chair)
-        .min_by(other => counted_gap(draft, chair, other))
+        .min_by(other => counted_gap(plan, chair, other))
       else continue
-    greatest = max(greatest, counted_gap(draft, chair, nearest))
+    greatest = max(greatest, counted_gap(plan, chair, nearest))
   }
 
   greatest
 }
 
 // The plan with the party at this table, from the best start.
-fn seated_by_hand(draft: Plan, joined: Table, party: [GuestId]) -> Plan? {
-  around = draft.hall.chairs_around(joined)
-  if around.size - sitters(draft, joined).size < party.size { return none }
+fn seated_by_hand(plan: Plan, joined: Table, party: [GuestId]) -> Plan? {
+  around = plan.hall.chairs_around(joined)
+  if around.size - sitters(plan, joined).size < party.size { return none }
 
   var trials = List<Plan>()
   for start, chair in around {
-    if draft.occupant(chair) is not none { continue }
-    var trial = draft, at = start
+    if plan.occupant(chair) is not none { continue }
+    var trial = plan, at = start
     for id in party {
       while trial.occupant(around[at]) is not none { at = (at + 1) % around.size }
       trial.seat(id, around[at])
     }
 
-    if keep_apart.warnings(trial) == keep_apart.warnings(draft) { trials.push(trial) }
+    if keep_apart.warnings(trial) == keep_apart.warnings(plan) { trials.push(trial) }
   }
 
   trials.min_by(
@@ -186,22 +184,21 @@ fn seated_by_hand(draft: Plan, joined: Table, party: [GuestId]) -> Plan? {
 }
 
 // Seats the party, or says why it can't.
-fn take_turn_by_hand(edit draft: Plan, party: [GuestId]) -> Obstacle? {
-  group = party.map(id => draft.guests[id].details.group).first_where(name => not name.is_empty())
-  theirs = household_tables(draft, party[0])
+fn take_turn_by_hand(edit plan: Plan, party: [GuestId]) -> Obstacle? {
+  group = party.map(id => plan.guests[id].details.group).first_where(name => not name.is_empty())
+  theirs = household_tables(plan, party[0])
   var best: ((Bool, Int), Plan)? = none, had_room = false
-  for joined in if theirs.is_empty() { open_tables(draft) } else { theirs } {
-    empty = draft.hall.chairs_around(joined).size - sitters(draft, joined).size
+  for joined in if theirs.is_empty() { open_tables(plan) } else { theirs } {
+    empty = plan.hall.chairs_around(joined).size - sitters(plan, joined).size
     if empty >= party.size { had_room = true }
-    trial = seated_by_hand(draft, joined, party) else continue
+    trial = seated_by_hand(plan, joined, party) else continue
     has_group = group is some(name)
-      and sitters(draft, joined)
-        .any(id => draft.guests[id].details.group.equals_no_case_ascii(name))
+      and sitters(plan, joined).any(id => plan.guests[id].details.group.equals_no_case_ascii(name))
     if (has_group, empty) > (best?.0 else (false, 0)) { best = ((has_group, empty), trial) }
   }
 
   if best is some((_, trial)) {
-    draft = trial
+    plan = trial
     return none
   }
 
@@ -210,54 +207,54 @@ fn take_turn_by_hand(edit draft: Plan, party: [GuestId]) -> Obstacle? {
 
 fn draft_by_hand(before: Plan) -> Draft {
   waiting = printed_order(before).filter(id => not before.seats.has(id))
-  var draft = before, reasons = Map<GuestId, Obstacle>()
+  var plan = before, reasons = Map<GuestId, Obstacle>()
   for is_first_lot in [true, false] {
     for size in reverse 1..waiting.size + 1 {
       for first in waiting {
         party = waiting.filter(id => are_kin(before, first, id))
         if party[0] != first or party.size != size { continue }
         if household_tables(before, first).is_empty() == is_first_lot { continue }
-        obstacle = take_turn_by_hand(edit draft, party) else continue
+        obstacle = take_turn_by_hand(edit plan, party) else continue
         for id in party { reasons[id] = obstacle }
       }
     }
   }
 
-  Draft { seated: draft, left_over: waiting.filter_map(id => (id, try reasons.get(id))) }
+  Draft { seated: plan, left_over: waiting.filter_map(id => (id, try reasons.get(id))) }
 }
 
 // A guest for a test to generate. Few households and groups, so that they're often shared.
 data DrawnGuest { surname: Few, household: Few, group: Few, seat: u8, foe: u8, own: Few }
 
 fn drawn_plan(sketches: [Sketch], reserved: [Few], guests: [DrawnGuest], distance: Few) -> Plan {
-  room = samples.sketched_hall(sketches)
-  var pieces = copy room.pieces
+  hall = samples.sketched_hall(sketches)
+  var pieces = copy hall.pieces
   for index, id in pieces.keys() { pieces[id].is_reserved = reserved[index] == 5 }
 
-  var draft = Plan(room.with_pieces(pieces))
-  draft.set_apart_cm(100 + 40 * distance)
-  chairs = draft.hall.chairs.keys()
+  var plan = Plan(hall.with_pieces(pieces))
+  plan.set_apart_cm(100 + 40 * distance)
+  chairs = plan.hall.chairs.keys()
   for index, drawn in guests {
     id = GuestId(index + 1)
     samples.add_guest(
-      edit draft,
+      edit plan,
       "G{index.zero_pad(2)}",
       "Lee{drawn.surname}",
       ["", "Lees", "Poes", "lees", "Orrs", "", "Kims", "Roys"][drawn.household],
       group: ["", "Choir", "Work", "choir"][drawn.group % 4],
     )
     if drawn.seat % 3 == 1 and not chairs.is_empty() {
-      draft.seat(id, chairs[Int(drawn.seat / 3) % chairs.size])
+      plan.seat(id, chairs[Int(drawn.seat / 3) % chairs.size])
     }
 
     if drawn.foe % 2 == 1 and index > 0 {
       foe = GuestId(1 + Int(drawn.foe / 2) % index)
-      draft.set_feud(id, foe, true)
-      if drawn.own % 2 == 1 { draft.set_own_cm(id, foe, 60 + 60 * drawn.own) }
+      plan.set_feud(id, foe, true)
+      if drawn.own % 2 == 1 { plan.set_own_cm(id, foe, 60 + 60 * drawn.own) }
     }
   }
 
-  draft
+  plan
 }
 
 test "whatever the hall and the guests, everybody sits where the rules say" (

@@ -28,21 +28,21 @@ fn first_shown(cursor: Int, hall_squares: Int, screen_squares: Int) -> Int {
 }
 
 pub fn draw(edit frame: Frame, state: App) {
-  room = state.plan.hall
+  hall = state.plan.hall
   origin = Square {
-    x: first_shown(state.cursor.x, room.width, frame.columns / 2),
-    y: first_shown(state.cursor.y, room.depth, frame.rows),
+    x: first_shown(state.cursor.x, hall.width, frame.columns / 2),
+    y: first_shown(state.cursor.y, hall.depth, frame.rows),
   }
 
   var sheet = Sheet { frame: Frame.new((frame.columns, frame.rows)), origin }
-  for y in origin.y..min(room.depth, origin.y + frame.rows) {
-    sheet.put(Square { x: 0, y }, "· ".repeat(room.width), floor_style)
+  for y in origin.y..min(hall.depth, origin.y + frame.rows) {
+    sheet.put(Square { x: 0, y }, "· ".repeat(hall.width), floor_style)
   }
 
   if state.carry is some(carry) {
     sheet.draw_carrying(state, carry)
   } else {
-    sheet.draw_furniture(state, room, [])
+    sheet.draw_furniture(state, hall, [])
     sheet.draw_cursor(state)
   }
 
@@ -61,29 +61,29 @@ fn Sheet.draw_carrying(edit self, state: App, carry: app.Carry) {
   @draw_furniture(state, preview, carry.pieces.keys())
 }
 
-fn Sheet.draw_furniture(edit self, state: App, room: Hall, carried: [PieceId]) {
-  for joined in room.tables.all {
-    is_reserved = room.is_reserved(joined)
+fn Sheet.draw_furniture(edit self, state: App, hall: Hall, carried: [PieceId]) {
+  for joined in hall.tables.all {
+    is_reserved = hall.is_reserved(joined)
     for index, id in joined.pieces {
       label = if index == 0 { "{joined.number}" } else { "" }
       color: Color = if carried.has(id) { :cyan } else if is_reserved { :blue } else { :usual }
-      @draw_piece(room.pieces[id], label, color, is_reserved)
+      @draw_piece(hall.pieces[id], label, color, is_reserved)
     }
   }
 
-  @draw_chairs(state, room)
+  @draw_chairs(state, hall)
 }
 
 // An empty chair is marked if the selected guest shouldn't sit there. That goes by the plan, so the
 // marks are left off while a table is carried.
-fn Sheet.draw_chairs(edit self, state: App, room: Hall) {
+fn Sheet.draw_chairs(edit self, state: App, hall: Hall) {
   zones = if state.carry is none and state.selected() is some(id) {
     keep_apart.zones_for(state.plan.value, id)
   } else {
     []
   }
 
-  for _, chair in room.chairs {
+  for _, chair in hall.chairs {
     if keep_apart.is_risky(zones, chair.square) {
       @put(chair.square, "><", risky_style)
     } else {
@@ -92,7 +92,7 @@ fn Sheet.draw_chairs(edit self, state: App, room: Hall) {
   }
 
   warned = Set.of(state.warnings.flat_map(feud => [feud.first, feud.second]))
-  for id, chair in state.plan.seats_in(room) {
+  for id, chair in state.plan.seats_in(hall) {
     style = if warned.has(id) {
       warned_style
     } else if id == state.selected() {
@@ -101,7 +101,7 @@ fn Sheet.draw_chairs(edit self, state: App, room: Hall) {
       guest_style
     }
 
-    @put(room.chairs[chair].square, state.plan.guests[id].initials(), style)
+    @put(hall.chairs[chair].square, state.plan.guests[id].initials(), style)
   }
 }
 

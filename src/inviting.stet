@@ -12,13 +12,13 @@ fn list_order(plan: Plan) -> List<GuestId> {
 
   plan.guests.keys().sorted_by(id => {
     person = plan.guests[id]
-    group = if person.household_key.is_empty() {
+    filed_under = if person.household_key.is_empty() {
       person.name_key[..]
     } else {
       person.household_key[..]
     }
 
-    (plan.seats.has(id), group)
+    (plan.seats.has(id), filed_under)
   })
 }
 

@@ -95,8 +95,8 @@ pub fn describe(plan: Plan, feud: Feud, columns: Int) -> Text {
 
   keep: Text = if feud.own_cm is some(cm) { " (keep {grid.typed_metres(cm)} m)" } else { "" }
   placing = ": {stance}, {grid.metres((squares_squared * square_cm * square_cm).isqrt())}"
-  room = columns - " and ".size - placing.size - keep.size
-  (a, b) = shortened(plan.guests[feud.first].name(), plan.guests[feud.second].name(), room)
+  name_columns = columns - " and ".size - placing.size - keep.size
+  (a, b) = shortened(plan.guests[feud.first].name(), plan.guests[feud.second].name(), name_columns)
 
   // On a screen that's too narrow even without the names, their own distance is the last to go.
   unicode.truncate("{a} and {b}{placing}", columns - keep.size) + keep
@@ -104,10 +104,10 @@ pub fn describe(plan: Plan, feud: Feud, columns: Int) -> Text {
 
 // Whether two chairs touch, if only at a corner, or have one square between them with no chair on
 // it.
-fn are_neighbors(room: Hall, a: Square, b: Square) -> Bool {
+fn are_neighbors(hall: Hall, a: Square, b: Square) -> Bool {
   match a.distance_squared(b) {
     1 | 2 => true
-    4 => room.chair_at(Square { x: (a.x + b.x) / 2, y: (a.y + b.y) / 2 }) is none
+    4 => hall.chair_at(Square { x: (a.x + b.x) / 2, y: (a.y + b.y) / 2 }) is none
     else => false
   }
 }

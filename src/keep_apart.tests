@@ -51,16 +51,16 @@ test "wherever two sit, what's said of them is true of the floor" (sketches: [Sk
   set_time_limit(120s)
   var plan = plan_in(sketched_hall(sketches))
   plan.set_feud(ann, cat, true)
-  room = plan.hall
-  for ours, first in room.chairs {
-    for theirs, second in room.chairs {
+  hall = plan.hall
+  for ours, first in hall.chairs {
+    for theirs, second in hall.chairs {
       if ours == theirs { continue }
       plan.seat(ann, ours)
       plan.seat(cat, theirs)
       (a, b) = (first.square, second.square)
       metres = metres_between(a, b)
-      shares_table = room.tables.are_joined(ours.piece, theirs.piece)
-      has_chair_between = room.chairs.any((_, other) => {
+      shares_table = hall.tables.are_joined(ours.piece, theirs.piece)
+      has_chair_between = hall.chairs.any((_, other) => {
         other.square != a
           and other.square != b
           and metres_between(a, other.square) + metres_between(other.square, b) < metres + 0.001

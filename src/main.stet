@@ -130,10 +130,10 @@ fn print_report(state: State) {
 fn run_on_screen(edit state: State) -> ui.Ending {
   (ending, received) = terminal.full_screen(time_to_stop, screen => with ScreenIo = screen.io() {
     options = ui.Options { uses_alt: false, uses_mouse: false }
-    ui.run(edit state, options, (edit draft, edit provider) => with ui.View = edit provider {
-      view.show(edit draft.app)
-      autosave(edit draft)
-      print_if_asked(edit draft)
+    ui.run(edit state, options, (edit current, edit provider) => with ui.View = edit provider {
+      view.show(edit current.app)
+      autosave(edit current)
+      print_if_asked(edit current)
     })
   }) catch e {
     fail Failure { message: "can't use the terminal: {e}" }

@@ -107,12 +107,12 @@ pub fn App.unseat(edit self, id: GuestId) {
 
 // Goes around each table in turn.
 pub fn App.go_to_empty_chair(edit self) {
-  room = @plan.hall
-  chairs = room.tables.all.flat_map(joined => room.chairs_around(joined))
+  hall = @plan.hall
+  chairs = hall.tables.all.flat_map(joined => hall.chairs_around(joined))
   start = if @chair_here() is some(here) {
     (chairs.find(here) else panic("every chair is at a table")) + 1
   } else if @table_here() is some(joined) {
-    room.tables.all[..joined.number - 1].sum(earlier => room.chairs_around(earlier).size)
+    hall.tables.all[..joined.number - 1].sum(earlier => hall.chairs_around(earlier).size)
   } else {
     0
   }
@@ -120,7 +120,7 @@ pub fn App.go_to_empty_chair(edit self) {
   taken = Set.of(@plan.seats.values())
   empty = (chairs[start..] + chairs[..start]).first_where(chair => not taken.has(chair))
     else return @say("There are no empty chairs.")
-  @cursor = room.chairs[empty].square
+  @cursor = hall.chairs[empty].square
 }
 
 // Goes to the guest's chair, or to an empty one if they need one.

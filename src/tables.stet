@@ -56,27 +56,27 @@ pub fn Table.title(self) -> Text {
 pub fn Tables.new(pieces: Map<PieceId, Piece>) -> Tables {
   claim result.are_made_of(pieces)
 
-  var all = List<Table>(), index_of = Map<PieceId, Size>(), index_of_group = Map<Size, Size>()
+  var all = List<Table>(), index_of = Map<PieceId, Size>(), index_of_label = Map<Size, Size>()
   ids = pieces.keys()
-  labels = groups(pieces)
+  labels = table_labels(pieces)
   for position, id in ids {
     invariant are_indexed(all, index_of)
     invariant every other: PieceId { index_of.has(other) == ids[..position].has(other) }
     invariant every done in 0..position {
-      index_of_group.get(labels[done]) == index_of.get(ids[done])
+      index_of_label.get(labels[done]) == index_of.get(ids[done])
     }
 
-    invariant every a, first in index_of_group {
-      first < all.size and every b, second in index_of_group { a == b or first != second }
+    invariant every a, first in index_of_label {
+      first < all.size and every b, second in index_of_label { a == b or first != second }
     }
 
     name = pieces[id].name
-    if index_of_group.get(labels[position]) is some(index) {
+    if index_of_label.get(labels[position]) is some(index) {
       all[index].pieces.push(id)
       if all[index].name.is_empty() { all[index].name = name }
       index_of[id] = index
     } else {
-      index_of_group[labels[position]] = all.size
+      index_of_label[labels[position]] = all.size
       index_of[id] = all.size
       all.push(Table { number: all.size + 1, name, pieces: [id] })
     }
@@ -117,20 +117,21 @@ fn are_pushed_together(a: Piece, b: Piece) -> Bool {
 }
 
 // Gives each piece a number, which is the same for all the pieces of one table.
-fn groups(by_id: Map<PieceId, Piece>) -> List<Size> {
+fn table_labels(by_id: Map<PieceId, Piece>) -> List<Size> {
   claim result.size == by_id.size
-  claim every i in 0..by_id.size { is_grouped(by_id.values(), result, i, i) }
+  claim every i in 0..by_id.size { shares_labels(by_id.values(), result, i, i) }
   claim keeps_sides_apart(by_id, result)
 
   pieces = by_id.values()
   var labels = List<Size>.filled_by(pieces.size, index => index)
   for i, piece in pieces {
-    invariant labels.size == pieces.size and every k in 0..i { is_grouped(pieces, labels, k, k) }
+    invariant labels.size == pieces.size and every k in 0..i { shares_labels(pieces, labels, k, k) }
     invariant keeps_sides_apart(by_id, labels)
 
     for j, earlier in pieces[..i] {
-      invariant labels.size == pieces.size and every k in 0..i { is_grouped(pieces, labels, k, k) }
-      invariant is_grouped(pieces, labels, i, j)
+      invariant labels.size == pieces.size
+        and every k in 0..i { shares_labels(pieces, labels, k, k) }
+      invariant shares_labels(pieces, labels, i, j)
       invariant keeps_sides_apart(by_id, labels)
 
       if are_pushed_together(piece, earlier) {
@@ -158,7 +159,7 @@ spec fn keeps_sides_apart(pieces: Map<PieceId, Piece>, labels: [Size]) -> Bool {
 }
 
 // Whether piece i has the label of each of the first `count` pieces that it's pushed against.
-spec fn is_grouped(pieces: [Piece], labels: [Size], i: Int, count: Int) -> Bool {
+spec fn shares_labels(pieces: [Piece], labels: [Size], i: Int, count: Int) -> Bool {
   every j in 0..count {
     if are_pushed_together(pieces[i], pieces[j]) { labels[i] == labels[j] }
   }
