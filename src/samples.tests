@@ -156,3 +156,12 @@ pub fn printed_order(plan: Plan) -> List<GuestId> {
 pub fn metres_between(a: Square, b: Square) -> F64 {
   0.6 * F64((a.x - b.x).pow(2) + (a.y - b.y).pow(2)).sqrt()
 }
+
+// Ann is at the east end of one long table, Bob is at its side, and Cat is at another.
+pub fn two_tables() -> Plan {
+  var plan = plan_in(hall_of([long(1, 1), long(8, 1)]))
+  seat_at(edit plan, ann, 4, 1)
+  seat_at(edit plan, bob, 2, 0)
+  seat_at(edit plan, cat, 9, 2)
+  plan
+}
