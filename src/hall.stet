@@ -10,6 +10,7 @@ pub type Side = Int where 1 <= it <= 1000
 // The pieces are in the order that they were brought in.
 pub type Pieces = Map<PieceId, Piece>
 
+// `slot` is the chair's position in `Piece.places`.
 pub data ChairId { piece: PieceId, slot: Size }
 
 pub type Hall {

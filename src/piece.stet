@@ -35,6 +35,11 @@ table ring(chairs: RoundChairs) -> Str {
   else => "oooooooooooo"
 }
 
+const round_slot_count = 12
+
+// One at each end, and one on each side of every square.
+fn long_slot_count(length: Length) -> Size { 2 * length + 2 }
+
 // Whether the piece's top is on that square.
 pub spec fn covers(piece: Piece, square: Square) -> Bool {
   (east, south) = (square.x - piece.at.x, square.y - piece.at.y)
@@ -77,15 +82,17 @@ pub fn Piece.places(self) -> List<Place> {
 
   // A round piece's slots go by their squares, and not by its size.
   claim if @shape is :round(_) {
-    every slot, place in result { slot_around(self, place.square) == slot }
+    every slot, place in result { round_slot_at(self, place.square) == slot }
   }
 
   match @shape {
-    :round(_) => List.filled_by(12, slot => @round_place(slot))
+    :round(_) => List.filled_by(round_slot_count, slot => @round_place(slot))
     :long(length) => {
-      places = List.filled_by(2 * length + 2, slot => @long_place(length, slot))
+      places = List.filled_by(long_slot_count(length), slot => @long_place(length, slot))
       prove every square: Square {
-        if is_beside(self, square) { places.get(slot_on(self, length, square))?.square == square }
+        if is_beside(self, square) {
+          places.get(long_slot_at(self, length, square))?.square == square
+        }
       }
 
       places
@@ -109,7 +116,7 @@ spec fn offset_of(piece: Piece, square: Square) -> (Int, Int) {
 }
 
 // Which slot of a round piece is on a square beside it.
-spec fn slot_around(piece: Piece, square: Square) -> Int {
+spec fn round_slot_at(piece: Piece, square: Square) -> Int {
   match offset_of(piece, square) {
     (along, -2) => 1 + along
     (2, across) => 4 + across
@@ -119,7 +126,7 @@ spec fn slot_around(piece: Piece, square: Square) -> Int {
 }
 
 // Which slot of a long piece is on a square beside it.
-spec fn slot_on(piece: Piece, length: Int, square: Square) -> Int {
+spec fn long_slot_at(piece: Piece, length: Int, square: Square) -> Int {
   (along, across) = offset_of(piece, square)
   if along < 0 {
     0
@@ -138,7 +145,7 @@ pub fn Piece.uses(self, slot: Size) -> Bool {
 
   match @shape {
     :round(chairs) => ring(chairs).get(slot) == 'o'
-    :long(length) => slot < 2 * length + 2
+    :long(length) => slot < long_slot_count(length)
   }
 }
 
@@ -151,8 +158,8 @@ pub fn Piece.place(self, slot: Size) -> Place? {
   claim result == @places().get(slot)
 
   match @shape {
-    :round(_) => if slot < 12 { @round_place(slot) } else { none }
-    :long(length) => if slot < 2 * length + 2 { @long_place(length, slot) } else { none }
+    :round(_) => if slot < round_slot_count { @round_place(slot) } else { none }
+    :long(length) => if slot < long_slot_count(length) { @long_place(length, slot) } else { none }
   }
 }
 
