@@ -149,8 +149,26 @@ pub fn Piece.uses(self, slot: Size) -> Bool {
   }
 }
 
-pub fn Piece.used_slots(self) -> List<Size> {
-  List<Size>.filled_by(@places().size, slot => slot).filter(slot => @uses(slot))
+// A chair's *number* counts only the slots in use, so a round of eight has 0 to 7.
+pub fn Piece.number_of_slot(self, slot: Size) -> Size {
+  match @shape {
+    :round(chairs) => ring(chairs)[..slot].count("o")
+    :long(_) => slot
+  }
+}
+
+// The opposite of `number_of_slot`. It's none if the piece hasn't that many chairs.
+pub fn Piece.slot_of_number(self, number: Size) -> Size? {
+  match @shape {
+    :round(_) => {
+      for slot in 0..round_slot_count {
+        if @uses(slot) and @number_of_slot(slot) == number { return slot }
+      }
+
+      none
+    }
+    :long(_) => if @uses(number) { number } else { none }
+  }
 }
 
 // One of the places, without making the whole list for a long piece.

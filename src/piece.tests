@@ -3,6 +3,10 @@ fn any_piece(size: Int, heading: Direction) -> Piece {
   Piece { shape, at: Square { x: 5, y: 7 }, heading }
 }
 
+fn Piece.used_slots(self) -> List<Size> {
+  List<Size>.filled_by(@places().size, slot => slot).filter(slot => @uses(slot))
+}
+
 test "a round piece has the chairs that were asked for" {
   chairs = each(4..13)
   expect any_piece(chairs, each(Direction.all)).used_slots().size == chairs
@@ -42,6 +46,16 @@ test "each slot goes along with a piece that's turned or moved" {
     expect piece.turned(pivot).places()[slot].square == place.square.turned(pivot)
     expect piece.moved(:south, 4).places()[slot].square == place.square.step(:south, 4)
   }
+}
+
+test "the slots in use are numbered from 0 with no gaps" {
+  piece = any_piece(each(3..13), :east)
+  slots = piece.used_slots()
+  for number, slot in slots {
+    expect piece.number_of_slot(slot) == number and piece.slot_of_number(number) == slot
+  }
+
+  expect piece.slot_of_number(slots.size) is none
 }
 
 test "resizing stops at the smallest and largest sizes" {

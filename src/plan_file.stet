@@ -31,8 +31,10 @@ data SavedPiece {
 
 data SavedGuest { details: Details, seat: SavedSeat? = none }
 
-// Here `slot` counts only the slots that the piece uses, so a round of eight has 0 to 7.
-data SavedSeat { piece: Size, slot: Size }
+// The file calls it a slot, but it's the chair's number, as `Piece.number_of_slot` gives it.
+data SavedSeat { piece: Size, chair_number: Size }
+
+SavedSeat is Json { chair_number as "slot" }
 
 data SavedDistance { pair: (Size, Size), apart_cm: ApartCm }
 
@@ -43,7 +45,6 @@ pub data Damaged { reason: Text }
 pub fn encode(plan: Plan) -> Text {
   piece_position = positions(plan.hall.pieces.keys())
   guest_position = positions(plan.guests.keys())
-  slot_positions = plan.hall.pieces.map((_, each_piece) => positions(each_piece.used_slots()))
   saved = Saved {
     width: plan.hall.width,
     depth: plan.hall.depth,
@@ -51,9 +52,9 @@ pub fn encode(plan: Plan) -> Text {
     pieces: plan.hall.pieces.map((_, each_piece) => saved_piece(each_piece)),
     guests: plan.guests.map((id, person) => SavedGuest {
       details: person.details,
-      seat: plan.seats.get(id).map(chair => {
-        position = piece_position[chair.piece]
-        SavedSeat { piece: position, slot: slot_positions[position][chair.slot] }
+      seat: plan.seats.get(id).map(chair => SavedSeat {
+        piece: piece_position[chair.piece],
+        chair_number: plan.hall.pieces[chair.piece].number_of_slot(chair.slot),
       }),
     }),
     keep_apart: plan.feuds.map(feud => (guest_position[feud.first], guest_position[feud.second])),
@@ -97,51 +98,72 @@ pub fn decode(bytes: [u8]) -> Plan {
 }
 
 fn rebuild(saved: Saved) -> Plan {
+  var plan = Plan(rebuild_hall(saved))
+  plan.set_apart_cm(saved.apart_cm)
+  enter_guests(edit plan, saved.guests)
+  enter_feuds(edit plan, saved.keep_apart)
+  enter_distances(edit plan, saved.own_distances)
+  plan
+}
+
+// Ids aren't saved, so they're given out again by position.
+fn piece_id(position: Size) -> PieceId { PieceId(position + 1) }
+fn guest_id(position: Size) -> GuestId { GuestId(position + 1) }
+
+fn rebuild_hall(saved: Saved) -> Hall {
   var pieces: Pieces = Map()
   for position, from in saved.pieces {
-    at = Square { x: from.x, y: from.y }
-    pieces[PieceId(position + 1)] = Piece {
+    pieces[piece_id(position)] = Piece {
       shape: from.shape,
-      at,
+      at: Square { x: from.x, y: from.y },
       heading: from.heading,
       name: tidy(from.name),
       is_reserved: from.is_reserved,
     }
   }
 
-  var plan = Plan(Hall(saved.width, saved.depth, pieces))
-  plan.set_apart_cm(saved.apart_cm)
-  used_slots = plan.hall.pieces.map((_, each_piece) => each_piece.used_slots())
-  for position, from in saved.guests {
-    id = GuestId(position + 1)
-    plan.put_guest(id, Guest(told_apart(plan, from.details, saved.guests[..position])))
+  Hall(saved.width, saved.depth, pieces)
+}
+
+fn enter_guests(edit plan: Plan, guests: [SavedGuest]) {
+  for position, from in guests {
+    id = guest_id(position)
+    plan.put_guest(id, Guest(told_apart(plan, from.details, guests[..position])))
     seat = from.seat else continue
-    used_slot = used_slots.get(seat.piece)?.get(seat.slot)
-    named = used_slot.map(slot => ChairId { piece: PieceId(seat.piece + 1), slot })
-    if named is some(chair) and plan.hall.chairs.has(chair) and plan.occupant(chair) is none {
+    if seat.chair_in(plan.hall) is some(chair) and plan.occupant(chair) is none {
       plan.seat(id, chair)
     } else {
       fail Damaged { reason: "{plan.guests[id].name()} is in a chair that's missing or taken." }
     }
   }
+}
 
-  for (a, b) in saved.keep_apart {
-    if a == b or max(a, b) >= saved.guests.size {
+// It's none if no such chair is standing.
+fn SavedSeat.chair_in(self, hall: Hall) -> ChairId? {
+  id = piece_id(@piece)
+  slot = try hall.pieces.get(id)?.slot_of_number(@chair_number)
+  chair = ChairId { piece: id, slot }
+  if hall.chairs.has(chair) { chair } else { none }
+}
+
+fn enter_feuds(edit plan: Plan, pairs: [(Size, Size)]) {
+  for (a, b) in pairs {
+    if a == b or max(a, b) >= plan.guests.size {
       fail Damaged { reason: "A pair to keep apart isn't two of the guests." }
     }
 
-    plan.set_feud(GuestId(a + 1), GuestId(b + 1), true)
+    plan.set_feud(guest_id(a), guest_id(b), true)
   }
+}
 
-  for own in saved.own_distances {
-    (a, b) = (GuestId(own.pair.0 + 1), GuestId(own.pair.1 + 1))
+fn enter_distances(edit plan: Plan, distances: [SavedDistance]) {
+  for own in distances {
+    (a, b) = (guest_id(own.pair.0), guest_id(own.pair.1))
     feud = plan.feud_between(a, b)
       else fail Damaged { reason: "A distance is given for two who aren't kept apart." }
     if feud.own_cm is not none { fail Damaged { reason: "A pair has two distances." } }
     plan.set_own_cm(a, b, own.apart_cm)
   }
-
-  plan
 }
 
 // An older plan may have a name that only invisible marks or an apostrophe set apart from another,
