@@ -1,13 +1,11 @@
 // Placing, moving and deleting tables.
 part of app
 
-import unicode
 import ./guest { GuestId }
 import ./hall { Pieces, Side }
-
-import ./words { shortened, tidy }
 import ./piece { Piece, Shape }
 import ./tables { Table }
+import ./words { tidy }
 
 // Pieces that follow the cursor. The plan doesn't change until they're put down, so carrying one
 // past another table unseats nobody.
@@ -102,7 +100,7 @@ pub fn App.change_settings(edit self, width: Side, depth: Side, apart_cm: ApartC
 
 fn App.mention_unseated(edit self, changed: Hall) {
   losers = @unseated_by(changed)
-  if not losers.is_empty() { @say("Unseated {@names(losers)}. Press z to undo.") }
+  if not losers.is_empty() { @say("Unseated {@plan.names(losers)}. Press z to undo.") }
 }
 
 fn App.change_hall(edit self, take changed: Hall) {
@@ -121,22 +119,4 @@ pub fn App.unseated_by(self, changed: Hall) -> List<GuestId> {
 
   kept = @plan.seats_in(changed)
   @plan.seats.keys().filter(id => not kept.has(id))
-}
-
-// Short enough for the status line.
-pub fn App.names(self, ids: [GuestId]) -> Text {
-  if ids.size > 2 { return "{ids.size} guests" }
-  ids.map(id => @plan.guests[id].name()).join(" and ")
-}
-
-// The same, with the names shortened if they're wider than that.
-pub fn App.names_within(self, ids: [GuestId], columns: Int) -> Text {
-  match ids {
-    [id] => unicode.truncate(@names([id]), columns)
-    [first, second] => {
-      (a, b) = shortened(@names([first]), @names([second]), columns - " and ".size)
-      "{a} and {b}"
-    }
-    else => @names(ids)
-  }
 }

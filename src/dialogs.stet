@@ -141,7 +141,7 @@ fn guest_form(edit state: App, edit form: GuestForm) -> Bool {
       return false
     }
 
-    form.remark = "Added {state.names([id])}. Who's next?"
+    form.remark = "Added {state.plan.names([id])}. Who's next?"
     form.details = Details { ..form.details, first_name: "", meal: "" }
     ui.focus("First name")
     form.id is not none
@@ -186,7 +186,7 @@ fn find(edit state: App, edit picker: Picker) -> Bool {
 }
 
 fn choose_foes(edit state: App, id: GuestId, edit picker: Picker) -> Bool {
-  boxed("Keep {state.names([id])} apart from", () => {
+  boxed("Keep {state.plan.names([id])} apart from", () => {
     foes = state.plan.foes_of(id)
     chosen =
       pick_guest(state, edit picker, id, other => if foes.has(other) { "[x] " } else { "[ ] " })
@@ -202,11 +202,11 @@ fn distances(edit state: App, edit box: Distances) -> Bool {
     return true
   }
 
-  boxed("Distances from {state.names([box.id])}", () => {
+  boxed("Distances from {state.plan.names([box.id])}", () => {
     box.row = ui.list("foes", box.foes.size, box.row, height: :at_most(10), index => {
       foe = box.foes[index]
       ui.row(gap: 1, () => {
-        ui.label(state.names([foe]), width: :fill)
+        ui.label(state.plan.names([foe]), width: :fill)
         ui.label(distance_between(state.plan.value, box.id, foe))
       })
     })
@@ -223,7 +223,7 @@ fn distance_between(plan: Plan, a: GuestId, b: GuestId) -> Text {
 }
 
 fn ask_distance(edit state: App, a: GuestId, b: GuestId, edit form: DistanceForm) -> Bool {
-  boxed("{state.names([a, b])}, in metres", () => {
+  boxed("{state.plan.names([a, b])}, in metres", () => {
     is_entered = field("Keep apart by", edit form.typed)
     remark(form.remark)
     if not is_entered { return false }

@@ -40,7 +40,7 @@ fn details(state: App, id: GuestId) {
   ui.label("Household: {about.household}")
   ui.label("Meal: {about.meal}")
   ui.label("Group: {about.group}")
-  ui.label("Apart from: {state.names(state.plan.foes_of(id))}")
+  ui.label("Apart from: {state.plan.names(state.plan.foes_of(id))}")
 }
 
 fn keys(edit state: App, id: GuestId) {

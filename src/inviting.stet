@@ -80,7 +80,7 @@ pub fn App.read_list(edit self, csv_text: Str) {
 
 pub fn App.remove_selected(edit self) {
   id = @selected() else return
-  @say("Removed {@names([id])}. Press z to undo.")
+  @say("Removed {@plan.names([id])}. Press z to undo.")
   var next = @plan.value
   next.remove_guest(id)
   @commit(next)
@@ -94,7 +94,10 @@ pub fn App.toggle_feud(edit self, a: GuestId, b: GuestId) {
 
 pub fn App.open_distances(edit self, id: GuestId) {
   foes = Set.of(@plan.foes_of(id))
-  if foes.is_empty() { return @say("{@names([id])} isn't kept apart from anybody.") }
+  if foes.is_empty() {
+    return @say("{@plan.names([id])} isn't kept apart from anybody.")
+  }
+
   @dialog =
     :distances(Distances { id, foes: @plan.alphabetical().filter(other => foes.has(other)) })
 }

@@ -1,12 +1,12 @@
 // Finds people who are best kept apart and are sitting too near each other. That's judged only by
 // where their chairs stand, and never by which tables they're at.
 import unicode
+import ./fitting
 import ./grid { Square, square_cm }
 import ./guest { GuestId }
 import ./hall { Hall }
 import ./piece { Place }
 import ./plan { ApartCm, Feud, Plan }
-import ./words { shortened }
 
 pub fn is_too_near(a: Square, b: Square, apart_cm: Int) -> Bool {
   // By Pythagoras, from the middle of one chair to the middle of the other.
@@ -95,11 +95,10 @@ pub fn describe(plan: Plan, feud: Feud, columns: Int) -> Text {
 
   keep: Text = if feud.own_cm is some(cm) { " (keep {grid.typed_metres(cm)} m)" } else { "" }
   placing = ": {stance}, {grid.metres((squares_squared * square_cm * square_cm).isqrt())}"
-  name_columns = columns - " and ".size - placing.size - keep.size
-  (a, b) = shortened(plan.guests[feud.first].name(), plan.guests[feud.second].name(), name_columns)
+  line = fitting.naming("", plan, [feud.first, feud.second], placing, columns - keep.size)
 
   // On a screen that's too narrow even without the names, their own distance is the last to go.
-  unicode.truncate("{a} and {b}{placing}", columns - keep.size) + keep
+  unicode.truncate(line, columns - keep.size) + keep
 }
 
 // Whether two chairs touch, if only at a corner, or have one square between them with no chair on

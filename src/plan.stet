@@ -189,6 +189,12 @@ pub fn Plan.find_guest(self, name_key: Str) -> GuestId? {
   none
 }
 
+// Names one or two guests, and counts any more.
+pub fn Plan.names(self, ids: [GuestId]) -> Text {
+  if ids.size > 2 { return "{ids.size} guests" }
+  ids.map(id => @guests[id].name()).join(" and ")
+}
+
 pub fn Plan.unused_guest_id(self) -> GuestId {
   claim not @guests.has(result)
 

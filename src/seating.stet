@@ -22,9 +22,9 @@ pub fn App.seat_selected(edit self) {
   if @guest_here() is some(other) and other != id {
     @say(
       if was_seated {
-        "{@names([id, other])} changed places."
+        "{@plan.names([id, other])} changed places."
       } else {
-        "Unseated {@names([other])}."
+        "Unseated {@plan.names([other])}."
       }
     )
   }
@@ -63,13 +63,13 @@ pub fn App.seat_household(edit self) {
     .sorted_by(chair => @plan.hall.chairs[chair].square.distance_squared(@cursor))
   if free.size < waiting.size {
     return @say(
-      "There isn't room here for {@names(waiting)}: {free.size.with_noun("chair is", "chairs are")} empty."
+      "There isn't room here for {@plan.names(waiting)}: {free.size.with_noun("chair is", "chairs are")} empty."
     )
   }
 
   var next = @plan.value
   next.seat_each(waiting, free)
-  @say("Seated {@names(waiting)}.")
+  @say("Seated {@plan.names(waiting)}.")
   @commit_and_select_next(next)
 }
 

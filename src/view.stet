@@ -1,9 +1,9 @@
 // What the screen shows, and what each key does.
-import unicode
 import extra/term_ui as ui
 import extra/tui { Key, Style }
 import ./app { App }
 import ./dialogs { GuestForm, Picker, Preview, Settings }
+import ./fitting
 import ./floor
 import ./guest_panel
 import ./keep_apart
@@ -141,12 +141,6 @@ fn status_line(state: App) {
   })
 }
 
-// The sentence about what Enter would do matters most, so what comes before it gives way.
-fn ending_with(sentence: Str, lead: Str, columns: Int) -> Text {
-  start = unicode.truncate(lead, columns - unicode.display_width(sentence) - " ".size)
-  if start is "" | "…" { sentence } else { "{start} {sentence}" }
-}
-
 fn cursor_status(state: App, columns: Int) -> Text {
   if state.plan.hall.pieces.is_empty() { return "Press r for a round table, or l for a long one." }
   joined = state.table_here()
@@ -159,12 +153,12 @@ fn cursor_status(state: App, columns: Int) -> Text {
   }
 
   occupant = state.guest_here()
-  who: Text = if occupant is some(id) { state.names([id]) } else { "empty chair" }
+  who: Text = if occupant is some(id) { state.plan.names([id]) } else { "empty chair" }
   lead = "{title}, {who}."
   if state.selected() is some(id) and id != occupant {
     caution = if state.is_risky_here() { ", too near somebody" } else { "" }
-    name = state.names_within([id], columns - "Enter seats  here{caution}.".size)
-    return ending_with("Enter seats {name} here{caution}.", lead, columns)
+    sentence = fitting.naming("Enter seats ", state.plan.value, [id], " here{caution}.", columns)
+    return fitting.after_lead(lead, sentence, columns)
   }
 
   lead
@@ -179,5 +173,6 @@ fn carry_status(state: App, carry: app.Carry, columns: Int) -> Text {
   lead = "{verb} one table with {chairs}."
   losers = state.unseated_by(preview)
   if losers.is_empty() { return lead }
-  ending_with("Unseats {state.names_within(losers, columns - "Unseats .".size)}.", lead, columns)
+  sentence = fitting.naming("Unseats ", state.plan.value, losers, ".", columns)
+  fitting.after_lead(lead, sentence, columns)
 }

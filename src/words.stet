@@ -28,14 +28,5 @@ fn without(text: Str, is_unwanted: fn(Char) -> Bool) -> Text {
   unicode.split_where(text, is_unwanted).join("")
 }
 
-// Fits two names in that many columns. The longer gives way first, and then they share the room.
-pub fn shortened(a: Str, b: Str, columns: Int) -> (Text, Text) {
-  is_a_shorter = unicode.display_width(a) <= unicode.display_width(b)
-  shorter = unicode.truncate(if is_a_shorter { a } else { b }, columns.ceil_div(2))
-  longer =
-    unicode.truncate(if is_a_shorter { b } else { a }, columns - unicode.display_width(shorter))
-  if is_a_shorter { (shorter, longer) } else { (longer, shorter) }
-}
-
 expect tidy("  Ann\t\n Marie\u{a0}Lee\x1b ") == "Ann Marie Lee"
 expect tidy("\u{202e}Ali\u{200c}reza \u{2060}") == "Ali\u{200c}reza"
