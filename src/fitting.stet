@@ -34,3 +34,8 @@ pub fn after_lead(lead: Str, sentence: Str, columns: Int) -> Text {
   start = unicode.truncate(lead, columns - unicode.display_width(sentence) - " ".size)
   if start is "" | "…" { sentence } else { "{start} {sentence}" }
 }
+
+// A line and its ending. If they're too wide, the line is cut and the ending stays.
+pub fn cut_before(line: Str, ending: Str, columns: Int) -> Text {
+  unicode.truncate(line, columns - unicode.display_width(ending)) + ending
+}

@@ -36,6 +36,11 @@ pub fn Square.distance_squared(self, other: Square) -> Int {
   dx * dx + dy * dy
 }
 
+// The square of the distance in centimetres, from the middle of one to the middle of the other.
+pub fn Square.cm_squared_to(self, other: Square) -> Int {
+  @distance_squared(other) * square_cm * square_cm
+}
+
 // Whether the two share an edge.
 pub spec fn are_adjacent(a: Square, b: Square) -> Bool {
   (a.x == b.x and (a.y - b.y).abs() == 1) or (a.y == b.y and (a.x - b.x).abs() == 1)

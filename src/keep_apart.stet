@@ -1,18 +1,14 @@
 // Finds people who are best kept apart and are sitting too near each other. That's judged only by
 // where their chairs stand, and never by which tables they're at.
-import unicode
-import ./fitting
-import ./grid { Square, square_cm }
+import ./grid { Square }
 import ./guest { GuestId }
-import ./hall { Hall }
-import ./piece { Place }
 import ./plan { ApartCm, Feud, Plan }
 
 pub fn is_too_near(a: Square, b: Square, apart_cm: Int) -> Bool {
   // By Pythagoras, from the middle of one chair to the middle of the other.
   claim result == ((60 * (a.x - b.x)).pow(2) + (60 * (a.y - b.y)).pow(2) < apart_cm * apart_cm)
 
-  a.distance_squared(b) * square_cm * square_cm < apart_cm * apart_cm
+  a.cm_squared_to(b) < apart_cm * apart_cm
 }
 
 // The feuds that need a warning.
@@ -74,49 +70,4 @@ pub fn is_risky(zones: [Zone], square: Square) -> Bool {
   claim result == any zone in zones { is_within(zone.middle, square, zone.apart_cm) }
 
   zones.any(zone => is_too_near(square, zone.middle, zone.apart_cm))
-}
-
-// Says how two seated guests are placed, as in "Ann Lee and Cat Moss: back to back, 0.6 m", and
-// then their own distance, if any. The names are shortened if that's wider than `columns`.
-pub fn describe(plan: Plan, feud: Feud, columns: Int) -> Text {
-  (some(first), some(second)) = (plan.place_of(feud.first), plan.place_of(feud.second)) else {
-    panic("a warning is about two seated guests")
-  }
-
-  squares_squared = first.square.distance_squared(second.square)
-  shares_table = plan.table_of(feud.first)?.number == plan.table_of(feud.second)?.number
-  stance = match (bearing(first, second.square), bearing(second, first.square)) {
-    (:behind, :behind) if squares_squared <= 9 => "back to back"
-    (:ahead, :ahead) if shares_table and first.facing == second.facing.opposite() => "face to face"
-    _ if shares_table and are_neighbors(plan.hall, first.square, second.square) => "side by side"
-    _ if shares_table => "at the same table"
-    else => "at different tables"
-  }
-
-  keep: Text = if feud.own_cm is some(cm) { " (keep {grid.typed_metres(cm)} m)" } else { "" }
-  placing = ": {stance}, {grid.metres((squares_squared * square_cm * square_cm).isqrt())}"
-  line = fitting.naming("", plan, [feud.first, feud.second], placing, columns - keep.size)
-
-  // On a screen that's too narrow even without the names, their own distance is the last to go.
-  unicode.truncate(line, columns - keep.size) + keep
-}
-
-// Whether two chairs touch, if only at a corner, or have one square between them with no chair on
-// it.
-fn are_neighbors(hall: Hall, a: Square, b: Square) -> Bool {
-  match a.distance_squared(b) {
-    1 | 2 => true
-    4 => hall.chair_at(Square { x: (a.x + b.x) / 2, y: (a.y + b.y) / 2 }) is none
-    else => false
-  }
-}
-
-type Bearing = ahead | behind | aside
-
-// Where a square is for the guest in this place. Ahead and behind take in 45 degrees to each side.
-fn bearing(place: Place, square: Square) -> Bearing {
-  (dx, dy) = (square.x - place.square.x, square.y - place.square.y)
-  forward = dx * place.facing.dx + dy * place.facing.dy
-  sideways = (dx * place.facing.dy - dy * place.facing.dx).abs()
-  if forward >= sideways { :ahead } else if -forward >= sideways { :behind } else { :aside }
 }

@@ -2,10 +2,12 @@
 import ./grid { Direction, Square }
 import ./guest { Details, Guest, GuestId }
 import ./guest_csv
+import ./keep_apart
 import ./plan { Plan }
 import ./hall { ChairId, Hall, Pieces }
 import ./piece { Length, Piece, PieceId, RoundChairs }
 import ./printouts
+import ./wording
 
 pub fn round(x: Int, y: Int, chairs: RoundChairs = 8) -> Piece {
   Piece { shape: :round(chairs), at: Square { x, y } }
@@ -164,4 +166,18 @@ pub fn two_tables() -> Plan {
   seat_at(edit plan, bob, 2, 0)
   seat_at(edit plan, cat, 9, 2)
   plan
+}
+
+// Ann and Cat feud, and sit on these squares.
+pub fn feud_at(pieces: [Piece], first: (Int, Int), second: (Int, Int)) -> Plan {
+  var plan = plan_in(hall_of(pieces))
+  plan.set_feud(cat, ann, true)
+  seat_at(edit plan, ann, first.0, first.1)
+  seat_at(edit plan, cat, second.0, second.1)
+  plan
+}
+
+// The plan's warnings, as they're worded on a screen of 80 columns.
+pub fn said(plan: Plan) -> Text {
+  keep_apart.warnings(plan).map(feud => wording.warning(plan, feud, 78)).join("\n")
 }

@@ -3,11 +3,10 @@ import extra/term_ui as ui
 import extra/tui { Key, Style }
 import ./app { App }
 import ./dialogs { GuestForm, Picker, Preview, Settings }
-import ./fitting
 import ./floor
-import ./guest_panel
-import ./keep_apart
 import ./grid { Direction, metres, square_cm }
+import ./guest_panel
+import ./wording
 
 const arrows: [(Key, Direction); 4] = [
   (:up, :north),
@@ -112,7 +111,7 @@ fn warning_lines(state: App) {
   style = Style { color: :red, bold: true }
   ui.with_size(height: :fixed(shown), (columns, _) => {
     for feud in feuds[..shown] {
-      ui.label("! {keep_apart.describe(state.plan.value, feud, columns - "! ".size)}", style: style)
+      ui.label("! {wording.warning(state.plan.value, feud, columns - "! ".size)}", style: style)
     }
   })
 
@@ -134,45 +133,9 @@ fn status_line(state: App) {
     if not state.notice.is_empty() {
       ui.label(state.notice, style: Style { color: :yellow })
     } else if state.carry is some(carry) {
-      ui.label(carry_status(state, carry, columns))
+      ui.label(wording.carry_status(state, carry, columns))
     } else {
-      ui.label(cursor_status(state, columns))
+      ui.label(wording.cursor_status(state, columns))
     }
   })
-}
-
-fn cursor_status(state: App, columns: Int) -> Text {
-  if state.plan.hall.pieces.is_empty() { return "Press r for a round table, or l for a long one." }
-  joined = state.table_here()
-    else return "{state.plan.seats.size} of {state.plan.guests.size} guests are seated, and there are {state.plan.hall.chairs.size} chairs."
-  title = joined.title() + if state.plan.hall.is_reserved(joined) { ", reserved" } else { "" }
-  if state.chair_here() is none {
-    chairs = state.plan.hall.chairs_around(joined)
-    taken = state.plan.seats.count((_, chair) => joined.pieces.has(chair.piece))
-    return "{title}, with {taken} of {chairs.size} chairs taken."
-  }
-
-  occupant = state.guest_here()
-  who: Text = if occupant is some(id) { state.plan.names([id]) } else { "empty chair" }
-  lead = "{title}, {who}."
-  if state.selected() is some(id) and id != occupant {
-    caution = if state.is_risky_here() { ", too near somebody" } else { "" }
-    sentence = fitting.naming("Enter seats ", state.plan.value, [id], " here{caution}.", columns)
-    return fitting.after_lead(lead, sentence, columns)
-  }
-
-  lead
-}
-
-// Says what putting the pieces down would do.
-fn carry_status(state: App, carry: app.Carry, columns: Int) -> Text {
-  preview = state.plan.hall.with_pieces(carry.pieces) catch misfit { return misfit.message }
-  joined = preview.tables.with_piece(carry.pieces.keys()[0])
-  chairs = preview.chairs_around(joined).size.with_noun("chair", "chairs")
-  verb = if joined.pieces.size > carry.pieces.size { "Joins into" } else { "Makes" }
-  lead = "{verb} one table with {chairs}."
-  losers = state.unseated_by(preview)
-  if losers.is_empty() { return lead }
-  sentence = fitting.naming("Unseats ", state.plan.value, losers, ".", columns)
-  fitting.after_lead(lead, sentence, columns)
 }

@@ -2,11 +2,11 @@
 import ../app { App }
 import ../grid { Square }
 import ../guest { Details, GuestId }
-import ../keep_apart
 import ../piece { Place }
 import ../plan { ApartCm, Plan }
 import ../plan_file
 import ../printouts
+import ../wording
 import ./user { User }
 
 // How far apart the two have to be, or none if they aren't kept apart.
@@ -88,7 +88,7 @@ pub fn expect_list_shown(user: User) {
 
 // The warnings as they're drawn, for as many as there's room.
 pub fn expect_warnings_shown(user: User) {
-  all = user.app.warnings.map(feud => "! {keep_apart.describe(user.app.plan.value, feud, 78)}")
+  all = user.app.warnings.map(feud => "! {wording.warning(user.app.plan.value, feud, 78)}")
   expect user.warnings()
     == if all.size <= 3 {
       all

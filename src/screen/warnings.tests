@@ -1,8 +1,8 @@
 // Keeping guests apart: the warnings, and the marks on the chairs.
-import ../keep_apart
 import ../samples {
   ann, bob, cat, cousins, dan, hall_of, invited, long, named, plan_in, round, seat_at, squares_of,
 }
+import ../wording
 import ./checks { expect_warnings_shown }
 import ./user { User, down, escape }
 
@@ -77,5 +77,5 @@ test "w visits every warning, however many there are" {
   }
 
   expect_warnings_shown(user)
-  for feud in plan.feuds { expect seen.contains(keep_apart.describe(plan, feud, 78)) }
+  for feud in plan.feuds { expect seen.contains(wording.warning(plan, feud, 78)) }
 }
