@@ -1,4 +1,4 @@
-// Placing, moving and deleting tables.
+// Placing, moving, naming, reserving and deleting tables, and changing the hall's settings.
 part of app
 
 import ./guest { GuestId }
@@ -71,12 +71,7 @@ pub fn App.delete_table(edit self) {
 
 // Every piece gets the name, so it lasts as long as any of them does.
 pub fn App.name_table(edit self, joined: Table, name: Str) {
-  var renamed: Pieces = Map()
-  for id in joined.pieces {
-    renamed[id] = Piece { ..@plan.hall.pieces[id], name: tidy(name) }
-  }
-
-  @change_hall(@plan.hall.with_pieces(renamed) catch _ { panic("a name takes no room") })
+  @mark_pieces(joined, part => Piece { ..part, name: tidy(name) })
 }
 
 // Reserves the table at the cursor, or frees it. Every piece is set, and keeps that if it's pulled
@@ -84,29 +79,26 @@ pub fn App.name_table(edit self, joined: Table, name: Str) {
 pub fn App.toggle_reserved(edit self) {
   joined = @table_here() else return @say("There's no table here.")
   is_reserved = not @plan.hall.is_reserved(joined)
-  var marked: Pieces = Map()
-  for id in joined.pieces { marked[id] = Piece { ..@plan.hall.pieces[id], is_reserved } }
-  @change_hall(@plan.hall.with_pieces(marked) catch _ { panic("a reservation takes no room") })
+  @mark_pieces(joined, part => Piece { ..part, is_reserved })
+}
+
+// Changes each of a table's pieces, in a way that leaves it where it stands.
+fn App.mark_pieces(edit self, joined: Table, mark: fn(Piece) -> Piece) {
+  marked = Map.of(joined.pieces, id => (id, mark(@plan.hall.pieces[id])))
+  @change_hall(@plan.hall.with_pieces(marked) catch _ { panic("a mark takes no room") })
 }
 
 pub fn App.change_settings(edit self, width: Side, depth: Side, apart_cm: ApartCm) {
-  changed = Hall(width, depth, @plan.hall.pieces)
-  @mention_unseated(changed)
-  var next = @plan.value
-  next.set_hall(changed)
-  next.set_apart_cm(apart_cm)
-  @commit(next)
+  @change_hall(Hall(width, depth, @plan.hall.pieces), apart_cm)
 }
 
-fn App.mention_unseated(edit self, changed: Hall) {
+// The hall's distance can change in the same step.
+fn App.change_hall(edit self, take changed: Hall, apart_cm: ApartCm? = none) {
   losers = @unseated_by(changed)
   if not losers.is_empty() { @say("Unseated {@plan.names(losers)}. Press z to undo.") }
-}
-
-fn App.change_hall(edit self, take changed: Hall) {
-  @mention_unseated(changed)
   var next = @plan.value
   next.set_hall(changed)
+  if apart_cm is some(cm) { next.set_apart_cm(cm) }
   @carry = none
   @commit(next)
 }

@@ -105,7 +105,7 @@ pub fn merge(before: Plan, text: Str) -> Reading {
         fail problem(row, "Nobody can be kept apart from themselves.")
       }
 
-      if plan.foes_of(ids[index]).has(foe) { continue }
+      if plan.feud_between(ids[index], foe) is not none { continue }
       plan.set_feud(ids[index], foe, true)
       changes.push(:kept_apart(ids[index], foe))
     }

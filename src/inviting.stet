@@ -88,7 +88,7 @@ pub fn App.remove_selected(edit self) {
 
 pub fn App.toggle_feud(edit self, a: GuestId, b: GuestId) {
   var next = @plan.value
-  next.set_feud(a, b, not next.foes_of(a).has(b))
+  next.set_feud(a, b, next.feud_between(a, b) is none)
   @commit(next)
 }
 
