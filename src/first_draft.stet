@@ -233,7 +233,8 @@ spec fn are_empty(plan: Plan, around: [ChairId], positions: [Size]) -> Bool {
   }
 }
 
-// Whether the party can have these chairs: they're empty and at one table, and add no warning.
+// Whether there's one of these chairs for each of the party, and they're empty and at one table
+// that isn't reserved.
 spec fn can_take(plan: Plan, party: [GuestId], chairs: [ChairId]) -> Bool {
   chairs.size == party.size
     and is_open_table(plan.hall, chairs)

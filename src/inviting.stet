@@ -1,4 +1,5 @@
-// The guest list: choosing, adding, changing and removing guests.
+// The guest list: choosing, adding, changing, removing and searching for guests, reading them from
+// a file, and setting who is kept apart and how far.
 part of app
 
 import text_search
