@@ -253,6 +253,22 @@ test "the example list goes into a saved plan, and is printed" with scenarios {
   })
 }
 
+const readme: Str = embed "../README.md"
+
+test "the first plan in README.md runs as it's shown" with scenarios {
+  scenarios.run(main, autostart: false, () => {
+    [_, hall, _, counts, ..] = readme.split_text("```\n").list() else panic("it has no example")
+    five_right = "\x1b[C".repeat(5)
+    write_file("example-guests.csv", example_list)
+    program = start("wedding.json --guests example-guests.csv")
+    press(program, "r\r{five_right}r\r{five_right}l+\rf", "Seated 18 of 18.")
+    for line in hall.lines() { expect screen(program).contains(line) }
+    program.type_text("q")
+    expect program.wait_for_exit(1s) == 0
+    expect run_command("wedding.json --print meals").stdout.starts_with(counts)
+  })
+}
+
 // Ann is seated, and her meal was changed on the screen after the list was written.
 fn write_plan_and_older_list() {
   var plan = Plan(hall_of([round(3, 3)]))
