@@ -69,6 +69,7 @@ pub fn merge(before: Plan, text: Str) -> Reading {
 
   var plan = before, ids = List<GuestId>()
   for row in rows {
+    // The rows change only guests, so there are no seats or feuds to report yet.
     invariant differ_only_in_guests(before, plan)
     invariant every id in ids { plan.guests.has(id) }
     invariant every id: GuestId { ids.has(id) or plan.guests.get(id) == before.guests.get(id) }
@@ -98,8 +99,6 @@ pub fn merge(before: Plan, text: Str) -> Reading {
     invariant report.tells_all(before, plan, changes)
 
     for name in row.foes {
-      invariant report.tells_all(before, plan, changes)
-
       foe = plan.find_guest(key_of(name)) else fail problem(row, "{name} isn't on the list.")
       if foe == ids[index] {
         fail problem(row, "Nobody can be kept apart from themselves.")
