@@ -31,7 +31,7 @@ None.
 - A round table is 1.8 m across and has 4 to 12 chairs, spread as evenly as the grid allows. A long one
   is 0.6 m wide and of any length, with a chair at each end and every 0.6 m along both sides.
 - Long tables join along any shared edge, but not at a corner. Round ones never join.
-- A chair is left out where a wall or a table is in its way, and comes back when there's room again. If
+- A chair is left out where a wall or a table is in its way, and comes back, empty, when there's room. If
   two want one square, the older piece's stays, whichever table is older, and whoever sat there.
 - Tables are numbered oldest first, so a join or a deletion renumbers the later ones. A joined table
   has the name of its oldest named piece.
@@ -41,6 +41,7 @@ None.
 ### Who sits where
 - After a change to the tables, the guests get their chairs in three steps, and any who are left are
   unseated. The hall shows the outcome before Enter, and the status line says who will be unseated.
+  The warnings change only once the table is down.
   1. They keep their chair, which goes along with a piece that's moved or turned. At a resized round
      table that's their place around it, if it still has a chair. A shortened long one drops its last.
   2. They take an empty chair of the same table where theirs would have stood, or else where they sat.
@@ -84,8 +85,8 @@ others back. They still count for warnings.
   isn't, though it's shown as 1.8 m. It says "side by side" only up to 1.2 m, and only if no chair, even
   an empty one, stands on the square between the two. Otherwise those pairs are "at the same table" or
   "at different tables".
-- A pair's own distance stays when the hall's changes, even if the two were equal. Unticking the pair
-  or removing one of them forgets it.
+- A pair's own distance is the same from either side. It stays when the hall's changes, even if the two
+  were equal. Unticking the pair or removing one of them forgets it.
 - `d` lists the foes in the order of the printed list, each with `6 m` or `3 m (hall's)`. If there are
   none, the status line says "Gus Orr isn't kept apart from anybody." Enter asks for the distance,
   starting blank, and spaces alone are a blank. Enter saves it, Esc doesn't, and both go back to the

@@ -102,19 +102,21 @@ The compiler proves these for every plan, when you run `stet prove`. No proof ru
 
 - **Seats.** Every guest is in exactly one standing chair, or is on the unseated list once, and no two
   share a chair. Seating a guest affects only them and whoever was in that chair. `h` moves nobody, and
-  seats all the rest of a household or none of it.
+  seats all the rest of a household or none of it. The list beside the hall has every guest once, with
+  the unseated first.
 - **Tables.** No piece is outside the hall or on another, and a layout is refused for no other reason.
   Two pieces are one table exactly when a chain of long pieces, edge to edge, links them. Tables are
-  numbered from 1 with no gaps. Each place for a chair has one unless a wall or a table is there, and no
-  two chairs share a square.
+  numbered from 1 with no gaps. No chair stands in a wall, in a table or on another chair, and every
+  other place for a chair has one.
 - **Changing the tables.** A guest keeps a chair that's still standing, and isn't unseated while their
   table has an empty one where they sat. Resizing or turning a piece unseats none of its guests while
   its table has an empty chair. Resizing a round table where it stands moves none of its own guests
   whose square still has one of its chairs. Nobody is handed to another table, unless the two are joined
   before or after the change.
 - **Keeping apart.** A pair has one warning exactly when both are seated nearer than their distance, at
-  whatever tables. Marking a pair, unmarking it or setting its distance moves nobody and changes no
-  other pair, and removing a guest changes nobody else's seat or pairs.
+  whatever tables. A chair is too near for a guest by the same measure. Marking a pair, unmarking it or
+  setting its distance moves nobody and changes no other pair. Removing a guest moves nobody else, and
+  ends only the pairs that they were in.
 - **Seating the rest.** `f` moves nobody, adds no warning and seats nobody at a reserved table. A
   household's unseated members all get chairs at one table, or none of them does. The report is made
   from exactly those who are left.
@@ -137,8 +139,8 @@ The compiler proves these for every plan, when you run `stet prove`. No proof ru
   names and reservations of tables, and that a chair goes along with its piece.
 - They check which chair a guest gets after losing one, or from `h` or `f`, and that `h` and `f` seat a
   household whenever the rules allow.
-- They check which spellings count as the same name, household, meal or group, what alphabetical order
-  is, and what a search finds.
+- They check who is in one household, which spellings count as the same, what alphabetical order is,
+  and what a search finds.
 - They check which lists, typed lengths and plans' files are accepted, and what is taken from them.
 - They check that a plan, even an older one, reopens as it was left, and that neither a save nor a
   printout overwrites the wrong file. That includes a full disk, failed saves and two copies at once.
